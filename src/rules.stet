@@ -1,0 +1,59 @@
+// The committee's rules, each of which replaces one letter where its surroundings fit.
+
+// An item in a rule's surroundings. An edge lies between letters, and takes up none.
+pub type Item = one_of(Set<Text>) | word_edge
+
+pub data Rule { letter: Text, replacement: Text, before: List<Item> = [], after: List<Item> = [] }
+
+// A word in the old spelling, as the rules see it.
+pub data Reading { letters: List<Str> }
+
+// Returns the new spelling of each letter. Every rule is tried on the old word, so no rule can
+// see, or convert, what another has written.
+pub fn apply(rules: [Rule], reading: Reading) -> List<Text> {
+  // Each letter is replaced once, by the first rule that fits it, or else stays as it is.
+  claim result.size == reading.letters.size
+  claim every at, spelling in result {
+    match rules.find_where(rule => rule.fits(reading, at)) {
+      some(first) => spelling == rules[first].replacement
+      none => spelling == reading.letters[at]
+    }
+  }
+
+  List.filled_by(reading.letters.size, at => {
+    if rules.first_where(rule => rule.fits(reading, at)) is some(rule) {
+      rule.replacement
+    } else {
+      copy reading.letters[at]
+    }
+  })
+}
+
+fn Rule.fits(self, reading: Reading, at: Size) -> Bool {
+  require at < reading.letters.size
+
+  reading.letters[at] == @letter
+    and reading.has_items_at(at - width(@before), @before)
+    and reading.has_items_at(at + 1, @after)
+}
+
+// The number of letters that the items take up.
+fn width(items: [Item]) -> Size { items.count(item => item is :one_of(_)) }
+
+// Returns true if the items follow each other from the gap before letter number `start`.
+fn Reading.has_items_at(self, start: Int, items: [Item]) -> Bool {
+  if start < 0 { return false }
+
+  var at = start
+  for item in items {
+    match item {
+      :one_of(letters) => {
+        if not (@letters.get(at) is some(letter) and letters.has(letter)) { return false }
+        at += 1
+      }
+      :word_edge => if at != 0 and at != @letters.size { return false }
+    }
+  }
+
+  true
+}
