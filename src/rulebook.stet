@@ -1,0 +1,164 @@
+// Reads the committee's files. Each line is a keyword and its words, as README.md describes.
+
+import unicode
+import ./alphabet { Alphabet, Sound }
+import ./rules { Item, Rule }
+
+pub data Source { name: Text, text: Text }
+pub data Mistake { file: Text, line: Int, message: Text }
+
+pub type Rulebook {
+  pub readonly alphabet: Alphabet = Alphabet.new(),
+  pub readonly rules: List<Rule> = [],
+  classes: Map<Text, Set<Text>> = Map.of_pairs([("V", Set()), ("C", Set())]),
+}
+
+// Lines are read by stage, so that a line may use what's declared below it or in another file.
+table Keyword | stage: Int | example: Str {
+  vowels      | 0          | "vowels a e i o u"
+  consonants  | 0          | "consonants m n ng"
+  class       | 1          | "class Front = e i"
+  rule        | 2          | "rule c -> s / _ Front"
+}
+
+type Line { file: Str, number: Int, keyword: Keyword, words: List<Text> }
+type Invalid = shape | because(Text)
+
+// These have a meaning in a rule, so no spelling may contain them.
+const reserved = ascii_set("#_/|.+=>,")
+
+pub fn read(sources: [Source]) -> Rulebook {
+  var lines = sources.flat_map(source => lines_of(source)), book = Rulebook {}
+  lines.sort_by(line => line.keyword.stage)
+  for line in lines {
+    book.add_line(line) catch invalid {
+      message = match invalid {
+        :shape => "expected a line such as: {line.keyword.example}"
+        :because(reason) => reason
+      }
+
+      fail Mistake { file: line.file, line: line.number, message }
+    }
+  }
+
+  book
+}
+
+fn lines_of(source: Source) -> List<Line> {
+  var lines = List<Line>()
+  for index, text in source.text.lines() {
+    words = unicode.words(text).map(word => unicode.nfc(word))
+    first = words.first() else continue
+    if first.starts_with("#") { continue }
+
+    keyword = Keyword.from_name(first) else {
+      known = Keyword.all.map(each => each.name).join(", ")
+      message = "a line can't begin with \"{first}\", but only with # or one of: {known}"
+      fail Mistake { file: source.name, line: index + 1, message }
+    }
+
+    lines.push(Line { file: source.name, number: index + 1, keyword, words: words[1..] })
+  }
+
+  lines
+}
+
+fn Rulebook.add_line(edit self, line: Line) {
+  if line.words.is_empty() { fail Invalid.shape }
+
+  match line.keyword {
+    :vowels => for letter in line.words { @add_letter(letter, :vowel) }
+    :consonants => for letter in line.words { @add_letter(letter, :consonant) }
+    :class => @add_class(line.words)
+    :rule => @add_rule(line.words)
+  }
+}
+
+fn check_spelling(spelling: Str) {
+  if spelling.bytes.any(byte => reserved.has(byte)) or spelling == "0" {
+    fail Invalid.because("\"{spelling}\" can't be a spelling. Put only spaces between the items")
+  }
+
+  if spelling != unicode.lower_simple(spelling) {
+    fail Invalid.because("write \"{spelling}\" in lower case. Capitals follow by themselves")
+  }
+}
+
+fn Rulebook.add_letter(edit self, letter: Str, sound: Sound) {
+  check_spelling(letter)
+  if @alphabet.has(letter) { fail Invalid.because("\"{letter}\" is declared twice") }
+
+  @alphabet.add(letter, sound)
+  @classes.get_or_insert(if sound is :vowel { "V" } else { "C" }, Set()).add(letter)
+}
+
+fn Rulebook.add_class(edit self, words: [Text]) {
+  if words.size < 3 or words[1] != "=" { fail Invalid.shape }
+
+  name = words[0]
+  if not is_class_name(name) {
+    fail Invalid.because("a class's name must begin with a capital")
+  }
+
+  if @classes.has(name) { fail Invalid.because("there's already a class {name}") }
+
+  var members = Set<Text>()
+  for word in words[2..] { members.add_all(@letters_named(word)) }
+  @classes[name] = members
+}
+
+fn is_class_name(word: Str) -> Bool { word.char_list().first() is some(c) and unicode.is_upper(c) }
+
+fn Rulebook.check_letter(self, letter: Str) {
+  if not @alphabet.has(letter) {
+    fail Invalid.because("\"{letter}\" isn't one of the vowels or consonants")
+  }
+}
+
+// Returns a class's members, or the one letter.
+fn Rulebook.letters_named(self, word: Str) -> Set<Text> {
+  if is_class_name(word) {
+    return @classes.get(word) else fail Invalid.because("there's no class {word}")
+  }
+
+  @check_letter(word)
+  Set.of([copy word])
+}
+
+// Reads `LETTER -> NEW`, which may be followed by `/ BEFORE _ AFTER`.
+fn Rulebook.add_rule(edit self, words: [Text]) {
+  slash = words.find("/") else words.size
+  [letter, "->", written] = words[..slash] else fail Invalid.shape
+  @check_letter(letter)
+
+  var rule = Rule { letter, replacement: replacement_of(written) }
+  if slash < words.size {
+    [before, after] = words[slash + 1..].split_where(word => word == "_") else fail Invalid.shape
+    rule.before = before.map(word => @item_named(word))
+    rule.after = after.map(word => @item_named(word))
+  }
+
+  if @rules.any(earlier => hides(earlier, rule)) {
+    fail Invalid.because("an earlier rule for \"{letter}\" always wins, so this one is never used")
+  }
+
+  @rules.push(rule)
+}
+
+fn replacement_of(written: Str) -> Text {
+  if written == "0" { return "" }
+
+  check_spelling(written)
+  written
+}
+
+fn Rulebook.item_named(self, word: Str) -> Item {
+  if word == "#" { :word_edge } else { :one_of(@letters_named(word)) }
+}
+
+// Returns true if the later rule asks for all that the earlier one does.
+fn hides(earlier: Rule, later: Rule) -> Bool {
+  earlier.letter == later.letter
+    and later.before.last_items(earlier.before.size) == earlier.before
+    and later.after.first_items(earlier.after.size) == earlier.after
+}

@@ -1,0 +1,74 @@
+const letters = "vowels a e i\nconsonants c g n ng\n"
+
+fn read_text(text: Str) -> Rulebook { read([Source { name: "rules", text }]) }
+
+// Returns what's wrong with lines that follow the letters.
+fn mistake_in(lines: Str) -> Text {
+  _ = read_text(letters + lines) catch e { return "{e.line}: {e.message}" }
+  "nothing"
+}
+
+test "reads a rule's letter, replacement and surroundings" {
+  book = read_text(letters + "class Front = e i\nrule c -> s / # n _ Front\nrule g -> 0")
+  expect book.rules == [
+    Rule {
+      letter: "c",
+      replacement: "s",
+      before: [:word_edge, :one_of(Set.of(["n"]))],
+      after: [:one_of(Set.of(["e", "i"]))],
+    },
+    Rule { letter: "g", replacement: "" },
+  ]
+}
+
+test "V and C are the vowels and consonants, and a class may hold another" {
+  book = read_text(letters + "class Soft = V n\nrule c -> s / Soft _ C")
+  expect book.rules[0].before == [:one_of(Set.of(["a", "e", "i", "n"]))]
+  expect book.rules[0].after == [:one_of(Set.of(["c", "g", "n", "ng"]))]
+}
+
+test "letters may be declared after their rules, or in another file" {
+  book = read([Source { name: "a", text: "rule c -> k" }, Source { name: "b", text: letters }])
+  expect book.rules.size == 1
+}
+
+test "skips comments, blank lines, a byte order mark and Windows line endings" {
+  expect read_text("\u{feff}# Agreed in May\r\n\r\n  vowels\ta e\r\n").alphabet.letters.size == 2
+}
+
+test "an accent is the same however it's typed" {
+  expect read_text("vowels a\u{308}\nrule ä -> ae").alphabet.has("ä")
+}
+
+test "a mistake names its file and line" {
+  sources = [Source { name: "a", text: letters }, Source { name: "b", text: "\nrule x -> k" }]
+  expect read(sources) fails Mistake { file: "b", line: 2, .. }
+}
+
+test "refuses mistakes in letters and classes" {
+  expect mistake_in("vowel o").starts_with("3: a line can't begin with \"vowel\"")
+  expect mistake_in("vowels") == "3: expected a line such as: vowels a e i o u"
+  expect mistake_in("vowels n") == "3: \"n\" is declared twice"
+  expect mistake_in("vowels O").starts_with("3: write \"O\" in lower case")
+  expect mistake_in("vowels o, u").starts_with("3: \"o,\" can't be a spelling")
+  expect mistake_in("class front = e") == "3: a class's name must begin with a capital"
+  expect mistake_in("class V = e") == "3: there's already a class V"
+  expect mistake_in("class Front e i") == "3: expected a line such as: class Front = e i"
+  expect mistake_in("class Back = o") == "3: \"o\" isn't one of the vowels or consonants"
+}
+
+test "refuses mistakes in rules" {
+  expect mistake_in("rule c -> s / _ Front") == "3: there's no class Front"
+  expect mistake_in("rule gn -> n") == "3: \"gn\" isn't one of the vowels or consonants"
+  expect mistake_in("rule c -> K").starts_with("3: write \"K\" in lower case")
+
+  shapeless = each("c", "c k", "c ->", "c -> k s", "c -> k /", "c -> k / a", "c -> k / _ a _")
+  expect mistake_in("rule {shapeless}").starts_with("3: expected a line such as: rule ")
+}
+
+test "refuses a rule that an earlier one hides" {
+  hidden = "4: an earlier rule for \"c\" always wins, so this one is never used"
+  expect mistake_in("rule c -> k\nrule c -> s / _ e") == hidden
+  expect mistake_in("rule c -> k / a _ e\nrule c -> s / n a _ e #") == hidden
+  expect mistake_in("rule c -> s / _ e\nrule c -> k") == "nothing"
+}
