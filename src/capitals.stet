@@ -1,0 +1,33 @@
+// Rules are written in lower case, so a word's capitals are taken off and then put back.
+
+import unicode
+
+pub type Capitals = lower | first | upper
+
+// Returns the form in which words are compared: in lower case, however an accent was typed.
+pub fn plain(word: Str) -> Text {
+  if word.is_ascii() { word.lower_ascii() } else { unicode.nfc(unicode.lower_simple(word)) }
+}
+
+// Returns none for a mix such as "McKay". A single capital counts as `first`.
+pub fn of(word: Str) -> Capitals? {
+  (bare, written) = (plain(word), unicode.nfc(word))
+  if bare == written { return :lower }
+  if Capitals.first.put_on(bare) == written { return :first }
+  if Capitals.upper.put_on(bare) == written { return :upper }
+  none
+}
+
+pub fn Capitals.put_on(self, word: Str) -> Text {
+  if self is :lower { return word }
+
+  // Accents are taken apart, since some accented letters have no capital of their own.
+  var result = "", is_raising = true
+  for c in unicode.nfd(word).chars {
+    raised = if is_raising { unicode.upper_char(c) } else { c }
+    if raised != c and self is :first { is_raising = false }
+    result.push_char(raised)
+  }
+
+  unicode.nfc(result)
+}
