@@ -1,0 +1,54 @@
+// Converts a story word by word, and leaves all else as it is.
+
+import ./respell { Outcome }
+import ./rulebook { Rulebook }
+import ./tokens
+
+pub data Piece { text: Str, fate: Fate }
+pub type Fate = kept | word(Outcome)
+
+// Cuts a story into pieces, and decides what becomes of each.
+pub fn read(book: Rulebook, story: Str) -> List<Piece> {
+  from story
+
+  // The pieces make up the story.
+  claim result.flat_map(piece => piece.text.bytes) == story.bytes
+
+  var pieces = List<Piece>(), at = 0
+  while at < story.size {
+    invariant 0 <= at <= story.size
+    invariant pieces.flat_map(piece => piece.text.bytes) == story.bytes[..at]
+
+    token = tokens.first(story[at..])
+    text = story[at..at + token.size]
+    fate: Fate = if token.kind is :word { :word(respell.word(book, text)) } else { :kept }
+    pieces.push(Piece { text, fate })
+    at += token.size
+  }
+
+  pieces
+}
+
+// Returns the story in the new spelling.
+pub fn write(pieces: [Piece]) -> Text {
+  claim result.bytes == pieces.flat_map(piece => printed(piece))
+
+  var story = ""
+  for at, piece in pieces {
+    invariant story.bytes == pieces[..at].flat_map(done => printed(done))
+
+    match piece.fate {
+      :kept => story.add(piece.text)
+      :word(:spelled(spelling)) => story.add(spelling)
+      :word(:doubtful(_)) => story.add("[?{piece.text}?]")
+    }
+  }
+
+  story
+}
+
+// Only a word whose spelling was decided can change. A doubtful one is marked, as it was typed.
+spec fn printed(piece: Piece) -> [u8] {
+  if piece.fate is :word(:spelled(spelling)) { return spelling.bytes }
+  if piece.fate is :word(_) { "[?".bytes + piece.text.bytes + "?]".bytes } else { piece.text.bytes }
+}
