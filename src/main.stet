@@ -1,1 +1,83 @@
-fn main() {}
+// The command line. Only this module reads files or prints.
+
+import cli
+import io
+import ./rulebook { Rulebook, Source }
+import ./story
+
+// Converts stories from an older spelling to the community's new one.
+type Command =
+  | convert(story: cli.File?, Options)  // print a story in the new spelling
+
+data Options {
+  rules: RuleFiles,  // the committee's rules. Repeat it to add more files, such as a word list
+}
+
+type RuleFiles = List<cli.File> where it.size > 0, "is needed, to name the file of rules"
+
+Command is cli.Cli
+Options is cli.Cli { rules as "-r --rules FILE" }
+
+const exit_marked: u8 = 1
+const exit_failed: u8 = 2
+
+// Why the command stopped, in words for the user.
+type Stop { message: Text }
+
+fn mistake_at(file: Str, line: Int, message: Str) -> Stop {
+  Stop { message: "{file}: line {line}: {message}" }
+}
+
+// Reads standard input if there's no file.
+fn read_source(file: cli.File?) -> Source {
+  name = file?.text() else "the input"
+  bytes = io.reader_or_stdin(file?.path()).read_all() catch e {
+    fail Stop { message: "{name}: {e.reason}" }
+  }
+
+  text = bytes.utf8() else {
+    good_lines = bytes.split('\n').list().find_where(line => line.utf8() is none)
+      else panic("text that isn't UTF-8 has a line that isn't")
+    fail mistake_at(name, good_lines + 1, "this isn't UTF-8. Save the file as plain UTF-8 text")
+  }
+
+  Source { name, text }
+}
+
+fn read_rulebook(options: Options) -> Rulebook {
+  sources = options.rules.map(file => read_source(file))
+  rulebook.read(sources) catch e { fail mistake_at(e.file, e.line, e.message) }
+}
+
+fn print(text: Str) {
+  io.with_stdout(add => add(text)) catch e {
+    fail Stop { message: "the output is incomplete: {e.reason}" }
+  }
+}
+
+fn convert(book: Rulebook, file: cli.File?) -> u8 {
+  source = read_source(file)
+  pieces = story.read(book, source.text)
+  print(story.write(pieces))
+
+  marked = pieces.count(piece => piece.fate is :word(:doubtful(_)))
+  if marked == 0 { return 0 }
+
+  count = marked.with_noun("word", "words")
+  io.print_error("respell: {source.name}: {count} marked [?like this?] for a speaker")
+  exit_marked
+}
+
+fn run(command: Command) -> u8 {
+  match command {
+    :convert(file, options) => convert(read_rulebook(options), file)
+  }
+}
+
+fn main() -> u8 {
+  command = cli.read<Command>("respell") catch e { return cli.report(e) }
+  run(command) catch stop {
+    io.print_error("respell: {stop.message}")
+    exit_failed
+  }
+}

@@ -1,0 +1,57 @@
+// These tests run the real main on a simulated machine.
+import server/scenarios { CommandResult, run_command, write_file }
+import ./helpers
+
+fn with_tool(scene: fn()) {
+  rules = helpers.letters + "rule c -> k\nrule ng -> ŋ\n"
+  files: [(Str, [u8])] = [("rules", rules), ("story", "Canga, ca!\r\n")]
+  scenarios.run(main, autostart: false, files: files, scene)
+}
+
+fn failure(message: Str) -> CommandResult {
+  CommandResult { exit_code: 2, stderr: "respell: {message}\n" }
+}
+
+test "converts a file, or standard input" with scenarios {
+  with_tool(() => {
+    expect run_command("convert -r rules story") == CommandResult { stdout: "Kaŋa, ka!\r\n" }
+    expect run_command("convert -r rules", input: "ca") == CommandResult { stdout: "ka" }
+    expect run_command("convert -r rules") == CommandResult {}
+  })
+}
+
+test "reads rules from several files" with scenarios {
+  with_tool(() => {
+    write_file("more", "rule a -> aa / _ #")
+    expect run_command("convert -r rules -r more story").stdout == "Kaŋaa, kaa!\r\n"
+  })
+}
+
+test "exits with 1 if a word is marked" with scenarios {
+  with_tool(() => {
+    expect run_command("convert -r rules", input: "ca za") == CommandResult {
+      exit_code: 1,
+      stdout: "ka [?za?]",
+      stderr: "respell: the input: 1 word marked [?like this?] for a speaker\n",
+    }
+  })
+}
+
+test "prints none of the story if an input is wrong" with scenarios {
+  with_tool(() => {
+    expect run_command("convert -r rules lost") == failure("lost: no such file or folder")
+    expect run_command("convert -r lost story") == failure("lost: no such file or folder")
+
+    write_file("bad", "\nrule c -> s / _ Front")
+    expect run_command("convert -r rules -r bad story")
+      == failure("bad: line 2: there's no class Front")
+
+    latin_1: List<u8> = ['c', 'a', '\n', 'm', 0xe9]
+    write_file("legacy", latin_1)
+    expect run_command("convert -r rules legacy")
+      == failure("legacy: line 2: this isn't UTF-8. Save the file as plain UTF-8 text")
+
+    no_rules = run_command("convert story")
+    expect no_rules.exit_code == 2 and no_rules.stdout == "" and no_rules.stderr.contains("--rules")
+  })
+}
