@@ -14,9 +14,7 @@ pub fn Alphabet.has(self, letter: Str) -> Bool { @letters.has(letter) }
 // Cuts a word between its characters, except where that would split a declared letter. A part
 // that isn't itself a letter is an unknown character, or letters that overlap, as "ng" and "gw" do
 // in "ngw".
-pub fn Alphabet.cut(self, word: Str) -> List<Str> {
-  from word
-
+pub fn Alphabet.cut(self, word: Str) -> List<Text> {
   // The parts make up the word.
   claim result.flat_map(part => part.bytes) == word.bytes
 
@@ -25,7 +23,7 @@ pub fn Alphabet.cut(self, word: Str) -> List<Str> {
     not splits_a_letter(self, word, result[..count].sum(part => part.size))
   }
 
-  var parts = List<Str>(), start = 0
+  var parts = List<Text>(), start = 0
   for at in 1..word.size + 1 {
     invariant 0 <= start < at and parts.flat_map(part => part.bytes) == word.bytes[..start]
     invariant start == parts.sum(part => part.size)

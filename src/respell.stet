@@ -3,6 +3,7 @@
 import ./capitals
 import ./rulebook { Rulebook }
 import ./rules { Reading }
+import ./syllables
 
 pub type Outcome = spelled(Text) | doubtful(Doubt)
 
@@ -25,6 +26,7 @@ fn by_rules(book: Rulebook, plain: Str) -> Outcome {
     return :doubtful(if is_one_char { :unknown_letter(part) } else { :overlapping_letters(part) })
   }
 
-  spelling = rules.apply(book.rules, Reading { letters }).join("")
+  is_syllable_edge = syllables.edges(book.alphabet, book.onsets, letters)
+  spelling = rules.apply(book.rules, Reading { letters, is_syllable_edge }).join("")
   if spelling.is_empty() { :doubtful(:nothing_left) } else { :spelled(spelling) }
 }

@@ -25,3 +25,9 @@ test "a word that the letters don't explain is left to a speaker" {
 test "a word never disappears" {
   expect word(book_with("rule h -> 0"), "hh") == :doubtful(:nothing_left)
 }
+
+test "a rule can ask for the end or the start of a syllable" {
+  expect word(book_with("rule b -> p / _ ."), "babrabab") == :spelled("baprabap")
+  expect word(book_with("rule b -> p / _ .\nonsets br"), "babrabab") == :spelled("babrabap")
+  expect word(book_with("rule w -> v / . _"), "wawtawa") == :spelled("vawtava")
+}

@@ -3,12 +3,14 @@
 import unicode
 import ./alphabet { Alphabet, Sound }
 import ./rules { Item, Rule }
+import ./syllables { Onset }
 
 pub data Source { name: Text, text: Text }
 pub data Mistake { file: Text, line: Int, message: Text }
 
 pub type Rulebook {
   pub readonly alphabet: Alphabet = Alphabet.new(),
+  pub readonly onsets: List<Onset> = [],
   pub readonly rules: List<Rule> = [],
   classes: Map<Text, Set<Text>> = Map.of_pairs([("V", Set()), ("C", Set())]),
 }
@@ -18,6 +20,7 @@ table Keyword | stage: Int | example: Str {
   vowels      | 0          | "vowels a e i o u"
   consonants  | 0          | "consonants m n ng"
   class       | 1          | "class Front = e i"
+  onsets      | 1          | "onsets pr tr"
   rule        | 2          | "rule c -> s / _ Front"
 }
 
@@ -70,6 +73,7 @@ fn Rulebook.add_line(edit self, line: Line) {
     :vowels => for letter in line.words { @add_letter(letter, :vowel) }
     :consonants => for letter in line.words { @add_letter(letter, :consonant) }
     :class => @add_class(line.words)
+    :onsets => for onset in line.words { @add_onset(onset) }
     :rule => @add_rule(line.words)
   }
 }
@@ -125,6 +129,15 @@ fn Rulebook.letters_named(self, word: Str) -> Set<Text> {
   Set.of([copy word])
 }
 
+fn Rulebook.add_onset(edit self, onset: Str) {
+  letters = @alphabet.cut(onset)
+  if letters.any(letter => @alphabet.letters.get(letter) is not some(:consonant)) {
+    fail Invalid.because("\"{onset}\" isn't made of consonants")
+  }
+
+  @onsets.push(letters)
+}
+
 // Reads `LETTER -> NEW`, which may be followed by `/ BEFORE _ AFTER`.
 fn Rulebook.add_rule(edit self, words: [Text]) {
   slash = words.find("/") else words.size
@@ -153,7 +166,11 @@ fn replacement_of(written: Str) -> Text {
 }
 
 fn Rulebook.item_named(self, word: Str) -> Item {
-  if word == "#" { :word_edge } else { :one_of(@letters_named(word)) }
+  match word {
+    "#" => :word_edge
+    "." => :syllable_edge
+    else => :one_of(@letters_named(word))
+  }
 }
 
 // Returns true if the later rule asks for all that the earlier one does.

@@ -55,6 +55,7 @@ test "refuses mistakes in letters and classes" {
   expect mistake_in("class V = e") == "3: there's already a class V"
   expect mistake_in("class Front e i") == "3: expected a line such as: class Front = e i"
   expect mistake_in("class Back = o") == "3: \"o\" isn't one of the vowels or consonants"
+  expect mistake_in("onsets gn ga") == "3: \"ga\" isn't made of consonants"
 }
 
 test "refuses mistakes in rules" {

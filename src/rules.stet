@@ -1,12 +1,13 @@
 // The committee's rules, each of which replaces one letter where its surroundings fit.
 
 // An item in a rule's surroundings. An edge lies between letters, and takes up none.
-pub type Item = one_of(Set<Text>) | word_edge
+pub type Item = one_of(Set<Text>) | word_edge | syllable_edge
 
 pub data Rule { letter: Text, replacement: Text, before: List<Item> = [], after: List<Item> = [] }
 
-// A word in the old spelling, as the rules see it.
-pub data Reading { letters: List<Str> }
+// A word in the old spelling, as the rules see it. A gap has the number of the letter after it.
+pub data Reading { letters: List<Text>, is_syllable_edge: List<Bool> }
+  where is_syllable_edge.size == letters.size + 1
 
 // Returns the new spelling of each letter. Every rule is tried on the old word, so no rule can
 // see, or convert, what another has written.
@@ -24,7 +25,7 @@ pub fn apply(rules: [Rule], reading: Reading) -> List<Text> {
     if rules.first_where(rule => rule.fits(reading, at)) is some(rule) {
       rule.replacement
     } else {
-      copy reading.letters[at]
+      reading.letters[at]
     }
   })
 }
@@ -40,7 +41,7 @@ fn Rule.fits(self, reading: Reading, at: Size) -> Bool {
 // The number of letters that the items take up.
 fn width(items: [Item]) -> Size { items.count(item => item is :one_of(_)) }
 
-// Returns true if the items follow each other from the gap before letter number `start`.
+// Returns true if the items follow each other from the gap `start`.
 fn Reading.has_items_at(self, start: Int, items: [Item]) -> Bool {
   if start < 0 { return false }
 
@@ -52,6 +53,7 @@ fn Reading.has_items_at(self, start: Int, items: [Item]) -> Bool {
         at += 1
       }
       :word_edge => if at != 0 and at != @letters.size { return false }
+      :syllable_edge => if not @is_syllable_edge[at] { return false }
     }
   }
 

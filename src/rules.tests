@@ -2,7 +2,8 @@ fn one_of(letters: Str) -> Item { :one_of(Set.of(letters.words().map(letter => c
 
 // The word is given with spaces between its letters.
 fn applied(rules: [Rule], word: Str) -> Text {
-  apply(rules, Reading { letters: word.words().list() }).join("")
+  letters = word.words().map(letter => copy letter)
+  apply(rules, Reading { letters, is_syllable_edge: List.filled(letters.size + 1, false) }).join("")
 }
 
 test "a replacement is never converted again" {
