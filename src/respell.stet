@@ -7,7 +7,12 @@ import ./syllables
 
 pub type Outcome = spelled(Text) | doubtful(Doubt)
 
-pub type Doubt = unknown_letter(Text) | overlapping_letters(Text) | mixed_capitals | nothing_left
+pub type Doubt =
+  | unknown_letter(Text)
+  | overlapping_letters(Text)
+  | mixed_capitals
+  | nothing_left
+  | several_prefixes(List<Text>)
 
 pub fn word(book: Rulebook, written: Str) -> Outcome {
   style = capitals.of(written) else return :doubtful(:mixed_capitals)
@@ -26,7 +31,21 @@ fn by_rules(book: Rulebook, plain: Str) -> Outcome {
     return :doubtful(if is_one_char { :unknown_letter(part) } else { :overlapping_letters(part) })
   }
 
-  is_syllable_edge = syllables.edges(book.alphabet, book.onsets, letters)
-  spelling = rules.apply(book.rules, Reading { letters, is_syllable_edge }).join("")
+  var spellings = List<Text>()
+  for reading in readings(book, letters) {
+    spellings.push_unique(rules.apply(book.rules, reading).join(""))
+  }
+
+  [spelling] = spellings else return :doubtful(:several_prefixes(spellings))
   if spelling.is_empty() { :doubtful(:nothing_left) } else { :spelled(spelling) }
+}
+
+// Returns a reading for each prefix that the word may have, or else one with no prefix. Prefixes
+// are compared letter by letter, so "an" isn't a prefix of "anga" if "ng" is one sound.
+fn readings(book: Rulebook, letters: List<Text>) -> List<Reading> {
+  is_syllable_edge = syllables.edges(book.alphabet, book.onsets, letters)
+  prefixed = book.prefixes
+    .filter(prefix => prefix.size < letters.size and letters[..prefix.size] == prefix)
+    .map(prefix => Reading { letters, is_syllable_edge, prefix })
+  if prefixed.is_empty() { [Reading { letters, is_syllable_edge }] } else { prefixed }
 }

@@ -31,3 +31,29 @@ test "a rule can ask for the end or the start of a syllable" {
   expect word(book_with("rule b -> p / _ .\nonsets br"), "babrabab") == :spelled("babrabap")
   expect word(book_with("rule w -> v / . _"), "wawtawa") == :spelled("vawtava")
 }
+
+test "a rule can ask for the edge after any prefix, or after one" {
+  book = book_with("prefixes na ma\nrule b -> w / na+ _\nrule b -> p / + _\nrule a -> 0 / _ + V")
+  expect word(book, "nababa") == :spelled("nawaba")
+  expect word(book, "mababa") == :spelled("mapaba")
+  expect word(book, "tababa") == :spelled("tababa")
+  expect word(book, "naoba") == :spelled("noba")
+}
+
+test "a word has one prefix, and something after it" {
+  book = book_with("prefixes na\nrule a -> e / _ +")
+  expect word(book, "nanana") == :spelled("nenana")
+  expect word(book, "na") == :spelled("na")
+}
+
+test "a prefix doesn't end inside a pair" {
+  book = book_with("prefixes an\nrule a -> e / _ C +")
+  expect word(book, "anka") == :spelled("enka")
+  expect word(book, "anga") == :spelled("anga")
+}
+
+test "where two prefixes fit, a word is spelled only if they agree" {
+  book = book_with("prefixes na nam\nrule b -> p / + _\nrule c -> k")
+  expect word(book, "namaca") == :spelled("namaka")
+  expect word(book, "namba") == :doubtful(:several_prefixes(["namba", "nampa"]))
+}

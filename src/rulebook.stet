@@ -2,7 +2,7 @@
 
 import unicode
 import ./alphabet { Alphabet, Sound }
-import ./rules { Item, Rule }
+import ./rules { Item, Prefix, Rule }
 import ./syllables { Onset }
 
 pub data Source { name: Text, text: Text }
@@ -11,6 +11,7 @@ pub data Mistake { file: Text, line: Int, message: Text }
 pub type Rulebook {
   pub readonly alphabet: Alphabet = Alphabet.new(),
   pub readonly onsets: List<Onset> = [],
+  pub readonly prefixes: List<Prefix> = [],
   pub readonly rules: List<Rule> = [],
   classes: Map<Text, Set<Text>> = Map.of_pairs([("V", Set()), ("C", Set())]),
 }
@@ -21,6 +22,7 @@ table Keyword | stage: Int | example: Str {
   consonants  | 0          | "consonants m n ng"
   class       | 1          | "class Front = e i"
   onsets      | 1          | "onsets pr tr"
+  prefixes    | 1          | "prefixes na ma"
   rule        | 2          | "rule c -> s / _ Front"
 }
 
@@ -74,6 +76,7 @@ fn Rulebook.add_line(edit self, line: Line) {
     :consonants => for letter in line.words { @add_letter(letter, :consonant) }
     :class => @add_class(line.words)
     :onsets => for onset in line.words { @add_onset(onset) }
+    :prefixes => for prefix in line.words { @add_prefix(prefix) }
     :rule => @add_rule(line.words)
   }
 }
@@ -138,6 +141,12 @@ fn Rulebook.add_onset(edit self, onset: Str) {
   @onsets.push(letters)
 }
 
+fn Rulebook.add_prefix(edit self, prefix: Str) {
+  letters = @alphabet.cut(prefix)
+  for letter in letters { @check_letter(letter) }
+  @prefixes.push_unique(letters)
+}
+
 // Reads `LETTER -> NEW`, which may be followed by `/ BEFORE _ AFTER`.
 fn Rulebook.add_rule(edit self, words: [Text]) {
   slash = words.find("/") else words.size
@@ -166,7 +175,14 @@ fn replacement_of(written: Str) -> Text {
 }
 
 fn Rulebook.item_named(self, word: Str) -> Item {
+  if word.strip_suffix("+") is some(name) and not name.is_empty() {
+    prefix = @alphabet.cut(name)
+    if not @prefixes.has(prefix) { fail Invalid.because("\"{name}\" isn't one of the prefixes") }
+    return :prefix_edge(prefix)
+  }
+
   match word {
+    "+" => :prefix_edge(none)
     "#" => :word_edge
     "." => :syllable_edge
     else => :one_of(@letters_named(word))

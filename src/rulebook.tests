@@ -55,11 +55,13 @@ test "refuses mistakes in letters and classes" {
   expect mistake_in("class V = e") == "3: there's already a class V"
   expect mistake_in("class Front e i") == "3: expected a line such as: class Front = e i"
   expect mistake_in("class Back = o") == "3: \"o\" isn't one of the vowels or consonants"
+  expect mistake_in("prefixes na-") == "3: \"-\" isn't one of the vowels or consonants"
   expect mistake_in("onsets gn ga") == "3: \"ga\" isn't made of consonants"
 }
 
 test "refuses mistakes in rules" {
   expect mistake_in("rule c -> s / _ Front") == "3: there's no class Front"
+  expect mistake_in("rule c -> s / na+ _") == "3: \"na\" isn't one of the prefixes"
   expect mistake_in("rule gn -> n") == "3: \"gn\" isn't one of the vowels or consonants"
   expect mistake_in("rule c -> K").starts_with("3: write \"K\" in lower case")
 

@@ -1,12 +1,18 @@
 // The committee's rules, each of which replaces one letter where its surroundings fit.
 
 // An item in a rule's surroundings. An edge lies between letters, and takes up none.
-pub type Item = one_of(Set<Text>) | word_edge | syllable_edge
+pub type Item =
+  | one_of(Set<Text>)
+  | word_edge
+  | syllable_edge
+  | prefix_edge(Prefix?)  // after this prefix, or after any
+
+pub type Prefix = List<Text>
 
 pub data Rule { letter: Text, replacement: Text, before: List<Item> = [], after: List<Item> = [] }
 
 // A word in the old spelling, as the rules see it. A gap has the number of the letter after it.
-pub data Reading { letters: List<Text>, is_syllable_edge: List<Bool> }
+pub data Reading { letters: List<Text>, is_syllable_edge: List<Bool>, prefix: Prefix? = none }
   where is_syllable_edge.size == letters.size + 1
 
 // Returns the new spelling of each letter. Every rule is tried on the old word, so no rule can
@@ -54,6 +60,10 @@ fn Reading.has_items_at(self, start: Int, items: [Item]) -> Bool {
       }
       :word_edge => if at != 0 and at != @letters.size { return false }
       :syllable_edge => if not @is_syllable_edge[at] { return false }
+      :prefix_edge(wanted) => {
+        prefix = @prefix else return false
+        if at != prefix.size or (wanted is some(named) and named != prefix) { return false }
+      }
     }
   }
 
