@@ -2,7 +2,7 @@
 
 import ./capitals
 import ./rulebook { Rulebook }
-import ./rules { Reading }
+import ./rules { Choices, Reading }
 import ./syllables
 
 pub type Outcome = spelled(Text) | doubtful(Doubt)
@@ -12,6 +12,7 @@ pub type Doubt =
   | overlapping_letters(Text)
   | mixed_capitals
   | nothing_left
+  | two_sounds(List<Text>)
   | several_prefixes(List<Text>)
 
 pub fn word(book: Rulebook, written: Str) -> Outcome {
@@ -31,13 +32,40 @@ fn by_rules(book: Rulebook, plain: Str) -> Outcome {
     return :doubtful(if is_one_char { :unknown_letter(part) } else { :overlapping_letters(part) })
   }
 
-  var spellings = List<Text>()
-  for reading in readings(book, letters) {
-    spellings.push_unique(rules.apply(book.rules, reading).join(""))
+  agreed(readings(book, letters).map(reading => rules.apply(book.rules, reading)))
+}
+
+// Takes the choices for each letter, in each reading of a word.
+fn agreed(drafts: [List<Choices>]) -> Outcome {
+  require not drafts.is_empty()
+
+  // A word is spelled only if no letter has two choices, and every reading gives that spelling.
+  claim if result is :spelled(spelling) {
+    every draft in drafts {
+      (every choices in draft { choices.size == 1 }) and shown(draft) == spelling
+    }
   }
 
-  [spelling] = spellings else return :doubtful(:several_prefixes(spellings))
-  if spelling.is_empty() { :doubtful(:nothing_left) } else { :spelled(spelling) }
+  spellings = drafts.map(draft => shown(draft))
+  if drafts.any(draft => draft.any(choices => choices.size > 1)) {
+    return :doubtful(:two_sounds(Set.of(spellings).keys()))
+  }
+
+  if spellings.any(other => other != spellings[0]) {
+    return :doubtful(:several_prefixes(Set.of(spellings).keys()))
+  }
+
+  if spellings[0].is_empty() { :doubtful(:nothing_left) } else { :spelled(spellings[0]) }
+}
+
+// Joins the new letters, and shows any choices as in "a(g|gh)a".
+fn shown(draft: [Choices]) -> Text {
+  var text = ""
+  for choices in draft {
+    if choices is [only] { text.add(only) } else { text.add("({choices.join("|")})") }
+  }
+
+  text
 }
 
 // Returns a reading for each prefix that the word may have, or else one with no prefix. Prefixes

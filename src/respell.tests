@@ -57,3 +57,14 @@ test "where two prefixes fit, a word is spelled only if they agree" {
   expect word(book, "namaca") == :spelled("namaka")
   expect word(book, "namba") == :doubtful(:several_prefixes(["namba", "nampa"]))
 }
+
+test "a letter that stands for two sounds is never guessed" {
+  book = book_with("rule g -> k / _ #\nrule g -> g | gh\nrule c -> k")
+  expect word(book, "Cagaga") == :doubtful(:two_sounds(["ka(g|gh)a(g|gh)a"]))
+  expect word(book, "cangag") == :spelled("kangak")
+}
+
+test "two sounds in just one reading are enough to leave a word to a speaker" {
+  book = book_with("prefixes na nam\nrule g -> g | gh / + _")
+  expect word(book, "namga") == :doubtful(:two_sounds(["namga", "nam(g|gh)a"]))
+}

@@ -2,7 +2,7 @@
 
 import unicode
 import ./alphabet { Alphabet, Sound }
-import ./rules { Item, Prefix, Rule }
+import ./rules { Choices, Item, Prefix, Rule }
 import ./syllables { Onset }
 
 pub data Source { name: Text, text: Text }
@@ -147,13 +147,13 @@ fn Rulebook.add_prefix(edit self, prefix: Str) {
   @prefixes.push_unique(letters)
 }
 
-// Reads `LETTER -> NEW`, which may be followed by `/ BEFORE _ AFTER`.
+// Reads `LETTER -> NEW` or `LETTER -> NEW | NEW`, which may be followed by `/ BEFORE _ AFTER`.
 fn Rulebook.add_rule(edit self, words: [Text]) {
   slash = words.find("/") else words.size
-  [letter, "->", written] = words[..slash] else fail Invalid.shape
+  [letter, "->", ..] = words[..slash] else fail Invalid.shape
   @check_letter(letter)
 
-  var rule = Rule { letter, replacement: replacement_of(written) }
+  var rule = Rule { letter, choices: choices_of(words[2..slash], replacement_of) }
   if slash < words.size {
     [before, after] = words[slash + 1..].split_where(word => word == "_") else fail Invalid.shape
     rule.before = before.map(word => @item_named(word))
@@ -167,7 +167,15 @@ fn Rulebook.add_rule(edit self, words: [Text]) {
   @rules.push(rule)
 }
 
-fn replacement_of(written: Str) -> Text {
+// Reads what's on either side of each bar.
+fn choices_of(words: [Text], read_choice: fn([Text]) -> Text fails Invalid) -> Choices {
+  var choices = List<Text>()
+  for part in words.split_where(word => word == "|") { choices.push_unique(read_choice(part)) }
+  choices
+}
+
+fn replacement_of(words: [Text]) -> Text {
+  [written] = words else fail Invalid.shape
   if written == "0" { return "" }
 
   check_spelling(written)

@@ -13,11 +13,11 @@ test "reads a rule's letter, replacement and surroundings" {
   expect book.rules == [
     Rule {
       letter: "c",
-      replacement: "s",
+      choices: ["s"],
       before: [:word_edge, :one_of(Set.of(["n"]))],
       after: [:one_of(Set.of(["e", "i"]))],
     },
-    Rule { letter: "g", replacement: "" },
+    Rule { letter: "g", choices: [""] },
   ]
 }
 
@@ -64,6 +64,9 @@ test "refuses mistakes in rules" {
   expect mistake_in("rule c -> s / na+ _") == "3: \"na\" isn't one of the prefixes"
   expect mistake_in("rule gn -> n") == "3: \"gn\" isn't one of the vowels or consonants"
   expect mistake_in("rule c -> K").starts_with("3: write \"K\" in lower case")
+
+  expect mistake_in("rule g -> g|k").starts_with("3: \"g|k\" can't be a spelling")
+  expect mistake_in("rule g -> g |").starts_with("3: expected a line such as: rule ")
 
   shapeless = each("c", "c k", "c ->", "c -> k s", "c -> k /", "c -> k / a", "c -> k / _ a _")
   expect mistake_in("rule {shapeless}").starts_with("3: expected a line such as: rule ")

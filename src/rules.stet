@@ -9,29 +9,32 @@ pub type Item =
 
 pub type Prefix = List<Text>
 
-pub data Rule { letter: Text, replacement: Text, before: List<Item> = [], after: List<Item> = [] }
+// The spellings that something may have. If there are several, only a speaker can choose.
+pub type Choices = List<Text> where it.size > 0
+
+pub data Rule { letter: Text, choices: Choices, before: List<Item> = [], after: List<Item> = [] }
 
 // A word in the old spelling, as the rules see it. A gap has the number of the letter after it.
 pub data Reading { letters: List<Text>, is_syllable_edge: List<Bool>, prefix: Prefix? = none }
   where is_syllable_edge.size == letters.size + 1
 
-// Returns the new spelling of each letter. Every rule is tried on the old word, so no rule can
+// Returns the choices for each letter. Every rule is tried on the old word, so no rule can
 // see, or convert, what another has written.
-pub fn apply(rules: [Rule], reading: Reading) -> List<Text> {
+pub fn apply(rules: [Rule], reading: Reading) -> List<Choices> {
   // Each letter is replaced once, by the first rule that fits it, or else stays as it is.
   claim result.size == reading.letters.size
-  claim every at, spelling in result {
+  claim every at, choices in result {
     match rules.find_where(rule => rule.fits(reading, at)) {
-      some(first) => spelling == rules[first].replacement
-      none => spelling == reading.letters[at]
+      some(first) => choices == rules[first].choices
+      none => choices == [reading.letters[at]]
     }
   }
 
   List.filled_by(reading.letters.size, at => {
     if rules.first_where(rule => rule.fits(reading, at)) is some(rule) {
-      rule.replacement
+      rule.choices
     } else {
-      reading.letters[at]
+      [reading.letters[at]]
     }
   })
 }
