@@ -1,5 +1,6 @@
 // Decides the new spelling of one word, or why a speaker has to.
 
+import unicode
 import ./capitals
 import ./rulebook { Rulebook }
 import ./rules { Choices, Reading }
@@ -12,15 +13,25 @@ pub type Doubt =
   | overlapping_letters(Text)
   | mixed_capitals
   | nothing_left
+  | two_words(Choices)
   | two_sounds(List<Text>)
   | several_prefixes(List<Text>)
 
 pub fn word(book: Rulebook, written: Str) -> Outcome {
+  outcome = match book.word_list.find(written) {
+    some([listed]) => Outcome.spelled(listed)
+    some(choices) => :doubtful(:two_words(choices))
+    none => unlisted(book, written)
+  }
+
+  // A word that doesn't change keeps even the way that its accents were typed.
+  if outcome == :spelled(unicode.nfc(written)) { :spelled(written) } else { outcome }
+}
+
+fn unlisted(book: Rulebook, written: Str) -> Outcome {
   style = capitals.of(written) else return :doubtful(:mixed_capitals)
-  plain = capitals.plain(written)
-  match by_rules(book, plain) {
-    // A word that doesn't change keeps even the way that its accents were typed.
-    :spelled(spelling) => :spelled(if spelling == plain { written } else { style.put_on(spelling) })
+  match by_rules(book, capitals.plain(written)) {
+    :spelled(spelling) => :spelled(style.put_on(spelling))
     :doubtful(doubt) => :doubtful(doubt)
   }
 }

@@ -68,3 +68,34 @@ test "two sounds in just one reading are enough to leave a word to a speaker" {
   book = book_with("prefixes na nam\nrule g -> g | gh / + _")
   expect word(book, "namga") == :doubtful(:two_sounds(["namga", "nam(g|gh)a"]))
 }
+
+test "the word list decides, and no rule touches its spelling" {
+  book = book_with("rule g -> g | gh\nrule c -> k\nword gaca = ghaca\nword ca = ca")
+  expect word(book, "gaca") == :spelled("ghaca")
+  expect word(book, "Gaca") == :spelled("Ghaca")
+  expect word(book, "GACA") == :spelled("GHACA")
+  expect word(book, "ca") == :spelled("ca")
+  expect word(book, "gacan") is :doubtful(:two_sounds(_))
+}
+
+test "the word list settles any other doubt too" {
+  book = book_with("word zu = su\nword naMa = na Ma\nword mé = mé")
+  expect word(book, "Zu") == :spelled("Su")
+  expect word(book, "naMa") == :spelled("na Ma")
+  expect word(book, "me\u{301}") == :spelled("me\u{301}")
+}
+
+test "a word that is listed with two spellings, or none yet, stays doubtful" {
+  book = book_with("rule g -> g | gh\nword ga = ga | gha\nword go = ?\nword gu = ?\nword gu = ghu")
+  expect word(book, "Ga") == :doubtful(:two_words(["Ga", "Gha"]))
+  expect word(book, "go") is :doubtful(:two_sounds(_))
+  expect word(book, "gu") == :spelled("ghu")
+}
+
+test "an entry with a capital is for the name, and not for the common word" {
+  book = book_with("word Gabi = Ghabi\nword Cara = Sara\nword cara = kara")
+  expect word(book, "Gabi") == :spelled("Ghabi")
+  expect word(book, "GABI") == :spelled("GHABI")
+  expect word(book, "gabi") == :spelled("gabi")
+  expect word(book, "CARA") == :doubtful(:two_words(["SARA", "KARA"]))
+}

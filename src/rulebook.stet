@@ -4,6 +4,8 @@ import unicode
 import ./alphabet { Alphabet, Sound }
 import ./rules { Choices, Item, Prefix, Rule }
 import ./syllables { Onset }
+import ./tokens
+import ./word_list { WordList }
 
 pub data Source { name: Text, text: Text }
 pub data Mistake { file: Text, line: Int, message: Text }
@@ -13,6 +15,7 @@ pub type Rulebook {
   pub readonly onsets: List<Onset> = [],
   pub readonly prefixes: List<Prefix> = [],
   pub readonly rules: List<Rule> = [],
+  pub readonly word_list: WordList = WordList.new(),
   classes: Map<Text, Set<Text>> = Map.of_pairs([("V", Set()), ("C", Set())]),
 }
 
@@ -24,6 +27,7 @@ table Keyword | stage: Int | example: Str {
   onsets      | 1          | "onsets pr tr"
   prefixes    | 1          | "prefixes na ma"
   rule        | 2          | "rule c -> s / _ Front"
+  word        | 2          | "word gaga = ghaga"
 }
 
 type Line { file: Str, number: Int, keyword: Keyword, words: List<Text> }
@@ -78,16 +82,20 @@ fn Rulebook.add_line(edit self, line: Line) {
     :onsets => for onset in line.words { @add_onset(onset) }
     :prefixes => for prefix in line.words { @add_prefix(prefix) }
     :rule => @add_rule(line.words)
+    :word => @add_word(line.words)
   }
 }
 
 fn check_spelling(spelling: Str) {
-  if spelling.bytes.any(byte => reserved.has(byte)) or spelling == "0" {
-    fail Invalid.because("\"{spelling}\" can't be a spelling. Put only spaces between the items")
-  }
-
+  check_unreserved(spelling)
   if spelling != unicode.lower_simple(spelling) {
     fail Invalid.because("write \"{spelling}\" in lower case. Capitals follow by themselves")
+  }
+}
+
+fn check_unreserved(spelling: Str) {
+  if spelling.bytes.any(byte => reserved.has(byte)) or spelling == "0" {
+    fail Invalid.because("\"{spelling}\" can't be a spelling. Put only spaces between the items")
   }
 }
 
@@ -202,4 +210,30 @@ fn hides(earlier: Rule, later: Rule) -> Bool {
   earlier.letter == later.letter
     and later.before.last_items(earlier.before.size) == earlier.before
     and later.after.first_items(earlier.after.size) == earlier.after
+}
+
+// Reads `OLD = NEW`, or `OLD = NEW | NEW` for two words that were spelled alike. `OLD = ?` is a
+// question that nobody has answered yet.
+fn Rulebook.add_word(edit self, words: [Text]) {
+  [word, "=", ..] = words else fail Invalid.shape
+  if words[2..] is ["?"] { return }
+
+  if tokens.first(word) != tokens.Token { size: word.size, kind: :word } {
+    fail Invalid.because("\"{word}\" isn't a single word")
+  }
+
+  is_lower = word == unicode.lower_simple(word)
+  choices = choices_of(words[2..], parts => {
+    if parts.is_empty() { fail Invalid.shape }
+    for part in parts {
+      if is_lower { check_spelling(part) } else { check_unreserved(part) }
+      if not tokens.has_letter(part) { fail Invalid.because("\"{part}\" isn't a word") }
+    }
+
+    parts.join(" ")
+  })
+
+  if not @word_list.add(word, choices) {
+    fail Invalid.because("\"{word}\" is already listed with another spelling")
+  }
 }

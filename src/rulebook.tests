@@ -78,3 +78,15 @@ test "refuses a rule that an earlier one hides" {
   expect mistake_in("rule c -> k / a _ e\nrule c -> s / n a _ e #") == hidden
   expect mistake_in("rule c -> s / _ e\nrule c -> k") == "nothing"
 }
+
+test "refuses mistakes in the word list" {
+  expect mistake_in("word ga = ka\nword ga = ka") == "nothing"
+  expect mistake_in("word ga = ka\nword ga = ga")
+    == "4: \"ga\" is already listed with another spelling"
+  expect mistake_in("word ga-ga = kaka") == "3: \"ga-ga\" isn't a single word"
+  expect mistake_in("word ga = ? ka") == "3: \"?\" isn't a word"
+  expect mistake_in("word ga = Ka").starts_with("3: write \"Ka\" in lower case")
+  expect mistake_in("word ga = (g|k)a").starts_with("3: \"(g|k)a\" can't be a spelling")
+  expect mistake_in(each("word ga", "word ga =", "word ga ka", "word ga = ka |"))
+    == "3: expected a line such as: word gaga = ghaga"
+}

@@ -18,8 +18,15 @@ pub fn first(text: Str) -> Token {
     return Token { size: text.first_chars(1).size, kind: :other }
   }
 
-  (_, from_letter) = unicode.split_prefix_where(text[..size], c => not unicode.is_letter(c))
-  Token { size, kind: if from_letter.is_empty() { :other } else { :word } }
+  Token { size, kind: if has_letter(text[..size]) { :word } else { :other } }
+}
+
+pub fn has_letter(text: Str) -> Bool {
+  for c in text.chars {
+    if unicode.is_letter(c) { return true }
+  }
+
+  false
 }
 
 // Returns the size of the letters, accents and digits that `text` begins with. Digits count so that

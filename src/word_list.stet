@@ -1,0 +1,44 @@
+// The words whose new spelling a speaker has given.
+
+import unicode
+import ./capitals { Capitals }
+import ./rules { Choices }
+
+// Both Maps are keyed in NFC.
+pub type WordList {
+  as_listed: Map<Text, Choices> = Map(),
+
+  // In capitals, as in a heading, the entries for "Gabi" and "gabi" are for the same word.
+  in_capitals: Map<Text, Choices> = Map(),
+}
+
+pub fn WordList.new() -> WordList { WordList {} }
+
+// Returns false, and adds nothing, if the word is already listed with another spelling.
+pub fn WordList.add(edit self, word: Str, choices: Choices) -> Bool {
+  if @as_listed.get(word) is some(earlier) { return Set.of(earlier) == Set.of(choices) }
+
+  @as_listed[word] = choices
+  raised = with_capitals(choices, :upper)
+  edit merged = @in_capitals.get_or_insert(Capitals.upper.put_on(word), raised)
+  merged = distinct(merged + raised)
+  true
+}
+
+// An entry in lower case also covers the word with a capital, and any entry covers it in capitals.
+pub fn WordList.find(self, written: Str) -> Choices? {
+  word = unicode.nfc(written)
+  if @as_listed.get(word) is some(choices) { return choices }
+
+  match capitals.of(word) {
+    some(:first) => with_capitals(try @as_listed.get(capitals.plain(word)), :first)
+    some(:upper) => @in_capitals.get(word)
+    some(:lower) | none => none
+  }
+}
+
+fn with_capitals(choices: Choices, style: Capitals) -> Choices {
+  distinct(choices.map(choice => style.put_on(choice)))
+}
+
+fn distinct(spellings: [Text]) -> List<Text> { Set.of(spellings).keys() }
