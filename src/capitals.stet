@@ -25,7 +25,7 @@ pub fn Capitals.put_on(self, word: Str) -> Text {
   var result = "", is_raising = true
   for c in unicode.nfd(word).chars {
     raised = if is_raising { unicode.upper_char(c) } else { c }
-    if raised != c and self is :first { is_raising = false }
+    if self is :first and unicode.is_upper(raised) { is_raising = false }
     result.push_char(raised)
   }
 

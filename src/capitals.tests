@@ -6,3 +6,4 @@ expect of("McKay") is none and of("NGa") is none
 expect of("'Ama") == :first and Capitals.first.put_on("'ama") == "'Ama"
 
 expect plain("ŊE\u{301}") == "ŋé"
+expect Capitals.first.put_on("Madang") == "Madang"

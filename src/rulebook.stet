@@ -2,6 +2,7 @@
 
 import unicode
 import ./alphabet { Alphabet, Sound }
+import ./protected { Protected }
 import ./rules { Choices, Item, Prefix, Rule }
 import ./syllables { Onset }
 import ./tokens
@@ -15,6 +16,7 @@ pub type Rulebook {
   pub readonly onsets: List<Onset> = [],
   pub readonly prefixes: List<Prefix> = [],
   pub readonly rules: List<Rule> = [],
+  pub readonly protected: Protected = Protected.new(),
   pub readonly word_list: WordList = WordList.new(),
   classes: Map<Text, Set<Text>> = Map.of_pairs([("V", Set()), ("C", Set())]),
 }
@@ -27,7 +29,9 @@ table Keyword | stage: Int | example: Str {
   onsets      | 1          | "onsets pr tr"
   prefixes    | 1          | "prefixes na ma"
   rule        | 2          | "rule c -> s / _ Front"
-  word        | 2          | "word gaga = ghaga"
+  name        | 2          | "name Port Moresby"
+  borrowed    | 2          | "borrowed haus sik"
+  word        | 3          | "word gaga = ghaga"
 }
 
 type Line { file: Str, number: Int, keyword: Keyword, words: List<Text> }
@@ -82,6 +86,8 @@ fn Rulebook.add_line(edit self, line: Line) {
     :onsets => for onset in line.words { @add_onset(onset) }
     :prefixes => for prefix in line.words { @add_prefix(prefix) }
     :rule => @add_rule(line.words)
+    :name => @protected.add_name(phrase_of(line.words))
+    :borrowed => @protected.add_borrowed(phrase_of(line.words))
     :word => @add_word(line.words)
   }
 }
@@ -212,6 +218,16 @@ fn hides(earlier: Rule, later: Rule) -> Bool {
     and later.after.first_items(earlier.after.size) == earlier.after
 }
 
+// A comma or a comment would become part of the phrase, which would then protect nothing.
+fn phrase_of(words: [Text]) -> Text {
+  phrase = words.join(" ")
+  if phrase.has(',') or phrase.has('=') or phrase.has('#') {
+    fail Invalid.because("put just one name or phrase on a line, with no comma, = or #")
+  }
+
+  phrase
+}
+
 // Reads `OLD = NEW`, or `OLD = NEW | NEW` for two words that were spelled alike. `OLD = ?` is a
 // question that nobody has answered yet.
 fn Rulebook.add_word(edit self, words: [Text]) {
@@ -232,6 +248,10 @@ fn Rulebook.add_word(edit self, words: [Text]) {
 
     parts.join(" ")
   })
+
+  if @protected.size_at(word) == word.size and choices != [word] {
+    fail Invalid.because("\"{word}\" is protected, so it can't have another spelling")
+  }
 
   if not @word_list.add(word, choices) {
     fail Invalid.because("\"{word}\" is already listed with another spelling")

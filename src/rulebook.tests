@@ -90,3 +90,11 @@ test "refuses mistakes in the word list" {
   expect mistake_in(each("word ga", "word ga =", "word ga ka", "word ga = ka |"))
     == "3: expected a line such as: word gaga = ghaga"
 }
+
+test "refuses mistakes in names and borrowed words" {
+  expect mistake_in(each("name Ana, Nina", "borrowed cin # from English", "name Ana = Anna"))
+    .starts_with("3: put just one name")
+  expect mistake_in("word cin = kin\nborrowed cin")
+    == "3: \"cin\" is protected, so it can't have another spelling"
+  expect mistake_in("word cin = kin\nname Cin") == "nothing"
+}

@@ -14,14 +14,18 @@ pub fn read(book: Rulebook, story: Str) -> List<Piece> {
   // The pieces make up the story.
   claim result.flat_map(piece => piece.text.bytes) == story.bytes
 
-  var pieces = List<Piece>(), at = 0
+  var pieces = List<Piece>(), at = 0, protected_end = 0
   while at < story.size {
     invariant 0 <= at <= story.size
     invariant pieces.flat_map(piece => piece.text.bytes) == story.bytes[..at]
 
     token = tokens.first(story[at..])
     text = story[at..at + token.size]
-    fate: Fate = if token.kind is :word { :word(respell.word(book, text)) } else { :kept }
+
+    // Names may overlap, so one is looked for even inside another.
+    protected_end = max(protected_end, at + book.protected.size_at(story[at..]))
+    is_kept = at < protected_end or token.kind is not :word
+    fate: Fate = if is_kept { :kept } else { :word(respell.word(book, text)) }
     pieces.push(Piece { text, fate })
     at += token.size
   }

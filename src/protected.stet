@@ -1,0 +1,50 @@
+// The names and borrowed words that keep their spelling. Each may be several words.
+
+import unicode
+import ./capitals { Capitals }
+import ./tokens
+
+// Phrases are kept in NFC, with one space between their words.
+pub type Protected {
+  names: Set<Text> = Set(),       // with each way of writing their capitals
+  borrowed: Set<Text> = Set(),    // in lower case
+  beginnings: Set<Text> = Set(),  // each phrase up to each of its tokens, in lower case
+}
+
+pub fn Protected.new() -> Protected { Protected {} }
+
+// A name isn't protected in lower case, where it may be a common word.
+pub fn Protected.add_name(edit self, name: Str) {
+  for style in Capitals.all { @names.add(style.put_on(name)) }
+  @add_beginnings(name)
+}
+
+pub fn Protected.add_borrowed(edit self, phrase: Str) {
+  @borrowed.add(capitals.plain(phrase))
+  @add_beginnings(phrase)
+}
+
+fn Protected.add_beginnings(edit self, phrase: Str) {
+  var end = 0
+  while end < phrase.size {
+    end += tokens.first(phrase[end..]).size
+    @beginnings.add(capitals.plain(phrase[..end]))
+  }
+}
+
+// Returns the size of the longest protected phrase that `text` begins with, or 0. Any spaces or
+// line breaks may separate its words.
+pub fn Protected.size_at(self, text: Str) -> Size {
+  var phrase = "", end = 0, longest = 0
+  while end < text.size {
+    token = tokens.first(text[end..])
+    phrase.add(if token.kind is :space { " " } else { text[end..end + token.size] })
+    end += token.size
+
+    plain = capitals.plain(phrase)
+    if not @beginnings.has(plain) { break }
+    if @borrowed.has(plain) or @names.has(unicode.nfc(phrase)) { longest = end }
+  }
+
+  longest
+}
