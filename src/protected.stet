@@ -9,6 +9,8 @@ pub type Protected {
   names: Set<Text> = Set(),       // with each way of writing their capitals
   borrowed: Set<Text> = Set(),    // in lower case
   beginnings: Set<Text> = Set(),  // each phrase up to each of its tokens, in lower case
+  name_words: Set<Text> = Set(),  // each word of each name, apart from initials, in lower case
+  longest_name_word: Size = 0,
 }
 
 pub fn Protected.new() -> Protected { Protected {} }
@@ -17,6 +19,12 @@ pub fn Protected.new() -> Protected { Protected {} }
 pub fn Protected.add_name(edit self, name: Str) {
   for style in Capitals.all { @names.add(style.put_on(name)) }
   @add_beginnings(name)
+
+  for word in name.words() {
+    plain = capitals.plain(word)
+    if plain.char_count() > 1 { @name_words.add(plain) }
+    @longest_name_word = max(@longest_name_word, plain.size)
+  }
 }
 
 pub fn Protected.add_borrowed(edit self, phrase: Str) {
@@ -48,3 +56,18 @@ pub fn Protected.size_at(self, text: Str) -> Size {
 
   longest
 }
+
+// Returns the longest word of a name that these letters begin with.
+pub fn Protected.name_at_start(self, letters: [Text]) -> Text? {
+  var start = "", longest: Text? = none
+  for letter in letters {
+    start.add(letter)
+    if start.size > @longest_name_word { break }
+    if @name_words.has(start) { longest = start }
+  }
+
+  longest
+}
+
+// Returns true if a word in lower case is borrowed, or is a word of a name.
+pub fn Protected.has_stem(self, stem: Str) -> Bool { @borrowed.has(stem) or @name_words.has(stem) }

@@ -13,6 +13,7 @@ pub type Doubt =
   | overlapping_letters(Text)
   | mixed_capitals
   | nothing_left
+  | holds_exception(Text)
   | two_words(Choices)
   | two_sounds(List<Text>)
   | several_prefixes(List<Text>)
@@ -30,20 +31,38 @@ pub fn word(book: Rulebook, written: Str) -> Outcome {
 
 fn unlisted(book: Rulebook, written: Str) -> Outcome {
   style = capitals.of(written) else return :doubtful(:mixed_capitals)
-  match by_rules(book, capitals.plain(written)) {
-    :spelled(spelling) => :spelled(style.put_on(spelling))
-    :doubtful(doubt) => :doubtful(doubt)
-  }
-}
-
-fn by_rules(book: Rulebook, plain: Str) -> Outcome {
-  letters = book.alphabet.cut(plain)
+  letters = book.alphabet.cut(capitals.plain(written))
   if letters.first_where(letter => not book.alphabet.has(letter)) is some(part) {
     is_one_char = part.char_count() == 1
     return :doubtful(if is_one_char { :unknown_letter(part) } else { :overlapping_letters(part) })
   }
 
-  agreed(readings(book, letters).map(reading => rules.apply(book.rules, reading)))
+  all_readings = readings(book, letters)
+  outcome = agreed(all_readings.map(reading => rules.apply(book.rules, reading)))
+  :spelled(spelling) = outcome else return outcome
+
+  // An exception may have an ending or a prefix joined to it, or the likeness may be chance. If
+  // that matters to the spelling, only a speaker can tell.
+  if style is not :lower and book.protected.name_at_start(letters) is some(name) {
+    if not spelling.starts_with(name) { return :doubtful(:holds_exception(name)) }
+  }
+
+  for reading in all_readings {
+    prefix = reading.prefix else continue
+    stem = letters[prefix.size..].join("")
+    if overrules_stem(book, stem, spelling) { return :doubtful(:holds_exception(stem)) }
+  }
+
+  :spelled(style.put_on(spelling))
+}
+
+// Returns true if the stem is protected or listed, and the rules have spelled it another way.
+fn overrules_stem(book: Rulebook, stem: Str, spelling: Str) -> Bool {
+  if book.word_list.find(stem) is some(choices) {
+    return choices.any(choice => not spelling.ends_with(choice))
+  }
+
+  book.protected.has_stem(stem) and not spelling.ends_with(stem)
 }
 
 // Takes the choices for each letter, in each reading of a word.

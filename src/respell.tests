@@ -99,3 +99,23 @@ test "an entry with a capital is for the name, and not for the common word" {
   expect word(book, "gabi") == :spelled("gabi")
   expect word(book, "CARA") == :doubtful(:two_words(["SARA", "KARA"]))
 }
+
+test "the rules don't change a name that has an ending, or part of a name" {
+  book = book_with("rule c -> k\nrule p -> b\nname Cora\nname Cape C Lae")
+  expect word(book, each("Corapa", "CORAPA")) == :doubtful(:holds_exception("cora"))
+  expect word(book, "Cape") == :doubtful(:holds_exception("cape"))
+  expect word(book, "Laepa") == :spelled("Laeba")
+  expect word(book, "corapa") == :spelled("koraba")
+  expect word(book, "Cupa") == :spelled("Kuba")
+}
+
+test "the rules don't change an exception that has a prefix" {
+  lines = "prefixes ca\nrule c -> k\nname Cora\nborrowed coco\nborrowed loli\nword cim = sim"
+  book = book_with(lines)
+  expect word(book, "cacora") == :doubtful(:holds_exception("cora"))
+  expect word(book, "cacoco") == :doubtful(:holds_exception("coco"))
+  expect word(book, "cacim") == :doubtful(:holds_exception("cim"))
+  expect word(book, "caloli") == :spelled("kaloli")
+  expect word(book, "tacoco") == :spelled("takoko")
+  expect word(book_with(lines + "\nword cacoco = kacoco"), "cacoco") == :spelled("kacoco")
+}
