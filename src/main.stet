@@ -3,7 +3,7 @@
 import cli
 import io
 import ./rulebook { Rulebook, Source }
-import ./story
+import ./story { Piece }
 
 // Converts stories from an older spelling to the community's new one.
 type Command =
@@ -49,6 +49,13 @@ fn read_rulebook(options: Options) -> Rulebook {
   rulebook.read(sources) catch e { fail mistake_at(e.file, e.line, e.message) }
 }
 
+fn read_story(book: Rulebook, source: Source) -> List<Piece> {
+  story.read(book, source.text) catch e {
+    line = source.text[..e.at].count("\n") + 1
+    fail mistake_at(source.name, line, "\"{e.mark}\" has no matching \"{e.missing}\"")
+  }
+}
+
 fn print(text: Str) {
   io.with_stdout(add => add(text)) catch e {
     fail Stop { message: "the output is incomplete: {e.reason}" }
@@ -57,7 +64,7 @@ fn print(text: Str) {
 
 fn convert(book: Rulebook, file: cli.File?) -> u8 {
   source = read_source(file)
-  pieces = story.read(book, source.text)
+  pieces = read_story(book, source)
   print(story.write(pieces))
 
   marked = pieces.count(piece => piece.fate is :word(:doubtful(_)))

@@ -51,6 +51,10 @@ test "prints none of the story if an input is wrong" with scenarios {
     expect run_command("convert -r rules legacy")
       == failure("legacy: line 2: this isn't UTF-8. Save the file as plain UTF-8 text")
 
+    write_file("marks", "passage < >")
+    expect run_command("convert -r rules -r marks", input: "ca\n<come\nhere")
+      == failure("the input: line 2: \"<\" has no matching \">\"")
+
     no_rules = run_command("convert story")
     expect no_rules.exit_code == 2 and no_rules.stdout == "" and no_rules.stderr.contains("--rules")
   })

@@ -2,6 +2,7 @@
 
 import unicode
 import ./alphabet { Alphabet, Sound }
+import ./passages { Marks }
 import ./protected { Protected }
 import ./rules { Choices, Item, Prefix, Rule }
 import ./syllables { Onset }
@@ -17,6 +18,7 @@ pub type Rulebook {
   pub readonly prefixes: List<Prefix> = [],
   pub readonly rules: List<Rule> = [],
   pub readonly protected: Protected = Protected.new(),
+  pub readonly passages: List<Marks> = [],
   pub readonly word_list: WordList = WordList.new(),
   classes: Map<Text, Set<Text>> = Map.of_pairs([("V", Set()), ("C", Set())]),
 }
@@ -31,6 +33,7 @@ table Keyword | stage: Int | example: Str {
   rule        | 2          | "rule c -> s / _ Front"
   name        | 2          | "name Port Moresby"
   borrowed    | 2          | "borrowed haus sik"
+  passage     | 2          | "passage <en> </en>"
   word        | 3          | "word gaga = ghaga"
 }
 
@@ -88,6 +91,7 @@ fn Rulebook.add_line(edit self, line: Line) {
     :rule => @add_rule(line.words)
     :name => @protected.add_name(phrase_of(line.words))
     :borrowed => @protected.add_borrowed(phrase_of(line.words))
+    :passage => @add_passage(line.words)
     :word => @add_word(line.words)
   }
 }
@@ -216,6 +220,27 @@ fn hides(earlier: Rule, later: Rule) -> Bool {
   earlier.letter == later.letter
     and later.before.last_items(earlier.before.size) == earlier.before
     and later.after.first_items(earlier.after.size) == earlier.after
+}
+
+fn Rulebook.add_passage(edit self, words: [Text]) {
+  marks = match words {
+    [open] => Marks { open, close: none }
+    [open, close] => Marks { open, close }
+    else => fail Invalid.shape
+  }
+
+  for mark in words {
+    // Marks are looked for between words, so one that could be part of a word would be missed.
+    if tokens.can_be_in_word(mark.char_list()[0]) {
+      fail Invalid.because("\"{mark}\" can't be a mark, as it could be part of a word")
+    }
+  }
+
+  if @passages.any(other => other.open == marks.open and other != marks) {
+    fail Invalid.because("\"{marks.open}\" already begins another kind of passage")
+  }
+
+  @passages.push_unique(marks)
 }
 
 // A comma or a comment would become part of the phrase, which would then protect nothing.

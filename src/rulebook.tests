@@ -98,3 +98,9 @@ test "refuses mistakes in names and borrowed words" {
     == "3: \"cin\" is protected, so it can't have another spelling"
   expect mistake_in("word cin = kin\nname Cin") == "nothing"
 }
+
+test "refuses marks that couldn't be told apart" {
+  expect mistake_in("passage < > >") == "3: expected a line such as: passage <en> </en>"
+  expect mistake_in("passage EN:") == "3: \"EN:\" can't be a mark, as it could be part of a word"
+  expect mistake_in("passage < >\npassage < ]") == "4: \"<\" already begins another kind of passage"
+}

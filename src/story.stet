@@ -1,5 +1,6 @@
 // Converts a story word by word, and leaves all else as it is.
 
+import ./passages
 import ./respell { Outcome }
 import ./rulebook { Rulebook }
 import ./tokens
@@ -12,12 +13,18 @@ pub fn read(book: Rulebook, story: Str) -> List<Piece> {
   from story
 
   // The pieces make up the story.
-  claim result.flat_map(piece => piece.text.bytes) == story.bytes
+  claim if succeeds { result.flat_map(piece => piece.text.bytes) == story.bytes }
 
   var pieces = List<Piece>(), at = 0, protected_end = 0
   while at < story.size {
     invariant 0 <= at <= story.size
     invariant pieces.flat_map(piece => piece.text.bytes) == story.bytes[..at]
+
+    if passages.end_of(book.passages, story, at) is some(end) {
+      pieces.push(Piece { text: story[at..end], fate: :kept })
+      at = end
+      continue
+    }
 
     token = tokens.first(story[at..])
     text = story[at..at + token.size]

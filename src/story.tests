@@ -39,3 +39,28 @@ test "a borrowed word is kept with any capitals, but only as a whole word" {
   expect converted(lines, "coco Coco CoCo cocoa ice cream ice")
     == "coco Coco CoCo kokoa ice cream ike"
 }
+
+test "a passage in another language is kept, with its marks" {
+  lines = "rule c -> k\npassage <en> </en>\npassage « »\npassage * *"
+  expect converted(lines, "ca<en>Come,\nMcCoz «</en>ca") == "ka<en>Come,\nMcCoz «</en>ka"
+  expect converted(lines, "«ca «ca» ca» ca «»") == "«ca «ca» ca» ka «»"
+  expect converted(lines, "*ca* ca *ca*") == "*ca* ka *ca*"
+}
+
+test "one mark may begin with another" {
+  expect converted("rule c -> k\npassage \\tl \\tl*", "\\tl ca\\tl* ca") == "\\tl ca\\tl* ka"
+  expect converted("rule c -> k\npassage *en *", "*en ca* ca") == "*en ca* ka"
+  expect converted("rule c -> k\npassage < >\npassage << >>", "<<c>c>> c") == "<<c>c>> k"
+}
+
+test "a passage with no closing mark runs to the end of the line" {
+  expect converted("rule c -> k\npassage \\en", "ca \\en ca\r\nca \\en ca")
+    == "ka \\en ca\r\nka \\en ca"
+}
+
+test "a story is refused if it doesn't say where a passage begins or ends" {
+  lines = "passage < >"
+  expect converted(lines, "ca <ca") fails passages.Unmatched { at: 3, mark: "<", missing: ">" }
+  expect converted(lines, "ca <ca <ca>") fails passages.Unmatched { at: 3, .. }
+  expect converted(lines, "<ca> ca>") fails passages.Unmatched { at: 7, mark: ">", missing: "<" }
+}

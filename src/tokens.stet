@@ -44,6 +44,8 @@ fn run_size(text: Str) -> Size {
   size
 }
 
+pub fn can_be_in_word(c: Char) -> Bool { is_word_char(c) or is_apostrophe(c) or is_invisible(c) }
+
 fn is_word_char(c: Char) -> Bool {
   unicode.is_letter(c)
     or unicode.category(c) is :nonspacing_mark | :spacing_mark | :enclosing_mark | :decimal_number
