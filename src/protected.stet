@@ -2,6 +2,7 @@
 
 import unicode
 import ./capitals { Capitals }
+import ./signs { Signs }
 import ./tokens
 
 // Phrases are kept in NFC, with one space between their words.
@@ -16,9 +17,9 @@ pub type Protected {
 pub fn Protected.new() -> Protected { Protected {} }
 
 // A name isn't protected in lower case, where it may be a common word.
-pub fn Protected.add_name(edit self, name: Str) {
+pub fn Protected.add_name(edit self, signs: Signs, name: Str) {
   for style in Capitals.all { @names.add(style.put_on(name)) }
-  @add_beginnings(name)
+  @add_beginnings(signs, name)
 
   for word in name.words() {
     plain = capitals.plain(word)
@@ -27,25 +28,25 @@ pub fn Protected.add_name(edit self, name: Str) {
   }
 }
 
-pub fn Protected.add_borrowed(edit self, phrase: Str) {
+pub fn Protected.add_borrowed(edit self, signs: Signs, phrase: Str) {
   @borrowed.add(capitals.plain(phrase))
-  @add_beginnings(phrase)
+  @add_beginnings(signs, phrase)
 }
 
-fn Protected.add_beginnings(edit self, phrase: Str) {
+fn Protected.add_beginnings(edit self, signs: Signs, phrase: Str) {
   var end = 0
   while end < phrase.size {
-    end += tokens.first(phrase[end..]).size
+    end += tokens.first(signs, phrase[end..]).size
     @beginnings.add(capitals.plain(phrase[..end]))
   }
 }
 
 // Returns the size of the longest protected phrase that `text` begins with, or 0. Any spaces or
 // line breaks may separate its words.
-pub fn Protected.size_at(self, text: Str) -> Size {
+pub fn Protected.size_at(self, signs: Signs, text: Str) -> Size {
   var phrase = "", end = 0, longest = 0
   while end < text.size {
-    token = tokens.first(text[end..])
+    token = tokens.first(signs, text[end..])
     phrase.add(if token.kind is :space { " " } else { text[end..end + token.size] })
     end += token.size
 

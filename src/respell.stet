@@ -5,6 +5,7 @@ import ./capitals
 import ./rulebook { Rulebook }
 import ./rules { Choices, Reading }
 import ./syllables
+import ./tokens
 
 pub type Outcome = spelled(Text) | doubtful(Doubt)
 
@@ -14,6 +15,7 @@ pub type Doubt =
   | mixed_capitals
   | nothing_left
   | holds_exception(Text)
+  | sign_at_edge(Text)
   | two_words(Choices)
   | two_sounds(List<Text>)
   | several_prefixes(List<Text>)
@@ -29,7 +31,29 @@ pub fn word(book: Rulebook, written: Str) -> Outcome {
   if outcome == :spelled(unicode.nfc(written)) { :spelled(written) } else { outcome }
 }
 
+// A doubtful sign at the word's edge is read both as a letter and as punctuation, and the two
+// readings have to agree.
 fn unlisted(book: Rulebook, written: Str) -> Outcome {
+  outcome = by_rules(book, written)
+  :spelled(spelling) = outcome else return outcome
+
+  token = tokens.first_widened(book.signs, written)
+  if token.start > 0 {
+    sign = written[..token.start]
+    agrees = word(book, written[token.start..]) is :spelled(rest) and sign + rest == spelling
+    if not agrees { return :doubtful(:sign_at_edge(sign)) }
+  }
+
+  var inner = written
+  if token.end < token.size and inner.next_back() is some(sign) {
+    agrees = word(book, inner) is :spelled(rest) and "{rest}{sign}" == spelling
+    if not agrees { return :doubtful(:sign_at_edge("{sign}")) }
+  }
+
+  outcome
+}
+
+fn by_rules(book: Rulebook, written: Str) -> Outcome {
   style = capitals.of(written) else return :doubtful(:mixed_capitals)
   letters = book.alphabet.cut(capitals.plain(written))
   if letters.first_where(letter => not book.alphabet.has(letter)) is some(part) {

@@ -5,6 +5,7 @@ import ./alphabet { Alphabet, Sound }
 import ./passages { Marks }
 import ./protected { Protected }
 import ./rules { Choices, Item, Prefix, Rule }
+import ./signs { AtEdge, Signs, Use }
 import ./syllables { Onset }
 import ./tokens
 import ./word_list { WordList }
@@ -14,6 +15,7 @@ pub data Mistake { file: Text, line: Int, message: Text }
 
 pub type Rulebook {
   pub readonly alphabet: Alphabet = Alphabet.new(),
+  pub readonly signs: Signs = Signs.new(),
   pub readonly onsets: List<Onset> = [],
   pub readonly prefixes: List<Prefix> = [],
   pub readonly rules: List<Rule> = [],
@@ -30,6 +32,7 @@ table Keyword | stage: Int | example: Str {
   class       | 1          | "class Front = e i"
   onsets      | 1          | "onsets pr tr"
   prefixes    | 1          | "prefixes na ma"
+  edge        | 1          | "edge ' = letter, or edge ' = punctuation"
   rule        | 2          | "rule c -> s / _ Front"
   name        | 2          | "name Port Moresby"
   borrowed    | 2          | "borrowed haus sik"
@@ -88,9 +91,10 @@ fn Rulebook.add_line(edit self, line: Line) {
     :class => @add_class(line.words)
     :onsets => for onset in line.words { @add_onset(onset) }
     :prefixes => for prefix in line.words { @add_prefix(prefix) }
+    :edge => @add_edge(line.words)
     :rule => @add_rule(line.words)
-    :name => @protected.add_name(phrase_of(line.words))
-    :borrowed => @protected.add_borrowed(phrase_of(line.words))
+    :name => @protected.add_name(@signs, phrase_of(line.words))
+    :borrowed => @protected.add_borrowed(@signs, phrase_of(line.words))
     :passage => @add_passage(line.words)
     :word => @add_word(line.words)
   }
@@ -113,8 +117,30 @@ fn Rulebook.add_letter(edit self, letter: Str, sound: Sound) {
   check_spelling(letter)
   if @alphabet.has(letter) { fail Invalid.because("\"{letter}\" is declared twice") }
 
+  match letter.char_list().filter(c => not tokens.is_word_char(c)) {
+    [] => {}
+    [sign] => {
+      (before, some(after)) = letter.cut_text("{sign}") else panic("the letter holds its sign")
+      @signs.add(Use { before, sign, after })
+    }
+    else => fail Invalid.because("\"{letter}\" has more than one punctuation sign")
+  }
+
   @alphabet.add(letter, sound)
   @classes.get_or_insert(if sound is :vowel { "V" } else { "C" }, Set()).add(letter)
+}
+
+fn Rulebook.add_edge(edit self, words: [Text]) {
+  [written, "=", name] = words else fail Invalid.shape
+  [sign] = written.char_list() else fail Invalid.shape
+  some(meaning) = AtEdge.from_name(name) else fail Invalid.shape
+  if not @signs.has(sign) {
+    fail Invalid.because("\"{sign}\" isn't a sign that a letter has")
+  }
+
+  if not @signs.set_edge(sign, meaning) {
+    fail Invalid.because("\"{sign}\" already has another meaning at an edge")
+  }
 }
 
 fn Rulebook.add_class(edit self, words: [Text]) {
@@ -231,7 +257,8 @@ fn Rulebook.add_passage(edit self, words: [Text]) {
 
   for mark in words {
     // Marks are looked for between words, so one that could be part of a word would be missed.
-    if tokens.can_be_in_word(mark.char_list()[0]) {
+    first = mark.char_list()[0]
+    if tokens.can_be_in_word(first) or @signs.has(first) {
       fail Invalid.because("\"{mark}\" can't be a mark, as it could be part of a word")
     }
   }
@@ -259,7 +286,8 @@ fn Rulebook.add_word(edit self, words: [Text]) {
   [word, "=", ..] = words else fail Invalid.shape
   if words[2..] is ["?"] { return }
 
-  if tokens.first(word) != tokens.Token { size: word.size, kind: :word } {
+  token = tokens.first_widened(@signs, word)
+  if token.kind is not :word or token.size < word.size {
     fail Invalid.because("\"{word}\" isn't a single word")
   }
 
@@ -274,7 +302,7 @@ fn Rulebook.add_word(edit self, words: [Text]) {
     parts.join(" ")
   })
 
-  if @protected.size_at(word) == word.size and choices != [word] {
+  if @protected.size_at(@signs, word) == word.size and choices != [word] {
     fail Invalid.because("\"{word}\" is protected, so it can't have another spelling")
   }
 

@@ -104,3 +104,12 @@ test "refuses marks that couldn't be told apart" {
   expect mistake_in("passage EN:") == "3: \"EN:\" can't be a mark, as it could be part of a word"
   expect mistake_in("passage < >\npassage < ]") == "4: \"<\" already begins another kind of passage"
 }
+
+test "refuses mistakes about signs" {
+  expect mistake_in("consonants ''") == "3: \"''\" has more than one punctuation sign"
+  expect mistake_in("edge ' = letter") == "3: \"'\" isn't a sign that a letter has"
+  expect mistake_in("consonants '\nedge ' = quote").starts_with("4: expected a line such as: edge")
+  expect mistake_in("consonants '\nedge ' = letter\nedge ' = punctuation")
+    == "5: \"'\" already has another meaning at an edge"
+  expect mistake_in("vowels a:\npassage :: ::").starts_with("4: \"::\" can't be a mark")
+}

@@ -26,11 +26,11 @@ pub fn read(book: Rulebook, story: Str) -> List<Piece> {
       continue
     }
 
-    token = tokens.first(story[at..])
+    token = tokens.first_widened(book.signs, story[at..])
     text = story[at..at + token.size]
 
     // Names may overlap, so one is looked for even inside another.
-    protected_end = max(protected_end, at + book.protected.size_at(story[at..]))
+    protected_end = max(protected_end, at + protected_size(book, story[at..], token.start))
     is_kept = at < protected_end or token.kind is not :word
     fate: Fate = if is_kept { :kept } else { :word(respell.word(book, text)) }
     pieces.push(Piece { text, fate })
@@ -38,6 +38,15 @@ pub fn read(book: Rulebook, story: Str) -> List<Piece> {
   }
 
   pieces
+}
+
+// A doubtful sign before a name is taken for a quotation mark, unless it's part of the name.
+fn protected_size(book: Rulebook, text: Str, sign_size: Size) -> Size {
+  size = book.protected.size_at(book.signs, text)
+  if size > 0 or sign_size == 0 { return size }
+
+  after_sign = book.protected.size_at(book.signs, text[sign_size..])
+  if after_sign > 0 { sign_size + after_sign } else { 0 }
 }
 
 // Returns the story in the new spelling.

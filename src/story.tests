@@ -64,3 +64,34 @@ test "a story is refused if it doesn't say where a passage begins or ends" {
   expect converted(lines, "ca <ca <ca>") fails passages.Unmatched { at: 3, .. }
   expect converted(lines, "<ca> ca>") fails passages.Unmatched { at: 7, mark: ">", missing: "<" }
 }
+
+test "a sign between letters is a letter, if it makes one there" {
+  expect converted("consonants '\nrule ' -> q", "Ma'a, ' 12'3 '99") == "Maqa, ' 12'3 '99"
+
+  lines = "vowels a: é:\nrule a: -> aa\nrule é: -> ee"
+  expect converted(lines, "MA:M me\u{301}:m mo:mo mo:") == "MAAM meem mo:mo mo:"
+}
+
+test "a sign at a word's edge is marked, if it matters whether it's a letter" {
+  expect converted("consonants '\nrule ' -> q", "'ama ma ama'") == "[?'ama?] ma [?ama'?]"
+  expect converted("consonants '\nrule c -> k", "'Caca' ca'") == "'Kaka' ka'"
+  expect converted("consonants '\nrule c -> k / _ #", "'cac' 'cac") == "[?'cac'?] 'cak"
+  expect converted("consonants '\nrule ' -> q\nword ama' = amaq", "Ama'") == "Amaq"
+}
+
+test "the committee can say what a sign is at a word's edge" {
+  lines = "consonants '\nrule ' -> q\nedge ' = "
+  expect converted(lines + "letter", "'Ama'a' ' '9") == "Qamaqaq ' '9"
+  expect converted(lines + "punctuation", "'Ama'a'") == "'Amaqa'"
+}
+
+test "a name in doubtful quotation marks is kept" {
+  lines = "consonants '\nrule ' -> q\nrule c -> k\nname Cape Coco\nname 'Aca"
+  expect converted(lines, "'Cape Coco' 'Aca' ca") == "'Cape Coco' 'Aca' ka"
+}
+
+test "two different signs may follow each other" {
+  lines = "vowels a:\nconsonants '\nrule a: -> aa\nrule ' -> q\nedge : = letter\n"
+  expect converted(lines, "ma:'a ma:'") == "maaqa [?ma:'?]"
+  expect converted(lines + "edge ' = letter", "ma:' ma:: ma''") == "maaq maa: maq'"
+}

@@ -2,7 +2,7 @@
 fn words_in(text: Str) -> Text {
   var shown = "", rest = text
   while not rest.is_empty() {
-    token = first(rest)
+    token = first(Signs.new(), rest)
     shown.add(if token.kind is :word { "<{rest[..token.size]}>" } else { rest[..token.size] })
     rest = rest[token.size..]
   }
@@ -15,4 +15,4 @@ expect words_in("gaga-gaga—ama") == "<gaga>-<gaga>—<ama>"
 expect words_in("12 K20 3.50 ¹²ama") == "12 <K20> 3.50 ¹²<ama>"
 expect words_in("'ma'a' ma’a ma''a") == "'<ma'a>' <ma’a> <ma>''<a>"
 expect words_in("\u{feff}an\u{ad}ga\u{ad} ") == "\u{feff}<an\u{ad}ga>\u{ad} "
-expect words_in("a\u{f20a}a") == "<a\u{f20a}a>"
+expect words_in("a\u{f20a}a \u{f20a}") == "<a\u{f20a}a> <\u{f20a}>"
