@@ -2,12 +2,14 @@
 
 import cli
 import io
+import ./questions { Sheet }
 import ./rulebook { Rulebook, Source }
 import ./story { Piece }
 
 // Converts stories from an older spelling to the community's new one.
 type Command =
-  | convert(story: cli.File?, Options)  // print a story in the new spelling
+  | convert(story: cli.File?, Options)     // print a story in the new spelling
+  | ask(stories: List<cli.File>, Options)  // list the marked words, for a speaker to fill in
 
 data Options {
   rules: RuleFiles,  // the committee's rules. Repeat it to add more files, such as a word list
@@ -75,9 +77,25 @@ fn convert(book: Rulebook, file: cli.File?) -> u8 {
   exit_marked
 }
 
+fn ask(book: Rulebook, files: [cli.File]) {
+  var sheet = Sheet.new()
+  if files.is_empty() { add_questions(edit sheet, book, none) }
+  for file in files { add_questions(edit sheet, book, file) }
+  print(sheet.text())
+}
+
+fn add_questions(edit sheet: Sheet, book: Rulebook, file: cli.File?) {
+  source = read_source(file)
+  sheet.add_story(book, source, read_story(book, source))
+}
+
 fn run(command: Command) -> u8 {
   match command {
     :convert(file, options) => convert(read_rulebook(options), file)
+    :ask(files, options) => {
+      ask(read_rulebook(options), files)
+      0
+    }
   }
 }
 

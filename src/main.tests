@@ -59,3 +59,17 @@ test "prints none of the story if an input is wrong" with scenarios {
     expect no_rules.exit_code == 2 and no_rules.stdout == "" and no_rules.stderr.contains("--rules")
   })
 }
+
+test "a speaker's answers to ask become a word list" with scenarios {
+  with_tool(() => {
+    write_file("one", "Za ca")
+    write_file("two", "za")
+    asked = run_command("ask -r rules one two")
+    expect asked.exit_code == 0 and asked.stdout.starts_with("# za, 2 times")
+
+    write_file("words", asked.stdout.replace("= ?", "= sa"))
+    expect run_command("convert -r rules -r words one") == CommandResult { stdout: "Sa ka" }
+    expect run_command("ask -r rules -r words", input: "za") == CommandResult {}
+    expect run_command("ask -r rules one lost") == failure("lost: no such file or folder")
+  })
+}

@@ -1,0 +1,80 @@
+import ./helpers { book_with }
+
+fn sheet_for(lines: Str, text: Str) -> Text {
+  book = book_with(lines)
+  var sheet = Sheet.new()
+  sheet.add_story(book, Source { name: "pig", text }, story.read(book, text))
+  sheet.text()
+}
+
+fn entries(sheet: Str) -> List<Str> { sheet.lines().filter(line => line.starts_with("word ")) }
+
+test "asks once about each word, commonest first, with examples" {
+  expect sheet_for("rule g -> g | gh", "za Ga,\r\nga") == """
+    # ga, 2 times: a letter stands for two sounds: (g|gh)a
+    #   pig, line 1: za [?Ga?], ga
+    #   pig, line 2: za Ga, [?ga?]
+    word ga = ?
+
+    # za, 1 time: "z" (U+007A) isn't a declared letter
+    #   pig, line 1: [?za?] Ga, ga
+    word za = ?
+
+    """
+}
+
+test "shows three examples, each with a few whole words" {
+  long = "mamama ".repeat(6)
+  expect sheet_for("", "{long}za {long}").lines()[1]
+    == "#   pig, line 1: … mamama mamama mamama mamama [?za?] mamama mamama mamama mamama …"
+  expect sheet_for("", "za ".repeat(5)).count("pig, line") == 3
+}
+
+test "keeps a word's capitals where they're the cause" {
+  sheet = sheet_for("rule c -> k\nname Cora", "Corapa zaMa")
+  expect sheet.contains("word Corapa = ?") and sheet.contains("word zaMa = ?")
+}
+
+test "doesn't ask for one spelling of a word that's listed with two" {
+  sheet = sheet_for("word ga = ga | gha", "ga")
+  expect sheet.starts_with("# ga, 1 time: it's listed as ga or gha")
+    and not sheet.contains("\nword")
+}
+
+test "an answer about a stem raises a question about its prefixed form" {
+  lines = "consonants '\nrule ' -> 0\nprefixes ca\n"
+  expect entries(sheet_for(lines, "'ca ca'ca")) == ["word 'ca = ?"]
+  expect entries(sheet_for(lines + "word 'ca = ma", "'ca ca'ca")) == ["word ca'ca = ?"]
+}
+
+test "answering the sheet leaves no word marked" (parts: List<Part>) {
+  lines = "consonants ' gw\nrule g -> g | gh\nrule c -> k\nrule ' -> 0\nprefixes ca\nname Ca\n"
+  text = parts.map(part => part.text).join("")
+  sheet = sheet_for(lines, text)
+  expect sheet_for(lines + sheet, text) == sheet
+
+  // An answer can make a word an exception, and so raise questions about words that hold it.
+  var answered = copy lines, asked = sheet
+  while asked != "" {
+    expect entries(asked).all(entry => not answered.contains(entry.replace("?", "ma")))
+    answered.add(asked.replace(" = ?", " = ma"))
+    asked = sheet_for(answered, text)
+    expect asked.count("it may hold") + asked.count("at its edge") == entries(asked).size
+  }
+}
+
+table Part   | text: Str {
+  ga         | "ga"
+  ca         | "ca"
+  name       | "Ca"
+  capitals   | "GA"
+  overlap    | "ngw"
+  accent     | "e\u{301}"
+  dotted     | "İ"
+  digit      | "2"
+  quote      | "'"
+  curly      | "’"
+  invisible  | "\u{ad}"
+  space      | " "
+  line_break | "\n"
+}
