@@ -1,0 +1,3 @@
+# Answers from speakers.
+word gaba = ghaba
+word wagi = wagi

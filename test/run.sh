@@ -1,0 +1,27 @@
+#!/bin/sh
+# Runs the built program on the example, as README.md does.
+set -eu
+cp "$(dirname "$0")"/../example/*.txt .
+cp story.txt original.txt
+
+code=0
+"$PROGRAM" convert -r rules.txt -r words.txt story.txt > new.txt || code=$?
+test "$code" = 1
+diff - new.txt <<'END'
+Cecilia naraba Mount Hagen, ŋai coffee sina.
+“Ghaba maqa wava kaptak!” {Yu go long we?}
+Wagi [?mbogo?], kabra [?mbogo?].
+END
+
+"$PROGRAM" ask -r rules.txt -r words.txt story.txt > sheet.txt
+sed 's/^word mbogo = ?$/word mbogo = mbogho/' sheet.txt > answers.txt
+"$PROGRAM" convert -r rules.txt -r words.txt -r answers.txt < story.txt > new.txt
+grep -qx 'Wagi mbogho, kabra mbogho.' new.txt
+cmp story.txt original.txt
+
+# A full disk isn't taken for success.
+if [ -c /dev/full ]; then
+  code=0
+  echo cina | "$PROGRAM" convert -r rules.txt > /dev/full || code=$?
+  test "$code" = 2
+fi

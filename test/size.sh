@@ -1,0 +1,35 @@
+#!/bin/sh
+# Runs the built program on a shelf's worth of text, and on a few very long pieces.
+set -eu
+cp "$(dirname "$0")"/../example/rules.txt .
+
+# A million words, with a word list of 50,000, and 5,000 names.
+awk 'function stem(n,  s) { s = ""; do { s = s part[n % 8 + 1]; n = int(n / 8) } while (n); return s }
+BEGIN {
+  split("ma ne di lo su ra ke po", part)
+  for (n = 0; n < 50000; n++) print "word go" stem(n), "= gho" stem(n) > "words.txt"
+  for (n = 0; n < 5000; n++) print "name Cora Ci" stem(n) > "words.txt"
+  for (n = 0; n < 200000; n++) {
+    name = "Cora Ci" stem(n % 5000)
+    print "Cang" stem(n) "c go" stem(n % 50000) ",", name, "{come}." > "story.txt"
+    print "Kaŋ" stem(n) "k gho" stem(n % 50000) ",", name, "{come}." > "expected.txt"
+  }
+}'
+start=$(date +%s)
+"$PROGRAM" convert -r rules.txt -r words.txt story.txt > new.txt
+cmp expected.txt new.txt
+"$PROGRAM" ask -r rules.txt story.txt > sheet.txt
+test "$(grep -c '^word go' sheet.txt)" = 50000
+echo "a million words took $(( $(date +%s) - start )) s"
+
+repeat() { awk -v text="$1" 'BEGIN { for (n = 0; n < 200000; n++) printf "%s", text }'; }
+
+# One very long word, number, run of spaces and nest of passages.
+{ repeat canga; echo; repeat 12; repeat ' '; repeat '{c'; repeat '}'; } > long.txt
+{ repeat kaŋa; echo; repeat 12; repeat ' '; repeat '{c'; repeat '}'; } > expected.txt
+"$PROGRAM" convert -r rules.txt long.txt > new.txt
+cmp expected.txt new.txt
+
+# A word with 200,000 doubtful letters is one question.
+repeat ga | "$PROGRAM" ask -r rules.txt > sheet.txt
+test "$(grep -c '^word ' sheet.txt)" = 1
