@@ -21,6 +21,19 @@ pub type Doubt =
   | several_prefixes(List<Text>)
 
 pub fn word(book: Rulebook, written: Str) -> Outcome {
+  // A word is never guessed: it's listed with one spelling, or else the rules leave no choice.
+  claim if result is :spelled(_) {
+    match book.word_list.find(written) {
+      some(choices) => choices.size == 1
+      none => leaves_no_choice(book, written)
+    }
+  }
+
+  // A listed word gets the spelling that a speaker gave, and no rule converts that again.
+  claim if book.word_list.find(written) is some([listed]) {
+    result == :spelled(if listed == unicode.nfc(written) { written } else { listed })
+  }
+
   outcome = match book.word_list.find(written) {
     some([listed]) => Outcome.spelled(listed)
     some(choices) => :doubtful(:two_words(choices))
@@ -34,6 +47,8 @@ pub fn word(book: Rulebook, written: Str) -> Outcome {
 // A doubtful sign at the word's edge is read both as a letter and as punctuation, and the two
 // readings have to agree.
 fn unlisted(book: Rulebook, written: Str) -> Outcome {
+  claim if result is :spelled(_) { leaves_no_choice(book, written) }
+
   outcome = by_rules(book, written)
   :spelled(spelling) = outcome else return outcome
 
@@ -53,7 +68,18 @@ fn unlisted(book: Rulebook, written: Str) -> Outcome {
   outcome
 }
 
+// Every letter is known, and the rules give it one spelling, whichever prefix the word has.
+spec fn leaves_no_choice(book: Rulebook, written: Str) -> Bool {
+  letters = book.alphabet.cut(capitals.plain(written))
+  (every letter in letters { book.alphabet.has(letter) })
+    and every reading in readings(book, letters) {
+      every choices in rules.apply(book.rules, reading) { choices.size == 1 }
+    }
+}
+
 fn by_rules(book: Rulebook, written: Str) -> Outcome {
+  claim if result is :spelled(_) { leaves_no_choice(book, written) }
+
   style = capitals.of(written) else return :doubtful(:mixed_capitals)
   letters = book.alphabet.cut(capitals.plain(written))
   if letters.first_where(letter => not book.alphabet.has(letter)) is some(part) {
@@ -97,6 +123,13 @@ fn agreed(drafts: [List<Choices>]) -> Outcome {
   claim if result is :spelled(spelling) {
     every draft in drafts {
       (every choices in draft { choices.size == 1 }) and shown(draft) == spelling
+    }
+  }
+
+  // And then it is spelled, unless nothing is left of it.
+  claim if result is :doubtful(_) {
+    shown(drafts[0]) == "" or any draft in drafts {
+      (any choices in draft { choices.size > 1 }) or shown(draft) != shown(drafts[0])
     }
   }
 

@@ -66,7 +66,7 @@ pub fn read(sources: [Source]) -> Rulebook {
 fn lines_of(source: Source) -> List<Line> {
   var lines = List<Line>()
   for index, text in source.text.lines() {
-    words = unicode.words(text).map(word => unicode.nfc(word))
+    words = unicode.words(text).map(word => copy word)
     first = words.first() else continue
     if first.starts_with("#") { continue }
 
@@ -83,20 +83,21 @@ fn lines_of(source: Source) -> List<Line> {
 }
 
 fn Rulebook.add_line(edit self, line: Line) {
-  if line.words.is_empty() { fail Invalid.shape }
+  words = line.words.map(word => unicode.nfc(word))
+  if words.is_empty() { fail Invalid.shape }
 
   match line.keyword {
-    :vowels => for letter in line.words { @add_letter(letter, :vowel) }
-    :consonants => for letter in line.words { @add_letter(letter, :consonant) }
-    :class => @add_class(line.words)
-    :onsets => for onset in line.words { @add_onset(onset) }
-    :prefixes => for prefix in line.words { @add_prefix(prefix) }
-    :edge => @add_edge(line.words)
-    :rule => @add_rule(line.words)
-    :name => @protected.add_name(@signs, phrase_of(line.words))
-    :borrowed => @protected.add_borrowed(@signs, phrase_of(line.words))
-    :passage => @add_passage(line.words)
-    :word => @add_word(line.words)
+    :vowels => for letter in words { @add_letter(letter, :vowel) }
+    :consonants => for letter in words { @add_letter(letter, :consonant) }
+    :class => @add_class(words)
+    :onsets => for onset in words { @add_onset(onset) }
+    :prefixes => for prefix in words { @add_prefix(prefix) }
+    :edge => @add_edge(words)
+    :rule => @add_rule(words)
+    :name => @protected.add_name(@signs, phrase_of(words))
+    :borrowed => @protected.add_borrowed(@signs, phrase_of(words))
+    :passage => @add_passage(line.words)  // Marks are matched exactly as they were typed.
+    :word => @add_word(words)
   }
 }
 
@@ -260,6 +261,10 @@ fn Rulebook.add_passage(edit self, words: [Text]) {
     first = mark.char_list()[0]
     if tokens.can_be_in_word(first) or @signs.has(first) {
       fail Invalid.because("\"{mark}\" can't be a mark, as it could be part of a word")
+    }
+
+    if unicode.nfc(mark) != unicode.nfd(mark) {
+      fail Invalid.because("\"{mark}\" can't be a mark, as it can be typed in two ways")
     }
   }
 

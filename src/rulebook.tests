@@ -101,6 +101,7 @@ test "refuses mistakes in names and borrowed words" {
 
 test "refuses marks that couldn't be told apart" {
   expect mistake_in("passage < > >") == "3: expected a line such as: passage <en> </en>"
+  expect mistake_in("passage <é>") == "3: \"<é>\" can't be a mark, as it can be typed in two ways"
   expect mistake_in("passage EN:") == "3: \"EN:\" can't be a mark, as it could be part of a word"
   expect mistake_in("passage < >\npassage < ]") == "4: \"<\" already begins another kind of passage"
 }

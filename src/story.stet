@@ -15,10 +15,20 @@ pub fn read(book: Rulebook, story: Str) -> List<Piece> {
   // The pieces make up the story.
   claim if succeeds { result.flat_map(piece => piece.text.bytes) == story.bytes }
 
+  // What becomes of a word depends on that word alone, as it was typed.
+  claim if succeeds {
+    every piece in result {
+      if piece.fate is :word(outcome) { outcome == respell.word(book, piece.text) }
+    }
+  }
+
   var pieces = List<Piece>(), at = 0, protected_end = 0
   while at < story.size {
     invariant 0 <= at <= story.size
     invariant pieces.flat_map(piece => piece.text.bytes) == story.bytes[..at]
+    invariant every piece in pieces {
+      if piece.fate is :word(outcome) { outcome == respell.word(book, piece.text) }
+    }
 
     if passages.end_of(book.passages, story, at) is some(end) {
       pieces.push(Piece { text: story[at..end], fate: :kept })
@@ -30,7 +40,7 @@ pub fn read(book: Rulebook, story: Str) -> List<Piece> {
     text = story[at..at + token.size]
 
     // Names may overlap, so one is looked for even inside another.
-    protected_end = max(protected_end, at + protected_size(book, story[at..], token.start))
+    protected_end = max(protected_end, at + protected_size(book, story[at..], token))
     is_kept = at < protected_end or token.kind is not :word
     fate: Fate = if is_kept { :kept } else { :word(respell.word(book, text)) }
     pieces.push(Piece { text, fate })
@@ -40,13 +50,18 @@ pub fn read(book: Rulebook, story: Str) -> List<Piece> {
   pieces
 }
 
-// A doubtful sign before a name is taken for a quotation mark, unless it's part of the name.
-fn protected_size(book: Rulebook, text: Str, sign_size: Size) -> Size {
-  size = book.protected.size_at(book.signs, text)
-  if size > 0 or sign_size == 0 { return size }
+// Returns how much of `text`, which begins with this token, is protected. A doubtful sign beside a
+// name is taken for a quotation mark, unless the word list has the word with that sign.
+fn protected_size(book: Rulebook, text: Str, token: tokens.Widened) -> Size {
+  var end = book.protected.size_at(book.signs, text)
+  if end == 0 and token.start > 0 {
+    after_sign = book.protected.size_at(book.signs, text[token.start..])
+    if after_sign > 0 { end = token.start + after_sign }
+  }
 
-  after_sign = book.protected.size_at(book.signs, text[sign_size..])
-  if after_sign > 0 { sign_size + after_sign } else { 0 }
+  takes_sign_for_quote =
+    0 < end <= token.size and book.protected.size_at(book.signs, text[..token.size]) < token.size
+  if takes_sign_for_quote and book.word_list.find(text[..token.size]) is not none { 0 } else { end }
 }
 
 // Returns the story in the new spelling.

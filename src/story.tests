@@ -95,3 +95,13 @@ test "two different signs may follow each other" {
   expect converted(lines, "ma:'a ma:'") == "maaqa [?ma:'?]"
   expect converted(lines + "edge ' = letter", "ma:' ma:: ma''") == "maaq maa: maq'"
 }
+
+test "a listed word isn't taken for a borrowed word in quotation marks" {
+  lines = "consonants '\nborrowed ti\nborrowed ti cup\nword ti' = tiq\nword 'ti = qti"
+  expect converted(lines, "ti' 'ti, 'ti' 'ti cup'") == "tiq qti, 'ti' 'ti cup'"
+}
+
+test "a mark that Unicode would normalize to another is still found" {
+  expect converted("rule c -> k\npassage \u{2329} \u{232a}", "\u{2329}ca\u{232a} ca")
+    == "\u{2329}ca\u{232a} ka"
+}
