@@ -114,3 +114,12 @@ test "refuses mistakes about signs" {
     == "5: \"'\" already has another meaning at an edge"
   expect mistake_in("vowels a:\npassage :: ::").starts_with("4: \"::\" can't be a mark")
 }
+
+const odd_words = "a ng A V ' a: -> / _ | = # . + na+ 0 ? < \u{301} \u{ad} é İ"
+
+test "any line is either read or refused by its number" (keyword: Keyword, picks: List<u8>) {
+  known = odd_words.words().list()
+  line = "{keyword.name} {picks.map(pick => known[Int(pick) % known.size]).join(" ")}"
+  answer = mistake_in(line)
+  expect answer == "nothing" or answer.starts_with("3: ")
+}

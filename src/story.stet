@@ -12,6 +12,9 @@ pub type Fate = kept | word(Outcome)
 pub fn read(book: Rulebook, story: Str) -> List<Piece> {
   from story
 
+  // Only a passage's marks can get a story refused.
+  claim if book.passages.is_empty() { succeeds }
+
   // The pieces make up the story.
   claim if succeeds { result.flat_map(piece => piece.text.bytes) == story.bytes }
 

@@ -1,3 +1,4 @@
+import unicode
 import ./helpers { book_with }
 
 fn converted(lines: Str, story: Str) -> Text { write(read(book_with(lines), story)) }
@@ -104,4 +105,56 @@ test "a listed word isn't taken for a borrowed word in quotation marks" {
 test "a mark that Unicode would normalize to another is still found" {
   expect converted("rule c -> k\npassage \u{2329} \u{232a}", "\u{2329}ca\u{232a} ca")
     == "\u{2329}ca\u{232a} ka"
+}
+
+table Awkward | text: Str {
+  letter      | "ca"
+  capital     | "C"
+  half_pair   | "n"
+  other_half  | "g"
+  quote       | "'"
+  colon       | ":"
+  hyphen      | "-"
+  curly       | "’"
+  accent      | "\u{301}"
+  invisible   | "\u{ad}"
+  digit       | "7"
+  space       | " "
+  line_break  | "\r\n"
+  half_name   | "Cape"
+  passage     | "«c»"
+}
+
+const awkward_rules = """
+  vowels a:
+  consonants ' n-g
+  prefixes ca 'ca
+  rule c -> k
+  rule ' -> q
+  rule a: -> aa
+  rule n-g -> nk
+  rule g -> g | gh
+  name Cape Coco
+  passage « »
+
+  """
+
+test "a name and a passage come through exactly, whatever is around them" (
+  before: List<Awkward>,
+  after: List<Awkward>,
+) {
+  lines = awkward_rules + "edge ' = {each("letter", "punctuation", "doubtful")}"
+  kept = each(" Cape\nCoco ", "«ca' ga»")
+  (start, end) = (before.map(part => part.text).join(""), after.map(part => part.text).join(""))
+  expect converted(lines, start + kept + end).contains(kept)
+}
+
+fn without_letters(text: Str) -> List<Char> {
+  text.char_list().filter(c => not (unicode.is_letter(c) or c is '\u{301}' | '[' | '?' | ']'))
+}
+
+test "whatever isn't part of a letter comes through, in order" (parts: List<Awkward>) {
+  text = parts.map(part => part.text).join("")
+  lines = "rule c -> ts\nrule ng -> ŋ\nrule a -> 0\nrule g -> g | gh\npassage « »"
+  expect without_letters(converted(lines, text)) == without_letters(text)
 }
