@@ -1,5 +1,20 @@
 # Notes
 
+## Open questions for the committee
+
+SPEC.md gives no file formats, so those in README.md were chosen here. So were these answers.
+
+- **Does every word that begins like a prefix have that prefix?** It's taken to, if a letter follows.
+  A word that only looks prefixed needs a `word` entry.
+- **Can prefixes stack?** A word has one. List a stack, such as `nama`, as a prefix of its own. If
+  several prefixes fit and give different spellings, the word is marked.
+- **Does a listed word decide its prefixed forms?** No, since the likeness may be chance. Each form
+  that's in doubt is marked until it has its own entry.
+- **Are there suffixes?** SPEC.md names only prefixes. So a borrowed or listed word with an ending
+  is a different word, which the rules convert unless it's listed too. Names are guarded, as below.
+- **Is a name that's also a common word the name?** With a capital, yes, even at the start of a
+  sentence. A capital alone doesn't protect a word that isn't listed as a name.
+
 ## Rules that must always hold
 
 1. Two letters that the committee declared as one sound are never split.
@@ -8,3 +23,28 @@
 4. Protected names and passages in other languages come through exactly.
 5. Punctuation, numbers, spaces and line endings come through exactly, and no word is lost.
 6. Our original stories are never changed.
+
+## Other rules that a user would notice
+
+- A word is a run of letters, accents and digits. A hyphen separates words, unless it's a declared
+  letter. An apostrophe or an invisible character inside a word doesn't.
+- An unlisted word is marked if it has an undeclared letter or digit (`K20`), declared letters that
+  overlap (`ng` and `gw` in `ngw`, unless `ngw` is declared too) or mixed capitals (`McKay`), or if
+  the rules would leave nothing of it.
+- A word with a capital is marked if it begins with a word of a protected name, and the rules would
+  change that part. So is a prefix with a name, a borrowed word or a listed word after it, if the
+  rules would spell that part another way. So an answer to `ask` can raise a new question.
+- A word with a doubtful sign at its edge is read with the sign as a letter and as punctuation, and
+  is marked if the two differ. A `word` entry that has the sign settles it everywhere.
+- A doubtful sign beside a name or a borrowed word is a quotation mark, unless the word list has the
+  word with that sign.
+- Any spaces or line breaks may separate the words of a name or a borrowed phrase.
+- An accent is the same whether it's typed as one character or two. A word that changes comes out in
+  the composed form (NFC), and one that doesn't is left as it was typed.
+- A word of one capital letter counts as capitalized, so `Ŋ` may become `Ng` and not `NG`.
+- Passages nest. A story with an unmatched opening or closing mark is refused. Marks are matched
+  exactly, and can't have an accent or begin with something that could be part of a word.
+- Rules are tried in the order of their files and lines. A rule that repeats all of an earlier one's
+  surroundings for the same letter is refused, as it could never be used.
+- A word can't be listed twice with different spellings, or be both protected and respelled.
+- `ask` shows up to three places for each word.
