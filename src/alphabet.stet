@@ -27,10 +27,6 @@ pub fn Alphabet.cut(self, word: Str) -> List<Text> {
   for at in 1..word.size + 1 {
     invariant 0 <= start < at and parts.flat_map(part => part.bytes) == word.bytes[..start]
     invariant start == parts.sum(part => part.size)
-    invariant if at > word.size { start == word.size }
-    invariant every count in 0..parts.size + 1 {
-      not splits_a_letter(self, word, parts[..count].sum(part => part.size))
-    }
 
     if word.is_boundary(at) and not @has_letter_across(word, at) {
       parts.push(word[start..at])

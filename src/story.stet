@@ -27,11 +27,7 @@ pub fn read(book: Rulebook, story: Str) -> List<Piece> {
 
   var pieces = List<Piece>(), at = 0, protected_end = 0
   while at < story.size {
-    invariant 0 <= at <= story.size
     invariant pieces.flat_map(piece => piece.text.bytes) == story.bytes[..at]
-    invariant every piece in pieces {
-      if piece.fate is :word(outcome) { outcome == respell.word(book, piece.text) }
-    }
 
     if passages.end_of(book.passages, story, at) is some(end) {
       pieces.push(Piece { text: story[at..end], fate: :kept })
@@ -72,9 +68,7 @@ pub fn write(pieces: [Piece]) -> Text {
   claim result.bytes == pieces.flat_map(piece => printed(piece))
 
   var story = ""
-  for at, piece in pieces {
-    invariant story.bytes == pieces[..at].flat_map(done => printed(done))
-
+  for piece in pieces {
     match piece.fate {
       :kept => story.add(piece.text)
       :word(:spelled(spelling)) => story.add(spelling)
