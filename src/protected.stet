@@ -21,9 +21,15 @@ pub fn Protected.add_name(edit self, signs: Signs, name: Str) {
   for style in Capitals.all { @names.add(style.put_on(name)) }
   @add_beginnings(signs, name)
 
-  for word in name.words() {
-    plain = capitals.plain(word)
-    if plain.char_count() > 1 { @name_words.add(plain) }
+  // A name is cut into words as a story is, so a hyphen or a full stop ends one.
+  var at = 0
+  while at < name.size {
+    token = tokens.first_widened(signs, name[at..])
+    plain = capitals.plain(name[at..at + token.size])
+    at += token.size
+    if token.kind is not :word or plain.char_count() == 1 { continue }
+
+    @name_words.add(plain)
     @longest_name_word = max(@longest_name_word, plain.size)
   }
 }

@@ -30,6 +30,13 @@ test "a name of several words is kept across a line break, and however its accen
   expect converted(lines, story + " ca") == story + " ka"
 }
 
+test "a name with a hyphen or a full stop isn't changed when it has an ending or a prefix" {
+  lines = "prefixes na\nrule c -> k\nrule s -> h\nname Ana-Cora\nname St. Luc\nname C.Coco"
+  expect converted(lines, "Ana-Cora Ana-Corapa nacora") == "Ana-Cora Ana-[?Corapa?] [?nacora?]"
+  expect converted(lines, "St. Luc St. Lucpa") == "St. Luc [?St?]. [?Lucpa?]"
+  expect converted(lines, "C.Coco Cocopa Cupa") == "C.Coco [?Cocopa?] Kupa"
+}
+
 test "names that overlap are both kept" {
   lines = "rule c -> k\nname Cape Coco\nname Coco Clinic\nname Cape"
   expect converted(lines, "Cape Coco Clinic ca") == "Cape Coco Clinic ka"
