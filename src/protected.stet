@@ -64,16 +64,14 @@ pub fn Protected.size_at(self, signs: Signs, text: Str) -> Size {
   longest
 }
 
-// Returns the longest word of a name that these letters begin with.
-pub fn Protected.name_at_start(self, letters: [Text]) -> Text? {
-  var start = "", longest: Text? = none
-  for letter in letters {
-    start.add(letter)
-    if start.size > @longest_name_word { break }
-    if @name_words.has(start) { longest = start }
+// Returns the longest word of a name that a word in lower case begins with. It may end inside a
+// pair of letters, since an ending can make one with the name's last letter.
+pub fn Protected.name_at_start(self, word: Str) -> Text? {
+  for size in reverse 1..min(word.size, @longest_name_word) + 1 {
+    if word.slice(0, size) is some(start) and @name_words.has(start) { return start }
   }
 
-  longest
+  none
 }
 
 // Returns true if a word in lower case is borrowed, or is a word of a name.

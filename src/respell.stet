@@ -81,7 +81,8 @@ fn by_rules(book: Rulebook, written: Str) -> Outcome {
   claim if result is :spelled(_) { leaves_no_choice(book, written) }
 
   style = capitals.of(written) else return :doubtful(:mixed_capitals)
-  letters = book.alphabet.cut(capitals.plain(written))
+  plain = capitals.plain(written)
+  letters = book.alphabet.cut(plain)
   if letters.first_where(letter => not book.alphabet.has(letter)) is some(part) {
     is_one_char = part.char_count() == 1
     return :doubtful(if is_one_char { :unknown_letter(part) } else { :overlapping_letters(part) })
@@ -93,7 +94,7 @@ fn by_rules(book: Rulebook, written: Str) -> Outcome {
 
   // An exception may have an ending or a prefix joined to it, or the likeness may be chance. If
   // that matters to the spelling, only a speaker can tell.
-  if style is not :lower and book.protected.name_at_start(letters) is some(name) {
+  if style is not :lower and book.protected.name_at_start(plain) is some(name) {
     if not spelling.starts_with(name) { return :doubtful(:holds_exception(name)) }
   }
 

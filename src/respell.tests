@@ -109,6 +109,13 @@ test "the rules don't change a name that has an ending, or part of a name" {
   expect word(book, "Cupa") == :spelled("Kuba")
 }
 
+test "the rules don't change a name whose last letter makes a pair with its ending" {
+  book = book_with("vowels ai\nrule c -> k\nrule ng -> ŋ\nname Cora\nname Lin\nname Mala")
+  expect word(book, "Corai") == :doubtful(:holds_exception("cora"))
+  expect word(book, "Linga") == :doubtful(:holds_exception("lin"))
+  expect word(book, "Malaica") == :spelled("Malaika")
+}
+
 test "the rules don't change an exception that has a prefix" {
   lines = "prefixes ca\nrule c -> k\nname Cora\nborrowed coco\nborrowed loli\nword cim = sim"
   book = book_with(lines)
