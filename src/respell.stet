@@ -109,11 +109,9 @@ fn by_rules(book: Rulebook, written: Str) -> Outcome {
 
 // Returns true if the stem is protected or listed, and the rules have spelled it another way.
 fn overrules_stem(book: Rulebook, stem: Str, spelling: Str) -> Bool {
-  if book.word_list.find(stem) is some(choices) {
-    return choices.any(choice => not spelling.ends_with(choice))
-  }
-
-  book.protected.has_stem(stem) and not spelling.ends_with(stem)
+  if book.protected.has_stem(stem) and not spelling.ends_with(stem) { return true }
+  book.word_list.find(stem) is some(choices)
+    and choices.any(choice => not spelling.ends_with(choice))
 }
 
 // Takes the choices for each letter, in each reading of a word.

@@ -126,3 +126,9 @@ test "the rules don't change an exception that has a prefix" {
   expect word(book, "tacoco") == :spelled("takoko")
   expect word(book_with(lines + "\nword cacoco = kacoco"), "cacoco") == :spelled("kacoco")
 }
+
+test "after a prefix, a stem that is both a name and a listed word isn't guessed" {
+  book = book_with("prefixes na\nrule c -> k\nname Cin\nword cin = kin\nname Lin\nword lin = rin")
+  expect word(book, "nacin") == :doubtful(:holds_exception("cin"))
+  expect word(book, "nalin") == :doubtful(:holds_exception("lin"))
+}
