@@ -53,9 +53,9 @@ pub fn read(book: Rulebook, story: Str) -> List<Piece> {
 // name is taken for a quotation mark, unless the word list has the word with that sign.
 fn protected_size(book: Rulebook, text: Str, token: tokens.Widened) -> Size {
   var end = book.protected.size_at(book.signs, text)
-  if end == 0 and token.start > 0 {
+  if token.start > 0 {
     after_sign = book.protected.size_at(book.signs, text[token.start..])
-    if after_sign > 0 { end = token.start + after_sign }
+    if after_sign > 0 { end = max(end, token.start + after_sign) }
   }
 
   takes_sign_for_quote =

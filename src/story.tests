@@ -98,6 +98,11 @@ test "a name in doubtful quotation marks is kept" {
   expect converted(lines, "'Cape Coco' 'Aca' ca") == "'Cape Coco' 'Aca' ka"
 }
 
+test "a phrase after a quotation mark is kept, even if a shorter one begins with that sign" {
+  lines = "consonants '\nrule c -> k\nborrowed 'ti\nborrowed ti cup"
+  expect converted(lines, "'ti cup' 'ti ca") == "'ti cup' 'ti ka"
+}
+
 test "two different signs may follow each other" {
   lines = "vowels a:\nconsonants '\nrule a: -> aa\nrule ' -> q\nedge : = letter\n"
   expect converted(lines, "ma:'a ma:'") == "maaqa [?ma:'?]"
