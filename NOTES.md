@@ -42,8 +42,9 @@ SPEC.md gives no file formats, so those in README.md were chosen here. So were t
 - An accent is the same whether it's typed as one character or two. A word that changes comes out in
   the composed form (NFC), and one that doesn't is left as it was typed.
 - A word of one capital letter counts as capitalized, so `Ŋ` may become `Ng` and not `NG`.
-- Passages nest. A story with an unmatched opening or closing mark is refused. Marks are matched
-  exactly, and can't have an accent or begin with something that could be part of a word.
+- Passages nest if they have the same closing mark, and inside one, any other mark is just text. A
+  story with an unmatched opening or closing mark is refused. Marks are matched exactly, and can't
+  have an accent or begin with something that could be part of a word.
 - Rules are tried in the order of their files and lines. A rule that repeats all of an earlier one's
   surroundings for the same letter is refused, as it could never be used.
 - A word can't be listed twice with different spellings, or be both protected and respelled.

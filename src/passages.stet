@@ -23,7 +23,7 @@ pub fn end_of(all_marks: [Marks], story: Str, start: Size) -> Size? {
 
   marks = try opened
   close = marks.close else return start + (rest.find_in(line_endings) else rest.size)
-  size = size_to_close(rest, marks.open, close)
+  size = size_to_close(all_marks, rest, marks.open.size, close)
     else fail Unmatched { at: start, mark: marks.open, missing: close }
   start + size
 }
@@ -31,16 +31,16 @@ pub fn end_of(all_marks: [Marks], story: Str, start: Size) -> Size? {
 const line_endings = ascii_set("\r\n")
 
 // Passages nest, so that a forgotten closing mark isn't hidden by the next passage's.
-fn size_to_close(text: [u8], open: Str, close: Str) -> Size? {
-  var at = open.size, depth = 1
+fn size_to_close(all_marks: [Marks], text: [u8], inside: Size, close: Str) -> Size? {
+  var at = inside, depth = 1
   while at < text.size {
-    opens = text[at..].starts_with(open)
-    if text[at..].starts_with(close) and not (opens and open.size > close.size) {
+    open_size = opening_size(all_marks, text[at..], close)
+    if text[at..].starts_with(close) and close.size >= open_size {
       at += close.size
       depth -= 1
       if depth == 0 { return at }
-    } else if opens {
-      at += open.size
+    } else if open_size > 0 {
+      at += open_size
       depth += 1
     } else {
       at += 1
@@ -48,4 +48,16 @@ fn size_to_close(text: [u8], open: Str, close: Str) -> Size? {
   }
 
   none
+}
+
+// Returns the size of the longest opening mark that `text` begins with and `close` would end, or 0.
+fn opening_size(all_marks: [Marks], text: [u8], close: Str) -> Size {
+  var longest = 0
+  for marks in all_marks {
+    if text.starts_with(marks.open) and marks.close is some(partner) and partner == close {
+      longest = max(longest, marks.open.size)
+    }
+  }
+
+  longest
 }

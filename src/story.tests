@@ -73,6 +73,16 @@ test "a story is refused if it doesn't say where a passage begins or ends" {
   expect converted(lines, "<ca> ca>") fails passages.Unmatched { at: 7, mark: ">", missing: "<" }
 }
 
+test "passages of two kinds nest if they have the same closing mark" {
+  lines = "rule c -> k\npassage <en >\npassage <tp >"
+  expect converted(lines, "<en ca <tp ca> ca> ca") == "<en ca <tp ca> ca> ka"
+  expect converted(lines, "<en come. Ca <tp cam>") fails passages.Unmatched {
+    at: 0,
+    mark: "<en",
+    ..,
+  }
+}
+
 test "a sign between letters is a letter, if it makes one there" {
   expect converted("consonants '\nrule ' -> q", "Ma'a, ' 12'3 '99") == "Maqa, ' 12'3 '99"
 
