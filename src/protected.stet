@@ -7,10 +7,10 @@ import ./tokens
 
 // Phrases are kept in NFC, with one space between their words.
 pub type Protected {
-  names: Set<Text> = Set(),       // with each way of writing their capitals
-  borrowed: Set<Text> = Set(),    // in lower case
-  beginnings: Set<Text> = Set(),  // each phrase up to each of its tokens, in lower case
-  name_words: Set<Text> = Set(),  // each word of each name, apart from initials, in lower case
+  names: Set<Text> = Set(),           // with each way of writing their capitals
+  borrowed: Set<Text> = Set(),        // in lower case
+  beginnings: Set<List<u8>> = Set(),  // all that those two begin with, so a search can stop early
+  name_words: Set<Text> = Set(),      // each word of each name, apart from initials, in lower case
   longest_name_word: Size = 0,
 }
 
@@ -18,8 +18,11 @@ pub fn Protected.new() -> Protected { Protected {} }
 
 // A name isn't protected in lower case, where it may be a common word.
 pub fn Protected.add_name(edit self, signs: Signs, name: Str) {
-  for style in Capitals.all { @names.add(style.put_on(name)) }
-  @add_beginnings(signs, name)
+  for style in Capitals.all {
+    written = style.put_on(name)
+    add_beginnings(edit @beginnings, written)
+    @names.add(written)
+  }
 
   // A name is cut into words as a story is, so a hyphen or a full stop ends one.
   var at = 0
@@ -34,31 +37,29 @@ pub fn Protected.add_name(edit self, signs: Signs, name: Str) {
   }
 }
 
-pub fn Protected.add_borrowed(edit self, signs: Signs, phrase: Str) {
-  @borrowed.add(capitals.plain(phrase))
-  @add_beginnings(signs, phrase)
+pub fn Protected.add_borrowed(edit self, phrase: Str) {
+  plain = capitals.plain(phrase)
+  add_beginnings(edit @beginnings, plain)
+  @borrowed.add(plain)
 }
 
-fn Protected.add_beginnings(edit self, signs: Signs, phrase: Str) {
-  var end = 0
-  while end < phrase.size {
-    end += tokens.first(signs, phrase[end..]).size
-    @beginnings.add(capitals.plain(phrase[..end]))
-  }
+fn add_beginnings(edit beginnings: Set<List<u8>>, phrase: [u8]) {
+  for size in 0..phrase.size + 1 { beginnings.add(phrase[..size]) }
 }
 
 // Returns the size of the longest protected phrase that `text` begins with, or 0. Any spaces or
 // line breaks may separate its words.
 pub fn Protected.size_at(self, signs: Signs, text: Str) -> Size {
-  var phrase = "", end = 0, longest = 0
+  var written = "", plain = "", end = 0, longest = 0
   while end < text.size {
     token = tokens.first(signs, text[end..])
-    phrase.add(if token.kind is :space { " " } else { text[end..end + token.size] })
+    part = if token.kind is :space { " " } else { text[end..end + token.size] }
+    written.add(unicode.nfc(part))
+    plain.add(capitals.plain(part))
     end += token.size
 
-    plain = capitals.plain(phrase)
-    if not @beginnings.has(plain) { break }
-    if @borrowed.has(plain) or @names.has(unicode.nfc(phrase)) { longest = end }
+    if not @beginnings.has(written.bytes) and not @beginnings.has(plain.bytes) { break }
+    if @names.has(written) or @borrowed.has(plain) { longest = end }
   }
 
   longest

@@ -95,7 +95,7 @@ fn Rulebook.add_line(edit self, line: Line) {
     :edge => @add_edge(words)
     :rule => @add_rule(words)
     :name => @protected.add_name(@signs, phrase_of(words))
-    :borrowed => @protected.add_borrowed(@signs, phrase_of(words))
+    :borrowed => @protected.add_borrowed(phrase_of(words))
     :passage => @add_passage(line.words)  // Marks are matched exactly as they were typed.
     :word => @add_word(words)
   }

@@ -37,6 +37,11 @@ test "a name with a hyphen or a full stop isn't changed when it has an ending or
   expect converted(lines, "C.Coco Cocopa Cupa") == "C.Coco [?Cocopa?] Kupa"
 }
 
+test "a name is kept even if its capitals don't turn back into its small letters" {
+  story = "Cıra CIRA İca I\u{307}ca"
+  expect converted("rule c -> k\nname Cıra\nname İca", story + " ca") == story + " ka"
+}
+
 test "names that overlap are both kept" {
   lines = "rule c -> k\nname Cape Coco\nname Coco Clinic\nname Cape"
   expect converted(lines, "Cape Coco Clinic ca") == "Cape Coco Clinic ka"
