@@ -3,14 +3,14 @@
 import ./rulebook { Source }
 import ./story
 
-const vowels: List<Text> = ["a", "i", "á"]
-const consonants: List<Text> = ["n", "g", "ng", "t", "r"]
-const names: List<Text> = ["Xing Ta", "Rita", "Ana-Gat", "Tr. Rán", "N. Tan", "ti Ragi"]
-const borrowed: List<Text> = ["tin", "gin tar", "ráta"]
+const vowels: List<Text> = ["a", "i", "á", "a:"]
+const consonants: List<Text> = ["n", "g", "ng", "t", "r", "ng'", "'r", "’", "n-g"]
+const names: List<Text> = ["Xing Ta", "Rita", "Ana-Gat", "Tr. Rán", "N. Tan", "ti Ragi", "Ra’it"]
+const borrowed: List<Text> = ["tin", "gin tar", "ráta", "’gin"]
 
 // The words of those names, in lower case and without the initial.
 const name_words: List<Text> = [
-  "xing", "ta", "rita", "ana", "gat", "tr", "rán", "tan", "ti", "ragi",
+  "xing", "ta", "rita", "ana", "gat", "tr", "rán", "tan", "ti", "ragi", "ra’it",
 ]
 
 const entries: List<(Text, Text)> = [
@@ -20,26 +20,50 @@ const entries: List<(Text, Text)> = [
   ("gat", "kat"),
   ("Nir", "Nil"),
   ("rir", "rir | lil"),
+  ("tin’", "tinq"),
+  ("’ráta", "qrata"),
 ]
 
-fn declarations() -> Text {
+// What each sign is at the edge of a word. The hyphen of n-g can't be there.
+type AtEdge = doubtful | letter | punctuation
+data Edges { straight: AtEdge = :doubtful, curly: AtEdge = :doubtful, colon: AtEdge = :doubtful }
+
+fn Edges.of(self, sign: Char) -> AtEdge {
+  if sign == '\'' { @straight } else if sign == '’' { @curly } else { @colon }
+}
+
+fn declarations(edges: Edges) -> Text {
   var text = "vowels {vowels.join(" ")}\nconsonants {consonants.join(" ")}\n"
   text.add("onsets tr\nprefixes a an\npassage < >\n")
   for name in names { text.add("name {name}\n") }
   for phrase in borrowed { text.add("borrowed {phrase}\n") }
-  for (word, spellings) in entries { text.add("word {word} = {spellings}\n") }
+  for sign in "'’:".chars {
+    if edges.of(sign) is not :doubtful { text.add("edge {sign} = {edges.of(sign).name}\n") }
+  }
+
+  for (word, spellings) in entries {
+    // With punctuation at its edge, an entry would be refused.
+    if word.contains("’") and edges.curly is :punctuation { continue }
+    text.add("word {word} = {spellings}\n")
+  }
+
   text
 }
 
-table Letter | text: Str {
-  a          | "a"
-  i          | "i"
-  n          | "n"
-  g          | "g"
-  ng         | "ng"
-  t          | "t"
-  r          | "r"
-  accented   | "á"
+table Letter   | text: Str {
+  a            | "a"
+  i            | "i"
+  n            | "n"
+  g            | "g"
+  ng           | "ng"
+  t            | "t"
+  r            | "r"
+  accented     | "á"
+  long         | "a:"
+  sign_last    | "ng'"
+  sign_first   | "'r"
+  sign_alone   | "’"
+  sign_between | "n-g"
 }
 
 table Output | written: Str | spelling: Str? {
@@ -197,30 +221,118 @@ fn by_rules(rules: [ModelRule], word: Str) -> Text? {
   if word == upper(plain) { upper(spelling) } else { none }
 }
 
-// Returns none for a word that has to be marked.
-fn model_word(rules: [ModelRule], word: Str) -> Text? {
-  match listed_spellings(word) {
-    [] => by_rules(rules, word)
-    [spelling] => spelling
-    else => none
+// Returns none for a word that has to be marked. The word has `before` doubtful signs at its start,
+// and `after` at its end.
+fn model_word(rules: [ModelRule], word: Str, before: Int, after: Int) -> Text? {
+  listed = listed_spellings(word)
+  if listed.size > 0 {
+    return if listed.size == 1 { listed[0] } else { none }
   }
+
+  spelling = try by_rules(rules, word)
+  if before > 0 {
+    sign = word.first_chars(1)
+    if sign + (try model_word(rules, word[sign.size..], 0, after)) != spelling { return none }
+  }
+
+  if after > 0 {
+    rest = word.first_chars(word.char_count() - 1)
+    if (try model_word(rules, rest, before, after - 1)) + word[rest.size..] != spelling {
+      return none
+    }
+  }
+
+  spelling
 }
 
-type Kind = word | space | other
+type Kind = word | sign_before | sign_after | space | passage | other
 data Unit { text: Text, kind: Kind }
 
 fn is_letter(c: Char) -> Bool { c is 'a'..='z' | 'A'..='Z' | 'á' | 'Á' }
 fn is_word_char(c: Char) -> Bool { is_letter(c) or c is '0'..='9' | '\u{301}' }
+const soft_hyphen = '\u{ad}'
 
-// Cuts a story into words, runs of spaces, and all else. A passage is one unit.
-fn units_of(text: Str) -> List<Unit> {
-  var units = List<Unit>(), depth = 0
-  for c in text.chars {
-    kind: Kind = if is_word_char(c) { :word } else if c.is_space() { :space } else { :other }
-    goes_on = depth > 0 or (kind is not :other and units.last()?.kind == kind)
-    if not goes_on { units.push(Unit { text: "", kind }) }
-    units[units.size - 1].text.push_char(c)
-    if c == '<' { depth += 1 } else if c == '>' { depth -= 1 }
+fn joined(chars: [Char]) -> Text { chars.map(c => "{c}").join("") }
+
+// Returns true if the character at `at` is the sign of a declared letter.
+fn makes_letter(chars: [Char], at: Int) -> Bool {
+  (before, after) =
+    (lower(joined(chars[..at].last_items(2))), lower(joined(chars[at + 1..].first_items(1))))
+  match chars[at] {
+    '’' => true
+    ':' => before.ends_with("a")
+    '\'' => before == "ng" or after == "r"
+    '-' => before.ends_with("n") and after == "g"
+    else => false
+  }
+}
+
+// Returns true if a word goes on over all that lies between two of its characters.
+fn is_bridge(chars: [Char], start: Int, end: Int) -> Bool {
+  for at in start..end {
+    if chars[at] == soft_hyphen { continue }
+    if chars[start..at].has(chars[at]) { return false }
+    if chars[at] != '\'' and not makes_letter(chars, at) { return false }
+  }
+
+  true
+}
+
+// Says what each character is part of, leaving aside the signs at a word's edge.
+fn inner_kinds(chars: [Char]) -> List<Kind> {
+  var kinds = List<Kind>(), depth = 0, word_end: Int? = none
+  for at, c in chars {
+    if c == '<' { depth += 1 }
+    kinds.push(if depth > 0 { :passage } else if c.is_space() { :space } else { :other })
+    if c == '>' { depth -= 1 }
+    if depth > 0 or not is_word_char(c) { continue }
+
+    start = if word_end is some(end) and is_bridge(chars, end, at) { end } else { at }
+    for inside in start..=at { kinds[inside] = :word }
+    word_end = at + 1
+  }
+
+  kinds
+}
+
+// A word takes one sign before it, and any that differ after it. A number takes none.
+fn kinds_of(edges: Edges, chars: [Char]) -> List<Kind> {
+  inner = inner_kinds(chars)
+  var kinds = copy inner, end = 0
+  for run in inner.chunks_by(kind => kind) {
+    start = end
+    end += run.size
+    if run[0] is not :word or not chars[start..end].any(is_letter) { continue }
+
+    if start > 0 and makes_letter(chars, start - 1) {
+      kinds[start - 1] = match edges.of(chars[start - 1]) {
+        :letter => :word
+        :doubtful => :sign_before
+        :punctuation => :other
+      }
+    }
+
+    for at in end..chars.size {
+      is_repeated = chars[end..at].has(chars[at])
+      if is_repeated or not makes_letter(chars, at) or edges.of(chars[at]) is :punctuation { break }
+      kinds[at] = if edges.of(chars[at]) is :letter { kinds[at - 1] } else { :sign_after }
+    }
+  }
+
+  kinds
+}
+
+// Cuts a story into words, runs of spaces, passages and single characters.
+fn units_of(edges: Edges, text: Str) -> List<Unit> {
+  chars = text.char_list()
+  (inner, kinds) = (inner_kinds(chars), kinds_of(edges, chars))
+  var units = List<Unit>()
+  for at, kind in kinds {
+    // Two words touch where one ends with a sign and the next begins with one.
+    is_first_sign = inner[at] is :other and inner.get(at + 1) is some(:word)
+    goes_on = kind is :word | :space | :passage and units.last()?.kind == kind
+    if not goes_on or is_first_sign { units.push(Unit { text: "", kind }) }
+    units[units.size - 1].text.push_char(chars[at])
   }
 
   units
@@ -229,34 +341,46 @@ fn units_of(text: Str) -> List<Unit> {
 const names_as_written = Set.of(names.flat_map(name => [name, capitalized(name), upper(name)]))
 const most_units_in_a_phrase = 4
 
-// Says for each unit whether it's part of a name or a borrowed phrase.
-fn protected_units(units: [Unit]) -> List<Bool> {
-  var is_protected = List.filled(units.size, false)
+// Returns the first and last unit of each name and borrowed phrase.
+fn phrases_in(units: [Unit]) -> List<(Int, Int)> {
+  var found = List<(Int, Int)>()
   for first in 0..units.size {
     var phrase = ""
     for last in first..min(first + most_units_in_a_phrase, units.size) {
       phrase.add(if units[last].kind is :space { " " } else { composed(units[last].text) })
-      if names_as_written.has(phrase) or borrowed.has(lower(phrase)) {
-        for at in first..=last { is_protected[at] = true }
-      }
+      if names_as_written.has(phrase) or borrowed.has(lower(phrase)) { found.push((first, last)) }
     }
   }
 
-  is_protected
+  found
 }
 
-fn model_story(rules: [ModelRule], text: Str) -> Text {
-  units = units_of(text)
-  is_protected = protected_units(units)
+fn model_story(rules: [ModelRule], edges: Edges, text: Str) -> Text {
+  units = units_of(edges, text)
+  phrases = phrases_in(units)
   var converted = ""
   for at, unit in units {
-    if is_protected[at] or unit.kind is not :word or not unit.text.char_list().any(is_letter) {
+    if unit.kind is :sign_before | :sign_after { continue }
+    if unit.kind is not :word or not unit.text.char_list().any(is_letter) {
       converted.add(unit.text)
-    } else if model_word(rules, composed(unit.text)) is some(spelling) {
-      converted.add(if spelling == composed(unit.text) { unit.text } else { spelling })
-    } else {
-      converted.add("[?{unit.text}?]")
+      continue
     }
+
+    var start = at, end = at
+    if at > 0 and units[at - 1].kind is :sign_before { start -= 1 }
+    while units.get(end + 1)?.kind is some(:sign_after) { end += 1 }
+    typed = units[start..end + 1].map(each => each.text).join("")
+
+    is_protected = phrases.any(((first, last)) => {
+      is_quoted = start <= first and last <= end and (first, last) != (start, end)
+      first <= at <= last and not (is_quoted and listed_spellings(composed(typed)).size > 0)
+    })
+
+    converted.add(match model_word(rules, composed(typed), at - start, end - at) {
+      _ if is_protected => typed
+      some(spelling) => if spelling == composed(typed) { typed } else { spelling }
+      none => "[?{typed}?]"
+    })
   }
 
   converted
@@ -273,8 +397,8 @@ table Between | text: Str {
 type Word = List<Letter> where 1 <= it.size <= 7
 
 // The program refuses a rule that can never be used. The model keeps it, to show that it isn't.
-fn accepted_lines(rules: [ModelRule]) -> Text {
-  var text = declarations()
+fn accepted_lines(rules: [ModelRule], edges: Edges) -> Text {
+  var text = declarations(edges)
   for rule in rules {
     _ = rulebook.read([Source { name: "rules", text: text + rule.line() }]) catch e {
       expect e.message.ends_with("so this one is never used")
@@ -287,10 +411,10 @@ fn accepted_lines(rules: [ModelRule]) -> Text {
   text
 }
 
-fn expect_as_model(rules: [ModelRule], stories: [Text]) {
-  book = rulebook.read([Source { name: "rules", text: accepted_lines(rules) }])
+fn expect_as_model(rules: [ModelRule], stories: [Text], edges: Edges = Edges {}) {
+  book = rulebook.read([Source { name: "rules", text: accepted_lines(rules, edges) }])
   for text in stories {
-    expect (text, story.write(story.read(book, text))) == (text, model_story(rules, text))
+    expect (text, story.write(story.read(book, text))) == (text, model_story(rules, edges, text))
   }
 }
 
@@ -320,10 +444,11 @@ test "each kind of surrounding works on every word of up to four letters" {
 
 // Scraps are joined with nothing between them, so they make endings, prefixes and halves of names.
 const scraps: List<Text> =
-  names + borrowed + entries.map(((word, _)) => word) + halves + short_scraps + separators
+  names + borrowed + entries.map(((word, _)) => word) + halves + short_scraps + signs + separators
 
 const halves: List<Text> = ["Xing", "Ta", "Gat", "Tr.", "Ra\u{301}n", "Tan", "gin", "tar"]
 const short_scraps: List<Text> = ["a", "an", "g", "i", "n", "r", "a\u{301}", "ta\u{301}", "x", "7"]
+const signs: List<Text> = ["'", "’", ":", "ng'", "\u{ad}"]
 const separators: List<Text> = [" ", "\r\n ", "-", ".", "<ngata, <Gi> ta>"]
 
 type Capitals = as_listed | small | first | all
@@ -347,13 +472,22 @@ const fixed_rules: List<ModelRule> = [
   ModelRule { letter: :a, output: :new, before: [:word_edge], after: [:consonant, :any_prefix] },
 ]
 
-test "a story of names, endings, capitals and accents is converted as the model says" (
+const sign_rules: List<ModelRule> = [
+  ModelRule { letter: :sign_alone, output: :new, before: [:consonant], after: [] },
+  ModelRule { letter: :sign_last, output: :new, before: [], after: [] },
+  ModelRule { letter: :sign_first, output: :new, before: [], after: [] },
+  ModelRule { letter: :sign_between, output: :new, before: [], after: [] },
+  ModelRule { letter: :long, output: :new, before: [], after: [] },
+]
+
+test "a story of names, endings, signs and accents is converted as the model says" (
   rules: List<ModelRule>,
+  edges: Edges,
   picks: List<(u8, Capitals)>,
 ) {
   text = picks.map(((pick, style)) => style.put_on(scraps[Int(pick) % scraps.size])).join("")
-  expect_as_model(rules, [text])
-  expect_as_model(rules + fixed_rules, [text])
+  expect_as_model(rules, [text], edges)
+  expect_as_model(rules + fixed_rules + sign_rules, [text], edges)
 }
 
 test "any two scraps, together or apart, are converted as the model says" {
@@ -368,4 +502,27 @@ test "any two scraps, together or apart, are converted as the model says" {
   expect_as_model(fixed_rules, scraps.flat_map(left => {
     scraps.map(right => first.put_on(left) + between + second.put_on(right))
   }))
+}
+
+test "any scrap with signs around it is converted as the model says" {
+  meaning = each(AtEdge.all)
+  edges = Edges { straight: meaning, curly: meaning, colon: each(meaning, AtEdge.doubtful) }
+  around: List<Text> = ["", "’", "'", ":", ":’", "’’"]
+  stories = scraps.flat_map(scrap => {
+    around.flat_map(before => around.map(after => before + scrap + after))
+  })
+
+  expect_as_model(fixed_rules + sign_rules, stories, edges)
+}
+
+test "every short run of signs and of the letters that take them is cut as the model says" {
+  parts: List<Text> = ["a", "A\u{301}", "n", "G", "ng", "r", "7", "'", "’", ":", "-", "\u{ad}"]
+  var stories: List<Text> = [""]
+  for _ in 0..4 {
+    stories = stories.flat_map(start => parts.map(part => start + part))
+  }
+
+  meaning = each(AtEdge.all)
+  edges = Edges { straight: meaning, curly: meaning, colon: meaning }
+  expect_as_model(fixed_rules + sign_rules, stories, edges)
 }

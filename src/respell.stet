@@ -55,13 +55,14 @@ fn unlisted(book: Rulebook, written: Str) -> Outcome {
   token = tokens.first_widened(book.signs, written)
   if token.start > 0 {
     sign = written[..token.start]
-    agrees = word(book, written[token.start..]) is :spelled(rest) and sign + rest == spelling
+    agrees =
+      word(book, written[token.start..]) is :spelled(rest) and unicode.nfc(sign + rest) == spelling
     if not agrees { return :doubtful(:sign_at_edge(sign)) }
   }
 
   var inner = written
   if token.end < token.size and inner.next_back() is some(sign) {
-    agrees = word(book, inner) is :spelled(rest) and "{rest}{sign}" == spelling
+    agrees = word(book, inner) is :spelled(rest) and unicode.nfc("{rest}{sign}") == spelling
     if not agrees { return :doubtful(:sign_at_edge("{sign}")) }
   }
 

@@ -102,6 +102,11 @@ test "a sign at a word's edge is marked, if it matters whether it's a letter" {
   expect converted("consonants '\nrule ' -> q\nword ama' = amaq", "Ama'") == "Amaq"
 }
 
+test "a sign at a word's edge means the same however the word's accents were typed" {
+  story = each("'mé mé'", "'me\u{301} me\u{301}'")
+  expect converted("consonants '", story) == story
+}
+
 test "the committee can say what a sign is at a word's edge" {
   lines = "consonants '\nrule ' -> q\nedge ' = "
   expect converted(lines + "letter", "'Ama'a' ' '9") == "Qamaqaq ' '9"
