@@ -34,6 +34,12 @@ pub fn word(book: Rulebook, written: Str) -> Outcome {
     result == :spelled(if listed == unicode.nfc(written) { written } else { listed })
   }
 
+  // Any other gets its letters replaced once, or stays as it was typed if that changes nothing.
+  claim if book.word_list.find(written) is none and result is :spelled(spelling) {
+    is_replaced_once(book, written, spelling)
+      or (spelling == written and is_replaced_once(book, written, unicode.nfc(written)))
+  }
+
   outcome = match book.word_list.find(written) {
     some([listed]) => Outcome.spelled(listed)
     some(choices) => :doubtful(:two_words(choices))
@@ -48,6 +54,7 @@ pub fn word(book: Rulebook, written: Str) -> Outcome {
 // readings have to agree.
 fn unlisted(book: Rulebook, written: Str) -> Outcome {
   claim if result is :spelled(_) { leaves_no_choice(book, written) }
+  claim if result is :spelled(spelling) { is_replaced_once(book, written, spelling) }
 
   outcome = by_rules(book, written)
   :spelled(spelling) = outcome else return outcome
@@ -78,8 +85,17 @@ spec fn leaves_no_choice(book: Rulebook, written: Str) -> Bool {
     }
 }
 
+// The spelling is the replacements of the old letters, joined and given the word's capitals.
+spec fn is_replaced_once(book: Rulebook, written: Str, spelling: Str) -> Bool {
+  letters = book.alphabet.cut(capitals.plain(written))
+  capitals.of(written) is some(style) and every reading in readings(book, letters) {
+    spelling == style.put_on(shown(rules.apply(book.rules, reading)))
+  }
+}
+
 fn by_rules(book: Rulebook, written: Str) -> Outcome {
   claim if result is :spelled(_) { leaves_no_choice(book, written) }
+  claim if result is :spelled(spelling) { is_replaced_once(book, written, spelling) }
 
   style = capitals.of(written) else return :doubtful(:mixed_capitals)
   plain = capitals.plain(written)
@@ -147,6 +163,10 @@ fn agreed(drafts: [List<Choices>]) -> Outcome {
 
 // Joins the new letters, and shows any choices as in "a(g|gh)a".
 fn shown(draft: [Choices]) -> Text {
+  claim if every choices in draft { choices.size == 1 } {
+    result.bytes == draft.flat_map(choices => choices[0].bytes)
+  }
+
   var text = ""
   for choices in draft {
     if choices is [only] { text.add(only) } else { text.add("({choices.join("|")})") }
@@ -158,9 +178,29 @@ fn shown(draft: [Choices]) -> Text {
 // Returns a reading for each prefix that the word may have, or else one with no prefix. Prefixes
 // are compared letter by letter, so "an" isn't a prefix of "anga" if "ng" is one sound.
 fn readings(book: Rulebook, letters: List<Text>) -> List<Reading> {
+  claim result.size > 0 and every reading in result { reading.letters == letters }
+
+  // No prefix that fits is left out, and no other is supposed.
+  claim every prefix in book.prefixes {
+    if has_prefix(letters, prefix) {
+      any reading in result { reading.prefix == prefix }
+    }
+  }
+
+  claim every reading in result {
+    match reading.prefix {
+      some(prefix) => book.prefixes.has(prefix) and has_prefix(letters, prefix)
+      none => not book.prefixes.any(prefix => has_prefix(letters, prefix))
+    }
+  }
+
   is_syllable_edge = syllables.edges(book.alphabet, book.onsets, letters)
   prefixed = book.prefixes
     .filter(prefix => prefix.size < letters.size and letters[..prefix.size] == prefix)
     .map(prefix => Reading { letters, is_syllable_edge, prefix })
   if prefixed.is_empty() { [Reading { letters, is_syllable_edge }] } else { prefixed }
+}
+
+spec fn has_prefix(letters: [Text], prefix: [Text]) -> Bool {
+  prefix.is_prefix_of(letters) and prefix.size < letters.size
 }
