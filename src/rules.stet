@@ -42,20 +42,48 @@ pub fn apply(rules: [Rule], reading: Reading) -> List<Choices> {
 fn Rule.fits(self, reading: Reading, at: Size) -> Bool {
   require at < reading.letters.size
 
+  // Each item is counted off from the letter, on its own side.
+  claim result
+    == (reading.letters[at] == @letter
+      and (every i, item in @before { is_at(reading, item, at - width(@before[i..])) })
+      and every i, item in @after { is_at(reading, item, at + 1 + width(@after[..i])) })
+
   reading.letters[at] == @letter
     and reading.has_items_at(at - width(@before), @before)
     and reading.has_items_at(at + 1, @after)
 }
 
+// The item is the edge at this gap, or has the letter just after it.
+spec fn is_at(reading: Reading, item: Item, gap: Int) -> Bool {
+  0 <= gap <= reading.letters.size and match item {
+    :one_of(letters) => gap < reading.letters.size and letters.has(reading.letters[gap])
+    :word_edge => gap == 0 or gap == reading.letters.size
+    :syllable_edge => reading.is_syllable_edge[gap]
+    :prefix_edge(none) => reading.prefix is some(prefix) and prefix.size == gap
+    :prefix_edge(some(named)) => reading.prefix == named and named.size == gap
+  }
+}
+
 // The number of letters that the items take up.
-fn width(items: [Item]) -> Size { items.count(item => item is :one_of(_)) }
+fn width(items: [Item]) -> Size {
+  claim result == items.count(item => item is not :word_edge | :syllable_edge | :prefix_edge(_))
+
+  items.count(item => item is :one_of(_))
+}
 
 // Returns true if the items follow each other from the gap `start`.
 fn Reading.has_items_at(self, start: Int, items: [Item]) -> Bool {
+  require start <= @letters.size
+  claim result
+    == (start >= 0 and every i, item in items { is_at(self, item, start + width(items[..i])) })
+
   if start < 0 { return false }
 
   var at = start
-  for item in items {
+  for done, item in items {
+    invariant at == start + width(items[..done]) and at <= @letters.size
+    invariant every i in 0..done { is_at(self, items[i], start + width(items[..i])) }
+
     match item {
       :one_of(letters) => {
         if not (@letters.get(at) is some(letter) and letters.has(letter)) { return false }
