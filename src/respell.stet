@@ -40,6 +40,14 @@ pub fn word(book: Rulebook, written: Str) -> Outcome {
       or (spelling == written and is_replaced_once(book, written, unicode.nfc(written)))
   }
 
+  // A word isn't marked without cause.
+  claim if result is :doubtful(doubt) {
+    match book.word_list.find(written) {
+      some(choices) => choices.size > 1
+      none => has_cause(book, written, doubt)
+    }
+  }
+
   outcome = match book.word_list.find(written) {
     some([listed]) => Outcome.spelled(listed)
     some(choices) => :doubtful(:two_words(choices))
@@ -55,6 +63,7 @@ pub fn word(book: Rulebook, written: Str) -> Outcome {
 fn unlisted(book: Rulebook, written: Str) -> Outcome {
   claim if result is :spelled(_) { leaves_no_choice(book, written) }
   claim if result is :spelled(spelling) { is_replaced_once(book, written, spelling) }
+  claim if result is :doubtful(doubt) { has_cause(book, written, doubt) }
 
   outcome = by_rules(book, written)
   :spelled(spelling) = outcome else return outcome
@@ -93,9 +102,29 @@ spec fn is_replaced_once(book: Rulebook, written: Str, spelling: Str) -> Bool {
   }
 }
 
+// What an unlisted word has to have, to be marked for each reason.
+spec fn has_cause(book: Rulebook, written: Str, doubt: Doubt) -> Bool {
+  letters = book.alphabet.cut(capitals.plain(written))
+  match doubt {
+    :unknown_letter(part) | :overlapping_letters(part) =>
+      letters.has(part) and not book.alphabet.has(part)
+    :mixed_capitals => capitals.of(written) is none
+    :nothing_left => any reading in readings(book, letters) {
+      shown(rules.apply(book.rules, reading)) == ""
+    }
+    :holds_exception(part) => book.protected.has_stem(part) or book.word_list.find(part) is not none
+    :sign_at_edge(_) =>
+      written != "" and tokens.first_widened(book.signs, written).has_doubtful_edge()
+    :two_words(_) => false
+    :two_sounds(_) => not leaves_no_choice(book, written)
+    :several_prefixes(_) => readings(book, letters).size > 1
+  }
+}
+
 fn by_rules(book: Rulebook, written: Str) -> Outcome {
   claim if result is :spelled(_) { leaves_no_choice(book, written) }
   claim if result is :spelled(spelling) { is_replaced_once(book, written, spelling) }
+  claim if result is :doubtful(doubt) { has_cause(book, written, doubt) }
 
   style = capitals.of(written) else return :doubtful(:mixed_capitals)
   plain = capitals.plain(written)
