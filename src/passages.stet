@@ -1,7 +1,8 @@
 // Passages in other languages, which a story sets off with marks that the committee declares.
 
 // Without a closing mark, a passage runs to the end of its line.
-pub data Marks { open: Text, close: Text? }
+pub data Marks { open: Mark, close: Mark? }
+pub type Mark = Text where it.size > 0
 
 // A passage whose extent is unknown. `at` is the offset of the mark that has no partner.
 pub data Unmatched { at: Size, mark: Text, missing: Text }
@@ -9,6 +10,22 @@ pub data Unmatched { at: Size, mark: Text, missing: Text }
 // Returns the end of the passage that begins at `start`, or none if there's none.
 pub fn end_of(all_marks: [Marks], story: Str, start: Size) -> Size? {
   require start <= story.size
+
+  // An opening mark is never passed over, and nothing else begins a passage.
+  claim if succeeds { (result is not none) == opens_at(all_marks, story, start) }
+  claim if succeeds and result is some(end) { is_passage(all_marks, story, start, end) }
+
+  // A closing mark that ends nothing is never taken for punctuation.
+  claim if closes_at(all_marks, story, start) and not opens_at(all_marks, story, start) { fails }
+
+  // Only such a mark is refused, or a passage that never ends.
+  claim if fails {
+    closes_at(all_marks, story, start) or any marks in all_marks {
+      appears_at(story, marks.open, start)
+        and marks.close is some(close)
+        and nest_end(all_marks, story, close, start + marks.open.size, 1) is none
+    }
+  }
 
   rest = story.bytes[start..]
   opened = all_marks.filter(marks => rest.starts_with(marks.open)).max_by(marks => marks.open.size)
@@ -23,19 +40,73 @@ pub fn end_of(all_marks: [Marks], story: Str, start: Size) -> Size? {
 
   marks = try opened
   close = marks.close else return start + (rest.find_in(line_endings) else rest.size)
-  size = size_to_close(all_marks, rest, marks.open.size, close)
+  find_close(all_marks, story, start + marks.open.size, close)
     else fail Unmatched { at: start, mark: marks.open, missing: close }
-  start + size
+}
+
+pub spec fn opens_at(all_marks: [Marks], story: [u8], at: Int) -> Bool {
+  any marks in all_marks { appears_at(story, marks.open, at) }
+}
+
+pub spec fn closes_at(all_marks: [Marks], story: [u8], at: Int) -> Bool {
+  any marks in all_marks { marks.close is some(close) and appears_at(story, close, at) }
+}
+
+// A passage runs from the longest opening mark at `start` to its own closing mark, or else to the
+// end of the line.
+pub spec fn is_passage(all_marks: [Marks], story: [u8], start: Int, end: Int) -> Bool {
+  0 <= start <= end <= story.size and any marks in all_marks {
+    appears_at(story, marks.open, start)
+      and (every other in all_marks {
+        if appears_at(story, other.open, start) { other.open.size <= marks.open.size }
+      })
+      and match marks.close {
+        some(close) => nest_end(all_marks, story, close, start + marks.open.size, 1) == end
+        none => (end == story.size or story[end] is '\r' | '\n')
+          and every at in start..end { story[at] is not '\r' | '\n' }
+      }
+  }
+}
+
+// Where the last of `depth` passages that are open at `at` is closed.
+spec fn nest_end(all_marks: [Marks], story: [u8], close: Mark, at: Int, depth: Int) -> Int? {
+  decreases story.size - at
+  claim if result is some(end) {
+    at + close.size <= end and appears_at(story, close, end - close.size)
+  }
+
+  if not 0 <= at < story.size { return none }
+
+  open_size = longest_opening(all_marks, story, close, at)
+  if appears_at(story, close, at) and open_size <= close.size {
+    if depth == 1 { return at + close.size }
+    return nest_end(all_marks, story, close, at + close.size, depth - 1)
+  }
+
+  nest_end(all_marks, story, close, at + max(open_size, 1), depth + min(open_size, 1))
+}
+
+spec fn longest_opening(all_marks: [Marks], story: [u8], close: Mark, at: Int) -> Int {
+  claim result >= 0
+
+  last = all_marks.last() else return 0
+  size = if last.close == close and appears_at(story, last.open, at) { last.open.size } else { 0 }
+  max(size, longest_opening(all_marks[..all_marks.size - 1], story, close, at))
 }
 
 const line_endings = ascii_set("\r\n")
 
 // Passages nest, so that a forgotten closing mark isn't hidden by the next passage's.
-fn size_to_close(all_marks: [Marks], text: [u8], inside: Size, close: Str) -> Size? {
+fn find_close(all_marks: [Marks], story: [u8], inside: Size, close: Mark) -> Size? {
+  claim result == nest_end(all_marks, story, close, inside, 1)
+
   var at = inside, depth = 1
-  while at < text.size {
-    open_size = opening_size(all_marks, text[at..], close)
-    if text[at..].starts_with(close) and close.size >= open_size {
+  while at < story.size {
+    invariant nest_end(all_marks, story, close, at, depth)
+      == nest_end(all_marks, story, close, inside, 1)
+
+    open_size = opening_size(all_marks, story, close, at)
+    if story[at..].starts_with(close) and close.size >= open_size {
       at += close.size
       depth -= 1
       if depth == 0 { return at }
@@ -50,11 +121,16 @@ fn size_to_close(all_marks: [Marks], text: [u8], inside: Size, close: Str) -> Si
   none
 }
 
-// Returns the size of the longest opening mark that `text` begins with and `close` would end, or 0.
-fn opening_size(all_marks: [Marks], text: [u8], close: Str) -> Size {
+// Returns the size of the longest opening mark at `at` that `close` would end, or 0.
+fn opening_size(all_marks: [Marks], story: [u8], close: Mark, at: Size) -> Size {
+  require at <= story.size
+  claim result == longest_opening(all_marks, story, close, at)
+
   var longest = 0
-  for marks in all_marks {
-    if text.starts_with(marks.open) and marks.close is some(partner) and partner == close {
+  for done, marks in all_marks {
+    invariant longest == longest_opening(all_marks[..done], story, close, at)
+
+    if story[at..].starts_with(marks.open) and marks.close == close {
       longest = max(longest, marks.open.size)
     }
   }
