@@ -9,6 +9,7 @@ import ./signs { AtEdge, Signs, Use }
 import ./syllables { Onset }
 import ./tokens
 import ./word_list { WordList }
+import ./chars
 
 pub data Source { name: Text, text: Text }
 pub data Mistake { file: Text, line: Int, message: Text }
@@ -118,7 +119,7 @@ fn Rulebook.add_letter(edit self, letter: Str, sound: Sound) {
   check_spelling(letter)
   if @alphabet.has(letter) { fail Invalid.because("\"{letter}\" is declared twice") }
 
-  match letter.char_list().filter(c => not tokens.is_word_char(c)) {
+  match letter.char_list().filter(c => not chars.is_word_char(c)) {
     [] => {}
     [sign] => {
       (before, some(after)) = letter.cut_text("{sign}") else panic("the letter holds its sign")
@@ -259,7 +260,7 @@ fn Rulebook.add_passage(edit self, words: [Text]) {
   for mark in words {
     // Marks are looked for between words, so one that could be part of a word would be missed.
     first = mark.char_list()[0]
-    if tokens.can_be_in_word(first) or @signs.has(first) {
+    if chars.can_be_in_word(first) or @signs.has(first) {
       fail Invalid.because("\"{mark}\" can't be a mark, as it could be part of a word")
     }
 
@@ -301,7 +302,7 @@ fn Rulebook.add_word(edit self, words: [Text]) {
     if parts.is_empty() { fail Invalid.shape }
     for part in parts {
       if is_lower { check_spelling(part) } else { check_unreserved(part) }
-      if not tokens.has_letter(part) { fail Invalid.because("\"{part}\" isn't a word") }
+      if not chars.has_letter(part) { fail Invalid.because("\"{part}\" isn't a word") }
     }
 
     parts.join(" ")

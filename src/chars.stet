@@ -1,0 +1,33 @@
+// The kinds of character that a word is made of.
+
+import unicode
+
+// Returns none unless a character begins at this offset.
+pub fn char_at(text: Str, at: Int) -> Char? {
+  var rest = try text.slice(at, text.size)
+  rest.next_char()
+}
+
+pub fn has_letter(text: Str) -> Bool {
+  for c in text.chars {
+    if is_letter(c) { return true }
+  }
+
+  false
+}
+
+pub fn can_be_in_word(c: Char) -> Bool { is_word_char(c) or is_apostrophe(c) or is_invisible(c) }
+
+// Digits count so that "K20" is one word with an unknown letter, and its K isn't converted.
+pub fn is_word_char(c: Char) -> Bool {
+  is_letter(c)
+    or unicode.category(c) is :nonspacing_mark | :spacing_mark | :enclosing_mark | :decimal_number
+}
+
+// Older fonts kept their special letters among the private-use characters.
+pub fn is_letter(c: Char) -> Bool { unicode.is_letter(c) or unicode.category(c) is :private_use }
+
+// These two don't end a word if it goes on after them. Otherwise its halves would be converted as
+// two words, and a soft hyphen could split a pair of letters.
+pub fn is_apostrophe(c: Char) -> Bool { c is '\'' | '’' | '‘' | '`' | '´' }
+pub fn is_invisible(c: Char) -> Bool { unicode.category(c) is :format }
