@@ -4,8 +4,22 @@ import unicode
 
 // Returns none unless a character begins at this offset.
 pub fn char_at(text: Str, at: Int) -> Char? {
+  claim (result is not none) == (at < text.size and text.is_boundary(at))
+  claim if result is some(c) {
+    text.is_boundary(at + c.utf8_size())
+      and every inside in at + 1..at + c.utf8_size() { not text.is_boundary(inside) }
+  }
+
   var rest = try text.slice(at, text.size)
   rest.next_char()
+}
+
+pub spec fn has_letter_before(text: Str, end: Int) -> Bool {
+  any at in 0..end { char_at(text, at) is some(c) and is_letter(c) }
+}
+
+pub spec fn is_word_char_at(text: Str, at: Int) -> Bool {
+  0 <= at < text.size and char_at(text, at) is some(c) and is_word_char(c)
 }
 
 pub fn has_letter(text: Str) -> Bool {

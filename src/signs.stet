@@ -2,14 +2,18 @@
 // of a long "a:".
 
 import ./capitals
+import ./chars
 
 // What a sign is at the start or end of a word, where ' may just as well be a quotation mark.
 pub type AtEdge = letter | punctuation | doubtful
 
 // A declared letter, cut at its sign.
-pub data Use { before: Text, sign: Char, after: Text }
+pub data Use { before: Text, sign: Char, after: Text } where is_punctuation(sign)
+
+fn is_punctuation(c: Char) -> Bool { not chars.is_word_char(c) and not c.is_space() }
 
 pub type Signs { uses_of: Map<Char, List<Use>> = Map(), edges: Map<Char, AtEdge> = Map() }
+  claim every sign, _ in @uses_of { is_punctuation(sign) }
 
 pub fn Signs.new() -> Signs { Signs {} }
 

@@ -10,6 +10,7 @@ pub data Token { size: Size, kind: Kind }
 // character. A word takes a sign at its edge only if the sign is always a letter there.
 pub fn first(signs: Signs, text: Str) -> Token {
   require not text.is_empty()
+  claim result.size > 0 and text.is_boundary(result.size)
 
   token = first_widened(signs, text)
   if token.start > 0 { return Token { size: token.start, kind: :other } }
@@ -23,6 +24,20 @@ pub spec fn Widened.has_doubtful_edge(self) -> Bool { @start > 0 or @end < @size
 
 pub fn first_widened(signs: Signs, text: Str) -> Widened {
   require not text.is_empty()
+  claim 0 <= result.start < result.end <= result.size
+  claim text.is_boundary(result.start)
+    and text.is_boundary(result.end)
+    and text.is_boundary(result.size)
+
+  // Every letter is in a word, and every word has one.
+  claim (result.kind is :word) == chars.has_letter_before(text, result.size)
+
+  // A token holds no punctuation but what can be part of a word, unless that's all that it is.
+  claim every at in 0..result.size {
+    if char_at(text, at) is some(c) {
+      can_join(signs, c) or (result.kind is not :word and (at == 0 or c.is_space()))
+    }
+  }
 
   c = char_at(text, 0) else panic("text that isn't empty begins with a character")
   if c.is_space() { return with_no_edges(spaces_size(text), :space) }
@@ -44,11 +59,26 @@ pub fn first_widened(signs: Signs, text: Str) -> Widened {
   }
 }
 
+pub spec fn can_join(signs: Signs, c: Char) -> Bool { chars.can_be_in_word(c) or signs.has(c) }
+
 fn with_no_edges(size: Size, kind: Kind) -> Widened { Widened { size, kind, start: 0, end: size } }
 
 fn spaces_size(text: Str) -> Size {
+  claim text.is_boundary(result) and not (char_at(text, result) is some(c) and c.is_space())
+  claim every at in 0..result {
+    if char_at(text, at) is some(c) { c.is_space() }
+  }
+
   var size = 0
-  while char_at(text, size) is some(c) and c.is_space() { size += c.utf8_size() }
+  while char_at(text, size) is some(c) and c.is_space() {
+    invariant text.is_boundary(size)
+    invariant every at in 0..size {
+      if char_at(text, at) is some(earlier) { earlier.is_space() }
+    }
+
+    size += c.utf8_size()
+  }
+
   size
 }
 
@@ -65,9 +95,35 @@ fn begins_word(signs: Signs, sign: Char, rest: Str) -> Bool {
 data Run { end: Size, with_letter_signs: Size, with_doubtful_signs: Size, has_letter: Bool }
 
 fn run_from(signs: Signs, text: Str, start: Size) -> Run {
+  require chars.char_at(text, start) is some(first) and is_word_char(first)
+  claim start < result.end <= result.with_letter_signs <= result.with_doubtful_signs
+  claim text.is_boundary(result.end)
+    and text.is_boundary(result.with_letter_signs)
+    and text.is_boundary(result.with_doubtful_signs)
+  claim result.has_letter
+    == any at in start..result.end { char_at(text, at) is some(c) and chars.is_letter(c) }
+  claim every at in start..result.with_doubtful_signs {
+    if char_at(text, at) is some(c) { can_join(signs, c) }
+  }
+
   var end = start, certain = start, widest = start, has_letter = false
   var at = start, joiners = List<Char>()
   while char_at(text, at) is some(c) {
+    invariant start <= end <= certain <= widest <= at and (at > start) == (end > start)
+    invariant text.is_boundary(end)
+      and text.is_boundary(certain)
+      and text.is_boundary(widest)
+      and text.is_boundary(at)
+    invariant has_letter == any inside in start..end {
+      char_at(text, inside) is some(each) and chars.is_letter(each)
+    }
+
+    invariant every inside in start..at {
+      if char_at(text, inside) is some(each) { can_join(signs, each) }
+    }
+
+    invariant every inside in end..at { not chars.is_word_char_at(text, inside) }
+
     next = at + c.utf8_size()
     if is_word_char(c) {
       (end, certain, widest) = (next, next, next)
