@@ -13,11 +13,21 @@ pub type Protected {
   name_words: Set<Text> = Set(),      // each word of each name, apart from initials, in lower case
   longest_name_word: Size = 0,
 }
+  claim every name in @names { has_beginnings(@beginnings, name) }
+  claim every phrase in @borrowed { has_beginnings(@beginnings, phrase) }
+  claim every word in @name_words { word.size <= @longest_name_word }
+
+spec fn has_beginnings(beginnings: Set<List<u8>>, phrase: [u8]) -> Bool {
+  every size in 0..phrase.size + 1 { beginnings.has(phrase[..size]) }
+}
 
 pub fn Protected.new() -> Protected { Protected {} }
 
 // A name isn't protected in lower case, where it may be a common word.
 pub fn Protected.add_name(edit self, signs: Signs, name: Str) {
+  claim every style: Capitals { @names.has(style.put_on(name)) }
+  claim @names.has_all(old @names) and @borrowed == old @borrowed
+
   for style in Capitals.all {
     written = style.put_on(name)
     add_beginnings(edit @beginnings, written)
@@ -38,31 +48,94 @@ pub fn Protected.add_name(edit self, signs: Signs, name: Str) {
 }
 
 pub fn Protected.add_borrowed(edit self, phrase: Str) {
+  claim @borrowed.has(capitals.plain(phrase))
+  claim @borrowed.has_all(old @borrowed) and @names == old @names
+
   plain = capitals.plain(phrase)
   add_beginnings(edit @beginnings, plain)
   @borrowed.add(plain)
 }
 
 fn add_beginnings(edit beginnings: Set<List<u8>>, phrase: [u8]) {
+  claim has_beginnings(beginnings, phrase) and beginnings.has_all(old beginnings)
+
   for size in 0..phrase.size + 1 { beginnings.add(phrase[..size]) }
 }
 
 // Returns the size of the longest protected phrase that `text` begins with, or 0. Any spaces or
 // line breaks may separate its words.
 pub fn Protected.size_at(self, signs: Signs, text: Str) -> Size {
+  // Stopping early never misses a phrase.
+  claim result == @longest_phrase(signs, text, 0, [], [])
+
   var written = "", plain = "", end = 0, longest = 0
-  while end < text.size {
-    token = tokens.first(signs, text[end..])
-    part = if token.kind is :space { " " } else { text[end..end + token.size] }
-    written.add(unicode.nfc(part))
-    plain.add(capitals.plain(part))
-    end += token.size
+  while part_at(signs, text, end) is some(part) {
+    invariant longest <= end
+    invariant @longest_phrase(signs, text, 0, [], [])
+      == max(longest, @longest_phrase(signs, text, end, written, plain))
+
+    written.add(part.written)
+    plain.add(part.plain)
+    end = part.end
+
+    prove every name in @names {
+      if written.bytes.is_prefix_of(name.bytes) { @beginnings.has(written.bytes) }
+    } by {
+      prove name.bytes[..written.size] == written.bytes
+    }
+
+    prove every phrase in @borrowed {
+      if plain.bytes.is_prefix_of(phrase.bytes) { @beginnings.has(plain.bytes) }
+    } by {
+      prove phrase.bytes[..plain.size] == plain.bytes
+    }
 
     if not @beginnings.has(written.bytes) and not @beginnings.has(plain.bytes) { break }
     if @names.has(written) or @borrowed.has(plain) { longest = end }
   }
 
   longest
+}
+
+// A token, in the forms in which it's compared with names and with borrowed words.
+data Part { end: Size, written: Text, plain: Text }
+
+fn part_at(signs: Signs, text: Str, at: Size) -> Part? {
+  claim (result is none) == (at == text.size or not text.is_boundary(at))
+  claim if result is some(part) { at < part.end <= text.size and text.is_boundary(part.end) }
+
+  if at == text.size or not text.is_boundary(at) { return none }
+
+  token = tokens.first(signs, text[at..])
+  typed = if token.kind is :space { " " } else { text[at..at + token.size] }
+  Part { end: at + token.size, written: unicode.nfc(typed), plain: capitals.plain(typed) }
+}
+
+// Where the longest listed phrase ends, of those that go on past `at`, or 0. This tries every token
+// to the end of the text. `written` and `plain` are the two forms of what lies before `at`.
+spec fn Protected.longest_phrase(
+  self,
+  signs: Signs,
+  text: Str,
+  at: Size,
+  written: [u8],
+  plain: [u8],
+) -> Int {
+  decreases text.size - at
+  claim result == 0 or at < result <= text.size
+  claim if result > 0 {
+    (any name in @names { written.is_prefix_of(name.bytes) })
+      or any phrase in @borrowed { plain.is_prefix_of(phrase.bytes) }
+  }
+
+  part = part_at(signs, text, at) else return 0
+  (as_name, as_borrowed) = (written + part.written.bytes, plain + part.plain.bytes)
+  longer = @longest_phrase(signs, text, part.end, as_name, as_borrowed)
+  if longer > 0 { return longer }
+
+  is_listed = (any name in @names { name.bytes == as_name })
+    or any phrase in @borrowed { phrase.bytes == as_borrowed }
+  if is_listed { part.end } else { 0 }
 }
 
 // Returns the longest word of a name that a word in lower case begins with. It may end inside a
