@@ -141,6 +141,13 @@ spec fn Protected.longest_phrase(
 // Returns the longest word of a name that a word in lower case begins with. It may end inside a
 // pair of letters, since an ending can make one with the name's last letter.
 pub fn Protected.name_at_start(self, word: Str) -> Text? {
+  claim if result is some(name) { @has_stem(name) }
+  claim every name in @name_words {
+    if name != "" and word.starts_with(name) {
+      result is some(longest) and longest.starts_with(name)
+    }
+  }
+
   for size in reverse 1..min(word.size, @longest_name_word) + 1 {
     if word.slice(0, size) is some(start) and @name_words.has(start) { return start }
   }
@@ -150,3 +157,10 @@ pub fn Protected.name_at_start(self, word: Str) -> Text? {
 
 // Returns true if a word in lower case is borrowed, or is a word of a name.
 pub fn Protected.has_stem(self, stem: Str) -> Bool { @borrowed.has(stem) or @name_words.has(stem) }
+
+// The new spelling begins with each word of a name that the old one begins with.
+pub spec fn Protected.keeps_start(self, old_word: Str, new_word: Str) -> Bool {
+  every name in @name_words {
+    if old_word.starts_with(name) { new_word.starts_with(name) }
+  }
+}

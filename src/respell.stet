@@ -40,6 +40,11 @@ pub fn word(book: Rulebook, written: Str) -> Outcome {
       or (spelling == written and is_replaced_once(book, written, unicode.nfc(written)))
   }
 
+  // The rules don't change a name that has an ending, or a protected word that has a prefix.
+  claim if book.word_list.find(written) is none and result is :spelled(_) {
+    spares_names(book, written)
+  }
+
   // A word isn't marked without cause.
   claim if result is :doubtful(doubt) {
     match book.word_list.find(written) {
@@ -61,7 +66,10 @@ pub fn word(book: Rulebook, written: Str) -> Outcome {
 // A doubtful sign at the word's edge is read both as a letter and as punctuation, and the two
 // readings have to agree.
 fn unlisted(book: Rulebook, written: Str) -> Outcome {
-  claim if result is :spelled(_) { leaves_no_choice(book, written) }
+  claim if result is :spelled(_) {
+    leaves_no_choice(book, written) and spares_names(book, written)
+  }
+
   claim if result is :spelled(spelling) { is_replaced_once(book, written, spelling) }
   claim if result is :doubtful(doubt) { has_cause(book, written, doubt) }
 
@@ -102,6 +110,19 @@ spec fn is_replaced_once(book: Rulebook, written: Str, spelling: Str) -> Bool {
   }
 }
 
+spec fn spares_names(book: Rulebook, written: Str) -> Bool {
+  plain = capitals.plain(written)
+  letters = book.alphabet.cut(plain)
+  every reading in readings(book, letters) {
+    spelling = shown(rules.apply(book.rules, reading))
+    (capitals.of(written) == :lower or book.protected.keeps_start(plain, spelling))
+      and if reading.prefix is some(prefix) {
+        stem = stem_of(letters, prefix)
+        if book.protected.has_stem(stem) { spelling.ends_with(stem) }
+      }
+  }
+}
+
 // What an unlisted word has to have, to be marked for each reason.
 spec fn has_cause(book: Rulebook, written: Str, doubt: Doubt) -> Bool {
   letters = book.alphabet.cut(capitals.plain(written))
@@ -122,7 +143,10 @@ spec fn has_cause(book: Rulebook, written: Str, doubt: Doubt) -> Bool {
 }
 
 fn by_rules(book: Rulebook, written: Str) -> Outcome {
-  claim if result is :spelled(_) { leaves_no_choice(book, written) }
+  claim if result is :spelled(_) {
+    leaves_no_choice(book, written) and spares_names(book, written)
+  }
+
   claim if result is :spelled(spelling) { is_replaced_once(book, written, spelling) }
   claim if result is :doubtful(doubt) { has_cause(book, written, doubt) }
 
@@ -146,12 +170,14 @@ fn by_rules(book: Rulebook, written: Str) -> Outcome {
 
   for reading in all_readings {
     prefix = reading.prefix else continue
-    stem = letters[prefix.size..].join("")
+    stem = stem_of(letters, prefix)
     if overrules_stem(book, stem, spelling) { return :doubtful(:holds_exception(stem)) }
   }
 
   :spelled(style.put_on(spelling))
 }
+
+fn stem_of(letters: [Text], prefix: [Text]) -> Text { letters[prefix.size..].join("") }
 
 // Returns true if the stem is protected or listed, and the rules have spelled it another way.
 fn overrules_stem(book: Rulebook, stem: Str, spelling: Str) -> Bool {
