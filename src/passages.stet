@@ -39,8 +39,11 @@ pub fn end_of(all_marks: [Marks], story: Str, start: Size) -> Size? {
   }
 
   marks = try opened
-  close = marks.close else return start + (rest.find_in(line_endings) else rest.size)
-  find_close(all_marks, story, start + marks.open.size, close)
+  inside = start + marks.open.size
+  close = marks.close
+    else return inside + (story.bytes[inside..].find_in(line_endings) else story.size - inside)
+
+  find_close(all_marks, story, inside, close)
     else fail Unmatched { at: start, mark: marks.open, missing: close }
 }
 
@@ -55,7 +58,7 @@ pub spec fn closes_at(all_marks: [Marks], story: [u8], at: Int) -> Bool {
 // A passage runs from the longest opening mark at `start` to its own closing mark, or else to the
 // end of the line.
 pub spec fn is_passage(all_marks: [Marks], story: [u8], start: Int, end: Int) -> Bool {
-  0 <= start <= end <= story.size and any marks in all_marks {
+  0 <= start < end <= story.size and any marks in all_marks {
     appears_at(story, marks.open, start)
       and (every other in all_marks {
         if appears_at(story, other.open, start) { other.open.size <= marks.open.size }
@@ -63,7 +66,7 @@ pub spec fn is_passage(all_marks: [Marks], story: [u8], start: Int, end: Int) ->
       and match marks.close {
         some(close) => nest_end(all_marks, story, close, start + marks.open.size, 1) == end
         none => (end == story.size or story[end] is '\r' | '\n')
-          and every at in start..end { story[at] is not '\r' | '\n' }
+          and every at in start + marks.open.size..end { story[at] is not '\r' | '\n' }
       }
   }
 }

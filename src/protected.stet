@@ -66,7 +66,7 @@ fn add_beginnings(edit beginnings: Set<List<u8>>, phrase: [u8]) {
 // line breaks may separate its words.
 pub fn Protected.size_at(self, signs: Signs, text: Str) -> Size {
   // Stopping early never misses a phrase.
-  claim result == @longest_phrase(signs, text, 0, [], [])
+  claim result == @phrase_size(signs, text)
 
   var written = "", plain = "", end = 0, longest = 0
   while part_at(signs, text, end) is some(part) {
@@ -109,6 +109,12 @@ fn part_at(signs: Signs, text: Str, at: Size) -> Part? {
   token = tokens.first(signs, text[at..])
   typed = if token.kind is :space { " " } else { text[at..at + token.size] }
   Part { end: at + token.size, written: unicode.nfc(typed), plain: capitals.plain(typed) }
+}
+
+pub spec fn Protected.phrase_size(self, signs: Signs, text: Str) -> Int {
+  claim 0 <= result <= text.size
+
+  @longest_phrase(signs, text, 0, [], [])
 }
 
 // Where the longest listed phrase ends, of those that go on past `at`, or 0. This tries every token

@@ -1,11 +1,12 @@
 // Converts a story word by word, and leaves all else as it is.
 
+import ./chars
 import ./passages
 import ./respell { Outcome }
 import ./rulebook { Rulebook }
 import ./tokens
 
-pub data Piece { text: Str, fate: Fate }
+pub data Piece { text: Str, fate: Fate, start: ProofOnly<Int> }
 pub type Fate = kept | word(Outcome)
 
 // Cuts a story into pieces, and decides what becomes of each.
@@ -17,6 +18,42 @@ pub fn read(book: Rulebook, story: Str) -> List<Piece> {
 
   // The pieces make up the story.
   claim if succeeds { result.flat_map(piece => piece.text.bytes) == story.bytes }
+  claim if succeeds {
+    every index, piece in result {
+      piece.start == result[..index].sum(earlier => earlier.text.size) and lies_in(story, piece)
+    }
+  }
+
+  // A piece that begins with an opening mark is the whole passage, and is kept.
+  claim if succeeds {
+    every piece in result {
+      if opens_passage(book, story, piece) {
+        piece.fate is :kept and passages.is_passage(book.passages, story, piece.start, piece.end())
+      }
+    }
+  }
+
+  // No word of a name or a borrowed phrase is respelled or marked.
+  claim if succeeds {
+    every first in result {
+      every piece in result {
+        if protects(book, story, first, piece) {
+          piece.fate is :kept
+            or (first.start == piece.start and is_listed_with_sign(book, story, piece))
+        }
+      }
+    }
+  }
+
+  // No other word is left in the old spelling without being decided or marked.
+  claim if succeeds {
+    every piece in result {
+      if piece.fate is :kept and holds_letter(story, piece) {
+        opens_passage(book, story, piece)
+          or any first in result { protects(book, story, first, piece) }
+      }
+    }
+  }
 
   // What becomes of a word depends on that word alone, as it was typed.
   claim if succeeds {
@@ -28,9 +65,20 @@ pub fn read(book: Rulebook, story: Str) -> List<Piece> {
   var pieces = List<Piece>(), at = 0, protected_end = 0
   while at < story.size {
     invariant pieces.flat_map(piece => piece.text.bytes) == story.bytes[..at]
+    invariant story.is_boundary(at) and at == pieces.sum(piece => piece.text.size)
+    invariant every piece in pieces { lies_in(story, piece) and piece.start < piece.end() <= at }
+    invariant every first in pieces {
+      if not opens_passage(book, story, first) {
+        phrase_end(book, story, first) <= max(protected_end, at)
+      }
+    }
+
+    invariant protected_end <= at or any first in pieces {
+      not opens_passage(book, story, first) and phrase_end(book, story, first) == protected_end
+    }
 
     if passages.end_of(book.passages, story, at) is some(end) {
-      pieces.push(Piece { text: story[at..end], fate: :kept })
+      pieces.push(Piece { text: story[at..end], fate: :kept, start: proof_only(at) })
       at = end
       continue
     }
@@ -42,11 +90,54 @@ pub fn read(book: Rulebook, story: Str) -> List<Piece> {
     protected_end = max(protected_end, at + protected_size(book, story[at..], token))
     is_kept = at < protected_end or token.kind is not :word
     fate: Fate = if is_kept { :kept } else { :word(respell.word(book, text)) }
-    pieces.push(Piece { text, fate })
+    pieces.push(Piece { text, fate, start: proof_only(at) })
     at += token.size
   }
 
   pieces
+}
+
+spec fn Piece.end(self) -> Int { @start + @text.size }
+
+spec fn lies_in(story: Str, piece: Piece) -> Bool {
+  story.is_boundary(piece.start) and appears_at(story, piece.text, piece.start)
+}
+
+// The story from this piece on.
+spec fn rest_from(story: Str, piece: Piece) -> Str {
+  if story.is_boundary(piece.start) { story[piece.start..] } else { "" }
+}
+
+spec fn opens_passage(book: Rulebook, story: Str, piece: Piece) -> Bool {
+  passages.opens_at(book.passages, story, piece.start)
+}
+
+spec fn holds_letter(story: Str, piece: Piece) -> Bool {
+  chars.has_letter_before(rest_from(story, piece), piece.text.size)
+}
+
+// Where the longest protected phrase ends that begins with this piece, or after its doubtful sign.
+spec fn phrase_end(book: Rulebook, story: Str, piece: Piece) -> Int {
+  rest = rest_from(story, piece)
+  sign = if holds_letter(story, piece) { tokens.doubtful_start(book.signs, rest) } else { 0 }
+  after_sign = book.protected.phrase_size(book.signs, rest[sign..])
+  piece.start + max(
+    book.protected.phrase_size(book.signs, rest),
+    if after_sign > 0 { sign + after_sign } else { 0 },
+  )
+}
+
+// A phrase begins in the piece `first`, outside any passage, and reaches `piece`.
+spec fn protects(book: Rulebook, story: Str, first: Piece, piece: Piece) -> Bool {
+  not opens_passage(book, story, first)
+    and first.start <= piece.start < phrase_end(book, story, first)
+}
+
+// A listed word isn't protected just because it would be without its doubtful signs.
+spec fn is_listed_with_sign(book: Rulebook, story: Str, piece: Piece) -> Bool {
+  book.word_list.find(piece.text) is not none
+    and book.protected.phrase_size(book.signs, piece.text) < piece.text.size
+    and piece.start < phrase_end(book, story, piece) <= piece.end()
 }
 
 // Returns how much of `text`, which begins with this token, is protected. A doubtful sign beside a

@@ -29,6 +29,8 @@ pub fn first_widened(signs: Signs, text: Str) -> Widened {
     and text.is_boundary(result.end)
     and text.is_boundary(result.size)
 
+  claim result.start == if result.kind is :word { doubtful_start(signs, text) } else { 0 }
+
   // Every letter is in a word, and every word has one.
   claim (result.kind is :word) == chars.has_letter_before(text, result.size)
 
@@ -57,6 +59,14 @@ pub fn first_widened(signs: Signs, text: Str) -> Widened {
     start: if is_doubtful { start } else { 0 },
     end: run.with_letter_signs,
   }
+}
+
+// The size of the doubtful sign that `text` begins with, or 0.
+pub spec fn doubtful_start(signs: Signs, text: Str) -> Int {
+  claim text.is_boundary(result)
+
+  c = char_at(text, 0) else return 0
+  if signs.has(c) and signs.at_edge(c) is :doubtful { c.utf8_size() } else { 0 }
 }
 
 pub spec fn can_join(signs: Signs, c: Char) -> Bool { chars.can_be_in_word(c) or signs.has(c) }
