@@ -5,6 +5,7 @@ import unicode
 // Returns none unless a character begins at this offset.
 pub fn char_at(text: Str, at: Int) -> Char? {
   claim (result is not none) == (at < text.size and text.is_boundary(at))
+  claim if result is some(c) { utf8_whole(text, at) and Int(c) == utf8_point(text, at) }
   claim if result is some(c) {
     text.is_boundary(at + c.utf8_size())
       and every inside in at + 1..at + c.utf8_size() { not text.is_boundary(inside) }
@@ -12,6 +13,11 @@ pub fn char_at(text: Str, at: Int) -> Char? {
 
   var rest = try text.slice(at, text.size)
   rest.next_char()
+}
+
+pub proof fn same_char(text: Str, part: Str, at: Size) {
+  require appears_at(text, part, at)
+  claim if part != "" { char_at(text, at) == char_at(part, 0) }
 }
 
 pub spec fn has_letter_before(text: Str, end: Int) -> Bool {

@@ -25,6 +25,10 @@ pub type Rulebook {
   pub readonly word_list: WordList = WordList.new(),
   classes: Map<Text, Set<Text>> = Map.of_pairs([("V", Set()), ("C", Set())]),
 }
+  claim every marks in @passages {
+    tokens.stands_apart(@signs, marks.open)
+      and if marks.close is some(close) { tokens.stands_apart(@signs, close) }
+  }
 
 // Lines are read by stage, so that a line may use what's declared below it or in another file.
 table Keyword | stage: Int | example: Str {
@@ -116,6 +120,8 @@ fn check_unreserved(spelling: Str) {
 }
 
 fn Rulebook.add_letter(edit self, letter: Str, sound: Sound) {
+  require @passages.is_empty()  // Marks are checked against the signs, so they're read later.
+
   check_spelling(letter)
   if @alphabet.has(letter) { fail Invalid.because("\"{letter}\" is declared twice") }
 
@@ -259,8 +265,8 @@ fn Rulebook.add_passage(edit self, words: [Text]) {
 
   for mark in words {
     // Marks are looked for between words, so one that could be part of a word would be missed.
-    first = mark.char_list()[0]
-    if chars.can_be_in_word(first) or @signs.has(first) {
+    first = chars.char_at(mark, 0) else panic("a line has no empty words")
+    if chars.can_be_in_word(first) or @signs.has(first) or first.is_space() {
       fail Invalid.because("\"{mark}\" can't be a mark, as it could be part of a word")
     }
 

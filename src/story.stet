@@ -33,6 +33,20 @@ pub fn read(book: Rulebook, story: Str) -> List<Piece> {
     }
   }
 
+  // No mark is overlooked: outside the passages, there is none.
+  claim if succeeds {
+    every piece in result {
+      opens_passage(book, story, piece) or holds_no_mark(book, story, piece)
+    }
+  }
+
+  // Numbers, spaces and punctuation are never taken for a word, or for part of one.
+  claim if succeeds {
+    every piece in result {
+      if piece.fate is :word(_) { is_one_word(book, story, piece) }
+    }
+  }
+
   // No word of a name or a borrowed phrase is respelled or marked.
   claim if succeeds {
     every first in result {
@@ -85,6 +99,18 @@ pub fn read(book: Rulebook, story: Str) -> List<Piece> {
 
     token = tokens.first_widened(book.signs, story[at..])
     text = story[at..at + token.size]
+    prove every inside in at + 1..at + token.size {
+      every marks in book.passages {
+        not appears_at(story, marks.open, inside)
+          and if marks.close is some(close) { not appears_at(story, close, inside) }
+      }
+    } by {
+      prove every mark: Text {
+        if appears_at(story, mark, inside) { not tokens.stands_apart(book.signs, mark) }
+      } by {
+        chars.same_char(story[at..], mark, inside - at)
+      }
+    }
 
     // Names may overlap, so one is looked for even inside another.
     protected_end = max(protected_end, at + protected_size(book, story[at..], token))
@@ -114,6 +140,19 @@ spec fn opens_passage(book: Rulebook, story: Str, piece: Piece) -> Bool {
 
 spec fn holds_letter(story: Str, piece: Piece) -> Bool {
   chars.has_letter_before(rest_from(story, piece), piece.text.size)
+}
+
+spec fn holds_no_mark(book: Rulebook, story: Str, piece: Piece) -> Bool {
+  every at in piece.start..piece.end() {
+    not passages.opens_at(book.passages, story, at)
+      and not passages.closes_at(book.passages, story, at)
+  }
+}
+
+spec fn is_one_word(book: Rulebook, story: Str, piece: Piece) -> Bool {
+  holds_letter(story, piece) and every at in 0..piece.text.size {
+    if chars.char_at(rest_from(story, piece), at) is some(c) { tokens.can_join(book.signs, c) }
+  }
 }
 
 // Where the longest protected phrase ends that begins with this piece, or after its doubtful sign.

@@ -71,6 +71,11 @@ pub spec fn doubtful_start(signs: Signs, text: Str) -> Int {
 
 pub spec fn can_join(signs: Signs, c: Char) -> Bool { chars.can_be_in_word(c) or signs.has(c) }
 
+// The mark's first character can't be in the middle of a token.
+pub spec fn stands_apart(signs: Signs, mark: Str) -> Bool {
+  char_at(mark, 0) is some(c) and not can_join(signs, c) and not c.is_space()
+}
+
 fn with_no_edges(size: Size, kind: Kind) -> Widened { Widened { size, kind, start: 0, end: size } }
 
 fn spaces_size(text: Str) -> Size {
