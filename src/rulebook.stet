@@ -25,6 +25,7 @@ pub type Rulebook {
   pub readonly word_list: WordList = WordList.new(),
   classes: Map<Text, Set<Text>> = Map.of_pairs([("V", Set()), ("C", Set())]),
 }
+  claim @signs.knows_alphabet(@alphabet)
   claim every marks in @passages {
     tokens.stands_apart(@signs, marks.open)
       and if marks.close is some(close) { tokens.stands_apart(@signs, close) }
@@ -125,17 +126,35 @@ fn Rulebook.add_letter(edit self, letter: Str, sound: Sound) {
   check_spelling(letter)
   if @alphabet.has(letter) { fail Invalid.because("\"{letter}\" is declared twice") }
 
-  match letter.char_list().filter(c => not chars.is_word_char(c)) {
-    [] => {}
-    [sign] => {
-      (before, some(after)) = letter.cut_text("{sign}") else panic("the letter holds its sign")
-      @signs.add(Use { before, sign, after })
-    }
-    else => fail Invalid.because("\"{letter}\" has more than one punctuation sign")
-  }
-
+  if sign_in(letter) is some(use) { @signs.add(use) }
   @alphabet.add(letter, sound)
   @classes.get_or_insert(if sound is :vowel { "V" } else { "C" }, Set()).add(letter)
+}
+
+fn sign_in(letter: Str) -> Use? {
+  claim if succeeds {
+    every place in 0..letter.size {
+      if chars.char_at(letter, place) is some(c) and not chars.is_word_char(c) {
+        result is some(use)
+          and use.sign == c
+          and use.before == letter[..place]
+          and use.after == letter[place + c.utf8_size()..]
+      }
+    }
+  }
+
+  var found: Use? = none
+  for at in 0..letter.size {
+    sign = chars.char_at(letter, at) else continue
+    if chars.is_word_char(sign) { continue }
+    if found is not none {
+      fail Invalid.because("\"{letter}\" has more than one punctuation sign")
+    }
+
+    found = Use { before: letter[..at], sign, after: letter[at + sign.utf8_size()..] }
+  }
+
+  found
 }
 
 fn Rulebook.add_edge(edit self, words: [Text]) {

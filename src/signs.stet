@@ -1,8 +1,9 @@
 // Punctuation that the old spelling also uses in letters, such as ' for a glottal stop or the colon
 // of a long "a:".
 
+import ./alphabet { Alphabet }
 import ./capitals
-import ./chars
+import ./chars { char_at }
 
 // What a sign is at the start or end of a word, where ' may just as well be a quotation mark.
 pub type AtEdge = letter | punctuation | doubtful
@@ -17,7 +18,32 @@ pub type Signs { uses_of: Map<Char, List<Use>> = Map(), edges: Map<Char, AtEdge>
 
 pub fn Signs.new() -> Signs { Signs {} }
 
-pub fn Signs.add(edit self, use: Use) { @uses_of.get_or_insert(use.sign, []).push(use) }
+pub fn Signs.add(edit self, use: Use) {
+  claim @knows(use.before, use.sign, use.after)
+  claim every letter: Text {
+    if (old self).knows_letter(letter) { @knows_letter(letter) }
+  }
+
+  @uses_of.get_or_insert(use.sign, []).push(use)
+}
+
+pub spec fn Signs.knows(self, before: Str, sign: Char, after: Str) -> Bool {
+  @uses_of.get(sign) is some(known)
+    and any use in known { use.before == before and use.after == after }
+}
+
+// Any sign in this letter has been added.
+pub spec fn Signs.knows_letter(self, letter: Str) -> Bool {
+  every place in 0..letter.size {
+    if char_at(letter, place) is some(c) and not chars.is_word_char(c) {
+      @knows(letter[..place], c, letter[place + c.utf8_size()..])
+    }
+  }
+}
+
+pub spec fn Signs.knows_alphabet(self, alphabet: Alphabet) -> Bool {
+  every letter, _ in alphabet.letters { @knows_letter(letter) }
+}
 
 pub fn Signs.has(self, c: Char) -> Bool { @uses_of.has(c) }
 
@@ -30,6 +56,8 @@ pub fn Signs.at_edge(self, sign: Char) -> AtEdge { @edges.get(sign) else :doubtf
 
 // Returns true if the sign makes a declared letter with the text around it.
 pub fn Signs.makes_letter(self, before: Str, sign: Char, after: Str) -> Bool {
+  claim result == @has_use_between(before, sign, after)
+
   known = @uses_of.get(sign) else return false
 
   // A capital, or an accent that's typed apart, takes under four times the bytes of its plain form.
@@ -37,4 +65,47 @@ pub fn Signs.makes_letter(self, before: Str, sign: Char, after: Str) -> Bool {
     capitals.plain(before.last_bytes(4 * use.before.size)).ends_with(use.before)
       and capitals.plain(after.first_bytes(4 * use.after.size)).starts_with(use.after)
   })
+}
+
+pub spec fn Signs.has_use_between(self, before: Str, sign: Char, after: Str) -> Bool {
+  @uses_of.get(sign) is some(known) and any use in known {
+    ends_with_letters(before, use.before) and starts_with_letters(after, use.after)
+  }
+}
+
+// These two compare in lower case, however an accent was typed.
+spec fn ends_with_letters(text: Str, letters: Str) -> Bool {
+  capitals.plain(text.last_bytes(4 * letters.size)).ends_with(letters)
+}
+
+spec fn starts_with_letters(text: Str, letters: Str) -> Bool {
+  capitals.plain(text.first_bytes(4 * letters.size)).starts_with(letters)
+}
+
+// The text has a sign at `at`, and spells a declared letter with it.
+pub spec fn is_in_letter(alphabet: Alphabet, text: Str, at: Size) -> Bool {
+  opaque
+
+  sign = char_at(text, at) else return false
+  before = text.slice(0, at) else return false
+  after = text.slice(at + sign.utf8_size(), text.size) else return false
+  not chars.is_word_char(sign) and any letter, _ in alphabet.letters {
+    any place in 0..letter.size {
+      char_at(letter, place) == sign
+        and letter.slice(0, place) is some(start)
+        and letter.slice(place + sign.utf8_size(), letter.size) is some(rest)
+        and ends_with_letters(before, start)
+        and starts_with_letters(after, rest)
+        and (rest == "" or chars.is_word_char_at(text, at + sign.utf8_size()))
+    }
+  }
+}
+
+pub proof fn finds_each_letter(signs: Signs, alphabet: Alphabet, text: Str, at: Size) {
+  require signs.knows_alphabet(alphabet), is_in_letter(alphabet, text, at)
+  claim if char_at(text, at) is some(sign) {
+    next = at + sign.utf8_size()
+    signs.has_use_between(text[..at], sign, text[next..])
+      and (chars.is_word_char_at(text, next) or signs.has_use_between(text[..at], sign, ""))
+  }
 }

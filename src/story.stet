@@ -47,6 +47,19 @@ pub fn read(book: Rulebook, story: Str) -> List<Piece> {
     }
   }
 
+  // The story is never cut inside a declared letter, such as ng' or a:.
+  claim if succeeds {
+    every piece in result {
+      opens_passage(book, story, piece)
+        or not tokens.cuts_a_letter(
+          book.alphabet,
+          book.signs,
+          rest_from(story, piece),
+          piece.text.size,
+        )
+    }
+  }
+
   // No word of a name or a borrowed phrase is respelled or marked.
   claim if succeeds {
     every first in result {

@@ -1,7 +1,8 @@
 // Finds where a word ends.
 
-import ./chars { char_at, is_word_char }
-import ./signs { Signs }
+import ./alphabet { Alphabet }
+import ./chars { char_at, is_word_char, is_word_char_at }
+import ./signs { Signs, finds_each_letter, is_in_letter }
 
 pub type Kind = word | space | other
 pub data Token { size: Size, kind: Kind }
@@ -41,6 +42,16 @@ pub fn first_widened(signs: Signs, text: Str) -> Widened {
     }
   }
 
+  // A token never ends inside a declared letter.
+  claim every alphabet: Alphabet {
+    if signs.knows_alphabet(alphabet) { not cuts_a_letter(alphabet, signs, text, result.size) }
+  } by {
+    if is_in_letter(alphabet, text, 0) { finds_each_letter(signs, alphabet, text, 0) }
+    if is_in_letter(alphabet, text, result.size) {
+      finds_each_letter(signs, alphabet, text, result.size)
+    }
+  }
+
   c = char_at(text, 0) else panic("text that isn't empty begins with a character")
   if c.is_space() { return with_no_edges(spaces_size(text), :space) }
 
@@ -58,6 +69,25 @@ pub fn first_widened(signs: Signs, text: Str) -> Widened {
     kind: :word,
     start: if is_doubtful { start } else { 0 },
     end: run.with_letter_signs,
+  }
+}
+
+// A cut at `at` comes between two letters, accents or digits, or takes a declared letter's sign off
+// its word. At the edge of a word, it may take off one that the committee calls punctuation there.
+pub spec fn cuts_a_letter(alphabet: Alphabet, signs: Signs, text: Str, at: Size) -> Bool {
+  right = char_at(text, at) else return false
+  any last in 0..at {
+    char_at(text, last) is some(left)
+      and last + left.utf8_size() == at
+      and match (is_word_char(left), is_word_char(right)) {
+        (true, true) => true
+        (true, false) => is_in_letter(alphabet, text, at)
+          and (is_word_char_at(text, at + right.utf8_size())
+            or (chars.has_letter_before(text, at) and signs.at_edge(right) is not :punctuation))
+        (false, true) => is_in_letter(alphabet, text, last)
+          and (last > 0 or (chars.is_letter(right) and signs.at_edge(left) is not :punctuation))
+        (false, false) => false
+      }
   }
 }
 
@@ -121,6 +151,20 @@ fn run_from(signs: Signs, text: Str, start: Size) -> Run {
     if char_at(text, at) is some(c) { can_join(signs, c) }
   }
 
+  claim not is_word_char_at(text, result.end)
+    and not is_word_char_at(text, result.with_doubtful_signs)
+  claim every at in result.end..result.with_doubtful_signs { not is_word_char_at(text, at) }
+  claim if char_at(text, result.end) is some(c) {
+    next = result.end + c.utf8_size()
+    (if signs.has_use_between(text[..result.end], c, text[next..]) {
+      not is_word_char_at(text, next)
+    })
+      and if signs.has_use_between(text[..result.end], c, "")
+          and signs.at_edge(c) is not :punctuation {
+            result.with_doubtful_signs > result.end
+          }
+  }
+
   var end = start, certain = start, widest = start, has_letter = false
   var at = start, joiners = List<Char>()
   while char_at(text, at) is some(c) {
@@ -137,7 +181,16 @@ fn run_from(signs: Signs, text: Str, start: Size) -> Run {
       if char_at(text, inside) is some(each) { can_join(signs, each) }
     }
 
-    invariant every inside in end..at { not chars.is_word_char_at(text, inside) }
+    invariant every inside in end..at { not is_word_char_at(text, inside) }
+
+    invariant if at == end { joiners.is_empty() }
+    invariant if at > end and char_at(text, end) is some(sign) {
+      end + sign.utf8_size() <= at
+        and if signs.has_use_between(text[..end], sign, "")
+            and signs.at_edge(sign) is not :punctuation {
+              widest > end
+            }
+    }
 
     next = at + c.utf8_size()
     if is_word_char(c) {
