@@ -41,6 +41,8 @@ SPEC.md gives no file formats, so those in README.md were chosen here. So were t
 - Any spaces or line breaks may separate the words of a name or a borrowed phrase.
 - An accent is the same whether it's typed as one character or two. A word that changes comes out in
   the composed form (NFC), and one that doesn't is left as it was typed.
+- A letter has at most one sign, which is matched exactly. So a sign that NFC would replace with
+  another, such as U+0387 for the middle dot, is refused.
 - A word of one capital letter counts as capitalized, so `Ŋ` may become `Ng` and not `NG`.
 - Passages nest if they have the same closing mark, and inside one, any other mark is just text. A
   story with an unmatched opening or closing mark is refused. Marks are matched exactly, and can't

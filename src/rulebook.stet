@@ -93,8 +93,8 @@ fn Rulebook.add_line(edit self, line: Line) {
   if words.is_empty() { fail Invalid.shape }
 
   match line.keyword {
-    :vowels => for letter in words { @add_letter(letter, :vowel) }
-    :consonants => for letter in words { @add_letter(letter, :consonant) }
+    :vowels => for typed in line.words { @add_letter(letter_of(typed), :vowel) }
+    :consonants => for typed in line.words { @add_letter(letter_of(typed), :consonant) }
     :class => @add_class(words)
     :onsets => for onset in words { @add_onset(onset) }
     :prefixes => for prefix in words { @add_prefix(prefix) }
@@ -118,6 +118,19 @@ fn check_unreserved(spelling: Str) {
   if spelling.bytes.any(byte => reserved.has(byte)) or spelling == "0" {
     fail Invalid.because("\"{spelling}\" can't be a spelling. Put only spaces between the items")
   }
+}
+
+// A sign is looked for just as it's stored, so one that NFC would replace could never be found.
+fn letter_of(typed: Str) -> Text {
+  for c in typed.chars {
+    if not chars.is_word_char(c) and unicode.nfc("{c}") != "{c}" {
+      fail Invalid.because(
+        "\"{c}\" can't be a sign. Use \"{unicode.nfc("{c}")}\", in the stories too"
+      )
+    }
+  }
+
+  unicode.nfc(typed)
 }
 
 fn Rulebook.add_letter(edit self, letter: Str, sound: Sound) {

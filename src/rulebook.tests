@@ -108,6 +108,9 @@ test "refuses marks that couldn't be told apart" {
 
 test "refuses mistakes about signs" {
   expect mistake_in("consonants ''") == "3: \"''\" has more than one punctuation sign"
+  expect mistake_in("vowels a\u{387}")
+    == "3: \"\u{387}\" can't be a sign. Use \"·\", in the stories too"
+  expect mistake_in("vowels a·") == "nothing"
   expect mistake_in("edge ' = letter") == "3: \"'\" isn't a sign that a letter has"
   expect mistake_in("consonants '\nedge ' = quote").starts_with("4: expected a line such as: edge")
   expect mistake_in("consonants '\nedge ' = letter\nedge ' = punctuation")
