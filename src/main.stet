@@ -20,6 +20,10 @@ type RuleFiles = List<cli.File> where it.size > 0, "is needed, to name the file 
 Command is cli.Cli
 Options is cli.Cli { rules as "-r --rules FILE" }
 
+// The original stories are never changed.
+claim never uses files except [files.read]
+claim never uses programs
+
 const exit_marked: u8 = 1
 const exit_failed: u8 = 2
 
@@ -59,12 +63,24 @@ fn read_story(book: Rulebook, source: Source) -> List<Piece> {
 }
 
 fn print(text: Str) {
+  claim if succeeds { io.printed() == text.bytes }
+
   io.with_stdout(add => add(text)) catch e {
     fail Stop { message: "the output is incomplete: {e.reason}" }
   }
 }
 
 fn convert(book: Rulebook, file: cli.File?) -> u8 {
+  // What's printed is the story that was read, converted once, and 0 means that nothing is marked.
+  claim if succeeds {
+    any read_source(named) returned source {
+      named == file
+        and story.read(book, source.text) returns pieces
+        and io.printed() == story.write(pieces).bytes
+        and (result == 0) == every piece in pieces { piece.fate is not :word(:doubtful(_)) }
+    }
+  }
+
   source = read_source(file)
   pieces = read_story(book, source)
   print(story.write(pieces))

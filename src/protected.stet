@@ -25,7 +25,7 @@ pub fn Protected.new() -> Protected { Protected {} }
 
 // A name isn't protected in lower case, where it may be a common word.
 pub fn Protected.add_name(edit self, signs: Signs, name: Str) {
-  claim every style: Capitals { @names.has(style.put_on(name)) }
+  claim every style in Capitals.all { @names.has(style.put_on(name)) }
   claim @names.has_all(old @names) and @borrowed == old @borrowed
 
   for style in Capitals.all {
