@@ -15,12 +15,12 @@ pub fn end_of(all_marks: [Marks], story: Str, start: Size) -> Size? {
   claim if succeeds { (result is not none) == opens_at(all_marks, story, start) }
   claim if succeeds and result is some(end) { is_passage(all_marks, story, start, end) }
 
-  // A closing mark that ends nothing is never taken for punctuation.
-  claim if closes_at(all_marks, story, start) and not opens_at(all_marks, story, start) { fails }
+  // A closing mark that ends nothing is never taken for punctuation, or for an opening mark.
+  claim if is_stray_close(all_marks, story, start) { fails }
 
   // Only such a mark is refused, or a passage that never ends.
   claim if fails {
-    closes_at(all_marks, story, start) or any marks in all_marks {
+    is_stray_close(all_marks, story, start) or any marks in all_marks {
       appears_at(story, marks.open, start)
         and marks.close is some(close)
         and nest_end(all_marks, story, close, start + marks.open.size, 1) is none
@@ -53,6 +53,15 @@ pub spec fn opens_at(all_marks: [Marks], story: [u8], at: Int) -> Bool {
 
 pub spec fn closes_at(all_marks: [Marks], story: [u8], at: Int) -> Bool {
   any marks in all_marks { marks.close is some(close) and appears_at(story, close, at) }
+}
+
+// A closing mark is here, and is longer than any opening mark that is.
+spec fn is_stray_close(all_marks: [Marks], story: [u8], at: Int) -> Bool {
+  any marks in all_marks {
+    marks.close is some(close) and appears_at(story, close, at) and every other in all_marks {
+      if appears_at(story, other.open, at) { other.open.size < close.size }
+    }
+  }
 }
 
 // A passage runs from the longest opening mark at `start` to its own closing mark, or else to the

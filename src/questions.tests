@@ -41,6 +41,20 @@ test "doesn't ask for one spelling of a word that's listed with two" {
     and not sheet.contains("\nword")
 }
 
+test "asks once about a word, however its accents were typed" {
+  expect entries(sheet_for("", "zéMa ze\u{301}Ma zé ze\u{301}")) == ["word zéMa = ?", "word zé = ?"]
+}
+
+test "says when prefixes disagree, or nothing would be left" {
+  sheet = sheet_for("prefixes na nam\nrule b -> p / + _\nrule h -> 0", "namba hh")
+  expect sheet.contains("# namba, 1 time: more than one prefix fits: namba or nampa\n")
+  expect sheet.contains("# hh, 1 time: the rules would leave nothing of it\n")
+}
+
+test "a story's control characters don't reach the sheet" {
+  expect not sheet_for("", "\u{1b}[2 za").contains("\u{1b}")
+}
+
 test "an answer about a stem raises a question about its prefixed form" {
   lines = "consonants '\nrule ' -> 0\nprefixes ca\n"
   expect entries(sheet_for(lines, "'ca ca'ca")) == ["word 'ca = ?"]

@@ -116,6 +116,11 @@ test "the rules don't change a name whose last letter makes a pair with its endi
   expect word(book, "Malaica") == :spelled("Malaika")
 }
 
+test "an initial doesn't guard every word that begins with it" {
+  book = book_with("rule ŋ -> ng\nname Ŋ. Mala")
+  expect word(book, "Ŋama") == :spelled("Ngama")
+}
+
 test "the rules don't change an exception that has a prefix" {
   lines = "prefixes ca\nrule c -> k\nname Cora\nborrowed coco\nborrowed loli\nword cim = sim"
   book = book_with(lines)

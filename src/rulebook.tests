@@ -83,6 +83,8 @@ test "refuses mistakes in the word list" {
   expect mistake_in("word ga = ka\nword ga = ka") == "nothing"
   expect mistake_in("word ga = ka\nword ga = ga")
     == "4: \"ga\" is already listed with another spelling"
+  expect mistake_in("word ga = ka | ga\nword ga = ga | ka") == "nothing"
+  expect mistake_in("word Ga = (G|K)a").starts_with("3: \"(G|K)a\" can't be a spelling")
   expect mistake_in("word ga-ga = kaka") == "3: \"ga-ga\" isn't a single word"
   expect mistake_in("word ga = ? ka") == "3: \"?\" isn't a word"
   expect mistake_in("word ga = Ka").starts_with("3: write \"Ka\" in lower case")
@@ -96,6 +98,8 @@ test "refuses mistakes in names and borrowed words" {
     .starts_with("3: put just one name")
   expect mistake_in("word cin = kin\nborrowed cin")
     == "3: \"cin\" is protected, so it can't have another spelling"
+  expect mistake_in("word cin = cin\nborrowed cin") == "nothing"
+  expect mistake_in("word Cin = Kin\nname Cin").starts_with("3: \"Cin\" is protected")
   expect mistake_in("word cin = kin\nname Cin") == "nothing"
 }
 

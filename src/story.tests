@@ -66,6 +66,14 @@ test "one mark may begin with another" {
   expect converted("rule c -> k\npassage < >\npassage << >>", "<<c>c>> c") == "<<c>c>> k"
 }
 
+test "a closing mark isn't taken for the opening mark that it begins with" {
+  expect converted("passage \\tl \\tl*", "\\tl* ca\\tl*") fails passages.Unmatched {
+    at: 0,
+    mark: "\\tl*",
+    ..,
+  }
+}
+
 test "a passage with no closing mark runs to the end of the line" {
   expect converted("rule c -> k\npassage \\en", "ca \\en ca\r\nca \\en ca")
     == "ka \\en ca\r\nka \\en ca"
@@ -116,6 +124,18 @@ test "the committee can say what a sign is at a word's edge" {
 test "a name in doubtful quotation marks is kept" {
   lines = "consonants '\nrule ' -> q\nrule c -> k\nname Cape Coco\nname 'Aca"
   expect converted(lines, "'Cape Coco' 'Aca' ca") == "'Cape Coco' 'Aca' ka"
+}
+
+test "a name may have a sign at its edge, even one that's declared below it" {
+  lines = "name 'Ama\nname Lama'\nprefixes na\nconsonants '\nrule ' -> q\nedge ' = "
+  expect converted(lines + each("letter", "doubtful"), "'Ama Lama' na'ama Lama'a")
+    == "'Ama Lama' [?na'ama?] [?Lama'a?]"
+}
+
+test "a word list may have a sign at a word's edge only if that can be a letter" {
+  lines = "word ma' = maq\nconsonants '\nedge ' = "
+  expect converted(lines + "letter", "ma'") == "maq"
+  expect converted(lines + "punctuation", "ma'") fails rulebook.Mistake { line: 3, .. }
 }
 
 test "a phrase after a quotation mark is kept, even if a shorter one begins with that sign" {
