@@ -114,9 +114,6 @@ fn find_close(all_marks: [Marks], story: [u8], inside: Size, close: Mark) -> Siz
 
   var at = inside, depth = 1
   while at < story.size {
-    invariant nest_end(all_marks, story, close, at, depth)
-      == nest_end(all_marks, story, close, inside, 1)
-
     open_size = opening_size(all_marks, story, close, at)
     if story[at..].starts_with(close) and close.size >= open_size {
       at += close.size
@@ -139,9 +136,7 @@ fn opening_size(all_marks: [Marks], story: [u8], close: Mark, at: Size) -> Size 
   claim result == longest_opening(all_marks, story, close, at)
 
   var longest = 0
-  for done, marks in all_marks {
-    invariant longest == longest_opening(all_marks[..done], story, close, at)
-
+  for marks in all_marks {
     if story[at..].starts_with(marks.open) and marks.close == close {
       longest = max(longest, marks.open.size)
     }

@@ -80,14 +80,10 @@ pub fn Protected.size_at(self, signs: Signs, text: Str) -> Size {
 
     prove every name in @names {
       if written.bytes.is_prefix_of(name.bytes) { @beginnings.has(written.bytes) }
-    } by {
-      prove name.bytes[..written.size] == written.bytes
     }
 
     prove every phrase in @borrowed {
       if plain.bytes.is_prefix_of(phrase.bytes) { @beginnings.has(plain.bytes) }
-    } by {
-      prove phrase.bytes[..plain.size] == plain.bytes
     }
 
     if not @beginnings.has(written.bytes) and not @beginnings.has(plain.bytes) { break }

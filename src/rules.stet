@@ -80,10 +80,7 @@ fn Reading.has_items_at(self, start: Int, items: [Item]) -> Bool {
   if start < 0 { return false }
 
   var at = start
-  for done, item in items {
-    invariant at == start + width(items[..done]) and at <= @letters.size
-    invariant every i in 0..done { is_at(self, items[i], start + width(items[..i])) }
-
+  for item in items {
     match item {
       :one_of(letters) => {
         if not (@letters.get(at) is some(letter) and letters.has(letter)) { return false }

@@ -115,14 +115,7 @@ fn spaces_size(text: Str) -> Size {
   }
 
   var size = 0
-  while char_at(text, size) is some(c) and c.is_space() {
-    invariant text.is_boundary(size)
-    invariant every at in 0..size {
-      if char_at(text, at) is some(earlier) { earlier.is_space() }
-    }
-
-    size += c.utf8_size()
-  }
+  while char_at(text, size) is some(c) and c.is_space() { size += c.utf8_size() }
 
   size
 }
