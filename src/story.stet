@@ -6,6 +6,7 @@ import ./respell { Outcome }
 import ./rulebook { Rulebook }
 import ./tokens
 
+// `start` is the piece's offset in the story, which only the claims need.
 pub data Piece { text: Str, fate: Fate, start: ProofOnly<Int> }
 pub type Fate = kept | word(Outcome)
 

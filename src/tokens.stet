@@ -144,9 +144,13 @@ fn run_from(signs: Signs, text: Str, start: Size) -> Run {
     if char_at(text, at) is some(c) { can_join(signs, c) }
   }
 
+  // The run takes every letter that follows it, and no letter touches its last sign.
   claim not is_word_char_at(text, result.end)
     and not is_word_char_at(text, result.with_doubtful_signs)
   claim every at in result.end..result.with_doubtful_signs { not is_word_char_at(text, at) }
+
+  // A sign that makes a letter with the run's end has no letter after it, and is left out only if
+  // it's punctuation there.
   claim if char_at(text, result.end) is some(c) {
     next = result.end + c.utf8_size()
     (if signs.has_use_between(text[..result.end], c, text[next..]) {
