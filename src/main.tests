@@ -27,6 +27,13 @@ test "reads rules from several files" with scenarios {
   })
 }
 
+test "a list of names whose lines end with CR alone protects them" with scenarios {
+  with_tool(() => {
+    write_file("names", "# Our names\rname Cora\rborrowed coco\r")
+    expect run_command("convert -r rules -r names", input: "Cora coco ca").stdout == "Cora coco ka"
+  })
+}
+
 test "exits with 1 if a word is marked" with scenarios {
   with_tool(() => {
     expect run_command("convert -r rules", input: "ca za") == CommandResult {
