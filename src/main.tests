@@ -80,3 +80,22 @@ test "a speaker's answers to ask become a word list" with scenarios {
     expect run_command("ask -r rules one lost") == failure("lost: no such file or folder")
   })
 }
+
+// Returns what's said of a story and its rules, if their lines end like this.
+fn report_with(ending: Str, rules: Str, story: [u8]) -> CommandResult {
+  write_file("more", rules.replace("\n", ending))
+  write_file("typed", story.replace("\n", ending))
+  run_command("ask -r rules -r more typed")
+}
+
+test "every kind of line ending gives the same questions and mistakes" with scenarios {
+  ending = each("\r\n", "\r")
+  rules = each("passage < >\n\nname Zo\npassage %\n", "# One\n\nrule x -> k\n")
+  latin_1: List<u8> = ['a', '\n', '\n', 0xe9, '\n']
+  stories = [copy "Zo\n\n% zu\n<zi\n> za\n".bytes, copy "ca\n\n<ca".bytes, latin_1]
+  with_tool(() => {
+    for story in stories {
+      expect report_with(ending, rules, story) == report_with("\n", rules, story)
+    }
+  })
+}
