@@ -55,4 +55,5 @@ SPEC.md gives no file formats, so those in README.md were chosen here. So were t
 - Rules are tried in the order of their files and lines. A rule that repeats all of an earlier one's
   surroundings for the same letter is refused, as it could never be used.
 - A word can't be listed twice with different spellings, or be both protected and respelled.
+- A line of the rules or of a story ends with LF, CR LF or CR alone.
 - `ask` shows up to three places for each word.

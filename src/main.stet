@@ -2,6 +2,7 @@
 
 import cli
 import io
+import ./line_ends
 import ./questions { Sheet }
 import ./rulebook { Rulebook, Source }
 import ./story { Piece }
@@ -42,9 +43,9 @@ fn read_source(file: cli.File?) -> Source {
   }
 
   text = bytes.utf8() else {
-    good_lines = bytes.split('\n').list().find_where(line => line.utf8() is none)
-      else panic("text that isn't UTF-8 has a line that isn't")
-    fail mistake_at(name, good_lines + 1, "this isn't UTF-8. Save the file as plain UTF-8 text")
+    at = bytes.find_invalid_utf8() else panic("text that isn't UTF-8 has a byte that isn't")
+    line = line_ends.count(bytes[..at]) + 1
+    fail mistake_at(name, line, "this isn't UTF-8. Save the file as plain UTF-8 text")
   }
 
   Source { name, text }
@@ -57,7 +58,7 @@ fn read_rulebook(options: Options) -> Rulebook {
 
 fn read_story(book: Rulebook, source: Source) -> List<Piece> {
   story.read(book, source.text) catch e {
-    line = source.text[..e.at].count("\n") + 1
+    line = line_ends.count(source.text[..e.at]) + 1
     fail mistake_at(source.name, line, "\"{e.mark}\" has no matching \"{e.missing}\"")
   }
 }

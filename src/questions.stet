@@ -4,6 +4,7 @@
 import printf
 import unicode
 import ./capitals
+import ./line_ends
 import ./respell { Doubt }
 import ./rulebook { Rulebook, Source }
 import ./story { Piece }
@@ -30,7 +31,7 @@ pub fn Sheet.add_story(edit self, book: Rulebook, source: Source, pieces: [Piece
     }
 
     at = end
-    line += piece.text.count("\n")
+    line += line_ends.count(piece.text)
   }
 }
 

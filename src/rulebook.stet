@@ -2,6 +2,8 @@
 
 import unicode
 import ./alphabet { Alphabet, Sound }
+import ./chars
+import ./line_ends
 import ./passages { Marks }
 import ./protected { Protected }
 import ./rules { Choices, Item, Prefix, Rule }
@@ -9,7 +11,6 @@ import ./signs { AtEdge, Signs, Use }
 import ./syllables { Onset }
 import ./tokens
 import ./word_list { WordList }
-import ./chars
 
 pub data Source { name: Text, text: Text }
 pub data Mistake { file: Text, line: Int, message: Text }
@@ -71,7 +72,7 @@ pub fn read(sources: [Source]) -> Rulebook {
 
 fn lines_of(source: Source) -> List<Line> {
   var lines = List<Line>()
-  for index, text in source.text.lines() {
+  for index, text in line_ends.to_lf(source.text).lines() {
     words = unicode.words(text).map(word => copy word)
     first = words.first() else continue
     if first.starts_with("#") { continue }
