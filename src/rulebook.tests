@@ -110,6 +110,11 @@ test "refuses marks that couldn't be told apart" {
   expect mistake_in("passage < >\npassage < ]") == "4: \"<\" already begins another kind of passage"
 }
 
+test "refuses a mark that looks like another, which the stories would have" {
+  expect mistake_in("passage \\en\u{200e}")
+    == "3: \"\\en\u{200e}\" can't be a mark, as it has an invisible character"
+}
+
 test "refuses mistakes about signs" {
   expect mistake_in("consonants ''") == "3: \"''\" has more than one punctuation sign"
   expect mistake_in("vowels a\u{387}")

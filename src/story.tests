@@ -42,6 +42,16 @@ test "a name is kept even if its capitals don't turn back into its small letters
   expect converted("rule c -> k\nname Cıra\nname İca", story + " ca") == story + " ka"
 }
 
+test "a name is kept even if it was listed with an invisible character" {
+  lines = "rule c -> k\nname Co\u{ad}ra\nborrowed coco \u{200e}"
+  expect converted(lines, "Cora Co\u{ad}ra coco, ca") == "Cora Co\u{ad}ra coco, ka"
+}
+
+test "a name is kept whether its apostrophe is straight or curly" {
+  lines = "consonants ' ’\nrule ' -> q\nrule ’ -> q\nname Ma'ca\nborrowed o’clock"
+  expect converted(lines, "Ma’ca o'clock ma’a") == "Ma’ca o'clock maqa"
+}
+
 test "names that overlap are both kept" {
   lines = "rule c -> k\nname Cape Coco\nname Coco Clinic\nname Cape"
   expect converted(lines, "Cape Coco Clinic ca") == "Cape Coco Clinic ka"
