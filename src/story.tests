@@ -169,6 +169,35 @@ test "a mark that Unicode would normalize to another is still found" {
     == "\u{2329}ca\u{232a} ka"
 }
 
+table Apostrophe | text: Str {
+  straight       | "'"
+  closing        | "’"
+  opening        | "‘"
+}
+
+// A word processor curls an apostrophe at the start of a word one way, and the others another.
+data Typing { at_start: Apostrophe, elsewhere: Apostrophe }
+
+fn Typing.phrase(self) -> Text {
+  (start, other) = (@at_start.text, @elsewhere.text)
+  "{start}Aca{other}ca {start}Oco{other}"
+}
+
+test "a phrase is kept however it was typed, in the rules and in the story" (
+  in_rules: Typing,
+  in_story: Typing,
+  hidden_at: u8?,
+) {
+  var listed = in_rules.phrase()
+  if hidden_at is some(pick) {
+    at = listed.first_chars(Int(pick) % (listed.char_count() + 1)).size
+    listed.insert(at, each("\u{ad}", "\u{200b}", "\u{feff}"))
+  }
+
+  lines = "consonants ' ’ ‘\nrule c -> k\n{each("name", "borrowed")} {listed}"
+  expect converted(lines, "ca {in_story.phrase()} ca") == "ka {in_story.phrase()} ka"
+}
+
 table Awkward | text: Str {
   letter      | "ca"
   capital     | "C"
