@@ -43,7 +43,9 @@ SPEC.md gives no file formats, so those in README.md were chosen here. So were t
   is marked if the two differ. A `word` entry that has the sign settles it everywhere.
 - A doubtful sign beside a name or a borrowed word is a quotation mark, unless the word list has the
   word with that sign.
-- Any spaces or line breaks may separate the words of a name or a borrowed phrase.
+- Any spaces or line breaks may separate the words of a name or a borrowed phrase. It's also kept
+  without the invisible characters of its entry, and with `'`, `’` or `‘` for its apostrophes (one
+  kind at the start of its words, and one elsewhere), as long as they're still part of its words.
 - An accent is the same whether it's typed as one character or two. A word that changes comes out in
   the composed form (NFC), and one that doesn't is left as it was typed.
 - A letter has at most one sign, which is matched exactly. So a sign that NFC would replace with
@@ -51,7 +53,7 @@ SPEC.md gives no file formats, so those in README.md were chosen here. So were t
 - A word of one capital letter counts as capitalized, so `Ŋ` may become `Ng` and not `NG`.
 - Passages nest if they have the same closing mark, and inside one, any other mark is just text. A
   story with an unmatched opening or closing mark is refused. Marks are matched exactly, and can't
-  have an accent or begin with something that could be part of a word.
+  have an accent or an invisible character, or begin with something that could be part of a word.
 - Rules are tried in the order of their files and lines. A rule that repeats all of an earlier one's
   surroundings for the same letter is refused, as it could never be used.
 - A word can't be listed twice with different spellings, or be both protected and respelled.

@@ -10,7 +10,7 @@ const borrowed: List<Text> = ["tin", "gin tar", "ráta", "’gin"]
 
 // The words of those names, in lower case and without the initial.
 const name_words: List<Text> = [
-  "xing", "ta", "rita", "ana", "gat", "tr", "rán", "tan", "ti", "ragi", "ra’it",
+  "xing", "ta", "rita", "ana", "gat", "tr", "rán", "tan", "ti", "ragi", "ra’it", "ra'it",
 ]
 
 const entries: List<(Text, Text)> = [
@@ -338,7 +338,10 @@ fn units_of(edges: Edges, text: Str) -> List<Unit> {
   units
 }
 
-const names_as_written = Set.of(names.flat_map(name => [name, capitalized(name), upper(name)]))
+// The apostrophe of Ra’it may be straight, but a straight one before gin is no part of the word.
+const names_as_written =
+  Set.of((names + ["Ra'it"]).flat_map(name => [name, capitalized(name), upper(name)]))
+
 const most_units_in_a_phrase = 4
 
 // Returns the first and last unit of each name and borrowed phrase.
@@ -446,7 +449,7 @@ test "each kind of surrounding works on every word of up to four letters" {
 const scraps: List<Text> =
   names + borrowed + entries.map(((word, _)) => word) + halves + short_scraps + signs + separators
 
-const halves: List<Text> = ["Xing", "Ta", "Gat", "Tr.", "Ra\u{301}n", "Tan", "gin", "tar"]
+const halves: List<Text> = ["Xing", "Ta", "Gat", "Tr.", "Ra\u{301}n", "Tan", "gin", "tar", "Ra'it"]
 const short_scraps: List<Text> = ["a", "an", "g", "i", "n", "r", "a\u{301}", "ta\u{301}", "x", "7"]
 const signs: List<Text> = ["'", "’", ":", "ng'", "\u{ad}"]
 const separators: List<Text> = [" ", "\r\n ", "-", ".", "<ngata, <Gi> ta>"]

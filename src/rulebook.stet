@@ -4,6 +4,7 @@ import unicode
 import ./alphabet { Alphabet, Sound }
 import ./chars
 import ./line_ends
+import ./lookalikes
 import ./passages { Marks }
 import ./protected { Protected }
 import ./rules { Choices, Item, Prefix, Rule }
@@ -101,8 +102,12 @@ fn Rulebook.add_line(edit self, line: Line) {
     :prefixes => for prefix in words { @add_prefix(prefix) }
     :edge => @add_edge(words)
     :rule => @add_rule(words)
-    :name => @protected.add_name(@signs, phrase_of(words))
-    :borrowed => @protected.add_borrowed(phrase_of(words))
+    :name => for form in lookalikes.of(@signs, phrase_of(words)) {
+      @protected.add_name(@signs, form)
+    }
+    :borrowed => for form in lookalikes.of(@signs, phrase_of(words)) {
+      @protected.add_borrowed(form)
+    }
     :passage => @add_passage(line.words)  // Marks are matched exactly as they were typed.
     :word => @add_word(words)
   }
@@ -301,6 +306,10 @@ fn Rulebook.add_passage(edit self, words: [Text]) {
     first = chars.char_at(mark, 0) else panic("a line has no empty words")
     if chars.can_be_in_word(first) or @signs.has(first) or first.is_space() {
       fail Invalid.because("\"{mark}\" can't be a mark, as it could be part of a word")
+    }
+
+    if mark.chars.any(chars.is_invisible) {
+      fail Invalid.because("\"{mark}\" can't be a mark, as it has an invisible character")
     }
 
     if unicode.nfc(mark) != unicode.nfd(mark) {

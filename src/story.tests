@@ -52,6 +52,10 @@ test "a name is kept whether its apostrophe is straight or curly" {
   expect converted(lines, "Ma’ca o'clock ma’a") == "Ma’ca o'clock maqa"
 }
 
+test "a quotation mark isn't taken for the sign of a borrowed word, unless it's a sign too" {
+  expect converted("consonants '\nrule c -> k\nborrowed 'ca", "'ca ‘ca’") == "'ca ‘ka’"
+}
+
 test "names that overlap are both kept" {
   lines = "rule c -> k\nname Cape Coco\nname Coco Clinic\nname Cape"
   expect converted(lines, "Cape Coco Clinic ca") == "Cape Coco Clinic ka"
