@@ -15,6 +15,13 @@ test "an accent is the same letter however it's typed" {
   expect word(book_with("rule e -> i"), "me\u{301}") == :spelled("me\u{301}")
 }
 
+test "an accent that a rule writes is composed with its letter" {
+  book = book_with("consonants '\nrule n -> \u{303} / V _ .")
+  expect word(book, "Man") == :spelled("Mã")
+  expect word(book, "man") == :spelled("mã")
+  expect word(book, "'man") == :spelled("'mã")
+}
+
 test "a word that the letters don't explain is left to a speaker" {
   book = book_with("consonants gw")
   expect word(book, "zaga") == :doubtful(:unknown_letter("z"))
