@@ -144,3 +144,16 @@ test "after a prefix, a stem that is both a name and a listed word isn't guessed
   expect word(book, "nacin") == :doubtful(:holds_exception("cin"))
   expect word(book, "nalin") == :doubtful(:holds_exception("lin"))
 }
+
+type Picks = List<u8> where 1 <= it.size <= 6
+
+fn picked(scraps: [Text], picks: Picks) -> Text {
+  picks.map(pick => scraps[Int(pick) % scraps.size]).join("")
+}
+
+test "a word that changes comes out composed" (for_n: Picks, for_a: Picks, letters: Picks) {
+  scraps: List<Text> = ["a", "é", "n", "\u{301}", "\u{303}", "\u{323}"]
+  book = book_with("rule n -> {picked(scraps, for_n)}\nrule a -> {picked(scraps, for_a)}")
+  written = each(capitals.Capitals.all).put_on(picked(scraps[..3], letters))
+  expect word(book, written) is :spelled(spelling) and spelling == unicode.nfc(spelling)
+}
