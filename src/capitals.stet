@@ -19,7 +19,7 @@ pub fn of(word: Str) -> Capitals? {
 }
 
 pub fn Capitals.put_on(self, word: Str) -> Text {
-  if self is :lower { return word }
+  if self is :lower { return unicode.nfc(word) }
 
   // Accents are taken apart, since some accented letters have no capital of their own.
   var result = "", is_raising = true
