@@ -123,6 +123,20 @@ test "the rules don't change a name whose last letter makes a pair with its endi
   expect word(book, "Malaica") == :spelled("Malaika")
 }
 
+test "the rules don't add to the end of a name that has an ending" {
+  expect word(book_with("rule n -> ng\nname Lin"), "Linpa") == :doubtful(:holds_exception("lin"))
+  expect word(book_with("vowels ai\nrule ai -> aa\nname Cora"), "Corai")
+    == :doubtful(:holds_exception("cora"))
+  expect word(book_with("rule h -> 0\nrule n -> \u{303}\nname Cora"), each("Coran", "Corahn"))
+    == :doubtful(:holds_exception("cora"))
+}
+
+test "the rules don't add to the start of an exception that has a prefix" {
+  book = book_with("prefixes na\nrule b -> mb\nname Ben\nborrowed bas\nword bu = bu")
+  stem = each("ben", "bas", "bu")
+  expect word(book, "na{stem}") == :doubtful(:holds_exception(stem))
+}
+
 test "an initial doesn't guard every word that begins with it" {
   book = book_with("rule ŋ -> ng\nname Ŋ. Mala")
   expect word(book, "Ŋama") == :spelled("Ngama")
