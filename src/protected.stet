@@ -160,9 +160,4 @@ pub fn Protected.name_at_start(self, word: Str) -> Text? {
 // Returns true if a word in lower case is borrowed, or is a word of a name.
 pub fn Protected.has_stem(self, stem: Str) -> Bool { @borrowed.has(stem) or @name_words.has(stem) }
 
-// The new spelling begins with each word of a name that the old one begins with.
-pub spec fn Protected.keeps_start(self, old_word: Str, new_word: Str) -> Bool {
-  every name in @name_words {
-    if old_word.starts_with(name) { new_word.starts_with(name) }
-  }
-}
+pub spec fn Protected.has_name_word(self, word: Str) -> Bool { @name_words.has(word) }

@@ -114,12 +114,26 @@ spec fn spares_names(book: Rulebook, written: Str) -> Bool {
   plain = capitals.plain(written)
   letters = book.alphabet.cut(plain)
   every reading in readings(book, letters) {
-    spelling = shown(rules.apply(book.rules, reading))
-    (capitals.of(written) == :lower or book.protected.keeps_start(plain, spelling))
+    draft = rules.apply(book.rules, reading)
+    (capitals.of(written) == :lower or every end in 1..plain.size + 1 {
+      if plain.slice(0, end) is some(part) and book.protected.has_name_word(part) {
+        is_untouched(letters, draft, 0, end)
+      }
+    })
       and if reading.prefix is some(prefix) {
         stem = stem_of(letters, prefix)
-        if book.protected.has_stem(stem) { spelling.ends_with(stem) }
+        if book.protected.has_stem(stem) {
+          is_untouched(letters, draft, plain.size - stem.size, plain.size)
+        }
       }
+  }
+}
+
+// Each letter that lies even partly between these offsets of the word stays as it is.
+spec fn is_untouched(letters: [Text], draft: [Choices], start: Int, end: Int) -> Bool {
+  every at, letter in letters {
+    offset = letters[..at].sum(earlier => earlier.size)
+    if start < offset + letter.size and offset < end { at < draft.size and draft[at] == [letter] }
   }
 }
 
