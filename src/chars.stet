@@ -40,8 +40,11 @@ pub fn can_be_in_word(c: Char) -> Bool { is_word_char(c) or is_apostrophe(c) or 
 
 // Digits count so that "K20" is one word with an unknown letter, and its K isn't converted.
 pub fn is_word_char(c: Char) -> Bool {
-  is_letter(c)
-    or unicode.category(c) is :nonspacing_mark | :spacing_mark | :enclosing_mark | :decimal_number
+  is_letter(c) or is_accent(c) or unicode.category(c) is :decimal_number
+}
+
+pub fn is_accent(c: Char) -> Bool {
+  unicode.category(c) is :nonspacing_mark | :spacing_mark | :enclosing_mark
 }
 
 // Older fonts kept their special letters among the private-use characters.

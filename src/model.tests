@@ -125,8 +125,8 @@ fn Parse.finds(self, items: [Surrounding], gap: Int, step: Int) -> Bool {
   fits and @finds(items[1..], gap + step, step)
 }
 
-fn Parse.spelling(self, rules: [ModelRule]) -> Text? {
-  var spelling = ""
+fn Parse.new_letters(self, rules: [ModelRule]) -> List<Text>? {
+  var new = List<Text>()
   for at, letter in @letters {
     fitting = rules.first_where(rule => {
       rule.letter.text == letter
@@ -134,10 +134,10 @@ fn Parse.spelling(self, rules: [ModelRule]) -> Text? {
         and @finds(rule.after, at + 1, 1)
     })
 
-    spelling.add(if fitting is some(rule) { try rule.output.spelling } else { letter })
+    new.push(if fitting is some(rule) { try rule.output.spelling } else { letter })
   }
 
-  spelling
+  new
 }
 
 fn composed(text: Str) -> Text { text.replace("a\u{301}", "á").replace("A\u{301}", "Á") }
@@ -201,22 +201,32 @@ fn by_rules(rules: [ModelRule], word: Str) -> Text? {
   }
 
   if prefixes.is_empty() { prefixes.push("") }
-  spelling = try Parse { letters, prefix: prefixes[0] }.spelling(rules)
+  spelling = (try Parse { letters, prefix: prefixes[0] }.new_letters(rules)).join("")
   if spelling == "" { return none }
 
-  for prefix in prefixes.filter(each => each != "") {
-    if Parse { letters, prefix }.spelling(rules) != spelling { return none }
+  for prefix in prefixes {
+    new = try Parse { letters, prefix }.new_letters(rules)
+    if new.join("") != spelling { return none }
 
+    // The old word, with stars over each letter that's replaced.
+    starred = List
+      .filled_by(letters.size, at => {
+        if new[at] == letters[at] { letters[at] } else { "*".repeat(letters[at].size) }
+      })
+      .join("")
+
+    if word != plain
+        and name_words.any(name => plain.starts_with(name) and not starred.starts_with(name)) {
+      return none
+    }
+
+    if prefix == "" { continue }
     stem = plain[prefix.size..]
-    if listed_spellings(stem).any(listed => not spelling.ends_with(listed)) { return none }
-    if (name_words + borrowed).has(stem) and not spelling.ends_with(stem) { return none }
+    if listed_spellings(stem).any(listed => listed != new[prefix.size..].join("")) { return none }
+    if (name_words + borrowed).has(stem) and not starred.ends_with(stem) { return none }
   }
 
   if word == plain { return spelling }
-  if name_words.any(name => plain.starts_with(name) and not spelling.starts_with(name)) {
-    return none
-  }
-
   if word == capitalized(plain) { return capitalized(spelling) }
   if word == upper(plain) { upper(spelling) } else { none }
 }

@@ -2,6 +2,7 @@
 
 import unicode
 import ./capitals
+import ./chars
 import ./rulebook { Rulebook }
 import ./rules { Choices, Reading }
 import ./syllables
@@ -173,19 +174,24 @@ fn by_rules(book: Rulebook, written: Str) -> Outcome {
   }
 
   all_readings = readings(book, letters)
-  outcome = agreed(all_readings.map(reading => rules.apply(book.rules, reading)))
+  drafts = all_readings.map(reading => rules.apply(book.rules, reading))
+  outcome = agreed(drafts)
   :spelled(spelling) = outcome else return outcome
 
   // An exception may have an ending or a prefix joined to it, or the likeness may be chance. If
   // that matters to the spelling, only a speaker can tell.
   if style is not :lower and book.protected.name_at_start(plain) is some(name) {
-    if not spelling.starts_with(name) { return :doubtful(:holds_exception(name)) }
+    if not drafts.all(draft => keeps_part(letters, draft, 0, name.size)) {
+      return :doubtful(:holds_exception(name))
+    }
   }
 
-  for reading in all_readings {
+  for index, reading in all_readings {
     prefix = reading.prefix else continue
     stem = stem_of(letters, prefix)
-    if overrules_stem(book, stem, spelling) { return :doubtful(:holds_exception(stem)) }
+    if overrules_stem(book, letters, drafts[index], prefix) {
+      return :doubtful(:holds_exception(stem))
+    }
   }
 
   :spelled(style.put_on(spelling))
@@ -194,10 +200,28 @@ fn by_rules(book: Rulebook, written: Str) -> Outcome {
 fn stem_of(letters: [Text], prefix: [Text]) -> Text { letters[prefix.size..].join("") }
 
 // Returns true if the stem is protected or listed, and the rules have spelled it another way.
-fn overrules_stem(book: Rulebook, stem: Str, spelling: Str) -> Bool {
-  if book.protected.has_stem(stem) and not spelling.ends_with(stem) { return true }
+fn overrules_stem(book: Rulebook, letters: [Text], draft: [Choices], prefix: [Text]) -> Bool {
+  (stem, end) = (stem_of(letters, prefix), letters.sum(letter => letter.size))
+  if book.protected.has_stem(stem) and not keeps_part(letters, draft, end - stem.size, end) {
+    return true
+  }
+
   book.word_list.find(stem) is some(choices)
-    and choices.any(choice => not spelling.ends_with(choice))
+    and choices != [unicode.nfc(shown(draft[prefix.size..]))]
+}
+
+// Returns true if the rules replace no letter between these offsets, and put no accent on the last.
+fn keeps_part(letters: [Text], draft: [Choices], start: Int, end: Int) -> Bool {
+  claim if result { is_untouched(letters, draft, start, end) }
+
+  var offset = 0, after = ""
+  for at, letter in letters {
+    if start < offset + letter.size and offset < end and draft[at] != [letter] { return false }
+    if offset >= end and after == "" { after = draft[at][0] }
+    offset += letter.size
+  }
+
+  not (chars.char_at(after, 0) is some(c) and chars.is_accent(c))
 }
 
 // Takes the choices for each letter, in each reading of a word.
