@@ -171,3 +171,27 @@ test "a word that changes comes out composed" (for_n: Picks, for_a: Picks, lette
   written = each(capitals.Capitals.all).put_on(picked(scraps[..3], letters))
   expect word(book, written) is :spelled(spelling) and spelling == unicode.nfc(spelling)
 }
+
+test "the rules don't change an exception whose first letter makes a pair with its prefix" {
+  book = book_with("vowels ai\nprefixes na\nrule c -> k\nname Ica\nborrowed ice\nword icu = isu")
+  stem = each("ica", "ice", "icu")
+  expect word(book, "na{stem}") == :doubtful(:holds_exception(stem))
+}
+
+test "the rules don't change a name between a prefix and an ending, or after a sign" {
+  book = book_with("consonants ' -\nedge ' = letter\nprefixes na\nrule c -> k\nname Cora")
+  expect word(book, each("NACORAPA", "Nacorapa", "'Cora", "MA-CORA"))
+    == :doubtful(:holds_exception("cora"))
+}
+
+test "after a prefix, the rules don't change the first word of a borrowed phrase" {
+  book = book_with("prefixes na\nrule c -> k\nborrowed coca-cola")
+  expect word(book, "nacoca") == :doubtful(:holds_exception("coca"))
+  expect word(book, "nacola") == :spelled("nakola")
+}
+
+test "after a prefix, the rules don't overrule a name in the word list" {
+  book = book_with("prefixes na\nrule c -> k\nword Cora = Sora\nword Cim = Kim")
+  expect word(book, "nacora") == :doubtful(:holds_exception("Cora"))
+  expect word(book, "nacim") == :spelled("nakim")
+}
