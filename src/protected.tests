@@ -1,0 +1,44 @@
+// Whatever is joined to a name, and whatever the rules are, no letter of it changes.
+import ./helpers { book_with }
+import ./rulebook
+import ./story
+
+const declarations = "vowels ai\nconsonants '\nprefixes na an ma'\n"
+
+// Two of these make a pair with a name's edge, as in nai and ang.
+const prefixes: List<Text> = ["na", "an", "ma'"]
+const endings: List<Text> = ["", "pa", "i", "ga"]
+
+// Returns rules that drop, replace or lengthen one letter.
+fn book_protecting(line: Str) -> rulebook.Rulebook {
+  letter = each("a", "ai", "c", "g", "i", "n", "ng")
+  replacement = each("0", "x", "x{letter}", "{letter}x")
+  book_with("{declarations}rule {letter} -> {replacement}\n{line}")
+}
+
+// It may be marked, since a marked word stays as it was typed.
+fn expect_kept(book: rulebook.Rulebook, before: Str, phrase: Str, after: Str) {
+  typed = "{before}{phrase}{after}"
+  converted = story.write(story.read(book, typed)).replace("[?", "").replace("?]", "")
+  expect (typed, converted, converted.contains(phrase)) == (typed, converted, true)
+}
+
+test "a name comes through with any prefix and ending" {
+  name = each("Ica", "Gacin", "Ca'ic")
+  book = book_protecting("name {name}")
+  for prefix in prefixes + ["", "'"] {
+    for ending in endings {
+      expect_kept(book, prefix, name, ending)
+      expect_kept(book, prefix.upper_ascii(), name.upper_ascii(), ending.upper_ascii())
+      if prefixes.has(prefix) {
+        expect_kept(book, Capitals.first.put_on(prefix), name.lower_ascii(), ending)
+      }
+    }
+  }
+}
+
+test "a borrowed word comes through with any prefix" {
+  phrase = each("ica", "gacin")
+  book = book_protecting("borrowed {phrase}")
+  for prefix in prefixes { expect_kept(book, each("", "'") + prefix, phrase, "") }
+}
