@@ -34,11 +34,13 @@ SPEC.md gives no file formats, so those in README.md were chosen here. So were t
 - An unlisted word is marked if it has an undeclared letter or digit (`K20`), declared letters that
   overlap (`ng` and `gw` in `ngw`, unless `ngw` is declared too) or mixed capitals (`McKay`), or if
   the rules would leave nothing of it.
-- A word with a capital is marked if it begins with a word of a protected name, and the rules would
-  change that part. So is a prefix with a name, a borrowed word or a listed word after it, if the
-  rules would spell that part another way. So an answer to `ask` can raise a new question.
-- A name is cut into words as a story is, so `Ana-Cora` has two. It's guarded even where an ending
-  makes a pair with its last letter, as in `Corai` with the vowel `ai`.
+- A word with a capital is marked if it has a word of a protected name at its start, or after a
+  prefix or a sign, and the rules would replace a letter of that or put an accent on it.
+- A prefixed word is marked if the rules would spell its stem another way, and that is a word of a
+  name, the first word of a borrowed phrase, or a listed word or name. So an answer to `ask` can
+  raise a new question.
+- A name is cut into words as a story is, so `Ana-Cora` has two. An exception is guarded even where
+  a prefix or an ending makes a pair with it, as in `naice` and `Corai` with the vowel `ai`.
 - A word with a doubtful sign at its edge is read with the sign as a letter and as punctuation, and
   is marked if the two differ. A `word` entry that has the sign settles it everywhere.
 - A doubtful sign beside a name or a borrowed word is a quotation mark, unless the word list has the

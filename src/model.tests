@@ -13,6 +13,8 @@ const name_words: List<Text> = [
   "xing", "ta", "rita", "ana", "gat", "tr", "rán", "tan", "ti", "ragi", "ra’it", "ra'it",
 ]
 
+const protected_stems: List<Text> = name_words + ["tin", "gin", "ráta", "’gin"]
+
 const entries: List<(Text, Text)> = [
   ("gi", "ghi"),
   ("Gi", "Ki"),
@@ -215,15 +217,27 @@ fn by_rules(rules: [ModelRule], word: Str) -> Text? {
       })
       .join("")
 
-    if word != plain
-        and name_words.any(name => plain.starts_with(name) and not starred.starts_with(name)) {
-      return none
-    }
+    for start in 0..plain.size {
+      stem = plain.slice(start, plain.size) else continue
+      before = plain[..start]
+      is_after_sign = before.char_list().last() is some(c) and not is_word_char(c)
+      if word != plain and (before is "" | "a" | "an" or is_after_sign) {
+        if name_words.any(
+          name => stem.starts_with(name) and not starred[start..].starts_with(name)
+        ) {
+          return none
+        }
+      }
 
-    if prefix == "" { continue }
-    stem = plain[prefix.size..]
-    if listed_spellings(stem).any(listed => listed != new[prefix.size..].join("")) { return none }
-    if (name_words + borrowed).has(stem) and not starred.ends_with(stem) { return none }
+      if before is not "a" | "an" { continue }
+      if protected_stems.has(stem) and not starred.ends_with(stem) { return none }
+
+      // A prefix has no pairs, but its last letter may make one with the stem.
+      first = if letters[start - 1].size == 1 { start } else { start - 1 }
+      for listed in listed_spellings(stem) + listed_spellings(capitalized(stem)) {
+        if plain[first..start] + lower(listed) != new[first..].join("") { return none }
+      }
+    }
   }
 
   if word == plain { return spelling }

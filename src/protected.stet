@@ -12,6 +12,7 @@ pub type Protected {
   beginnings: Set<List<u8>> = Set(),  // all that those two begin with, so a search can stop early
   name_words: Set<Text> = Set(),      // each word of each name, apart from initials, in lower case
   longest_name_word: Size = 0,
+  first_borrowed: Set<Text> = Set(),  // the word of each borrowed phrase that can take a prefix
 }
   claim every name in @names { has_beginnings(@beginnings, name) }
   claim every phrase in @borrowed { has_beginnings(@beginnings, phrase) }
@@ -47,13 +48,16 @@ pub fn Protected.add_name(edit self, signs: Signs, name: Str) {
   }
 }
 
-pub fn Protected.add_borrowed(edit self, phrase: Str) {
+pub fn Protected.add_borrowed(edit self, signs: Signs, phrase: Str) {
   claim @borrowed.has(capitals.plain(phrase))
   claim @borrowed.has_all(old @borrowed) and @names == old @names
 
   plain = capitals.plain(phrase)
   add_beginnings(edit @beginnings, plain)
   @borrowed.add(plain)
+  if plain != "" {
+    @first_borrowed.add(plain[..tokens.first_widened(signs, plain).size])
+  }
 }
 
 fn add_beginnings(edit beginnings: Set<List<u8>>, phrase: [u8]) {
@@ -157,7 +161,9 @@ pub fn Protected.name_at_start(self, word: Str) -> Text? {
   none
 }
 
-// Returns true if a word in lower case is borrowed, or is a word of a name.
-pub fn Protected.has_stem(self, stem: Str) -> Bool { @borrowed.has(stem) or @name_words.has(stem) }
+// Returns true if a word in lower case is borrowed, begins a borrowed phrase or is in a name.
+pub fn Protected.has_stem(self, stem: Str) -> Bool {
+  @borrowed.has(stem) or @first_borrowed.has(stem) or @name_words.has(stem)
+}
 
 pub spec fn Protected.has_name_word(self, word: Str) -> Bool { @name_words.has(word) }

@@ -2,7 +2,7 @@
 
 import unicode
 import ./capitals
-import ./chars
+import ./exceptions { Draft }
 import ./rulebook { Rulebook }
 import ./rules { Choices, Reading }
 import ./syllables
@@ -115,26 +115,8 @@ spec fn spares_names(book: Rulebook, written: Str) -> Bool {
   plain = capitals.plain(written)
   letters = book.alphabet.cut(plain)
   every reading in readings(book, letters) {
-    draft = rules.apply(book.rules, reading)
-    (capitals.of(written) == :lower or every end in 1..plain.size + 1 {
-      if plain.slice(0, end) is some(part) and book.protected.has_name_word(part) {
-        is_untouched(letters, draft, 0, end)
-      }
-    })
-      and if reading.prefix is some(prefix) {
-        stem = stem_of(letters, prefix)
-        if book.protected.has_stem(stem) {
-          is_untouched(letters, draft, plain.size - stem.size, plain.size)
-        }
-      }
-  }
-}
-
-// Each letter that lies even partly between these offsets of the word stays as it is.
-spec fn is_untouched(letters: [Text], draft: [Choices], start: Int, end: Int) -> Bool {
-  every at, letter in letters {
-    offset = letters[..at].sum(earlier => earlier.size)
-    if start < offset + letter.size and offset < end { at < draft.size and draft[at] == [letter] }
+    draft = Draft { word: plain, letters, new_letters: rules.apply(book.rules, reading) }
+    exceptions.are_spared(book, draft, capitals.of(written) != :lower)
   }
 }
 
@@ -173,55 +155,18 @@ fn by_rules(book: Rulebook, written: Str) -> Outcome {
     return :doubtful(if is_one_char { :unknown_letter(part) } else { :overlapping_letters(part) })
   }
 
-  all_readings = readings(book, letters)
-  drafts = all_readings.map(reading => rules.apply(book.rules, reading))
+  drafts = readings(book, letters).map(reading => rules.apply(book.rules, reading))
   outcome = agreed(drafts)
   :spelled(spelling) = outcome else return outcome
 
-  // An exception may have an ending or a prefix joined to it, or the likeness may be chance. If
-  // that matters to the spelling, only a speaker can tell.
-  if style is not :lower and book.protected.name_at_start(plain) is some(name) {
-    if not drafts.all(draft => keeps_part(letters, draft, 0, name.size)) {
-      return :doubtful(:holds_exception(name))
-    }
-  }
-
-  for index, reading in all_readings {
-    prefix = reading.prefix else continue
-    stem = stem_of(letters, prefix)
-    if overrules_stem(book, letters, drafts[index], prefix) {
-      return :doubtful(:holds_exception(stem))
+  for new_letters in drafts {
+    draft = Draft { word: plain, letters, new_letters }
+    if exceptions.overruled(book, draft, style is not :lower) is some(part) {
+      return :doubtful(:holds_exception(part))
     }
   }
 
   :spelled(style.put_on(spelling))
-}
-
-fn stem_of(letters: [Text], prefix: [Text]) -> Text { letters[prefix.size..].join("") }
-
-// Returns true if the stem is protected or listed, and the rules have spelled it another way.
-fn overrules_stem(book: Rulebook, letters: [Text], draft: [Choices], prefix: [Text]) -> Bool {
-  (stem, end) = (stem_of(letters, prefix), letters.sum(letter => letter.size))
-  if book.protected.has_stem(stem) and not keeps_part(letters, draft, end - stem.size, end) {
-    return true
-  }
-
-  book.word_list.find(stem) is some(choices)
-    and choices != [unicode.nfc(shown(draft[prefix.size..]))]
-}
-
-// Returns true if the rules replace no letter between these offsets, and put no accent on the last.
-fn keeps_part(letters: [Text], draft: [Choices], start: Int, end: Int) -> Bool {
-  claim if result { is_untouched(letters, draft, start, end) }
-
-  var offset = 0, after = ""
-  for at, letter in letters {
-    if start < offset + letter.size and offset < end and draft[at] != [letter] { return false }
-    if offset >= end and after == "" { after = draft[at][0] }
-    offset += letter.size
-  }
-
-  not (chars.char_at(after, 0) is some(c) and chars.is_accent(c))
 }
 
 // Takes the choices for each letter, in each reading of a word.

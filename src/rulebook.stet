@@ -106,7 +106,7 @@ fn Rulebook.add_line(edit self, line: Line) {
       @protected.add_name(@signs, form)
     }
     :borrowed => for form in lookalikes.of(@signs, phrase_of(words)) {
-      @protected.add_borrowed(form)
+      @protected.add_borrowed(@signs, form)
     }
     :passage => @add_passage(line.words)  // Marks are matched exactly as they were typed.
     :word => @add_word(words)

@@ -1,0 +1,158 @@
+// An exception may have an ending or a prefix joined to it, or the likeness may be chance. If that
+// matters to the spelling, only a speaker can tell.
+//
+// Exceptions are found by their offsets, and not by letters, since what's joined to one can make a
+// pair with its first or last letter.
+
+import unicode
+import ./capitals { Capitals }
+import ./chars { char_at }
+import ./rulebook { Rulebook }
+import ./rules { Choices }
+
+// A word in lower case, its letters, and what the rules make of each.
+pub data Draft { word: Str, letters: [Text], new_letters: [Choices] }
+
+// Returns an exception in the word that the rules would spell another way.
+pub fn overruled(book: Rulebook, draft: Draft, has_capital: Bool) -> Text? {
+  claim if result is none { are_spared(book, draft, has_capital) }
+  claim if result is some(part) {
+    book.protected.has_stem(part) or book.word_list.find(part) is not none
+  }
+
+  if has_capital {
+    if overruled_name(book, draft, 0) is some(name) { return name }
+    for at in 0..draft.word.size {
+      start = after_sign(draft.word, at) else continue
+      if overruled_name(book, draft, start) is some(name) { return name }
+    }
+  }
+
+  for prefix in book.prefixes {
+    start = after_prefix(draft.word, prefix) else continue
+    if overruled_stem(book, draft, start) is some(stem) { return stem }
+    if has_capital and overruled_name(book, draft, start) is some(name) { return name }
+  }
+
+  none
+}
+
+// The rules replace no letter of a protected word after a prefix. If the word has a capital, they
+// replace none of a name that begins it, or that follows a prefix or a sign.
+pub spec fn are_spared(book: Rulebook, draft: Draft, has_capital: Bool) -> Bool {
+  (every prefix in book.prefixes {
+    if after_prefix(draft.word, prefix) is some(start) {
+      spares_stem(book, draft, start) and if has_capital { spares_names(book, draft, start) }
+    }
+  })
+    and if has_capital {
+      spares_names(book, draft, 0) and every at in 0..draft.word.size {
+        if after_sign(draft.word, at) is some(start) { spares_names(book, draft, start) }
+      }
+    }
+}
+
+spec fn spares_names(book: Rulebook, draft: Draft, start: Size) -> Bool {
+  if draft.word.slice(start, draft.word.size) is some(rest) {
+    every name: Text {
+      if book.protected.has_name_word(name) and name != "" and rest.starts_with(name) {
+        draft.is_untouched(start, start + name.size)
+      }
+    }
+  }
+}
+
+spec fn spares_stem(book: Rulebook, draft: Draft, start: Size) -> Bool {
+  if draft.word.slice(start, draft.word.size) is some(stem) and book.protected.has_stem(stem) {
+    draft.is_untouched(start, draft.word.size)
+  }
+}
+
+// Each letter that lies even partly between these offsets stays as it is.
+spec fn Draft.is_untouched(self, start: Int, end: Int) -> Bool {
+  every at, letter in @letters {
+    offset = @letters[..at].sum(earlier => earlier.size)
+    if start < offset + letter.size and offset < end {
+      at < @new_letters.size and @new_letters[at] == [letter]
+    }
+  }
+}
+
+// Returns where the stem begins, if the word has one after this prefix.
+fn after_prefix(word: Str, prefix: [Text]) -> Size? {
+  spec spelled = prefix.flat_map(letter => letter.bytes)
+  claim (result is not none) == (spelled.is_prefix_of(word.bytes) and spelled.size < word.size)
+  claim if result is some(start) { start == spelled.size }
+
+  var end = 0
+  for at, letter in prefix {
+    invariant 0 <= end <= word.size
+      and word.bytes[..end] == prefix[..at].flat_map(each => each.bytes)
+
+    if not word.bytes[end..].starts_with(letter) { return none }
+    end += letter.size
+  }
+
+  if end < word.size { end } else { none }
+}
+
+fn after_sign(word: Str, at: Size) -> Size? {
+  c = try char_at(word, at)
+  if chars.is_word_char(c) { none } else { at + c.utf8_size() }
+}
+
+fn overruled_name(book: Rulebook, draft: Draft, start: Size) -> Text? {
+  claim match result {
+    some(name) => book.protected.has_stem(name)
+    none => spares_names(book, draft, start)
+  }
+
+  name = try book.protected.name_at_start(draft.word[start..])
+  if draft.keeps(start, start + name.size) { none } else { name }
+}
+
+fn overruled_stem(book: Rulebook, draft: Draft, start: Size) -> Text? {
+  claim match result {
+    some(part) => book.protected.has_stem(part) or book.word_list.find(part) is not none
+    none => spares_stem(book, draft, start)
+  }
+
+  stem = draft.word[start..]
+  if book.protected.has_stem(stem) and not draft.keeps(start, draft.word.size) { return stem }
+
+  // A name loses its capital after a prefix.
+  for entry in [copy stem, Capitals.first.put_on(stem)] {
+    choices = book.word_list.find(entry) else continue
+    if choices.any(choice => not draft.ends_as(start, capitals.plain(choice))) { return entry }
+  }
+
+  none
+}
+
+// Returns true if the rules replace no letter between these offsets, and put no accent on the last.
+fn Draft.keeps(self, start: Size, end: Size) -> Bool {
+  claim if result { @is_untouched(start, end) }
+
+  var offset = 0, after = ""
+  for at, letter in @letters {
+    new = @new_letters[at]
+    if start < offset + letter.size and offset < end and new != [letter] { return false }
+    if offset >= end and after == "" { after = new[0] }
+    offset += letter.size
+  }
+
+  not (char_at(after, 0) is some(c) and chars.is_accent(c))
+}
+
+// Returns true if the rules give this spelling to all from `start` on. If that's inside a pair,
+// they also have to keep its first half.
+fn Draft.ends_as(self, start: Size, spelling: Str) -> Bool {
+  var first = 0, offset = 0
+  while offset + @letters[first].size <= start {
+    offset += @letters[first].size
+    first += 1
+  }
+
+  new = @new_letters[first..].map(choices => choices[0]).join("")
+  unicode.nfc(new) == @word[offset..start] + spelling
+}
