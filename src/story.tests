@@ -37,6 +37,20 @@ test "a name with a hyphen or a full stop isn't changed when it has an ending or
   expect converted(lines, "C.Coco Cocopa Cupa") == "C.Coco [?Cocopa?] Kupa"
 }
 
+test "no word of a name is respelled when the name has an ending" {
+  lines = "consonants d\nrule c -> k\nrule d -> t\nname de Luna\nname C. Luna\nname Wau creek\nname Cape Lae"
+  expect converted(lines, "de Lunapa, C. Lunapa, de") == "[?de?] Lunapa, [?C?]. Lunapa, te"
+  expect converted(lines, "Wau creekpa, Ana Laeca") == "Wau [?creekpa?], Ana Laeka"
+  expect converted(lines + "\nword cape = kape", "Cape Laeca, Cape") == "[?Cape?] Laeka, Kape"
+}
+
+test "no word of a name or a borrowed phrase is respelled when it has a prefix" {
+  lines =
+    "prefixes na\nconsonants d\nrule c -> k\nrule d -> t\nname Ana de Luna\nborrowed ice cream"
+  expect converted(lines, "Naana de Luna") == "Naana [?de?] Luna"
+  expect converted(lines, "naice cream, cream") == "[?naice?] [?cream?], kream"
+}
+
 test "a name is kept even if its capitals don't turn back into its small letters" {
   story = "Cıra CIRA İca I\u{307}ca"
   expect converted("rule c -> k\nname Cıra\nname İca", story + " ca") == story + " ka"
