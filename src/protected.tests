@@ -24,7 +24,7 @@ fn expect_kept(book: rulebook.Rulebook, before: Str, phrase: Str, after: Str) {
 }
 
 test "a name comes through with any prefix and ending" {
-  name = each("Ica", "Gacin", "Ca'ic")
+  name = each("Ica", "Gacin", "Ca'ic", "ca Lin", "C. Ica-C", "Ica gi Lan ca")
   book = book_protecting("name {name}")
   for prefix in prefixes + ["", "'"] {
     for ending in endings {
@@ -37,8 +37,8 @@ test "a name comes through with any prefix and ending" {
   }
 }
 
-test "a borrowed word comes through with any prefix" {
-  phrase = each("ica", "gacin")
+test "a borrowed phrase comes through with any prefix" {
+  phrase = each("ica", "gacin", "ica gin-ca")
   book = book_protecting("borrowed {phrase}")
   for prefix in prefixes { expect_kept(book, each("", "'") + prefix, phrase, "") }
 }
