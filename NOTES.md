@@ -12,9 +12,6 @@ SPEC.md gives no file formats, so those in README.md were chosen here. So were t
   that's in doubt is marked until it has its own entry.
 - **Are there suffixes?** SPEC.md names only prefixes. So a borrowed or listed word with an ending
   is a different word, which the rules convert unless it's listed too. Names are guarded, as below.
-- **Can a name of several words have an ending?** Only its words that have a capital and more than
-  one letter are guarded then. The rules convert the `de` of `de Cruzpa` and the initial of
-  `C. Cruzpa`, and the word list still decides a word that it has. List such a form as a name.
 - **Is a name that's also a common word the name?** With a capital, yes, even at the start of a
   sentence. A capital alone doesn't protect a word that isn't listed as a name.
 
@@ -41,6 +38,9 @@ SPEC.md gives no file formats, so those in README.md were chosen here. So were t
   raise a new question.
 - A name is cut into words as a story is, so `Ana-Cora` has two. An exception is guarded even where
   a prefix or an ending makes a pair with it, as in `naice` and `Corai` with the vowel `ai`.
+- If a name of several words has an ending, or a name or a borrowed phrase has a prefix, its other
+  words are marked if they would change, even by the word list: `[?de?] Cruzpa`. So is a last word
+  in lower case. List that form as a name or as borrowed, or else correct it in the story.
 - A word with a doubtful sign at its edge is read with the sign as a letter and as punctuation, and
   is marked if the two differ. A `word` entry that has the sign settles it everywhere.
 - A doubtful sign beside a name or a borrowed word is a quotation mark, unless the word list has the

@@ -79,7 +79,7 @@ spec fn Draft.is_untouched(self, start: Int, end: Int) -> Bool {
 }
 
 // Returns where the stem begins, if the word has one after this prefix.
-fn after_prefix(word: Str, prefix: [Text]) -> Size? {
+pub fn after_prefix(word: Str, prefix: [Text]) -> Size? {
   spec spelled = prefix.flat_map(letter => letter.bytes)
   claim (result is not none) == (spelled.is_prefix_of(word.bytes) and spelled.size < word.size)
   claim if result is some(start) { start == spelled.size }

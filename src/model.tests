@@ -13,7 +13,7 @@ const name_words: List<Text> = [
   "xing", "ta", "rita", "ana", "gat", "tr", "rán", "tan", "ti", "ragi", "ra’it", "ra'it",
 ]
 
-const protected_stems: List<Text> = name_words + ["tin", "gin", "ráta", "’gin"]
+const protected_stems: List<Text> = name_words + ["n", "tin", "gin", "ráta", "’gin"]
 
 const entries: List<(Text, Text)> = [
   ("gi", "ghi"),
@@ -382,9 +382,42 @@ fn phrases_in(units: [Unit]) -> List<(Int, Int)> {
   found
 }
 
+const plain_names = Set.of(names_as_written.map(name => lower(name)))
+
+// Returns the units of each phrase of several words that has a prefix or an ending, apart from the
+// word with the prefix, and a word with a capital and the ending.
+fn joined_units(units: [Unit]) -> Set<Int> {
+  var found = Set<Int>()
+  for first in 0..units.size {
+    var phrase = "", words = List<Int>()
+    for last in first..min(first + most_units_in_a_phrase, units.size) {
+      phrase.add(if units[last].kind is :space { " " } else { composed(units[last].text) })
+      if units[last].kind is not :word { continue }
+      words.push(last)
+      if words.size == 1 { continue }
+
+      word = composed(units[last].text)
+      for prefix in ["", "a", "an"] {
+        rest = (if prefix == "" { copy phrase } else { lower(phrase) })
+        known = if prefix == "" { names_as_written } else { plain_names }
+        stem = rest.strip_prefix(prefix) else continue
+        is_whole = known.has(stem) or borrowed.has(stem)
+        has_ending =
+          known.any(name => stem.strip_prefix(name) is some(ending) and ending.size < word.size)
+        if not is_whole and not has_ending { continue }
+
+        end = if is_whole or word == lower(word) { words.size } else { words.size - 1 }
+        found.extend(words[min(prefix.size, 1)..end])
+      }
+    }
+  }
+
+  found
+}
+
 fn model_story(rules: [ModelRule], edges: Edges, text: Str) -> Text {
   units = units_of(edges, text)
-  phrases = phrases_in(units)
+  (phrases, in_doubt) = (phrases_in(units), joined_units(units))
   var converted = ""
   for at, unit in units {
     if unit.kind is :sign_before | :sign_after { continue }
@@ -405,8 +438,9 @@ fn model_story(rules: [ModelRule], edges: Edges, text: Str) -> Text {
 
     converted.add(match model_word(rules, composed(typed), at - start, end - at) {
       _ if is_protected => typed
-      some(spelling) => if spelling == composed(typed) { typed } else { spelling }
-      none => "[?{typed}?]"
+      some(spelling) if spelling == composed(typed) => typed
+      some(spelling) if not in_doubt.has(at) => spelling
+      else => "[?{typed}?]"
     })
   }
 

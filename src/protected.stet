@@ -8,11 +8,12 @@ import ./tokens
 // Phrases are kept in NFC, with one space between their words.
 pub type Protected {
   names: Set<Text> = Set(),           // with each way of writing their capitals
+  plain_names: Set<Text> = Set(),     // in lower case
   borrowed: Set<Text> = Set(),        // in lower case
-  beginnings: Set<List<u8>> = Set(),  // all that those two begin with, so a search can stop early
+  beginnings: Set<List<u8>> = Set(),  // all that those begin with, so a search can stop early
   name_words: Set<Text> = Set(),      // each word of each name, apart from initials, in lower case
   longest_name_word: Size = 0,
-  first_borrowed: Set<Text> = Set(),  // the word of each borrowed phrase that can take a prefix
+  first_words: Set<Text> = Set(),  // the word of each phrase that takes a prefix, in lower case
 }
   claim every name in @names { has_beginnings(@beginnings, name) }
   claim every phrase in @borrowed { has_beginnings(@beginnings, phrase) }
@@ -35,11 +36,15 @@ pub fn Protected.add_name(edit self, signs: Signs, name: Str) {
     @names.add(written)
   }
 
+  add_beginnings(edit @beginnings, capitals.plain(name))
+  @plain_names.add(capitals.plain(name))
+
   // A name is cut into words as a story is, so a hyphen or a full stop ends one.
   var at = 0
   while at < name.size {
     token = tokens.first_widened(signs, name[at..])
     plain = capitals.plain(name[at..at + token.size])
+    if at == 0 { @first_words.add(plain) }
     at += token.size
     if token.kind is not :word or plain.char_count() == 1 { continue }
 
@@ -56,7 +61,7 @@ pub fn Protected.add_borrowed(edit self, signs: Signs, phrase: Str) {
   add_beginnings(edit @beginnings, plain)
   @borrowed.add(plain)
   if plain != "" {
-    @first_borrowed.add(plain[..tokens.first_widened(signs, plain).size])
+    @first_words.add(plain[..tokens.first_widened(signs, plain).size])
   }
 }
 
@@ -92,6 +97,35 @@ pub fn Protected.size_at(self, signs: Signs, text: Str) -> Size {
 
     if not @beginnings.has(written.bytes) and not @beginnings.has(plain.bytes) { break }
     if @names.has(written) or @borrowed.has(plain) { longest = end }
+  }
+
+  longest
+}
+
+// Returns how far a phrase reaches that `text` has after this prefix, which may be empty, or 0. A
+// name may have an ending, and after a prefix it may have lost its capitals. The word with the
+// ending is left out if it's guarded by itself, since the rules may still convert the ending.
+pub fn Protected.joined_size(self, signs: Signs, text: Str, prefix: Str) -> Size {
+  names = if prefix == "" { @names } else { @plain_names }
+  var typed = "", end = 0, longest = 0
+  while part_at(signs, text, end) is some(part) {
+    (start, known) = (end, max(typed.size - prefix.size, 0))
+    typed.add(if prefix == "" { part.written } else { part.plain })
+    end = part.end
+    if prefix.starts_with(typed) { continue }
+
+    phrase = typed.strip_prefix(prefix) else break
+    for size in known + 1..phrase.size + 1 {
+      if not @beginnings.has(phrase.bytes[..size]) { return longest }
+
+      found = phrase.slice(0, size) else continue
+      if found == phrase {
+        if names.has(found) or @borrowed.has(found) { longest = end }
+      } else if names.has(found) {
+        is_guarded = part.written != part.plain and @name_at_start(part.plain) is not none
+        longest = if is_guarded { start } else { end }
+      }
+    }
   }
 
   longest
@@ -161,9 +195,9 @@ pub fn Protected.name_at_start(self, word: Str) -> Text? {
   none
 }
 
-// Returns true if a word in lower case is borrowed, begins a borrowed phrase or is in a name.
+// Returns true if a word in lower case is borrowed, begins a phrase or is in a name.
 pub fn Protected.has_stem(self, stem: Str) -> Bool {
-  @borrowed.has(stem) or @first_borrowed.has(stem) or @name_words.has(stem)
+  @borrowed.has(stem) or @first_words.has(stem) or @name_words.has(stem)
 }
 
 pub spec fn Protected.has_name_word(self, word: Str) -> Bool { @name_words.has(word) }

@@ -13,7 +13,9 @@ const max_examples = 3
 const context_bytes = 30
 
 type Question { word: Text, doubt: Doubt, count: Size = 0, examples: List<Text> = [] }
-pub type Sheet { questions: Map<Text, Question> = Map() }
+
+// Questions are keyed by their word, and by whether the word list can settle them.
+pub type Sheet { questions: Map<(Text, Bool), Question> = Map() }
 
 pub fn Sheet.new() -> Sheet { Sheet {} }
 
@@ -23,7 +25,7 @@ pub fn Sheet.add_story(edit self, book: Rulebook, source: Source, pieces: [Piece
     end = at + piece.text.size
     if piece.fate is :word(:doubtful(doubt)) {
       fresh = question_about(book, piece.text, doubt)
-      edit question = @questions.get_or_insert(fresh.word, fresh)
+      edit question = @questions.get_or_insert((fresh.word, can_be_listed(fresh.doubt)), fresh)
       question.count += 1
       if question.examples.size < max_examples {
         question.examples.push("{source.name}, line {line}: {excerpt(source.text, at, end)}")
@@ -39,12 +41,15 @@ pub fn Sheet.add_story(edit self, book: Rulebook, source: Source, pieces: [Piece
 // capitals are the cause of the doubt.
 fn question_about(book: Rulebook, written: Str, doubt: Doubt) -> Question {
   plain = capitals.plain(written)
-  if doubt is not :mixed_capitals and respell.word(book, plain) is :doubtful(plain_doubt) {
+  if doubt is not :mixed_capitals | :in_phrase
+      and respell.word(book, plain) is :doubtful(plain_doubt) {
     return Question { word: plain, doubt: plain_doubt }
   }
 
   Question { word: unicode.nfc(written), doubt }
 }
+
+fn can_be_listed(doubt: Doubt) -> Bool { doubt is not :two_words(_) | :in_phrase }
 
 // Returns a marked word among its neighbors, on one line.
 fn excerpt(story: Str, start: Size, end: Size) -> Text {
@@ -68,7 +73,7 @@ pub fn Sheet.text(self) -> Text {
 fn Question.text(self) -> Text {
   var text = comment("{@word}, {@count.with_noun("time", "times")}: {reason(@doubt)}")
   for example in @examples { text.add(comment("  {example}")) }
-  if @doubt is not :two_words(_) { text.add("word {@word} = ?\n") }
+  if can_be_listed(@doubt) { text.add("word {@word} = ?\n") }
   text
 }
 
@@ -80,6 +85,8 @@ fn reason(doubt: Doubt) -> Text {
     :two_words(spellings) => "it's listed as {spellings.join(" or ")}, so choose in each story"
     :several_prefixes(spellings) => "more than one prefix fits: {spellings.join(" or ")}"
     :holds_exception(part) => "it may hold the name or listed word \"{part}\""
+    :in_phrase =>
+      "it may be in a name or a borrowed phrase, so list that form or choose in each story"
     :sign_at_edge(sign) => "the {sign} at its edge may be a letter or punctuation"
     :overlapping_letters(part) => "declared letters overlap in \"{part}\""
     :unknown_letter(letter) => "\"{letter}\" ({code_points(letter)}) isn't a declared letter"

@@ -41,6 +41,16 @@ test "doesn't ask for one spelling of a word that's listed with two" {
     and not sheet.contains("\nword")
 }
 
+test "doesn't ask for the spelling of a word that's only in doubt inside a phrase" {
+  lines = "consonants d\nrule d -> t\nname de Luna\n"
+  expect sheet_for(lines, "de Lunapa de") == """
+    # de, 1 time: it may be in a name or a borrowed phrase, so list that form or choose in each story
+    #   pig, line 1: [?de?] Lunapa de
+
+    """
+  expect sheet_for(lines + "name de Lunapa", "de Lunapa de") == ""
+}
+
 test "asks once about a word, however its accents were typed" {
   expect entries(sheet_for("", "zéMa ze\u{301}Ma zé ze\u{301}")) == ["word zéMa = ?", "word zé = ?"]
 }

@@ -1,6 +1,8 @@
 // Converts a story word by word, and leaves all else as it is.
 
+import ./capitals
 import ./chars
+import ./exceptions
 import ./passages
 import ./respell { Outcome }
 import ./rulebook { Rulebook }
@@ -83,14 +85,31 @@ pub fn read(book: Rulebook, story: Str) -> List<Piece> {
     }
   }
 
-  // What becomes of a word depends on that word alone, as it was typed.
+  // No word is respelled in a phrase that was found with a prefix or an ending.
   claim if succeeds {
-    every piece in result {
-      if piece.fate is :word(outcome) { outcome == respell.word(book, piece.text) }
+    every first in result {
+      every piece in result {
+        if may_protect(book, story, first, piece) and piece.fate is :word(:spelled(spelling)) {
+          spelling == piece.text
+        }
+      }
     }
   }
 
-  var pieces = List<Piece>(), at = 0, protected_end = 0
+  // Such a word is marked if it would change. Any other is decided by itself, as it was typed.
+  claim if succeeds {
+    every piece in result {
+      if piece.fate is :word(outcome) {
+        outcome == respell.word(book, piece.text)
+          or (outcome is :doubtful(:in_phrase)
+            and respell.word(book, piece.text) is :spelled(spelling)
+            and spelling != piece.text
+            and any first in result { may_protect(book, story, first, piece) })
+      }
+    }
+  }
+
+  var pieces = List<Piece>(), at = 0, protected_end = 0, joined_end = 0
   while at < story.size {
     invariant pieces.flat_map(piece => piece.text.bytes) == story.bytes[..at]
     invariant story.is_boundary(at) and at == pieces.sum(piece => piece.text.size)
@@ -103,6 +122,16 @@ pub fn read(book: Rulebook, story: Str) -> List<Piece> {
 
     invariant protected_end <= at or any first in pieces {
       not opens_passage(book, story, first) and phrase_end(book, story, first) == protected_end
+    }
+
+    invariant every first in pieces {
+      if not opens_passage(book, story, first) {
+        joined_phrase_end(book, story, first) <= joined_end
+      }
+    }
+
+    invariant joined_end <= at or any first in pieces {
+      not opens_passage(book, story, first) and joined_phrase_end(book, story, first) == joined_end
     }
 
     if passages.end_of(book.passages, story, at) is some(end) {
@@ -129,7 +158,11 @@ pub fn read(book: Rulebook, story: Str) -> List<Piece> {
     // Names may overlap, so one is looked for even inside another.
     protected_end = max(protected_end, at + protected_size(book, story[at..], token))
     is_kept = at < protected_end or token.kind is not :word
-    fate: Fate = if is_kept { :kept } else { :word(respell.word(book, text)) }
+    joined = joined_phrases(book, story[at..], token)
+    is_in_phrase = at < joined_end or joined.unprefixed > 0
+    joined_end = max(joined_end, at + max(joined.unprefixed, joined.prefixed))
+
+    fate: Fate = if is_kept { :kept } else { :word(decided(book, text, is_in_phrase)) }
     pieces.push(Piece { text, fate, start: proof_only(at) })
     at += token.size
   }
@@ -205,6 +238,57 @@ fn protected_size(book: Rulebook, text: Str, token: tokens.Widened) -> Size {
   takes_sign_for_quote =
     0 < end <= token.size and book.protected.size_at(book.signs, text[..token.size]) < token.size
   if takes_sign_for_quote and book.word_list.find(text[..token.size]) is not none { 0 } else { end }
+}
+
+// How far the phrases of several tokens reach that begin in a token, if endings are allowed.
+data Joined { unprefixed: Size = 0, prefixed: Size = 0 }
+
+fn joined_phrases(book: Rulebook, text: Str, token: tokens.Widened) -> Joined {
+  var joined = Joined {}
+  if token.kind is :space { return joined }
+
+  // A doubtful sign may be a quotation mark.
+  for start in [0, token.start].first_items(if token.start > 0 { 2 } else { 1 }) {
+    rest = text[start..]
+    end = start + book.protected.joined_size(book.signs, rest, "")
+    if end > token.size { joined.unprefixed = max(joined.unprefixed, end) }
+
+    word = capitals.plain(text[start..token.size])
+    for prefix in book.prefixes {
+      size = exceptions.after_prefix(word, prefix) else continue
+      prefixed_end = start + book.protected.joined_size(book.signs, rest, word[..size])
+      joined.prefixed = max(joined.prefixed, prefixed_end)
+    }
+  }
+
+  joined
+}
+
+spec fn joined_at(book: Rulebook, story: Str, piece: Piece) -> Joined {
+  rest = rest_from(story, piece)
+  if rest == "" {
+    Joined {}
+  } else {
+    joined_phrases(book, rest, tokens.first_widened(book.signs, rest))
+  }
+}
+
+spec fn joined_phrase_end(book: Rulebook, story: Str, piece: Piece) -> Int {
+  joined = joined_at(book, story, piece)
+  piece.start + max(joined.unprefixed, joined.prefixed)
+}
+
+// Such a phrase begins in `first` and reaches `piece`. A word with a prefix is guarded by itself.
+spec fn may_protect(book: Rulebook, story: Str, first: Piece, piece: Piece) -> Bool {
+  not opens_passage(book, story, first)
+    and (first.start < piece.start < joined_phrase_end(book, story, first)
+      or (first.start == piece.start and joined_at(book, story, first).unprefixed > 0))
+}
+
+fn decided(book: Rulebook, word: Str, is_in_phrase: Bool) -> Outcome {
+  outcome = respell.word(book, word)
+  changes = outcome is :spelled(spelling) and spelling != word
+  if is_in_phrase and changes { :doubtful(:in_phrase) } else { outcome }
 }
 
 // Returns the story in the new spelling.
