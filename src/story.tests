@@ -131,6 +131,11 @@ test "a sign between letters is a letter, if it makes one there" {
   expect converted(lines, "MA:M me\u{301}:m mo:mo mo:") == "MAAM meem mo:mo mo:"
 }
 
+test "an invisible character doesn't take the sign off a letter inside a word" {
+  lines = "vowels a:\nrule a: -> aa\nrule a -> e"
+  expect converted(lines, "ma:ma ma\u{2060}:ma") == "maame [?ma\u{2060}:ma?]"
+}
+
 test "a sign at a word's edge is marked, if it matters whether it's a letter" {
   expect converted("consonants '\nrule ' -> q", "'ama ma ama'") == "[?'ama?] ma [?ama'?]"
   expect converted("consonants '\nrule c -> k", "'Caca' ca'") == "'Kaka' ka'"
