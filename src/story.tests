@@ -192,6 +192,14 @@ test "a mark that Unicode would normalize to another is still found" {
     == "\u{2329}ca\u{232a} ka"
 }
 
+test "a word is marked whole, wherever inside it an invisible character is" {
+  lines = "vowels a:\nconsonants n-g ng' ^r\nrule m -> b"
+  word = each("ma:ma", "man-gam", "mang'am", "ma^ram", "ma:^ram")
+  var typed = copy word
+  typed.insert(each(1..word.size), each("\u{ad}", "\u{2060}\u{200d}"))
+  expect converted(lines, typed) == "[?{typed}?]"
+}
+
 table Apostrophe | text: Str {
   straight       | "'"
   closing        | "’"
