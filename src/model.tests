@@ -296,7 +296,10 @@ fn is_bridge(chars: [Char], start: Int, end: Int) -> Bool {
   for at in start..end {
     if chars[at] == soft_hyphen { continue }
     if chars[start..at].has(chars[at]) { return false }
-    if chars[at] != '\'' and not makes_letter(chars, at) { return false }
+
+    before = chars[max(start - 2, 0)..at].filter(c => c != soft_hyphen)
+    seen = before + chars[at..end + 1].filter(c => c != soft_hyphen)
+    if chars[at] != '\'' and not makes_letter(seen, before.size) { return false }
   }
 
   true

@@ -1,5 +1,6 @@
 // Finds where a word ends.
 
+import unicode
 import ./alphabet { Alphabet }
 import ./chars { char_at, is_word_char, is_word_char_at }
 import ./signs { Signs, finds_each_letter, is_in_letter }
@@ -196,7 +197,7 @@ fn run_from(signs: Signs, text: Str, start: Size) -> Run {
       joiners.clear()
     } else {
       is_new = not joiners.has(c)
-      joins = chars.is_apostrophe(c) or signs.makes_letter(text[..at], c, text[next..])
+      joins = chars.is_apostrophe(c) or looks_like_letter(signs, text[..at], c, text[next..])
       if not (joins and is_new) and not chars.is_invisible(c) { break }
       if is_new { joiners.push(c) }
 
@@ -210,4 +211,14 @@ fn run_from(signs: Signs, text: Str, start: Size) -> Run {
   }
 
   Run { end, with_letter_signs: certain, with_doubtful_signs: widest, has_letter }
+}
+
+// Returns true if the sign makes a letter, or would without the invisible characters beside it.
+fn looks_like_letter(signs: Signs, before: Str, sign: Char, after: Str) -> Bool {
+  if signs.makes_letter(before, sign, after) { return true }
+  if not signs.has(sign) or chars.is_invisible(sign) { return false }
+
+  (seen_before, _) = unicode.split_suffix_where(before, chars.is_invisible)
+  (_, seen_after) = unicode.split_prefix_where(after, chars.is_invisible)
+  signs.makes_letter(seen_before, sign, seen_after)
 }
