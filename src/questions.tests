@@ -41,6 +41,11 @@ test "doesn't ask for one spelling of a word that's listed with two" {
     and not sheet.contains("\nword")
 }
 
+test "doesn't ask about the common word, if it's the name that's listed with two spellings" {
+  sheet = sheet_for("rule g -> g | gh\nword Ga = Ga | Gha", "Ga")
+  expect sheet.starts_with("# Ga, 1 time: it's listed as Ga or Gha") and entries(sheet) == []
+}
+
 test "doesn't ask for the spelling of a word that's only in doubt inside a phrase" {
   lines = "consonants d\nrule d -> t\nname de Luna\n"
   expect sheet_for(lines, "de Lunapa de") == """
