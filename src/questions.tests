@@ -92,6 +92,14 @@ test "answering the sheet leaves no word marked" (parts: List<Part>) {
   }
 }
 
+test "an answer settles the word that it was asked about, whatever is listed already" {
+  listed = each("", "word Ga = Ga | Gha", "word GA = GA | GHA", "word Ga = Ga\nword gA = ghA")
+  lines = "rule g -> g | gh\n{listed}\n"
+  text = each("ga", "Ga", "GA", "gA")
+  sheet = sheet_for(lines, text)
+  expect entries(sheet) == [] or sheet_for(lines + sheet.replace(" = ?", " = ma"), text) == ""
+}
+
 table Part   | text: Str {
   ga         | "ga"
   ca         | "ca"
