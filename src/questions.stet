@@ -42,7 +42,8 @@ pub fn Sheet.add_story(edit self, book: Rulebook, source: Source, pieces: [Piece
 fn question_about(book: Rulebook, written: Str, doubt: Doubt) -> Question {
   plain = capitals.plain(written)
   if doubt is not :mixed_capitals | :in_phrase
-      and respell.word(book, plain) is :doubtful(plain_doubt) {
+      and respell.word(book, plain) is :doubtful(plain_doubt)
+      and can_be_listed(plain_doubt) == can_be_listed(doubt) {
     return Question { word: plain, doubt: plain_doubt }
   }
 
