@@ -33,3 +33,8 @@ cmp expected.txt new.txt
 # A word with 200,000 doubtful letters is one question.
 repeat ga | "$PROGRAM" ask -r rules.txt > sheet.txt
 test "$(grep -c '^word ' sheet.txt)" = 1
+
+# A word with a name after each of 200,000 signs takes no longer than any other of its size.
+printf 'name Ma\n' > name.txt
+{ printf Ma; repeat "'ma"; } | timeout 20 "$PROGRAM" convert -r rules.txt -r name.txt > new.txt
+{ printf Ma; repeat qma; } | cmp - new.txt
