@@ -20,18 +20,19 @@ pub fn overruled(book: Rulebook, draft: Draft, has_capital: Bool) -> Text? {
     book.protected.has_stem(part) or book.word_list.find(part) is not none
   }
 
+  ends = draft.letter_ends()
   if has_capital {
-    if overruled_name(book, draft, 0) is some(name) { return name }
+    if overruled_name(book, draft, ends, 0) is some(name) { return name }
     for at in 0..draft.word.size {
       start = after_sign(draft.word, at) else continue
-      if overruled_name(book, draft, start) is some(name) { return name }
+      if overruled_name(book, draft, ends, start) is some(name) { return name }
     }
   }
 
   for prefix in book.prefixes {
     start = after_prefix(draft.word, prefix) else continue
-    if overruled_stem(book, draft, start) is some(stem) { return stem }
-    if has_capital and overruled_name(book, draft, start) is some(name) { return name }
+    if overruled_stem(book, draft, ends, start) is some(stem) { return stem }
+    if has_capital and overruled_name(book, draft, ends, start) is some(name) { return name }
   }
 
   none
@@ -101,24 +102,26 @@ fn after_sign(word: Str, at: Size) -> Size? {
   if chars.is_word_char(c) { none } else { at + c.utf8_size() }
 }
 
-fn overruled_name(book: Rulebook, draft: Draft, start: Size) -> Text? {
+fn overruled_name(book: Rulebook, draft: Draft, ends: [Int], start: Size) -> Text? {
+  proved require draft.has_ends(ends)
   claim match result {
     some(name) => book.protected.has_stem(name)
     none => spares_names(book, draft, start)
   }
 
   name = try book.protected.name_at_start(draft.word[start..])
-  if draft.keeps(start, start + name.size) { none } else { name }
+  if draft.keeps(ends, start, start + name.size) { none } else { name }
 }
 
-fn overruled_stem(book: Rulebook, draft: Draft, start: Size) -> Text? {
+fn overruled_stem(book: Rulebook, draft: Draft, ends: [Int], start: Size) -> Text? {
+  proved require draft.has_ends(ends)
   claim match result {
     some(part) => book.protected.has_stem(part) or book.word_list.find(part) is not none
     none => spares_stem(book, draft, start)
   }
 
   stem = draft.word[start..]
-  if book.protected.has_stem(stem) and not draft.keeps(start, draft.word.size) { return stem }
+  if book.protected.has_stem(stem) and not draft.keeps(ends, start, draft.word.size) { return stem }
 
   // A name loses its capital after a prefix.
   for entry in [copy stem, Capitals.first.put_on(stem)] {
@@ -130,18 +133,39 @@ fn overruled_stem(book: Rulebook, draft: Draft, start: Size) -> Text? {
 }
 
 // Returns true if the rules replace no letter between these offsets, and put no accent on the last.
-fn Draft.keeps(self, start: Size, end: Size) -> Bool {
+fn Draft.keeps(self, ends: [Int], start: Size, end: Size) -> Bool {
+  proved require @has_ends(ends)
   claim if result { @is_untouched(start, end) }
 
-  var offset = 0, after = ""
-  for at, letter in @letters {
-    new = @new_letters[at]
-    if start < offset + letter.size and offset < end and new != [letter] { return false }
-    if offset >= end and after == "" { after = new[0] }
-    offset += letter.size
+  for at in ends.partition_point(offset => offset <= start)..@letters.size {
+    (letter, new) = (@letters[at], @new_letters[at])
+    if ends[at] - letter.size < end {
+      if new != [letter] { return false }
+    } else if char_at(new[0], 0) is some(next) {
+      return not chars.is_accent(next)
+    }
   }
 
-  not (char_at(after, 0) is some(c) and chars.is_accent(c))
+  true
+}
+
+// Returns the offset at which each letter ends.
+fn Draft.letter_ends(self) -> List<Int> {
+  claim @has_ends(result)
+
+  var ends = List<Int>(), offset = 0
+  for letter in @letters {
+    offset += letter.size
+    ends.push(offset)
+  }
+
+  ends
+}
+
+spec fn Draft.has_ends(self, ends: [Int]) -> Bool {
+  ends.size == @letters.size and ends.is_sorted() and every at, letter in @letters {
+    ends[at] == @letters[..at].sum(earlier => earlier.size) + letter.size
+  }
 }
 
 // Returns true if the rules give this spelling to all from `start` on. If that's inside a pair,
