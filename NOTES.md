@@ -14,6 +14,18 @@ SPEC.md gives no file formats, so those in README.md were chosen here. So were t
   is a different word, which the rules convert unless it's listed too. Names are guarded, as below.
 - **Is a name that's also a common word the name?** With a capital, yes, even at the start of a
   sentence. A capital alone doesn't protect a word that isn't listed as a name.
+- **Is `ka'` the borrowed `ka` and a quotation mark?** It's taken to be, and is kept, unless the word
+  list has `ka'`. The same goes for a name. The other choice is to mark every one that's quoted.
+- **Can a sign that's always a `letter` at an edge also quote?** It's taken not to. So `'coffee'` is
+  then another word, which the rules convert, as they do the `de` of `'de Cruz'`. Only a name's
+  words that have a capital are guarded. Leave the sign `doubtful` if your stories quote with it.
+- **Were words broken at the ends of lines?** It's taken that they weren't. The halves on either side
+  of a hyphen and a line break are converted as two words, so a rule for a word's end applies to the
+  first. The other choice is to mark both, along with any compound that was broken at its hyphen.
+- **Do the stories have format markers, such as `\c 1`?** They're taken to be plain text, so that `c`
+  is converted. And `passage \t` also begins at `\tx`. Markers could have a keyword of their own.
+- **Should a story that has `[?marks?]` be refused?** It's converted like any other, though it may
+  be our own output. An output with no marks couldn't be told from an original anyway.
 
 ## Rules that must always hold
 
@@ -27,7 +39,8 @@ SPEC.md gives no file formats, so those in README.md were chosen here. So were t
 ## Other rules that a user would notice
 
 - A word is a run of letters, accents and digits. A hyphen separates words, unless it's a declared
-  letter. An apostrophe or an invisible character inside a word doesn't.
+  letter. An apostrophe or an invisible character inside a word doesn't. The same sign twice, as in
+  `ma''a`, does.
 - An unlisted word is marked if it has an undeclared letter or digit (`K20`), declared letters that
   overlap (`ng` and `gw` in `ngw`, unless `ngw` is declared too) or mixed capitals (`McKay`), or if
   the rules would leave nothing of it.
@@ -43,8 +56,6 @@ SPEC.md gives no file formats, so those in README.md were chosen here. So were t
   in lower case. List that form as a name or as borrowed, or else correct it in the story.
 - A word with a doubtful sign at its edge is read with the sign as a letter and as punctuation, and
   is marked if the two differ. A `word` entry that has the sign settles it everywhere.
-- A doubtful sign beside a name or a borrowed word is a quotation mark, unless the word list has the
-  word with that sign.
 - Any spaces or line breaks may separate the words of a name or a borrowed phrase. It's also kept
   without the invisible characters of its entry, and with `'`, `’` or `‘` for its apostrophes (one
   kind at the start of its words, and one elsewhere), as long as they're still part of its words.
