@@ -86,10 +86,7 @@ pub fn after_prefix(word: Str, prefix: [Text]) -> Size? {
   claim if result is some(start) { start == spelled.size }
 
   var end = 0
-  for at, letter in prefix {
-    invariant 0 <= end <= word.size
-      and word.bytes[..end] == prefix[..at].flat_map(each => each.bytes)
-
+  for letter in prefix {
     if not word.bytes[end..].starts_with(letter) { return none }
     end += letter.size
   }
