@@ -240,7 +240,8 @@ fn protected_size(book: Rulebook, text: Str, token: tokens.Widened) -> Size {
   if takes_sign_for_quote and book.word_list.find(text[..token.size]) is not none { 0 } else { end }
 }
 
-// How far the phrases of several tokens reach that begin in a token, if endings are allowed.
+// Where a phrase ends that begins with a token, or after its prefix, if a name may have an ending.
+// A phrase with no prefix counts only if it goes on past that token.
 data Joined { unprefixed: Size = 0, prefixed: Size = 0 }
 
 fn joined_phrases(book: Rulebook, text: Str, token: tokens.Widened) -> Joined {
@@ -248,7 +249,8 @@ fn joined_phrases(book: Rulebook, text: Str, token: tokens.Widened) -> Joined {
   if token.kind is :space { return joined }
 
   // A doubtful sign may be a quotation mark.
-  for start in [0, token.start].first_items(if token.start > 0 { 2 } else { 1 }) {
+  starts: List<Size> = if token.start > 0 { [0, token.start] } else { [0] }
+  for start in starts {
     rest = text[start..]
     end = start + book.protected.joined_size(book.signs, rest, "")
     if end > token.size { joined.unprefixed = max(joined.unprefixed, end) }
