@@ -2,28 +2,9 @@
 
 ## Open questions for the committee
 
-SPEC.md gives no file formats, so those in README.md were chosen here. So were these answers.
-
-- **Does every word that begins like a prefix have that prefix?** It's taken to, if a letter follows.
-  A word that only looks prefixed needs a `word` entry.
-- **Can prefixes stack?** A word has one. List a stack, such as `nama`, as a prefix of its own. If
-  several prefixes fit and give different spellings, the word is marked.
-- **Does a listed word decide its prefixed forms?** No, since the likeness may be chance. Each form
-  that's in doubt is marked until it has its own entry.
-- **Are there suffixes?** SPEC.md names only prefixes. So a borrowed or listed word with an ending
-  is a different word, which the rules convert unless it's listed too. Names are guarded, as below.
-- **Is a name that's also a common word the name?** With a capital, yes, even at the start of a
-  sentence. A capital alone doesn't protect a word that isn't listed as a name.
-- **Is `ka'` the borrowed `ka` and a quotation mark?** It's taken to be, and is kept, unless the word
-  list has `ka'`. The same goes for a name. The other choice is to mark every one that's quoted.
-- **Can a sign that's always a `letter` at an edge also quote?** It's taken not to. So `'coffee'` is
-  then another word, which the rules convert, as they do the `de` of `'de Cruz'`. Only a name's
-  words that have a capital are guarded. Leave the sign `doubtful` if your stories quote with it.
 - **Were words broken at the ends of lines?** It's taken that they weren't. The halves on either side
   of a hyphen and a line break are converted as two words, so a rule for a word's end applies to the
   first. The other choice is to mark both, along with any compound that was broken at its hyphen.
-- **Do the stories have format markers, such as `\c 1`?** They're taken to be plain text, so that `c`
-  is converted. And `passage \t` also begins at `\tx`. Markers could have a keyword of their own.
 - **Should a story that has `[?marks?]` be refused?** It's converted like any other, though it may
   be our own output. An output with no marks couldn't be told from an original anyway.
 
@@ -44,6 +25,15 @@ SPEC.md gives no file formats, so those in README.md were chosen here. So were t
 - An unlisted word is marked if it has an undeclared letter or digit (`K20`), declared letters that
   overlap (`ng` and `gw` in `ngw`, unless `ngw` is declared too) or mixed capitals (`McKay`), or if
   the rules would leave nothing of it.
+- A word that begins like a prefix has that prefix, if a letter follows. One that only looks prefixed
+  needs a `word` entry.
+- A word has one prefix, so a stack such as `nama` is listed as a prefix of its own. If several fit
+  and give different spellings, the word is marked.
+- A listed word doesn't decide its prefixed forms. Each that's in doubt is marked until it's listed.
+- There are no suffixes. A borrowed or listed word with an ending is a different word, which the
+  rules convert unless it's listed too.
+- A name that's also a common word is the name if it has a capital, even at the start of a sentence.
+  A capital alone doesn't protect a word that isn't listed as a name.
 - A word with a capital is marked if it has a word of a protected name at its start, or after a
   prefix or a sign, and the rules would replace a letter of that or put an accent on it.
 - A prefixed word is marked if the rules would spell its stem another way, and that is a word of a
@@ -56,6 +46,10 @@ SPEC.md gives no file formats, so those in README.md were chosen here. So were t
   in lower case. List that form as a name or as borrowed, or else correct it in the story.
 - A word with a doubtful sign at its edge is read with the sign as a letter and as punctuation, and
   is marked if the two differ. A `word` entry that has the sign settles it everywhere.
+- A name or a borrowed word with a doubtful sign, such as `ka'`, is taken as quoted and is kept,
+  unless the word list has it with that sign.
+- A sign that's always a `letter` at an edge never quotes. So the rules convert `'coffee'`, and the
+  `de` of `'de Cruz'`. Only a name's words that have a capital are guarded.
 - Any spaces or line breaks may separate the words of a name or a borrowed phrase. It's also kept
   without the invisible characters of its entry, and with `'`, `’` or `‘` for its apostrophes (one
   kind at the start of its words, and one elsewhere), as long as they're still part of its words.
@@ -67,6 +61,8 @@ SPEC.md gives no file formats, so those in README.md were chosen here. So were t
 - Passages nest if they have the same closing mark, and inside one, any other mark is just text. A
   story with an unmatched opening or closing mark is refused. Marks are matched exactly, and can't
   have an accent or an invisible character, or begin with something that could be part of a word.
+- Format markers are plain text, so the `c` of `\c 1` is converted unless `\c` is listed as borrowed,
+  and `passage \t` also begins at `\tx`.
 - Rules are tried in the order of their files and lines. A rule that repeats all of an earlier one's
   surroundings for the same letter is refused, as it could never be used.
 - A word can't be listed twice with different spellings, or be both protected and respelled.

@@ -81,6 +81,11 @@ test "a borrowed word is kept with any capitals, but only as a whole word" {
     == "coco Coco CoCo kokoa ice cream ike"
 }
 
+test "a format marker is plain text, unless it's listed as borrowed" {
+  expect converted("rule c -> k", "\\c 1 c") == "\\k 1 k"
+  expect converted("rule c -> k\nborrowed \\c", "\\c 1 c") == "\\c 1 k"
+}
+
 test "a passage in another language is kept, with its marks" {
   lines = "rule c -> k\npassage <en> </en>\npassage « »\npassage * *"
   expect converted(lines, "ca<en>Come,\nMcCoz «</en>ca") == "ka<en>Come,\nMcCoz «</en>ka"
