@@ -99,3 +99,15 @@ test "every kind of line ending gives the same questions and mistakes" with scen
     }
   })
 }
+
+fn not_utf8(file: Str, line: Int) -> CommandResult {
+  failure("{file}: line {line}: this isn't UTF-8. Save the file as plain UTF-8 text")
+}
+
+test "UTF-16 with no byte order mark is refused" with scenarios {
+  with_tool(() => {
+    write_file("names", "name Cora")
+    write_file("wide", "C\0o\0r\0a\0 \0c\0a\0c\0a\0\n\0")
+    expect run_command("convert -r rules -r names wide") == not_utf8("wide", 1)
+  })
+}
