@@ -37,6 +37,8 @@ fn mistake_at(file: Str, line: Int, message: Str) -> Stop {
 
 // Reads standard input if there's no file.
 fn read_source(file: cli.File?) -> Source {
+  claim if succeeds { not result.text.bytes.has(0) }
+
   name = file?.text() else "the input"
   bytes = io.reader_or_stdin(file?.path()).read_all() catch e {
     fail Stop { message: "{name}: {e.reason}" }

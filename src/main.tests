@@ -111,3 +111,19 @@ test "UTF-16 with no byte order mark is refused" with scenarios {
     expect run_command("convert -r rules -r names wide") == not_utf8("wide", 1)
   })
 }
+
+test "U+0000 is refused at any place in a story or its rules" with scenarios {
+  var text = "# é\npassage < >\nname Cora"
+  at = text.first_chars(each(0..=text.char_count())).size
+  line = text[..at].count("\n") + 1
+  text.insert(at, "\0")
+  with_tool(() => {
+    write_file("bad", text)
+    write_file("marks", "passage < >")
+    for command in ["convert -r rules -r marks", "ask -r rules -r marks"] {
+      expect run_command("{command} bad") == not_utf8("bad", line)
+      expect run_command("{command} -r bad story") == not_utf8("bad", line)
+      expect run_command(command, input: text) == not_utf8("the input", line)
+    }
+  })
+}
