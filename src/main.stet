@@ -44,13 +44,12 @@ fn read_source(file: cli.File?) -> Source {
     fail Stop { message: "{name}: {e.reason}" }
   }
 
-  text = bytes.utf8() else {
-    at = bytes.find_invalid_utf8() else panic("text that isn't UTF-8 has a byte that isn't")
-    line = line_ends.count(bytes[..at]) + 1
-    fail mistake_at(name, line, "this isn't UTF-8. Save the file as plain UTF-8 text")
-  }
+  // UTF-16 with no byte order mark can pass for UTF-8, but for its zeros.
+  if bytes.utf8() is some(text) and not bytes.has(0) { return Source { name, text } }
 
-  Source { name, text }
+  at = min(bytes.find_invalid_utf8() else bytes.size, bytes.find_or_end(0))
+  line = line_ends.count(bytes[..at]) + 1
+  fail mistake_at(name, line, "this isn't UTF-8. Save the file as plain UTF-8 text")
 }
 
 fn read_rulebook(options: Options) -> Rulebook {
