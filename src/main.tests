@@ -127,3 +127,15 @@ test "U+0000 is refused at any place in a story or its rules" with scenarios {
     }
   })
 }
+
+test "a story that has our marks is refused, even if they're in a passage" with scenarios {
+  command = each("convert -r rules -r more marked", "ask -r rules -r more story marked")
+  rules = each("", "passage [ ]", "passage < >", "passage ( ]")
+  ending = each("\n", "\r\n", "\r")
+  with_tool(() => {
+    write_file("more", rules)
+    write_file("marked", "ca{ending}ca <[?gaba?]> ca{ending}[?ga?]")
+    expect run_command(command)
+      == failure("marked: line 2: a word is already marked for a speaker. Use the original story")
+  })
+}
