@@ -285,3 +285,23 @@ test "whatever isn't part of a letter comes through, in order" (parts: List<Awkw
   lines = "rule c -> ts\nrule ng -> ŋ\nrule a -> 0\nrule g -> g | gh\npassage « »"
   expect without_letters(converted(lines, text)) == without_letters(text)
 }
+
+fn is_refused(lines: Str, story: Str) -> Bool {
+  book = book_with(lines)
+  _ = read(book, story) catch _ { return true }
+  false
+}
+
+test "an output is refused as a story just if a word was marked in it" (parts: List<Awkward>) {
+  pieces = read(book_with(awkward_rules), parts.map(part => part.text).join(""))
+  expect is_refused(awkward_rules, write(pieces))
+    == pieces.any(piece => piece.fate is :word(:doubtful(_)))
+}
+
+test "a marked word gets its output refused, whatever its letters and signs are" {
+  sign = each("[]?!:'-^\\\u{ad}".char_list())
+  letter = each("z", "ʼ", "\u{f20a}")
+  word = each("{sign}{letter}", "{letter}{sign}", "7{sign}{letter}", "{letter}?{sign}7")
+  lines = "consonants {sign} {if sign == '?' { "" } else { "?" }}"
+  expect is_refused(lines, converted(lines, word))
+}
