@@ -5,8 +5,6 @@
 - **Were words broken at the ends of lines?** It's taken that they weren't. The halves on either side
   of a hyphen and a line break are converted as two words, so a rule for a word's end applies to the
   first. The other choice is to mark both, along with any compound that was broken at its hyphen.
-- **Should a story that has `[?marks?]` be refused?** It's converted like any other, though it may
-  be our own output. An output with no marks couldn't be told from an original anyway.
 
 ## Rules that must always hold
 
@@ -16,6 +14,7 @@
 4. Protected names and passages in other languages come through exactly.
 5. Punctuation, numbers, spaces and line endings come through exactly, and no word is lost.
 6. Our original stories are never changed.
+7. An output in which a word was marked is never converted again.
 
 ## Other rules that a user would notice
 
@@ -61,6 +60,9 @@
 - Passages nest if they have the same closing mark, and inside one, any other mark is just text. A
   story with an unmatched opening or closing mark is refused. Marks are matched exactly, and can't
   have an accent or an invisible character, or begin with something that could be part of a word.
+- A story that has a speaker's mark is refused, even if that's in a passage. A mark is `[?`, then
+  characters that include a letter and no white space or square bracket, then `?]`. For rule 7, it
+  may also hold a square bracket that's the sign of a declared letter, as a marked word then can.
 - Format markers are plain text, so the `c` of `\c 1` is converted unless `\c` is listed as borrowed,
   and `passage \t` also begins at `\tx`.
 - Rules are tried in the order of their files and lines. A rule that repeats all of an earlier one's

@@ -3,6 +3,7 @@
 import cli
 import io
 import ./line_ends
+import ./passages
 import ./questions { Sheet }
 import ./rulebook { Rulebook, Source }
 import ./story { Piece }
@@ -59,8 +60,14 @@ fn read_rulebook(options: Options) -> Rulebook {
 
 fn read_story(book: Rulebook, source: Source) -> List<Piece> {
   story.read(book, source.text) catch e {
-    line = line_ends.count(source.text[..e.at]) + 1
-    fail mistake_at(source.name, line, "\"{e.mark}\" has no matching \"{e.missing}\"")
+    (at, message) = match e {
+      passages.Unmatched(stray) =>
+        (stray.at, "\"{stray.mark}\" has no matching \"{stray.missing}\"")
+      story.AlreadyMarked(word) =>
+        (word.at, "a word is already marked for a speaker. Use the original story")
+    }
+
+    fail mistake_at(source.name, line_ends.count(source.text[..at]) + 1, message)
   }
 }
 

@@ -6,18 +6,26 @@ import ./exceptions
 import ./passages
 import ./respell { Outcome }
 import ./rulebook { Rulebook }
+import ./speaker_marks
 import ./tokens
 
 // `start` is the piece's offset in the story, which only the claims need.
 pub data Piece { text: Str, fate: Fate, start: ProofOnly<Int> }
 pub type Fate = kept | word(Outcome)
 
+// The story is our own output. `at` is the offset of its first marked word.
+pub data AlreadyMarked { at: Size }
+
 // Cuts a story into pieces, and decides what becomes of each.
 pub fn read(book: Rulebook, story: Str) -> List<Piece> {
   from story
 
-  // Only a passage's marks can get a story refused.
-  claim if book.passages.is_empty() { succeeds }
+  // A story with a marked word is refused. Otherwise, only a passage's marks can get one refused.
+  claim if speaker_marks.holds_one(book.signs, story) {
+    fails
+  } else if book.passages.is_empty() {
+    succeeds
+  }
 
   // The pieces make up the story.
   claim if succeeds { result.flat_map(piece => piece.text.bytes) == story.bytes }
@@ -108,6 +116,8 @@ pub fn read(book: Rulebook, story: Str) -> List<Piece> {
       }
     }
   }
+
+  if speaker_marks.find(book.signs, story) is some(at) { fail AlreadyMarked { at } }
 
   var pieces = List<Piece>(), at = 0, protected_end = 0, joined_end = 0
   while at < story.size {

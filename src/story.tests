@@ -305,3 +305,14 @@ test "a marked word gets its output refused, whatever its letters and signs are"
   lines = "consonants {sign} {if sign == '?' { "" } else { "?" }}"
   expect is_refused(lines, converted(lines, word))
 }
+
+test "brackets and question marks that aren't a mark come through" {
+  expect converted("rule c -> k", "ca [?] [???] [ca?] [?ca ca?]\n")
+    == "ka [?] [???] [ka?] [?ka ka?]\n"
+  expect converted("rule c -> k", "[??] [?12?] [?c]a?] [?c[a?] [?c\u{a0}a?] [?c[??] [?ca?")
+    == "[??] [?12?] [?k]a?] [?k[a?] [?k\u{a0}a?] [?k[??] [?ka?"
+}
+
+test "a mark is found after one that was only begun" {
+  expect converted("", "[?[?gaba?]?]") fails AlreadyMarked { at: 2 }
+}
