@@ -40,3 +40,69 @@ test "the word list counts in both readings" {
   expect converted(lines, "tama ta-\nma, ma-\npa, ca-\nra.\n")
     == "taama [?ta?]-\n[?ma?], [?ma?]-\n[?pa?], ka-\nra.\n"
 }
+
+table Scrap      | text: Str {
+  a              | "a"
+  b              | "b"
+  c              | "c"
+  n              | "n"
+  g              | "g"
+  name_start     | "Co"
+  name_end       | "ra"
+  borrowed_start | "cof"
+  borrowed_end   | "fee"
+  listed         | "ta"
+  two_sounds     | "z"
+}
+
+table Gap  | text: Str {
+  plain    | "-\n"
+  indented | "\u{2010} \t\r\n\t "
+  soft     | "\u{ad}\r"
+}
+
+type Part = List<Scrap> where 1 <= it.size <= 2
+type LaterParts = List<(Gap, Part)> where 1 <= it.size <= 3
+
+fn text_of(part: Part) -> Text { part.map(scrap => scrap.text).join("") }
+
+// What's expected comes from converting the whole word and each part, with no break in sight.
+fn expect_both_readings(first: Part, later: LaterParts) {
+  lines = "rule z -> s | z / _ #\nword ta = taa\nword tata = taataa"
+  parts = [text_of(first)] + later.map(((_, part)) => text_of(part))
+  gaps = later.map(((gap, _)) => copy gap.text) + [""]
+  whole = converted(lines, parts.join(""))
+  agree = not whole.has('[') and whole == parts.map(part => converted(lines, part)).join("")
+
+  var typed = "", expected = ""
+  for at, part in parts {
+    typed.add(part + gaps[at])
+    is_protected = part == "Cora" or part == "coffee"
+    expected.add(if agree or is_protected { converted(lines, part) } else { "[?{part}?]" })
+    expected.add(gaps[at])
+  }
+
+  expect converted(lines, typed) == expected
+}
+
+test "a broken word is unmarked just if it's spelled the same whole and in parts" (
+  first: Part,
+  later: LaterParts,
+) {
+  expect_both_readings(first, later)
+}
+
+test "each pair of scraps is read both ways, at each kind of break" {
+  expect_both_readings([each(Scrap.all)], [(each(Gap.all), [each(Scrap.all)])])
+}
+
+test "no letter of a phrase changes, wherever a word of it is broken" {
+  (keyword, phrase) = each(("name", "de Ca'ic"), ("name", "C. Ana cab"), ("borrowed", "ica ding"))
+  typed = each("", "na", "'") + phrase + if keyword == "name" { each("", "pa") } else { "" }
+  at = each(1..typed.size)
+  if not typed[at - 1].is_letter() or not typed[at].is_letter() { return }
+
+  output =
+    converted("consonants '\nprefixes na\n{keyword} {phrase}", "{typed[..at]}-\n{typed[at..]}")
+  expect output.replace("[?", "").replace("?]", "").replace("-\n", "") == typed
+}
