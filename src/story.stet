@@ -3,14 +3,14 @@
 import ./capitals
 import ./chars
 import ./exceptions
-import ./passages
+import ./passages { Marks }
 import ./respell { Outcome }
 import ./rulebook { Rulebook }
 import ./speaker_marks
 import ./tokens
 
 // `start` is the piece's offset in the story, which only the claims need.
-pub data Piece { text: Str, fate: Fate, start: ProofOnly<Int> }
+pub data Piece { text: Str, fate: Fate, is_passage: Bool = false, start: ProofOnly<Int> }
 pub type Fate = kept | word(Outcome)
 
 // The story is our own output. `at` is the offset of its first marked word.
@@ -27,6 +27,22 @@ pub fn read(book: Rulebook, story: Str) -> List<Piece> {
     succeeds
   }
 
+  claim if succeeds {
+    read_as_typed(book, book.passages, story) returns typed and identical(result, typed)
+  }
+
+  if speaker_marks.find(book.signs, story) is some(at) { fail AlreadyMarked { at } }
+
+  read_as_typed(book, book.passages, story)
+}
+
+// Reads a text in which a line's end always ends a word. `all_marks` set off its passages.
+pub fn read_as_typed(book: Rulebook, all_marks: [Marks], story: Str) -> List<Piece> {
+  from story
+  proved require every marks in all_marks { book.passages.has(marks) }
+
+  claim if all_marks.is_empty() { succeeds }
+
   // The pieces make up the story.
   claim if succeeds { result.flat_map(piece => piece.text.bytes) == story.bytes }
   claim if succeeds {
@@ -38,16 +54,20 @@ pub fn read(book: Rulebook, story: Str) -> List<Piece> {
   // A piece that begins with an opening mark is the whole passage, and is kept.
   claim if succeeds {
     every piece in result {
-      if opens_passage(book, story, piece) {
-        piece.fate is :kept and passages.is_passage(book.passages, story, piece.start, piece.end())
+      if opens_passage(all_marks, story, piece) {
+        piece.fate is :kept and passages.is_passage(all_marks, story, piece.start, piece.end())
       }
     }
+  }
+
+  claim if succeeds {
+    every piece in result { piece.is_passage == opens_passage(all_marks, story, piece) }
   }
 
   // No mark is overlooked: outside the passages, there is none.
   claim if succeeds {
     every piece in result {
-      opens_passage(book, story, piece) or holds_no_mark(book, story, piece)
+      opens_passage(all_marks, story, piece) or holds_no_mark(all_marks, story, piece)
     }
   }
 
@@ -61,7 +81,7 @@ pub fn read(book: Rulebook, story: Str) -> List<Piece> {
   // The story is never cut inside a declared letter, such as ng' or a:.
   claim if succeeds {
     every piece in result {
-      opens_passage(book, story, piece)
+      opens_passage(all_marks, story, piece)
         or not tokens.cuts_a_letter(
           book.alphabet,
           book.signs,
@@ -75,7 +95,7 @@ pub fn read(book: Rulebook, story: Str) -> List<Piece> {
   claim if succeeds {
     every first in result {
       every piece in result {
-        if protects(book, story, first, piece) {
+        if protects(book, all_marks, story, first, piece) {
           piece.fate is :kept
             or (first.start == piece.start and is_listed_with_sign(book, story, piece))
         }
@@ -87,8 +107,8 @@ pub fn read(book: Rulebook, story: Str) -> List<Piece> {
   claim if succeeds {
     every piece in result {
       if piece.fate is :kept and holds_letter(story, piece) {
-        opens_passage(book, story, piece)
-          or any first in result { protects(book, story, first, piece) }
+        opens_passage(all_marks, story, piece)
+          or any first in result { protects(book, all_marks, story, first, piece) }
       }
     }
   }
@@ -97,7 +117,8 @@ pub fn read(book: Rulebook, story: Str) -> List<Piece> {
   claim if succeeds {
     every first in result {
       every piece in result {
-        if may_protect(book, story, first, piece) and piece.fate is :word(:spelled(spelling)) {
+        if may_protect(book, all_marks, story, first, piece)
+            and piece.fate is :word(:spelled(spelling)) {
           spelling == piece.text
         }
       }
@@ -112,12 +133,10 @@ pub fn read(book: Rulebook, story: Str) -> List<Piece> {
           or (outcome is :doubtful(:in_phrase)
             and respell.word(book, piece.text) is :spelled(spelling)
             and spelling != piece.text
-            and any first in result { may_protect(book, story, first, piece) })
+            and any first in result { may_protect(book, all_marks, story, first, piece) })
       }
     }
   }
-
-  if speaker_marks.find(book.signs, story) is some(at) { fail AlreadyMarked { at } }
 
   var pieces = List<Piece>(), at = 0, protected_end = 0, joined_end = 0
   while at < story.size {
@@ -125,27 +144,34 @@ pub fn read(book: Rulebook, story: Str) -> List<Piece> {
     invariant story.is_boundary(at) and at == pieces.sum(piece => piece.text.size)
     invariant every piece in pieces { lies_in(story, piece) and piece.start < piece.end() <= at }
     invariant every first in pieces {
-      if not opens_passage(book, story, first) {
+      if not opens_passage(all_marks, story, first) {
         phrase_end(book, story, first) <= max(protected_end, at)
       }
     }
 
     invariant protected_end <= at or any first in pieces {
-      not opens_passage(book, story, first) and phrase_end(book, story, first) == protected_end
+      not opens_passage(all_marks, story, first) and phrase_end(book, story, first) == protected_end
     }
 
     invariant every first in pieces {
-      if not opens_passage(book, story, first) {
+      if not opens_passage(all_marks, story, first) {
         joined_phrase_end(book, story, first) <= joined_end
       }
     }
 
     invariant joined_end <= at or any first in pieces {
-      not opens_passage(book, story, first) and joined_phrase_end(book, story, first) == joined_end
+      not opens_passage(all_marks, story, first)
+        and joined_phrase_end(book, story, first) == joined_end
     }
 
-    if passages.end_of(book.passages, story, at) is some(end) {
-      pieces.push(Piece { text: story[at..end], fate: :kept, start: proof_only(at) })
+    if passages.end_of(all_marks, story, at) is some(end) {
+      pieces.push(Piece {
+        text: story[at..end],
+        fate: :kept,
+        is_passage: true,
+        start: proof_only(at),
+      })
+
       at = end
       continue
     }
@@ -153,7 +179,7 @@ pub fn read(book: Rulebook, story: Str) -> List<Piece> {
     token = tokens.first_widened(book.signs, story[at..])
     text = story[at..at + token.size]
     prove every inside in at + 1..at + token.size {
-      every marks in book.passages {
+      every marks in all_marks {
         not appears_at(story, marks.open, inside)
           and if marks.close is some(close) { not appears_at(story, close, inside) }
       }
@@ -191,18 +217,17 @@ spec fn rest_from(story: Str, piece: Piece) -> Str {
   if story.is_boundary(piece.start) { story[piece.start..] } else { "" }
 }
 
-spec fn opens_passage(book: Rulebook, story: Str, piece: Piece) -> Bool {
-  passages.opens_at(book.passages, story, piece.start)
+spec fn opens_passage(all_marks: [Marks], story: Str, piece: Piece) -> Bool {
+  passages.opens_at(all_marks, story, piece.start)
 }
 
 spec fn holds_letter(story: Str, piece: Piece) -> Bool {
   chars.has_letter_before(rest_from(story, piece), piece.text.size)
 }
 
-spec fn holds_no_mark(book: Rulebook, story: Str, piece: Piece) -> Bool {
+spec fn holds_no_mark(all_marks: [Marks], story: Str, piece: Piece) -> Bool {
   every at in piece.start..piece.end() {
-    not passages.opens_at(book.passages, story, at)
-      and not passages.closes_at(book.passages, story, at)
+    not passages.opens_at(all_marks, story, at) and not passages.closes_at(all_marks, story, at)
   }
 }
 
@@ -224,8 +249,14 @@ spec fn phrase_end(book: Rulebook, story: Str, piece: Piece) -> Int {
 }
 
 // A phrase begins in the piece `first`, outside any passage, and reaches `piece`.
-spec fn protects(book: Rulebook, story: Str, first: Piece, piece: Piece) -> Bool {
-  not opens_passage(book, story, first)
+spec fn protects(
+  book: Rulebook,
+  all_marks: [Marks],
+  story: Str,
+  first: Piece,
+  piece: Piece,
+) -> Bool {
+  not opens_passage(all_marks, story, first)
     and first.start <= piece.start < phrase_end(book, story, first)
 }
 
@@ -291,8 +322,14 @@ spec fn joined_phrase_end(book: Rulebook, story: Str, piece: Piece) -> Int {
 }
 
 // Such a phrase begins in `first` and reaches `piece`. A word with a prefix is guarded by itself.
-spec fn may_protect(book: Rulebook, story: Str, first: Piece, piece: Piece) -> Bool {
-  not opens_passage(book, story, first)
+spec fn may_protect(
+  book: Rulebook,
+  all_marks: [Marks],
+  story: Str,
+  first: Piece,
+  piece: Piece,
+) -> Bool {
+  not opens_passage(all_marks, story, first)
     and (first.start < piece.start < joined_phrase_end(book, story, first)
       or (first.start == piece.start and joined_at(book, story, first).unprefixed > 0))
 }
