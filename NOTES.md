@@ -15,12 +15,23 @@
 5. Punctuation, numbers, spaces and line endings come through exactly, and no word is lost.
 6. Our original stories are never changed.
 7. An output in which a word was marked is never converted again.
+8. A word with a break comes out unmarked only if it's spelled the same whole and in parts, or is
+   protected as it stands.
 
 ## Other rules that a user would notice
 
 - A word is a run of letters, accents and digits. A hyphen separates words, unless it's a declared
   letter. An apostrophe or an invisible character inside a word doesn't. The same sign twice, as in
   `ma''a`, does.
+- A break is a hyphen (`-`, U+2010 or a soft hyphen) straight after a word, then one line end with
+  any spaces or tabs around it, then a word, all outside passages. A word may have several. A hyphen
+  that spells a declared letter with the words beside it makes none.
+- A word with breaks is read as separate words, and with the breaks taken out. If either reading
+  marks it, or the parts' spellings put together aren't the whole's, each part is marked as typed.
+  A part that's protected as it stands is still kept.
+- If taking the breaks out completes a name or a borrowed phrase, its other words are marked if they
+  would change. If it completes a letter that joins the next word on, that word counts as a part.
+  It never completes a passage's mark.
 - An unlisted word is marked if it has an undeclared letter or digit (`K20`), declared letters that
   overlap (`ng` and `gw` in `ngw`, unless `ngw` is declared too) or mixed capitals (`McKay`), or if
   the rules would leave nothing of it.

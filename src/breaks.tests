@@ -41,6 +41,54 @@ test "the word list counts in both readings" {
     == "taama [?ta?]-\n[?ma?], [?ma?]-\n[?pa?], ka-\nra.\n"
 }
 
+test "a break has one hyphen and one line end, between words that are outside passages" {
+  gap = each(
+    "\n",
+    "- ",
+    "--\n",
+    "–\n",
+    "-\r\r",
+    "-\n\r",
+    "-\n \n",
+    "-\n\u{a0}",
+    "-\n“",
+    "-\n\{a}",
+    "\{a}-\n",
+  )
+  expect converted("", "cab{gap}ra") == "kap{gap}ra"
+  expect converted("passage -", "cab-\nra") == "kap-\nra"
+  expect converted("", "-\nca 12-\nca cab-\n") == "-\nka 12-\nka kap-\n"
+}
+
+test "a hyphen that's in a declared letter makes no break, but any other still does" {
+  expect converted("consonants -\nedge - = punctuation", "cab-\nra cab\u{ad}\nra")
+    == "kap-\nra [?cab?]\u{ad}\n[?ra?]"
+  expect converted("consonants n-g", "can-\nga Co-\nra") == "kan-\nga [?Co?]-\n[?ra?]"
+}
+
+test "a letter is put back together even if its sign lies beyond the break" {
+  expect converted("consonants mb'\nedge ' = letter", "cam-\nb' ca") == "[?cam?]-\n[?b?]' ka"
+  expect converted("consonants mb-r", "cam-\nb-rac ca") == "[?cam?]-\n[?b?]-[?rac?] ka"
+}
+
+test "taking a break out neither opens nor closes a passage" {
+  expect converted("passage <em> </em>", "<e-\nm> ca") == "<e-\nm> ka"
+  expect converted("passage <em> </em>", "</e-\nm> ca") == "</e-\nm> ka"
+}
+
+test "a phrase doesn't begin in a passage when the breaks are taken out" {
+  expect converted("passage %\nborrowed ice cream", "% ice\ncream ca-\nca")
+    == "% ice\nkream ka-\nka"
+}
+
+test "only the words that would change are marked in a phrase that's completed" {
+  expect converted("borrowed ma da nimo ca", "ma da ni-\nmo ca ca") == "ma [?da?] ni-\nmo [?ca?] ka"
+}
+
+test "the readings agree however an accent was typed" {
+  expect converted("vowels é", "me\u{301}-\nca") == "me\u{301}-\nka"
+}
+
 table Scrap      | text: Str {
   a              | "a"
   b              | "b"

@@ -418,14 +418,18 @@ fn joined_units(units: [Unit]) -> Set<Int> {
   found
 }
 
-fn model_story(rules: [ModelRule], edges: Edges, text: Str) -> Text {
+// A stretch of a story, and its new spelling, or none if it's marked.
+data Item { typed: Text, new: Text?, kind: Kind, is_kept: Bool }
+
+fn items_of(rules: [ModelRule], edges: Edges, text: Str) -> List<Item> {
   units = units_of(edges, text)
   (phrases, in_doubt) = (phrases_in(units), joined_units(units))
-  var converted = ""
+  var items = List<Item>()
   for at, unit in units {
     if unit.kind is :sign_before | :sign_after { continue }
     if unit.kind is not :word or not unit.text.char_list().any(is_letter) {
-      converted.add(unit.text)
+      kind: Kind = if unit.kind is :word { :other } else { unit.kind }
+      items.push(Item { typed: unit.text, new: unit.text, kind, is_kept: true })
       continue
     }
 
@@ -439,12 +443,69 @@ fn model_story(rules: [ModelRule], edges: Edges, text: Str) -> Text {
       first <= at <= last and not (is_quoted and listed_spellings(composed(typed)).size > 0)
     })
 
-    converted.add(match model_word(rules, composed(typed), at - start, end - at) {
+    new: Text? = match model_word(rules, composed(typed), at - start, end - at) {
       _ if is_protected => typed
       some(spelling) if spelling == composed(typed) => typed
       some(spelling) if not in_doubt.has(at) => spelling
-      else => "[?{typed}?]"
-    })
+      else => none
+    }
+
+    items.push(Item { typed, new, kind: :word, is_kept: is_protected })
+  }
+
+  items
+}
+
+fn is_hyphen_of_break(items: [Item], at: Int) -> Bool {
+  if items.get(at - 1)?.kind != :word or items.get(at + 2)?.kind != :word { return false }
+
+  (before, hyphen, after) = (items[at - 1].typed, items[at].typed, items[at + 2].typed)
+  line_end = items[at + 1].typed.replace("\r\n", "\n").replace(" ", "").replace("\t", "")
+  hyphen is "-" | "\u{2010}" | "\u{ad}"
+    and line_end is "\n" | "\r"
+    and not makes_letter((before + hyphen + after).char_list(), before.char_count())
+}
+
+// Returns the offset of each item, and then that of their end.
+fn offsets_of(items: [Item]) -> List<Int> {
+  List.filled_by(items.size + 1, at => items[..at].sum(item => item.typed.size))
+}
+
+// Returns the spelling of all between two offsets, or none if any of it is marked.
+fn spelling_between(items: [Item], start: Int, end: Int) -> Text? {
+  var spelling = "", offset = 0
+  for item in items {
+    if start <= offset < end { spelling.add(try item.new) }
+    offset += item.typed.size
+  }
+
+  composed(spelling)
+}
+
+fn model_story(rules: [ModelRule], edges: Edges, text: Str) -> Text {
+  items = items_of(rules, edges, text)
+  var parts = copy items
+  for at in 0..items.size {
+    if is_hyphen_of_break(items, at) or is_hyphen_of_break(items, at - 1) {
+      parts[at] = Item { typed: "", new: "", kind: :other, is_kept: true }
+    }
+  }
+
+  mended = parts.map(part => part.typed).join("")
+  wholes = if mended == text { copy items } else { items_of(rules, edges, mended) }
+
+  // An offset comes up several times where a break was taken out.
+  (offsets, whole_offsets) = (offsets_of(parts), offsets_of(wholes))
+  cuts = offsets.filter(cut => whole_offsets.has(cut) and offsets.count(other => other == cut) == 1)
+  var converted = ""
+  for at, item in items {
+    next = cuts.partition_point(cut => cut <= offsets[at])
+    in_parts = spelling_between(parts, cuts[next - 1], cuts[next])
+    agree =
+      in_parts is not none and in_parts == spelling_between(wholes, cuts[next - 1], cuts[next])
+    converted.add(
+      if item.new is some(new) and (agree or item.is_kept) { new } else { "[?{item.typed}?]" }
+    )
   }
 
   converted
@@ -454,6 +515,7 @@ table Between | text: Str {
   space       | " "
   punctuation | ",” (12)…\r\n"
   hyphen      | "-"
+  word_break  | "-\n"
   name        | " Xing\nTa. "
   passage     | "<ngata, Gi>"
 }
@@ -513,7 +575,7 @@ const scraps: List<Text> =
 const halves: List<Text> = ["Xing", "Ta", "Gat", "Tr.", "Ra\u{301}n", "Tan", "gin", "tar", "Ra'it"]
 const short_scraps: List<Text> = ["a", "an", "g", "i", "n", "r", "a\u{301}", "ta\u{301}", "x", "7"]
 const signs: List<Text> = ["'", "’", ":", "ng'", "\u{ad}"]
-const separators: List<Text> = [" ", "\r\n ", "-", ".", "<ngata, <Gi> ta>"]
+const separators: List<Text> = [" ", "\r\n ", "-", "-\n", "\u{2010}\t\r", ".", "<ngata, <Gi> ta>"]
 
 type Capitals = as_listed | small | first | all
 
@@ -562,7 +624,7 @@ test "any two scraps, together or apart, are converted as the model says" {
     (Capitals.all, Capitals.all),
   )
 
-  between = each("", "\n")
+  between = each("", "\n", "-\n")
   expect_as_model(fixed_rules, scraps.flat_map(left => {
     scraps.map(right => first.put_on(left) + between + second.put_on(right))
   }))
@@ -589,4 +651,19 @@ test "every short run of signs and of the letters that take them is cut as the m
   meaning = each(AtEdge.all)
   edges = Edges { straight: meaning, curly: meaning, colon: meaning }
   expect_as_model(fixed_rules + sign_rules, stories, edges)
+}
+
+test "any scrap that's broken at any place is converted as the model says" {
+  (before, after) = each(("", ""), ("an", ""), ("", "ga"), ("’", "’"), ("n", "'ra"), ("<", ">"))
+  meaning = each(AtEdge.all)
+  stories = scraps.flat_map(scrap => {
+    chars = (before + scrap + after).char_list()
+    List.filled_by(chars.size, at => joined(chars[..at]) + "-\n" + joined(chars[at..]))
+  })
+
+  expect_as_model(fixed_rules + sign_rules, stories, Edges {
+    straight: meaning,
+    curly: meaning,
+    colon: meaning,
+  })
 }

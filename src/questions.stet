@@ -14,8 +14,10 @@ const context_bytes = 30
 
 type Question { word: Text, doubt: Doubt, count: Size = 0, examples: List<Text> = [] }
 
-// Questions are keyed by their word, and by whether the word list can settle them.
-pub type Sheet { questions: Map<(Text, Bool), Question> = Map() }
+// One word can raise several questions, which are settled in different ways.
+data Topic { word: Text, can_be_listed: Bool, is_broken: Bool }
+
+pub type Sheet { questions: Map<Topic, Question> = Map() }
 
 pub fn Sheet.new() -> Sheet { Sheet {} }
 
@@ -25,7 +27,7 @@ pub fn Sheet.add_story(edit self, book: Rulebook, source: Source, pieces: [Piece
     end = at + piece.text.size
     if piece.fate is :word(:doubtful(doubt)) {
       fresh = question_about(book, piece.text, doubt)
-      edit question = @questions.get_or_insert((fresh.word, can_be_listed(fresh.doubt)), fresh)
+      edit question = @questions.get_or_insert(fresh.topic(), fresh)
       question.count += 1
       if question.examples.size < max_examples {
         question.examples.push("{source.name}, line {line}: {excerpt(source.text, at, end)}")
@@ -41,7 +43,7 @@ pub fn Sheet.add_story(edit self, book: Rulebook, source: Source, pieces: [Piece
 // capitals are the cause of the doubt.
 fn question_about(book: Rulebook, written: Str, doubt: Doubt) -> Question {
   plain = capitals.plain(written)
-  if doubt is not :mixed_capitals | :in_phrase
+  if doubt is not :mixed_capitals | :in_phrase | :broken
       and respell.word(book, plain) is :doubtful(plain_doubt)
       and can_be_listed(plain_doubt) == can_be_listed(doubt) {
     return Question { word: plain, doubt: plain_doubt }
@@ -50,7 +52,11 @@ fn question_about(book: Rulebook, written: Str, doubt: Doubt) -> Question {
   Question { word: unicode.nfc(written), doubt }
 }
 
-fn can_be_listed(doubt: Doubt) -> Bool { doubt is not :two_words(_) | :in_phrase }
+fn Question.topic(self) -> Topic {
+  Topic { word: @word, can_be_listed: can_be_listed(@doubt), is_broken: @doubt is :broken }
+}
+
+fn can_be_listed(doubt: Doubt) -> Bool { doubt is not :two_words(_) | :in_phrase | :broken }
 
 // Returns a marked word among its neighbors, on one line.
 fn excerpt(story: Str, start: Size, end: Size) -> Text {
@@ -88,6 +94,8 @@ fn reason(doubt: Doubt) -> Text {
     :holds_exception(part) => "it may hold the name or listed word \"{part}\""
     :in_phrase =>
       "it may be in a name or a borrowed phrase, so list that form or choose in each story"
+    :broken =>
+      "the word may be broken at a line's end, or be in a phrase that is, so settle it in the story"
     :sign_at_edge(sign) => "the {sign} at its edge may be a letter or punctuation"
     :overlapping_letters(part) => "declared letters overlap in \"{part}\""
     :unknown_letter(letter) => "\"{letter}\" ({code_points(letter)}) isn't a declared letter"

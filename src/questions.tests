@@ -56,6 +56,29 @@ test "doesn't ask for the spelling of a word that's only in doubt inside a phras
   expect sheet_for(lines + "name de Lunapa", "de Lunapa de") == ""
 }
 
+test "says that a word may be broken, and doesn't ask for its parts' spellings" {
+  why =
+    "the word may be broken at a line's end, or be in a phrase that is, so settle it in the story"
+  expect sheet_for("rule c -> k\nname ca Cora", "ca Co-\r\nra") == """
+    # ca, 1 time: {why}
+    #   pig, line 1: [?ca?] Co- ra
+
+    # Co, 1 time: {why}
+    #   pig, line 1: ca [?Co?]- ra
+
+    # ra, 1 time: {why}
+    #   pig, line 2: ca Co- [?ra?]
+
+    """
+}
+
+test "keeps a broken word's part apart from the same word with another doubt" {
+  lines = each("rule g -> g | gh", "word ga = ga | gha", "rule g -> k\nname ga Luna")
+  sheet = sheet_for(lines, "ga Lunapa ga-\nza")
+  expect sheet.count("# ga, 1 time") == 2 and sheet.count("may be broken") == 2
+  expect entries(sheet) == entries(sheet_for(lines, "ga Lunapa"))
+}
+
 test "asks once about a word, however its accents were typed" {
   expect entries(sheet_for("", "zéMa ze\u{301}Ma zé ze\u{301}")) == ["word zéMa = ?", "word zé = ?"]
 }
@@ -76,7 +99,7 @@ test "an answer about a stem raises a question about its prefixed form" {
   expect entries(sheet_for(lines + "word 'ca = ma", "'ca ca'ca")) == ["word ca'ca = ?"]
 }
 
-test "answering the sheet leaves no word marked" (parts: List<Part>) {
+test "answering the sheet leaves no word marked, except for a break" (parts: List<Part>) {
   lines = "consonants ' gw\nrule g -> g | gh\nrule c -> k\nrule ' -> 0\nprefixes ca\nname Ca\n"
   text = parts.map(part => part.text).join("")
   sheet = sheet_for(lines, text)
@@ -84,12 +107,15 @@ test "answering the sheet leaves no word marked" (parts: List<Part>) {
 
   // An answer can make a word an exception, and so raise questions about words that hold it.
   var answered = copy lines, asked = sheet
-  while asked != "" {
+  while entries(asked) != [] {
     expect entries(asked).all(entry => not answered.contains(entry.replace("?", "ma")))
     answered.add(asked.replace(" = ?", " = ma"))
     asked = sheet_for(answered, text)
     expect asked.count("it may hold") + asked.count("at its edge") == entries(asked).size
   }
+
+  expect asked == "" or text.contains("\u{ad}")
+  expect asked.count(" time") == asked.count("may be broken")
 }
 
 test "an answer settles the word that it was asked about, whatever is listed already" {

@@ -17,6 +17,7 @@ pub type Doubt =
   | nothing_left
   | holds_exception(Text)
   | in_phrase
+  | broken
   | sign_at_edge(Text)
   | two_words(Choices)
   | two_sounds(List<Text>)
@@ -134,7 +135,7 @@ spec fn has_cause(book: Rulebook, written: Str, doubt: Doubt) -> Bool {
     :holds_exception(part) => book.protected.has_stem(part) or book.word_list.find(part) is not none
     :sign_at_edge(_) =>
       written != "" and tokens.first_widened(book.signs, written).has_doubtful_edge()
-    :two_words(_) | :in_phrase => false
+    :two_words(_) | :in_phrase | :broken => false
     :two_sounds(_) => not leaves_no_choice(book, written)
     :several_prefixes(_) => readings(book, letters).size > 1
   }

@@ -1,5 +1,6 @@
 // Converts a story word by word, and leaves all else as it is.
 
+import ./breaks
 import ./capitals
 import ./chars
 import ./exceptions
@@ -27,13 +28,17 @@ pub fn read(book: Rulebook, story: Str) -> List<Piece> {
     succeeds
   }
 
+  // A break can only get words marked. All else is as `read_as_typed` claims.
   claim if succeeds {
-    read_as_typed(book, book.passages, story) returns typed and identical(result, typed)
+    read_as_typed(book, book.passages, story) returns typed
+      and breaks.only_marks_words(typed, result)
   }
 
   if speaker_marks.find(book.signs, story) is some(at) { fail AlreadyMarked { at } }
 
-  read_as_typed(book, book.passages, story)
+  var pieces = read_as_typed(book, book.passages, story)
+  breaks.mark(book, edit pieces)
+  pieces
 }
 
 // Reads a text in which a line's end always ends a word. `all_marks` set off its passages.

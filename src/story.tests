@@ -248,6 +248,7 @@ table Awkward | text: Str {
   digit       | "7"
   space       | " "
   line_break  | "\r\n"
+  word_break  | "-\n"
   half_name   | "Cape"
   passage     | "«c»"
 }
