@@ -85,6 +85,11 @@ test "only the words that would change are marked in a phrase that's completed" 
   expect converted("borrowed ma da nimo ca", "ma da ni-\nmo ca ca") == "ma [?da?] ni-\nmo [?ca?] ka"
 }
 
+test "a name isn't respelled when a line ends at its own hyphen" {
+  expect converted("name Ana-cana da", "Ana-\ncana da, Ama-\ncana da")
+    == "Ana-\n[?cana?] [?da?], Ama-\nkana ta"
+}
+
 test "the readings agree however an accent was typed" {
   expect converted("vowels é", "me\u{301}-\nca") == "me\u{301}-\nka"
 }
