@@ -159,3 +159,12 @@ test "no letter of a phrase changes, wherever a word of it is broken" {
     converted("consonants '\nprefixes na\n{keyword} {phrase}", "{typed[..at]}-\n{typed[at..]}")
   expect output.replace("[?", "").replace("?]", "").replace("-\n", "") == typed
 }
+
+test "no letter of a phrase changes when lines end at any of its own hyphens" {
+  hyphen = each("-", "\u{2010}")
+  (keyword, first) = each(("name", "Ana"), ("name", "de Ca"), ("borrowed", "ica"))
+  lines = "prefixes na\n{keyword} {first}{hyphen}cab{hyphen}ding ca"
+  (prefix, ending) = (each("", "na"), if keyword == "name" { each("", "pa") } else { "" })
+  typed = "{prefix}{first}{hyphen}{each("", "\n")}cab{hyphen}{each("", " \r\n")}ding ca{ending}"
+  expect converted(lines, typed).replace("[?", "").replace("?]", "") == typed
+}
