@@ -2,6 +2,11 @@
 
 ## Open questions for the committee
 
+- **May a line end at a name's own hyphen?** It's taken that it may. With `name Ana-cana`, neither
+  `Ana`, `cana` nor `Anacana` is the name, so those two readings agree on `Ana-kana`. Rule 4 is put
+  first, and `cana` is marked. The same goes for a borrowed phrase.
+- **If `n-g` is a letter, does `-` make no break anywhere?** It's taken to make none only between
+  `n` and `g`, so that a broken `Co-ra` is still caught.
 - **Were words broken at the ends of lines?** It's taken that they weren't. The halves on either side
   of a hyphen and a line break are converted as two words, so a rule for a word's end applies to the
   first. The other choice is to mark both, along with any compound that was broken at its hyphen.
@@ -32,6 +37,8 @@
 - If taking the breaks out completes a name or a borrowed phrase, its other words are marked if they
   would change. If it completes a letter that joins the next word on, that word counts as a part.
   It never completes a passage's mark.
+- A name or a borrowed phrase is also looked for with only the breaks' line ends and soft hyphens
+  taken out, since a line may end at its own hyphen. Its words are then marked if they would change.
 - An unlisted word is marked if it has an undeclared letter or digit (`K20`), declared letters that
   overlap (`ng` and `gw` in `ngw`, unless `ngw` is declared too) or mixed capitals (`McKay`), or if
   the rules would leave nothing of it.

@@ -14,8 +14,14 @@ pub fn mark(book: Rulebook, edit pieces: [Piece]) {
   hyphens = find(book.signs, pieces)
   if hyphens.is_empty() { return }
 
-  for at, is_agreed in compare(book, without_breaks(pieces, hyphens)) {
-    if not is_agreed and pieces[at].fate is :word(_) { pieces[at].fate = :word(:doubtful(:broken)) }
+  as_words = compare(book, without_breaks(pieces, hyphens, :word))
+
+  // A name or a borrowed phrase may have a hyphen of its own, and only this reading finds it.
+  as_compounds = compare(book, without_breaks(pieces, hyphens, :compound))
+  for at in 0..pieces.size {
+    if pieces[at].fate is :word(_) and not (as_words[at] and as_compounds[at]) {
+      pieces[at].fate = :word(:doubtful(:broken))
+    }
   }
 }
 
@@ -53,16 +59,19 @@ fn is_break(signs: Signs, pieces: [Piece], at: Size) -> Bool {
     and not signs.makes_letter(before, hyphen, after)
 }
 
+// What was broken. A compound keeps its hyphen, unless that's a soft one.
+type Broken = word | compound
+
 // Empties the pieces of each break, so that the others keep their indexes. A passage becomes a
 // comma, which can't be in a word or a phrase.
-fn without_breaks(pieces: [Piece], hyphens: [Size]) -> List<Piece> {
+fn without_breaks(pieces: [Piece], hyphens: [Size], broken: Broken) -> List<Piece> {
   var parts = copy pieces
   for edit part in parts {
     if part.is_passage { part.text = "," }
   }
 
   for at in hyphens {
-    parts[at].text = ""
+    if broken is :word or pieces[at].text == "\u{ad}" { parts[at].text = "" }
     parts[at + 1].text = ""
   }
 

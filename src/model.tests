@@ -482,30 +482,40 @@ fn spelling_between(items: [Item], start: Int, end: Int) -> Text? {
   composed(spelling)
 }
 
-fn model_story(rules: [ModelRule], edges: Edges, text: Str) -> Text {
-  items = items_of(rules, edges, text)
+// Says of each item whether it's unmarked, and spelled the same when the breaks' line ends and
+// these of their hyphens are taken out.
+fn same_without(rules: [ModelRule], edges: Edges, items: [Item], hyphens: Str) -> List<Bool> {
   var parts = copy items
-  for at in 0..items.size {
-    if is_hyphen_of_break(items, at) or is_hyphen_of_break(items, at - 1) {
+  for at, item in items {
+    if is_hyphen_of_break(items, at - 1)
+        or (is_hyphen_of_break(items, at) and hyphens.contains(item.typed)) {
       parts[at] = Item { typed: "", new: "", kind: :other, is_kept: true }
     }
   }
 
-  mended = parts.map(part => part.typed).join("")
-  wholes = if mended == text { copy items } else { items_of(rules, edges, mended) }
+  if parts == items { return items.map(item => item.new is not none) }
+  wholes = items_of(rules, edges, parts.map(part => part.typed).join(""))
 
   // An offset comes up several times where a break was taken out.
   (offsets, whole_offsets) = (offsets_of(parts), offsets_of(wholes))
   cuts = offsets.filter(cut => whole_offsets.has(cut) and offsets.count(other => other == cut) == 1)
-  var converted = ""
-  for at, item in items {
+  List.filled_by(items.size, at => {
     next = cuts.partition_point(cut => cut <= offsets[at])
     in_parts = spelling_between(parts, cuts[next - 1], cuts[next])
-    agree =
-      in_parts is not none and in_parts == spelling_between(wholes, cuts[next - 1], cuts[next])
-    converted.add(
-      if item.new is some(new) and (agree or item.is_kept) { new } else { "[?{item.typed}?]" }
-    )
+    in_parts is not none and in_parts == spelling_between(wholes, cuts[next - 1], cuts[next])
+  })
+}
+
+fn model_story(rules: [ModelRule], edges: Edges, text: Str) -> Text {
+  items = items_of(rules, edges, text)
+  same_whole = same_without(rules, edges, items, "-\u{2010}\u{ad}")
+  same_compound = same_without(rules, edges, items, "\u{ad}")
+  var converted = ""
+  for at, item in items {
+    converted.add(match item.new {
+      some(new) if item.is_kept or (same_whole[at] and same_compound[at]) => new
+      else => "[?{item.typed}?]"
+    })
   }
 
   converted

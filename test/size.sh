@@ -38,3 +38,16 @@ test "$(grep -c '^word ' sheet.txt)" = 1
 printf 'name Ma\n' > name.txt
 { printf Ma; repeat "'ma"; } | timeout 20 "$PROGRAM" convert -r rules.txt -r name.txt > new.txt
 { printf Ma; repeat qma; } | cmp - new.txt
+
+# One word with 200,000 breaks, and then as many words that are marked for one each.
+{ repeat 'ca-\n'; echo ca; repeat 'man-\nga '; } > broken.txt
+code=0
+timeout 60 "$PROGRAM" convert -r rules.txt broken.txt > new.txt || code=$?
+test "$code" = 1
+{ repeat 'ka-\n'; echo ka; repeat '[?man?]-\n[?ga?] '; } | cmp - new.txt
+timeout 60 "$PROGRAM" ask -r rules.txt broken.txt > sheet.txt
+test "$(grep -c '200,000 times: the word may be broken' sheet.txt)" = 2
+
+# A mark for a speaker is begun 200,000 times, and never ended.
+repeat '[?ca' | timeout 20 "$PROGRAM" convert -r rules.txt > new.txt
+repeat '[?ka' | cmp - new.txt
