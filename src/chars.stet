@@ -20,6 +20,11 @@ pub proof fn same_char(text: Str, part: Str, at: Size) {
   claim if part != "" { char_at(text, at) == char_at(part, 0) }
 }
 
+pub proof fn same_chars(text: Str, part: Str, at: Size) {
+  require appears_at(text, part, at)
+  claim every inside in at..at + part.size { char_at(text, inside) == char_at(part, inside - at) }
+}
+
 pub spec fn has_letter_before(text: Str, end: Int) -> Bool {
   any at in 0..end { char_at(text, at) is some(c) and is_letter(c) }
 }

@@ -2,6 +2,7 @@
 
 import ./chars { char_at }
 import ./signs { Signs }
+import ./tokens
 
 // Returns the offset of the first mark.
 pub fn find(signs: Signs, text: Str) -> Size? {
@@ -36,9 +37,10 @@ pub fn find(signs: Signs, text: Str) -> Size? {
   none
 }
 
-// A square bracket that's the sign of a declared letter can be in a word that we marked.
+// Whatever can be in a word can be in a mark, even a square bracket that's a declared letter's
+// sign.
 fn can_be_inside(signs: Signs, c: Char) -> Bool {
-  not c.is_space() and (c is not '[' | ']' or signs.has(c))
+  chars.can_be_in_word(c) or signs.has(c) or not (c.is_space() or c is '[' | ']')
 }
 
 pub spec fn holds_one(signs: Signs, text: Str) -> Bool {
@@ -64,4 +66,18 @@ spec fn has_letter_between(text: Str, start: Int, end: Int) -> Bool {
   any at in 0..text.size {
     start <= at < end and char_at(text, at) is some(c) and chars.is_letter(c)
   }
+}
+
+// Whatever a word is made of, it's found once it's in marks.
+pub proof fn any_word_makes_one(signs: Signs, text: Str, word: Str, start: Size) {
+  require appears_at(text, "[?".bytes + word.bytes + "?]".bytes, start)
+  require chars.has_letter_before(word, word.size)
+  require every at in 0..word.size {
+    if char_at(word, at) is some(c) { tokens.can_join(signs, c) }
+  }
+
+  claim holds_one(signs, text)
+
+  chars.same_chars(text, word, start + 2)
+  prove is_mark(signs, text, start, start + 2 + word.size)
 }

@@ -366,3 +366,25 @@ spec fn printed(piece: Piece) -> [u8] {
   if piece.fate is :word(:spelled(spelling)) { return spelling.bytes }
   if piece.fate is :word(_) { "[?".bytes + piece.text.bytes + "?]".bytes } else { piece.text.bytes }
 }
+
+// An output in which a word was marked is never converted again.
+pub proof fn marked_output_is_refused(
+  book: Rulebook,
+  story: Str,
+  pieces: List<Piece>,
+  index: Size,
+  output: Str,
+) {
+  require read(book, story) returns found and identical(found, pieces)
+  require index < pieces.size and pieces[index].fate is :word(:doubtful(_))
+  require output == write(pieces)
+  claim read(book, output) fails
+
+  word = pieces[index]
+  prove is_one_word(book, story, word) and lies_in(story, word)
+  chars.same_chars(rest_from(story, word), word.text, 0)
+  before = pieces[..index].flat_map(piece => printed(piece))
+  flat_map_join(pieces[..index + 1], pieces[index + 1..], piece => printed(piece))
+  prove appears_at(output, printed(word), before.size)
+  speaker_marks.any_word_makes_one(book.signs, output, word.text, before.size)
+}
