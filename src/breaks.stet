@@ -7,21 +7,37 @@ import ./rulebook { Rulebook }
 import ./signs { Signs }
 import ./story { Piece }
 
-// Takes a story's pieces as they were typed.
-pub fn mark(book: Rulebook, edit pieces: [Piece]) {
-  claim only_marks_words(old pieces, pieces)
+// Marks the words that a break puts in doubt.
+pub fn mark(book: Rulebook, take typed: List<Piece>) -> List<Piece> {
+  from typed
+  claim only_marks_words(old typed, result)
+  claim if find(book.signs, old typed).is_empty() { identical(result, old typed) }
 
-  hyphens = find(book.signs, pieces)
-  if hyphens.is_empty() { return }
+  // A word with a break is converted only if it's spelled the same whole and in parts.
+  claim every at, piece in result {
+    if piece.fate is :word(:spelled(_)) and has_break(book.signs, old typed, at) {
+      parts = without_breaks(old typed, find(book.signs, old typed), :word)
+      wholes = read_again(book, joined(parts))
+      every span in spans(parts, wholes) {
+        if span.holds(at) { span.is_spelled_alike(parts, wholes) }
+      }
+    }
+  }
 
-  as_words = compare(book, without_breaks(pieces, hyphens, :word))
+  hyphens = find(book.signs, typed)
+  if hyphens.is_empty() { return typed }
+
+  as_words = without_breaks(typed, hyphens, :word)
+  marked = mark_disputed(book, typed, as_words)
 
   // A name or a borrowed phrase may have a hyphen of its own, and only this reading finds it.
-  as_compounds = compare(book, without_breaks(pieces, hyphens, :compound))
-  for at in 0..pieces.size {
-    if pieces[at].fate is :word(_) and not (as_words[at] and as_compounds[at]) {
-      pieces[at].fate = :word(:doubtful(:broken))
-    }
+  as_compounds = without_breaks(marked, hyphens, :compound)
+  mark_disputed(book, marked, as_compounds)
+}
+
+spec fn has_break(signs: Signs, pieces: [Piece], word: Int) -> Bool {
+  any at in 0..pieces.size {
+    is_break(signs, pieces, at) and (word == at - 1 or word == at + 2)
   }
 }
 
@@ -35,6 +51,9 @@ pub spec fn only_marks_words(typed: [Piece], marked: [Piece]) -> Bool {
 
 // Returns the index of each break's hyphen.
 fn find(signs: Signs, pieces: [Piece]) -> List<Size> {
+  claim every at in 0..pieces.size { result.has(at) == is_break(signs, pieces, at) }
+  claim every at in result { 0 < at < pieces.size - 2 }
+
   var hyphens = List<Size>()
   for at in 0..pieces.size {
     if is_break(signs, pieces, at) { hyphens.push(at) }
@@ -65,6 +84,11 @@ type Broken = word | compound
 // Empties the pieces of each break, so that the others keep their indexes. A passage becomes a
 // comma, which can't be in a word or a phrase.
 fn without_breaks(pieces: [Piece], hyphens: [Size], broken: Broken) -> List<Piece> {
+  claim result.size == pieces.size and every at, part in result { part.fate == pieces[at].fate }
+  claim if broken is :word {
+    every at in hyphens { result[at].text == "" and result[at + 1].text == "" }
+  }
+
   var parts = copy pieces
   for edit part in parts {
     if part.is_passage { part.text = "," }
@@ -78,38 +102,114 @@ fn without_breaks(pieces: [Piece], hyphens: [Size], broken: Broken) -> List<Piec
   parts
 }
 
-// Reads the parts as one text, and says of each whether the two readings agree on it.
-fn compare(book: Rulebook, parts: [Piece]) -> List<Bool> {
-  text = parts.map(part => part.text).join("")
-  wholes = story.read_as_typed(book, [], text) catch _ { panic("no mark is there to be unmatched") }
-
-  // The readings are compared from one cut that they share to the next. That's usually one word,
-  // but a letter that's put back together can take in a sign, and the word after that too.
-  var agreed = List<Bool>(), start = 0, end = 0, ahead = 0
-  for at, part in parts {
-    ahead -= part.text.size
-    while ahead < 0 {
-      ahead += wholes[end].text.size
-      end += 1
+fn mark_disputed(book: Rulebook, take pieces: List<Piece>, parts: [Piece]) -> List<Piece> {
+  from pieces
+  require parts.size == pieces.size
+  claim only_marks_words(old pieces, result)
+  claim every at, piece in result {
+    if piece.fate is :word(:spelled(_)) and (is_at_break(parts, at) or is_at_break(parts, at + 1)) {
+      again = read_again(book, joined(parts))
+      every span in spans(parts, again) {
+        if span.holds(at) { span.is_spelled_alike(parts, again) }
+      }
     }
-
-    if ahead > 0 or is_at_break(parts, at + 1) { continue }
-
-    agreed.grow_to(at + 1, agree(parts[agreed.size..at + 1], wholes[start..end]))
-    start = end
   }
 
-  agreed
+  text = joined(parts)
+  wholes = read_again(book, text)
+  for span in spans(parts, wholes) {
+    if span.is_unaffected(parts, wholes) or span.is_spelled_alike(parts, wholes) { continue }
+
+    for at in span.start..span.end {
+      if pieces[at].fate is :word(_) { pieces[at].fate = :word(:doubtful(:broken)) }
+    }
+  }
+
+  pieces
 }
+
+fn joined(parts: [Piece]) -> Text { parts.map(part => part.text).join("") }
+
+// No passages are looked for, since taking a break out could spell a mark that wasn't typed.
+fn read_again(book: Rulebook, text: Str) -> List<Piece> {
+  from text
+
+  story.read_as_typed(book, [], text) catch _ { panic("no mark is there to be unmatched") }
+}
+
+// The indexes of some parts, and of the pieces that have the same text when it's read again. That's
+// usually one word, but a letter that's put back together can take in a sign and the next word.
+data Span { start: Size, end: Size, whole_start: Size, whole_end: Size }
+  where start < end and whole_start <= whole_end
+
+spec fn Span.holds(self, at: Int) -> Bool { @start <= at < @end }
+
+// Cuts the text wherever both readings do, except at a break.
+fn spans(parts: [Piece], wholes: [Piece]) -> List<Span> {
+  claim every at in 0..parts.size {
+    any span in result { span.holds(at) }
+  }
+
+  claim every span in result {
+    is_shared_cut(parts, span.start, wholes, span.whole_start)
+      and is_shared_cut(parts, span.end, wholes, span.whole_end)
+  }
+
+  var found = List<Span>(), start = 0, whole_start = 0, whole_end = 0, bytes_ahead = 0
+  for at, part in parts {
+    invariant start <= at and whole_start <= whole_end <= wholes.size
+    invariant bytes_ahead == bytes_in(wholes[..whole_end]) - bytes_in(parts[..at])
+    invariant is_shared_cut(parts, start, wholes, whole_start)
+    invariant every done in 0..start {
+      any span in found { span.holds(done) }
+    }
+
+    bytes_ahead -= part.text.size
+    while bytes_ahead < 0 {
+      invariant whole_start <= whole_end <= wholes.size
+      invariant bytes_ahead == bytes_in(wholes[..whole_end]) - bytes_in(parts[..at + 1])
+
+      bytes_ahead += wholes[whole_end].text.size
+      whole_end += 1
+    }
+
+    if bytes_ahead > 0 or is_at_break(parts, at + 1) { continue }
+
+    found.push(Span { start, end: at + 1, whole_start, whole_end })
+    (start, whole_start) = (at + 1, whole_end)
+  }
+
+  if start < parts.size { panic("both readings end together") }
+  found
+}
+
+spec fn is_shared_cut(parts: [Piece], cut: Size, wholes: [Piece], whole_cut: Size) -> Bool {
+  cut <= parts.size
+    and whole_cut <= wholes.size
+    and not is_at_break(parts, cut)
+    and bytes_in(parts[..cut]) == bytes_in(wholes[..whole_cut])
+}
+
+spec fn bytes_in(pieces: [Piece]) -> Int { pieces.sum(piece => piece.text.size) }
 
 fn is_at_break(parts: [Piece], cut: Size) -> Bool {
   0 < cut < parts.size and (parts[cut - 1].text == "" or parts[cut].text == "")
 }
 
-fn agree(parts: [Piece], wholes: [Piece]) -> Bool {
-  if parts is [part] and wholes is [whole] and part.fate == whole.fate { return true }
+// A word that no break matters to keeps any doubt of its own.
+fn Span.is_unaffected(self, parts: [Piece], wholes: [Piece]) -> Bool {
+  parts[@start..@end] is [part]
+    and wholes[@whole_start..@whole_end] is [whole]
+    and part.fate == whole.fate
+}
 
-  not parts.any(part => part.fate is :word(:doubtful(_)))
-    and not wholes.any(whole => whole.fate is :word(:doubtful(_)))
-    and unicode.nfc(story.write(parts)) == unicode.nfc(story.write(wholes))
+fn Span.is_spelled_alike(self, parts: [Piece], wholes: [Piece]) -> Bool {
+  spelling(parts[@start..@end]) is some(in_parts)
+    and spelling(wholes[@whole_start..@whole_end]) == in_parts
+}
+
+// Returns none if a word is marked. An accent is the same however it was typed.
+fn spelling(pieces: [Piece]) -> Text? {
+  if pieces.any(piece => piece.fate is :word(:doubtful(_))) { return none }
+  unicode.nfc(story.write(pieces))
 }

@@ -31,14 +31,13 @@ pub fn read(book: Rulebook, story: Str) -> List<Piece> {
   // A break can only get words marked. All else is as `read_as_typed` claims.
   claim if succeeds {
     read_as_typed(book, book.passages, story) returns typed
+      and identical(result, breaks.mark(book, typed))
       and breaks.only_marks_words(typed, result)
   }
 
   if speaker_marks.find(book.signs, story) is some(at) { fail AlreadyMarked { at } }
 
-  var pieces = read_as_typed(book, book.passages, story)
-  breaks.mark(book, edit pieces)
-  pieces
+  breaks.mark(book, read_as_typed(book, book.passages, story))
 }
 
 // Reads a text in which a line's end always ends a word. `all_marks` set off its passages.
