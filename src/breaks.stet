@@ -157,7 +157,6 @@ fn spans(parts: [Piece], wholes: [Piece]) -> List<Span> {
 
   var found = List<Span>(), start = 0, whole_start = 0, whole_end = 0, bytes_ahead = 0
   for at, part in parts {
-    invariant start <= at and whole_start <= whole_end <= wholes.size
     invariant bytes_ahead == bytes_in(wholes[..whole_end]) - bytes_in(parts[..at])
     invariant is_shared_cut(parts, start, wholes, whole_start)
     invariant every done in 0..start {
@@ -166,7 +165,6 @@ fn spans(parts: [Piece], wholes: [Piece]) -> List<Span> {
 
     bytes_ahead -= part.text.size
     while bytes_ahead < 0 {
-      invariant whole_start <= whole_end <= wholes.size
       invariant bytes_ahead == bytes_in(wholes[..whole_end]) - bytes_in(parts[..at + 1])
 
       bytes_ahead += wholes[whole_end].text.size

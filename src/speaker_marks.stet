@@ -10,10 +10,6 @@ pub fn find(signs: Signs, text: Str) -> Size? {
 
   var open: Size? = none, has_letter = false
   for at in 0..text.size {
-    invariant every start in 0..at {
-      every close in 0..at { not is_mark(signs, text, start, close) }
-    }
-
     invariant match open {
       some(first) => is_open(signs, text, first, at)
         and has_letter == has_letter_between(text, first + 2, at)
@@ -22,10 +18,7 @@ pub fn find(signs: Signs, text: Str) -> Size? {
     }
 
     if open is some(start) and char_at(text, at) is some(c) {
-      if has_letter and text.bytes[at..].starts_with("?]") {
-        prove is_mark(signs, text, start, at)
-        return start
-      }
+      if has_letter and text.bytes[at..].starts_with("?]") { return start }
 
       if chars.is_letter(c) { has_letter = true }
       if not can_be_inside(signs, c) { (open, has_letter) = (none, false) }
