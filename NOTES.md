@@ -7,9 +7,6 @@
   first, and `cana` is marked. The same goes for a borrowed phrase.
 - **If `n-g` is a letter, does `-` make no break anywhere?** It's taken to make none only between
   `n` and `g`, so that a broken `Co-ra` is still caught.
-- **Were words broken at the ends of lines?** It's taken that they weren't. The halves on either side
-  of a hyphen and a line break are converted as two words, so a rule for a word's end applies to the
-  first. The other choice is to mark both, along with any compound that was broken at its hyphen.
 
 ## Rules that must always hold
 
