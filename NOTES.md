@@ -2,23 +2,30 @@
 
 ## Open questions for the committee
 
-- **May a line end at a name's own hyphen?** It's taken that it may. With `name Ana-cana`, neither
-  `Ana`, `cana` nor `Anacana` is the name, so those two readings agree on `Ana-kana`. Rule 4 is put
-  first, and `cana` is marked. The same goes for a borrowed phrase.
-- **If `n-g` is a letter, does `-` make no break anywhere?** It's taken to make none only between
-  `n` and `g`, so that a broken `Co-ra` is still caught.
+- **Does a stem settle a doubtful sign or mixed capitals that it has itself?** It's taken not to.
+  With `stem 'ama = qama` or `stem McKay = McKay`, `'ama`, `'amane` and `McKayne` still need `word`
+  lines.
+- **Is a capitalized stem guarded after a prefix?** It's taken to be, as a listed name is. With
+  `stem Tami = Taami`, `natami` is marked and not left to the rules. Another stem may still decide it.
+- **Which wins, if a word is a form of one stem and holds another across a pair?** With
+  `stem man = maan`, `manga` is taken to be decided by `stem manga`, which has the whole pair, but
+  not by `stem ma` and the ending `nga`. No stem may change a protected word that's held like that.
 
 ## Rules that must always hold
 
 1. Two letters that the committee declared as one sound are never split.
 2. A replacement is never converted again. Every rule looks only at the old spelling.
-3. An ambiguous word is never guessed. The word list decides it, or it's marked for a speaker.
+3. An ambiguous word is never guessed. The word list or a stem decides it, or it's marked.
 4. Protected names and passages in other languages come through exactly.
 5. Punctuation, numbers, spaces and line endings come through exactly, and no word is lost.
 6. Our original stories are never changed.
 7. An output in which a word was marked is never converted again.
 8. A word with a break comes out unmarked only if it's spelled the same whole and in parts, or is
    protected as it stands.
+9. A stem never decides a word that, as a form of another listed stem or exception, is spelled
+   differently.
+10. A stem's new spelling is never converted again, and no stem splits a pair.
+11. Without `--stems`, endings and stems change nothing for rules with no `suffixes` or `stem` line.
 
 ## Other rules that a user would notice
 
@@ -27,7 +34,8 @@
   `ma''a`, does.
 - A break is a hyphen (`-`, U+2010 or a soft hyphen) straight after a word, then one line end with
   any spaces or tabs around it, then a word, all outside passages. A word may have several. A hyphen
-  that spells a declared letter with the words beside it makes none.
+  that spells a declared letter with the words beside it makes none. So if `n-g` is a letter, a
+  broken `Co-ra` still has a break.
 - A word with breaks is read as separate words, and with the breaks taken out. If either reading
   marks it, or the parts' spellings put together aren't the whole's, each part is marked as typed.
   A part that's protected as it stands is still kept.
@@ -44,8 +52,23 @@
 - A word has one prefix, so a stack such as `nama` is listed as a prefix of its own. If several fit
   and give different spellings, the word is marked.
 - A listed word doesn't decide its prefixed forms. Each that's in doubt is marked until it's listed.
-- There are no suffixes. A borrowed or listed word with an ending is a different word, which the
-  rules convert unless it's listed too.
+- A borrowed or listed word with known endings, prefixed or not, is marked if the rules would spell
+  that part another way or put an accent on it. So is a word of a name with a prefix and endings.
+  That holds even where an ending makes a pair with it, or with another ending.
+- In a borrowed phrase with known endings, each word that would change is marked, even the last if
+  only its ending would.
+- A stem's prefix and endings go through the rules, which see the whole old word, with that form's
+  prefix or none. A whole word that's listed or protected isn't decided by a stem. Across a pair, a
+  stem is only guarded, like a listed word.
+- A form is marked if a letter outside its stem stands for two sounds, or if the rules give a letter
+  of the stem other choices than in the bare stem, read with no prefix. The second doesn't apply to
+  a protected stem, which is one whose entry is a whole name or borrowed word.
+- A form is marked if it's also a form of another stem, or of a listed or protected word, and that
+  taken as a stem would give another spelling or none. Mixed capitals, a doubtful sign, a break, and
+  a name or a phrase that would change mark it as they do any unlisted word.
+- A stem's capitals work as a `word` line's do, and a stem with a capital takes no prefix.
+- A stem is refused if it has several spellings, disagrees with a `stem` or `word` line for the same
+  text, or respells a protected word. The mistake is reported at the `stem` line.
 - A name that's also a common word is the name if it has a capital, even at the start of a sentence.
   A capital alone doesn't protect a word that isn't listed as a name.
 - A word with a capital is marked if it has a word of a protected name at its start, or after a
@@ -85,3 +108,11 @@
 - A word can't be listed twice with different spellings, or be both protected and respelled.
 - A line of the rules or of a story ends with LF, CR LF or CR alone.
 - `ask` shows up to three places for each word.
+- `ask --stems` groups the words that would get a `word` line, except forms of listed stems. Each
+  picks the stem that could settle most of them, and a picked stem that could settle two or more is
+  asked about. Ties go to the stem with more characters, then the earlier in the word, then the one
+  whose capitals are most like the word's.
+- A stem could settle a word if some answer would leave the word unmarked, so `Cora` counts `CORANE`,
+  and `cora` counts `Corane` and `nacorane`. A stem that has the word's doubtful sign doesn't count it.
+- A stem's question lists and counts all that it could settle, even words that picked another stem.
+  Words and questions go commonest first, and ties go to the first seen.
