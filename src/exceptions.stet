@@ -13,29 +13,49 @@ import ./rules { Choices }
 // A word in lower case, its letters, and what the rules make of each.
 pub data Draft { word: Str, letters: [Text], new_letters: [Choices] }
 
+// An exception that a word may hold between two offsets.
+pub data Held { entry: Text, start: Size, end: Size, kind: Kind }
+
+// A listed word has its new spelling, in lower case. If it has several, it's held once for each.
+pub type Kind = protected | word(Text)
+
 // Returns an exception in the word that the rules would spell another way.
-pub fn overruled(book: Rulebook, draft: Draft, has_capital: Bool) -> Text? {
-  claim if result is none { are_spared(book, draft, has_capital) }
+pub fn overruled(book: Rulebook, draft: Draft, style: Capitals) -> Text? {
+  claim if result is none { are_spared(book, draft, style is not :lower) }
   claim if result is some(part) {
     book.protected.has_stem(part) or book.word_list.find(part) is not none
   }
 
   ends = draft.letter_ends()
-  if has_capital {
-    if overruled_name(book, draft, ends, 0) is some(name) { return name }
-    for at in 0..draft.word.size {
-      start = after_sign(draft.word, at) else continue
-      if overruled_name(book, draft, ends, start) is some(name) { return name }
+  for held in held_in(book, draft.word, style) {
+    agrees = match held.kind {
+      :protected => draft.keeps(ends, held.start, held.end)
+      :word(spelling) => draft.ends_as(held.start, spelling)
+    }
+
+    if not agrees { return held.entry }
+  }
+
+  none
+}
+
+// Returns each exception that a word may hold. The word is in lower case, and had these capitals.
+pub fn held_in(book: Rulebook, word: Str, style: Capitals) -> List<Held> {
+  var found = List<Held>()
+  if style is not :lower {
+    add_name(edit found, book, word, 0)
+    for at in 0..word.size {
+      if after_sign(word, at) is some(start) { add_name(edit found, book, word, start) }
     }
   }
 
   for prefix in book.prefixes {
-    start = after_prefix(draft.word, prefix) else continue
-    if overruled_stem(book, draft, ends, start) is some(stem) { return stem }
-    if has_capital and overruled_name(book, draft, ends, start) is some(name) { return name }
+    start = after_prefix(word, prefix) else continue
+    add_prefixed(edit found, book, word, start)
+    if style is not :lower { add_name(edit found, book, word, start) }
   }
 
-  none
+  found
 }
 
 // The rules replace no letter of a protected word after a prefix. If the word has a capital, they
@@ -99,34 +119,24 @@ fn after_sign(word: Str, at: Size) -> Size? {
   if chars.is_word_char(c) { none } else { at + c.utf8_size() }
 }
 
-fn overruled_name(book: Rulebook, draft: Draft, ends: [Int], start: Size) -> Text? {
-  proved require draft.has_ends(ends)
-  claim match result {
-    some(name) => book.protected.has_stem(name)
-    none => spares_names(book, draft, start)
-  }
-
-  name = try book.protected.name_at_start(draft.word[start..])
-  if draft.keeps(ends, start, start + name.size) { none } else { name }
+fn add_name(edit found: List<Held>, book: Rulebook, word: Str, start: Size) {
+  name = book.protected.name_at_start(word[start..]) else return
+  found.push(Held { entry: name, start, end: start + name.size, kind: :protected })
 }
 
-fn overruled_stem(book: Rulebook, draft: Draft, ends: [Int], start: Size) -> Text? {
-  proved require draft.has_ends(ends)
-  claim match result {
-    some(part) => book.protected.has_stem(part) or book.word_list.find(part) is not none
-    none => spares_stem(book, draft, start)
+fn add_prefixed(edit found: List<Held>, book: Rulebook, word: Str, start: Size) {
+  (part, end) = (word[start..], word.size)
+  if book.protected.has_stem(part) {
+    found.push(Held { entry: part, start, end, kind: :protected })
   }
-
-  stem = draft.word[start..]
-  if book.protected.has_stem(stem) and not draft.keeps(ends, start, draft.word.size) { return stem }
 
   // A name loses its capital after a prefix.
-  for entry in [copy stem, Capitals.first.put_on(stem)] {
+  for entry in [copy part, Capitals.first.put_on(part)] {
     choices = book.word_list.find(entry) else continue
-    if choices.any(choice => not draft.ends_as(start, capitals.plain(choice))) { return entry }
+    for choice in choices {
+      found.push(Held { entry, start, end, kind: :word(capitals.plain(choice)) })
+    }
   }
-
-  none
 }
 
 // Returns true if the rules replace no letter between these offsets, and put no accent on the last.

@@ -163,7 +163,7 @@ fn by_rules(book: Rulebook, written: Str) -> Outcome {
 
   for new_letters in drafts {
     draft = Draft { word: plain, letters, new_letters }
-    if exceptions.overruled(book, draft, style is not :lower) is some(part) {
+    if exceptions.overruled(book, draft, style) is some(part) {
       return :doubtful(:holds_exception(part))
     }
   }
