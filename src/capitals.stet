@@ -9,6 +9,10 @@ pub fn plain(word: Str) -> Text {
   if word.is_ascii() { word.lower_ascii() } else { unicode.nfc(unicode.lower_simple(word)) }
 }
 
+// Returns true if no capitals could bring a word down to this many bytes. That saves looking up all
+// the long parts of a word with very many endings.
+pub fn is_longer_than(word: Str, size: Size) -> Bool { word.size > 4 * size }
+
 // Returns none for a mix such as "McKay". A single capital counts as `first`.
 pub fn of(word: Str) -> Capitals? {
   (bare, written) = (plain(word), unicode.nfc(word))

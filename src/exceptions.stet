@@ -22,21 +22,25 @@ pub type Kind = protected | word(Text)
 // Returns an exception in the word that the rules would spell another way.
 pub fn overruled(book: Rulebook, draft: Draft, style: Capitals) -> Text? {
   claim if result is none { are_spared(book, draft, style is not :lower) }
-  claim if result is some(part) {
-    book.protected.has_stem(part) or book.word_list.find(part) is not none
-  }
+  claim if result is some(entry) { is_exception(book, entry) }
 
   ends = draft.letter_ends()
   for held in held_in(book, draft.word, style) {
     agrees = match held.kind {
       :protected => draft.keeps(ends, held.start, held.end)
-      :word(spelling) => draft.ends_as(held.start, spelling)
+      :word(spelling) => draft.spells(ends, held, spelling)
     }
 
     if not agrees { return held.entry }
   }
 
   none
+}
+
+pub spec fn is_exception(book: Rulebook, entry: Str) -> Bool {
+  book.protected.has_stem(entry)
+    or book.protected.takes_endings(entry, true)
+    or book.word_list.find(entry) is not none
 }
 
 // Returns each exception that a word may hold. The word is in lower case, and had these capitals.
@@ -49,10 +53,18 @@ pub fn held_in(book: Rulebook, word: Str, style: Capitals) -> List<Held> {
     }
   }
 
+  endings = book.endings.offsets_in(word)
   for prefix in book.prefixes {
     start = after_prefix(word, prefix) else continue
     add_prefixed(edit found, book, word, start)
     if style is not :lower { add_name(edit found, book, word, start) }
+    for end in endings {
+      if start < end { add_with_endings(edit found, book, word, style, start, end) }
+    }
+  }
+
+  for end in endings {
+    if 0 < end { add_with_endings(edit found, book, word, style, 0, end) }
   }
 
   found
@@ -120,21 +132,55 @@ fn after_sign(word: Str, at: Size) -> Size? {
 }
 
 fn add_name(edit found: List<Held>, book: Rulebook, word: Str, start: Size) {
-  name = book.protected.name_at_start(word[start..]) else return
-  found.push(Held { entry: name, start, end: start + name.size, kind: :protected })
+  if book.protected.name_at_start(word[start..]) is some(name) {
+    found.push(protected_at(name, start))
+  }
 }
 
 fn add_prefixed(edit found: List<Held>, book: Rulebook, word: Str, start: Size) {
-  (part, end) = (word[start..], word.size)
-  if book.protected.has_stem(part) {
-    found.push(Held { entry: part, start, end, kind: :protected })
+  part = word[start..]
+  if book.protected.has_stem(part) { found.push(protected_at(part, start)) }
+  add_listed(edit found, book, part, start, :first)
+}
+
+fn add_with_endings(
+  edit found: List<Held>,
+  book: Rulebook,
+  word: Str,
+  style: Capitals,
+  start: Size,
+  end: Size,
+) {
+  part = word[start..end]
+  as_name = if start > 0 { Capitals.first } else { style }
+  if book.protected.takes_endings(part, as_name is not :lower) {
+    found.push(protected_at(part, start))
   }
 
-  // A name loses its capital after a prefix.
-  for entry in [copy part, Capitals.first.put_on(part)] {
-    choices = book.word_list.find(entry) else continue
+  add_listed(edit found, book, part, start, as_name)
+}
+
+fn protected_at(part: Str, start: Size) -> Held {
+  Held { entry: part, start, end: start + part.size, kind: :protected }
+}
+
+// A name loses its capital after a prefix. There, and in a word in capitals, the part may be either
+// the name or the common word.
+fn add_listed(edit found: List<Held>, book: Rulebook, part: Str, start: Size, as_name: Capitals) {
+  if start > 0 or as_name is :upper { add_entry(edit found, book, part, start, :lower) }
+  add_entry(edit found, book, part, start, as_name)
+}
+
+fn add_entry(edit found: List<Held>, book: Rulebook, part: Str, start: Size, style: Capitals) {
+  end = start + part.size
+  if book.word_list.find_part(part, style) is some(choices) {
     for choice in choices {
-      found.push(Held { entry, start, end, kind: :word(capitals.plain(choice)) })
+      found.push(Held {
+        entry: style.put_on(part),
+        start,
+        end,
+        kind: :word(capitals.plain(choice)),
+      })
     }
   }
 }
@@ -175,15 +221,23 @@ spec fn Draft.has_ends(self, ends: [Int]) -> Bool {
   }
 }
 
-// Returns true if the rules give this spelling to all from `start` on. If that's inside a pair,
-// they also have to keep its first half.
-fn Draft.ends_as(self, start: Size, spelling: Str) -> Bool {
-  var first = 0, offset = 0
-  while offset + @letters[first].size <= start {
-    offset += @letters[first].size
-    first += 1
+// Returns true if the rules give an exception this spelling, and put no accent on it. If it begins
+// or ends inside a pair, they also have to keep the other half.
+fn Draft.spells(self, ends: [Int], held: Held, spelling: Str) -> Bool {
+  first = ends.partition_point(offset => offset <= held.start)
+  last = ends.partition_point(offset => offset < held.end)
+  (before, after) =
+    (@word[ends[first] - @letters[first].size..held.start], @word[held.end..ends[last]])
+  unicode.nfc(joined(@new_letters[first..last + 1])) == before + spelling + after
+    and not begins_with_accent(@new_letters[last + 1..])
+}
+
+fn joined(new_letters: [Choices]) -> Text { new_letters.map(choices => choices[0]).join("") }
+
+fn begins_with_accent(new_letters: [Choices]) -> Bool {
+  for choices in new_letters {
+    if char_at(choices[0], 0) is some(c) { return chars.is_accent(c) }
   }
 
-  new = @new_letters[first..].map(choices => choices[0]).join("")
-  unicode.nfc(new) == @word[offset..start] + spelling
+  false
 }

@@ -94,6 +94,20 @@ fn ModelRule.line(self) -> Text {
   "rule {@letter.text} -> {@output.written} / {before.join(" ")} _ {after.join(" ")}\n"
 }
 
+// All that varies from one test to another, apart from the edges.
+data Book { rules: List<ModelRule>, endings: List<Text> = [] }
+
+// These make pairs with what's before them, with each other, and with a sign.
+const endings: List<Text> = ["i", "ga", "n", "ti", "'ra", "i’"]
+
+fn with_endings(rules: [ModelRule]) -> Book { Book { rules, endings } }
+
+fn Book.is_endings(self, text: Str) -> Bool {
+  @endings.any(
+    ending => text.strip_prefix(ending) is some(rest) and (rest == "" or @is_endings(rest))
+  )
+}
+
 // A word's letters, and the prefix that it's taken to have, or "".
 data Parse { letters: List<Text>, prefix: Text }
 
@@ -194,7 +208,44 @@ fn letters_of(word: Str) -> List<Text>? {
   letters
 }
 
-fn by_rules(rules: [ModelRule], word: Str) -> Text? {
+// Says for each byte of a word which letter it's in.
+fn letter_indexes(letters: [Text]) -> List<Int> {
+  var indexes = List<Int>()
+  for at, letter in letters { indexes.grow_by(letter.size, at) }
+  indexes
+}
+
+// Returns true if an exception with endings isn't spelled as it is alone.
+fn overrules_with_endings(book: Book, word: Str, letters: [Text], new: [Text]) -> Bool {
+  (plain, indexes) = (lower(word), letter_indexes(letters))
+  for prefix in ["", "a", "an"] {
+    if not plain.starts_with(prefix) { continue }
+
+    for end in prefix.size + 1..plain.size {
+      part = plain.slice(prefix.size, end) else continue
+      if not book.is_endings(plain[end..]) { continue }
+
+      (first, last) = (indexes[prefix.size], indexes[end - 1] + 1)
+      is_protected = borrowed.has(part) or (prefix != "" and name_words.has(part))
+      if is_protected and new[first..last] != letters[first..last] { return true }
+
+      listed = if prefix == "" {
+        listed_spellings(word[..end])
+      } else {
+        listed_spellings(part) + listed_spellings(capitalized(part))
+      }
+
+      respelled = (letters[..first] + new[first..last] + letters[last..]).join("")
+      if listed.any(spelling => prefix + lower(spelling) + plain[end..] != respelled) {
+        return true
+      }
+    }
+  }
+
+  false
+}
+
+fn by_rules(book: Book, word: Str) -> Text? {
   plain = lower(word)
   letters = try letters_of(plain)
   var prefixes = List<Text>()
@@ -203,12 +254,12 @@ fn by_rules(rules: [ModelRule], word: Str) -> Text? {
   }
 
   if prefixes.is_empty() { prefixes.push("") }
-  spelling = (try Parse { letters, prefix: prefixes[0] }.new_letters(rules)).join("")
+  spelling = (try Parse { letters, prefix: prefixes[0] }.new_letters(book.rules)).join("")
   if spelling == "" { return none }
 
   for prefix in prefixes {
-    new = try Parse { letters, prefix }.new_letters(rules)
-    if new.join("") != spelling { return none }
+    new = try Parse { letters, prefix }.new_letters(book.rules)
+    if new.join("") != spelling or overrules_with_endings(book, word, letters, new) { return none }
 
     // The old word, with stars over each letter that's replaced.
     starred = List
@@ -247,21 +298,21 @@ fn by_rules(rules: [ModelRule], word: Str) -> Text? {
 
 // Returns none for a word that has to be marked. The word has `before` doubtful signs at its start,
 // and `after` at its end.
-fn model_word(rules: [ModelRule], word: Str, before: Int, after: Int) -> Text? {
+fn model_word(book: Book, word: Str, before: Int, after: Int) -> Text? {
   listed = listed_spellings(word)
   if listed.size > 0 {
     return if listed.size == 1 { listed[0] } else { none }
   }
 
-  spelling = try by_rules(rules, word)
+  spelling = try by_rules(book, word)
   if before > 0 {
     sign = word.first_chars(1)
-    if sign + (try model_word(rules, word[sign.size..], 0, after)) != spelling { return none }
+    if sign + (try model_word(book, word[sign.size..], 0, after)) != spelling { return none }
   }
 
   if after > 0 {
     rest = word.first_chars(word.char_count() - 1)
-    if (try model_word(rules, rest, before, after - 1)) + word[rest.size..] != spelling {
+    if (try model_word(book, rest, before, after - 1)) + word[rest.size..] != spelling {
       return none
     }
   }
@@ -421,7 +472,7 @@ fn joined_units(units: [Unit]) -> Set<Int> {
 // A stretch of a story, and its new spelling, or none if it's marked.
 data Item { typed: Text, new: Text?, kind: Kind, is_kept: Bool }
 
-fn items_of(rules: [ModelRule], edges: Edges, text: Str) -> List<Item> {
+fn items_of(book: Book, edges: Edges, text: Str) -> List<Item> {
   units = units_of(edges, text)
   (phrases, in_doubt) = (phrases_in(units), joined_units(units))
   var items = List<Item>()
@@ -443,7 +494,7 @@ fn items_of(rules: [ModelRule], edges: Edges, text: Str) -> List<Item> {
       first <= at <= last and not (is_quoted and listed_spellings(composed(typed)).size > 0)
     })
 
-    new: Text? = match model_word(rules, composed(typed), at - start, end - at) {
+    new: Text? = match model_word(book, composed(typed), at - start, end - at) {
       _ if is_protected => typed
       some(spelling) if spelling == composed(typed) => typed
       some(spelling) if not in_doubt.has(at) => spelling
@@ -484,7 +535,7 @@ fn spelling_between(items: [Item], start: Int, end: Int) -> Text? {
 
 // Says of each item whether it's unmarked, and spelled the same when the breaks' line ends and
 // these of their hyphens are taken out.
-fn same_without(rules: [ModelRule], edges: Edges, items: [Item], hyphens: Str) -> List<Bool> {
+fn same_without(book: Book, edges: Edges, items: [Item], hyphens: Str) -> List<Bool> {
   var parts = copy items
   for at, item in items {
     if is_hyphen_of_break(items, at - 1)
@@ -494,7 +545,7 @@ fn same_without(rules: [ModelRule], edges: Edges, items: [Item], hyphens: Str) -
   }
 
   if parts == items { return items.map(item => item.new is not none) }
-  wholes = items_of(rules, edges, parts.map(part => part.typed).join(""))
+  wholes = items_of(book, edges, parts.map(part => part.typed).join(""))
 
   // An offset comes up several times where a break was taken out.
   (offsets, whole_offsets) = (offsets_of(parts), offsets_of(wholes))
@@ -506,10 +557,10 @@ fn same_without(rules: [ModelRule], edges: Edges, items: [Item], hyphens: Str) -
   })
 }
 
-fn model_story(rules: [ModelRule], edges: Edges, text: Str) -> Text {
-  items = items_of(rules, edges, text)
-  same_whole = same_without(rules, edges, items, "-\u{2010}\u{ad}")
-  same_compound = same_without(rules, edges, items, "\u{ad}")
+fn model_story(book: Book, edges: Edges, text: Str) -> Text {
+  items = items_of(book, edges, text)
+  same_whole = same_without(book, edges, items, "-\u{2010}\u{ad}")
+  same_compound = same_without(book, edges, items, "\u{ad}")
   var converted = ""
   for at, item in items {
     converted.add(match item.new {
@@ -548,9 +599,15 @@ fn accepted_lines(rules: [ModelRule], edges: Edges) -> Text {
 }
 
 fn expect_as_model(rules: [ModelRule], stories: [Text], edges: Edges = Edges {}) {
-  book = rulebook.read([Source { name: "rules", text: accepted_lines(rules, edges) }])
+  Book { rules }.expect_as_model(stories, edges)
+}
+
+fn Book.expect_as_model(self, stories: [Text], edges: Edges = Edges {}) {
+  var lines = accepted_lines(@rules, edges)
+  for ending in @endings { lines.add("suffixes {ending}\n") }
+  book = rulebook.read([Source { name: "rules", text: lines }])
   for text in stories {
-    expect (text, story.write(story.read(book, text))) == (text, model_story(rules, edges, text))
+    expect (text, story.write(story.read(book, text))) == (text, model_story(self, edges, text))
   }
 }
 
@@ -624,6 +681,7 @@ test "a story of names, endings, signs and accents is converted as the model say
   text = picks.map(((pick, style)) => style.put_on(scraps[Int(pick) % scraps.size])).join("")
   expect_as_model(rules, [text], edges)
   expect_as_model(rules + fixed_rules + sign_rules, [text], edges)
+  with_endings(rules + fixed_rules).expect_as_model([text], edges)
 }
 
 test "any two scraps, together or apart, are converted as the model says" {
@@ -676,4 +734,14 @@ test "any scrap that's broken at any place is converted as the model says" {
     curly: meaning,
     colon: meaning,
   })
+}
+
+test "any scrap with a prefix and endings is converted as the model says" {
+  (style, prefix) = (
+    each(Capitals.as_listed, Capitals.small, Capitals.first, Capitals.all),
+    each("", "a", "an", "’"),
+  )
+  tails = (endings + ["", "r"]).flat_map(first => (endings + [""]).map(second => first + second))
+  stories = scraps.flat_map(scrap => tails.map(tail => style.put_on(prefix + scrap + tail)))
+  with_endings(each(fixed_rules, fixed_rules + sign_rules)).expect_as_model(stories)
 }

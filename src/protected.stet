@@ -13,6 +13,7 @@ pub type Protected {
   beginnings: Set<List<u8>> = Set(),  // all that those begin with, so a search can stop early
   name_words: Set<Text> = Set(),      // each word of each name, apart from initials, in lower case
   longest_name_word: Size = 0,
+  longest_entry: Size = 0,
   first_words: Set<Text> = Set(),  // the word of each phrase that takes a prefix, in lower case
 }
   claim every name in @names { has_beginnings(@beginnings, name) }
@@ -38,6 +39,7 @@ pub fn Protected.add_name(edit self, signs: Signs, name: Str) {
 
   add_beginnings(edit @beginnings, capitals.plain(name))
   @plain_names.add(capitals.plain(name))
+  @longest_entry = max(@longest_entry, capitals.plain(name).size)
 
   // A name is cut into words as a story is, so a hyphen or a full stop ends one.
   var at = 0
@@ -60,6 +62,7 @@ pub fn Protected.add_borrowed(edit self, signs: Signs, phrase: Str) {
   plain = capitals.plain(phrase)
   add_beginnings(edit @beginnings, plain)
   @borrowed.add(plain)
+  @longest_entry = max(@longest_entry, plain.size)
   if plain != "" {
     @first_words.add(plain[..tokens.first_widened(signs, plain).size])
   }
@@ -198,6 +201,14 @@ pub fn Protected.name_at_start(self, word: Str) -> Text? {
 // Returns true if a word in lower case is borrowed, begins a phrase or is in a name.
 pub fn Protected.has_stem(self, stem: Str) -> Bool {
   @borrowed.has(stem) or @first_words.has(stem) or @name_words.has(stem)
+}
+
+// Returns true if a word in lower case is still protected when it has endings. It `may_be_name` if
+// it had a capital, or may have lost one after a prefix.
+pub fn Protected.takes_endings(self, word: Str, may_be_name: Bool) -> Bool {
+  if word.size > max(@longest_entry, @longest_name_word) { return false }
+  if may_be_name and (@name_words.has(word) or @plain_names.has(word)) { return true }
+  @borrowed.has(word) or @names.has(word)
 }
 
 pub spec fn Protected.has_name_word(self, word: Str) -> Bool { @name_words.has(word) }

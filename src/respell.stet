@@ -132,7 +132,7 @@ spec fn has_cause(book: Rulebook, written: Str, doubt: Doubt) -> Bool {
     :nothing_left => any reading in readings(book, letters) {
       shown(rules.apply(book.rules, reading)) == ""
     }
-    :holds_exception(part) => book.protected.has_stem(part) or book.word_list.find(part) is not none
+    :holds_exception(part) => exceptions.is_exception(book, part)
     :sign_at_edge(_) =>
       written != "" and tokens.first_widened(book.signs, written).has_doubtful_edge()
     :two_words(_) | :in_phrase | :broken => false

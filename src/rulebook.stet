@@ -3,6 +3,7 @@
 import unicode
 import ./alphabet { Alphabet, Sound }
 import ./chars
+import ./endings { Endings }
 import ./line_ends
 import ./lookalikes
 import ./passages { Marks }
@@ -21,6 +22,7 @@ pub type Rulebook {
   pub readonly signs: Signs = Signs.new(),
   pub readonly onsets: List<Onset> = [],
   pub readonly prefixes: List<Prefix> = [],
+  pub readonly endings: Endings = Endings.new(),
   pub readonly rules: List<Rule> = [],
   pub readonly protected: Protected = Protected.new(),
   pub readonly passages: List<Marks> = [],
@@ -40,6 +42,7 @@ table Keyword | stage: Int | example: Str {
   class       | 1          | "class Front = e i"
   onsets      | 1          | "onsets pr tr"
   prefixes    | 1          | "prefixes na ma"
+  suffixes    | 1          | "suffixes ne ka"
   edge        | 1          | "edge ' = letter, or edge ' = punctuation"
   rule        | 2          | "rule c -> s / _ Front"
   name        | 2          | "name Port Moresby"
@@ -99,7 +102,8 @@ fn Rulebook.add_line(edit self, line: Line) {
     :consonants => for typed in line.words { @add_letter(letter_of(typed), :consonant) }
     :class => @add_class(words)
     :onsets => for onset in words { @add_onset(onset) }
-    :prefixes => for prefix in words { @add_prefix(prefix) }
+    :prefixes => for prefix in words { @prefixes.push_unique(@letters_of(prefix)) }
+    :suffixes => for ending in words { @endings.add(@letters_of(ending)) }
     :edge => @add_edge(words)
     :rule => @add_rule(words)
     :name => for form in lookalikes.of(@signs, phrase_of(words)) {
@@ -231,10 +235,10 @@ fn Rulebook.add_onset(edit self, onset: Str) {
   @onsets.push(letters)
 }
 
-fn Rulebook.add_prefix(edit self, prefix: Str) {
-  letters = @alphabet.cut(prefix)
+fn Rulebook.letters_of(self, affix: Str) -> List<Text> {
+  letters = @alphabet.cut(affix)
   for letter in letters { @check_letter(letter) }
-  @prefixes.push_unique(letters)
+  letters
 }
 
 // Reads `LETTER -> NEW` or `LETTER -> NEW | NEW`, which may be followed by `/ BEFORE _ AFTER`.

@@ -56,6 +56,8 @@ test "refuses mistakes in letters and classes" {
   expect mistake_in("class Front e i") == "3: expected a line such as: class Front = e i"
   expect mistake_in("class Back = o") == "3: \"o\" isn't one of the vowels or consonants"
   expect mistake_in("prefixes na-") == "3: \"-\" isn't one of the vowels or consonants"
+  expect mistake_in("suffixes ne -ga") == "3: \"-\" isn't one of the vowels or consonants"
+  expect mistake_in("suffixes") == "3: expected a line such as: suffixes ne ka"
   expect mistake_in("onsets gn ga") == "3: \"ga\" isn't made of consonants"
 }
 

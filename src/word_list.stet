@@ -10,6 +10,7 @@ pub type WordList {
 
   // In capitals, as in a heading, the entries for "Gabi" and "gabi" are for the same word.
   in_capitals: Map<Text, Choices> = Map(),
+  longest: Size = 0,
 }
 
 pub fn WordList.new() -> WordList { WordList {} }
@@ -19,6 +20,7 @@ pub fn WordList.add(edit self, word: Str, choices: Choices) -> Bool {
   if @as_listed.get(word) is some(earlier) { return Set.of(earlier) == Set.of(choices) }
 
   @as_listed[word] = choices
+  @longest = max(@longest, word.size)
   raised = with_capitals(choices, :upper)
   edit merged = @in_capitals.get_or_insert(Capitals.upper.put_on(word), raised)
   merged = distinct(merged + raised)
@@ -35,6 +37,11 @@ pub fn WordList.find(self, written: Str) -> Choices? {
     some(:upper) => @in_capitals.get(word)
     some(:lower) | none => none
   }
+}
+
+// Looks up part of a word, which is in lower case, as if it had these capitals.
+pub fn WordList.find_part(self, part: Str, style: Capitals) -> Choices? {
+  if capitals.is_longer_than(part, @longest) { none } else { @find(style.put_on(part)) }
 }
 
 fn with_capitals(choices: Choices, style: Capitals) -> Choices {

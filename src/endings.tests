@@ -1,0 +1,47 @@
+import ./helpers { converted }
+
+test "endings are found in any number and order" {
+  var endings = Endings.new()
+  endings.add(["n", "e"])
+  endings.add(["e", "k", "a"])
+  endings.add(["k", "a"])
+  expect endings.offsets_in("gonekane") == [6, 4, 3, 2]
+  expect endings.offsets_in("nekat") == []
+}
+
+test "an exception with endings is marked if the rules would spell it another way" {
+  expect converted("word tama = taama", "jip jipne najipneka jinga jipa, tamane, nacorane corane")
+    == "jip [?jipne?] [?najipneka?] [?jinga?] yipa, [?tamane?], [?nacorane?] korane"
+}
+
+test "the endings of an exception are converted if the rules agree with it" {
+  expect converted("borrowed bom\nword cam = kam\nname Rina", "bomca Camcane narinaca jobne")
+    == "bomka Kamkane narinaka [?jobne?]"
+}
+
+test "the rules have to agree with an exception where it stands" {
+  expect converted("word cab = kap\nword tom = tom", "cabne nacab tomne natomne")
+    == "[?cabne?] nakap tomne [?natomne?]"
+}
+
+test "a word that's listed with two spellings is marked with endings too" {
+  expect converted("word mapa = mapa | maapa", "mapane") == "[?mapane?]"
+}
+
+test "an ending that makes a pair with a listed word has to leave it as it's listed" {
+  lines = "vowels ai\nsuffixes i an\nword man = man\nword ca = ka\nword ra = raa"
+  expect converted(lines, "manga cai rai raanga") == "[?manga?] kai [?rai?] [?raanga?]"
+}
+
+test "an ending puts no accent on an exception" {
+  expect converted("rule n -> \u{303} / V _\nborrowed bo\nword ma = ma", "bone mane mine")
+    == "[?bone?] [?mane?] mĩe"
+}
+
+test "with endings, an entry covers the capitals that it does without" {
+  lines = "word Rama = Raama\nword tama = taama\nword E = O\nname cana"
+  expect converted(lines, "Jipne JIPNE Tamane TAMANE ENE canane")
+    == "[?Jipne?] [?JIPNE?] [?Tamane?] [?TAMANE?] [?ENE?] [?canane?]"
+  expect converted(lines, "Ramane RAMANE naramane ramane")
+    == "[?Ramane?] [?RAMANE?] [?naramane?] ramane"
+}
