@@ -45,3 +45,13 @@ test "with endings, an entry covers the capitals that it does without" {
   expect converted(lines, "Ramane RAMANE naramane ramane")
     == "[?Ramane?] [?RAMANE?] [?naramane?] ramane"
 }
+
+test "in a borrowed phrase with endings, the words that would change are marked" {
+  expect converted("", "jam bunne, Jam\nBunneca, najam bunca, jam buni, jamne")
+    == "[?jam?] bunne, [?Jam?]\n[?Bunneca?], [?najam?] [?bunca?], yam buni, yamne"
+}
+
+test "a phrase's ending is found with or without a doubtful sign" {
+  expect converted("consonants '\nsuffixes a'", "'jam bunne' jam buna'")
+    == "[?'jam?] bunne' [?jam?] buna'"
+}

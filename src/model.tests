@@ -440,7 +440,7 @@ const plain_names = Set.of(names_as_written.map(name => lower(name)))
 
 // Returns the units of each phrase of several words that has a prefix or an ending, apart from the
 // word with the prefix, and a word with a capital and the ending.
-fn joined_units(units: [Unit]) -> Set<Int> {
+fn joined_units(book: Book, units: [Unit]) -> Set<Int> {
   var found = Set<Int>()
   for first in 0..units.size {
     var phrase = "", words = List<Int>()
@@ -455,7 +455,11 @@ fn joined_units(units: [Unit]) -> Set<Int> {
         rest = (if prefix == "" { copy phrase } else { lower(phrase) })
         known = if prefix == "" { names_as_written } else { plain_names }
         stem = rest.strip_prefix(prefix) else continue
-        is_whole = known.has(stem) or borrowed.has(stem)
+        is_whole = known.has(stem)
+          or borrowed.has(stem)
+          or borrowed.any(
+            each => lower(stem).strip_prefix(each) is some(tail) and book.is_endings(tail)
+          )
         has_ending =
           known.any(name => stem.strip_prefix(name) is some(ending) and ending.size < word.size)
         if not is_whole and not has_ending { continue }
@@ -474,7 +478,7 @@ data Item { typed: Text, new: Text?, kind: Kind, is_kept: Bool }
 
 fn items_of(book: Book, edges: Edges, text: Str) -> List<Item> {
   units = units_of(edges, text)
-  (phrases, in_doubt) = (phrases_in(units), joined_units(units))
+  (phrases, in_doubt) = (phrases_in(units), joined_units(book, units))
   var items = List<Item>()
   for at, unit in units {
     if unit.kind is :sign_before | :sign_after { continue }

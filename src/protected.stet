@@ -2,6 +2,7 @@
 
 import unicode
 import ./capitals { Capitals }
+import ./endings { Endings }
 import ./signs { Signs }
 import ./tokens
 
@@ -132,6 +133,41 @@ pub fn Protected.joined_size(self, signs: Signs, text: Str, prefix: Str) -> Size
   }
 
   longest
+}
+
+// The same for a borrowed phrase of several words that has known endings.
+pub fn Protected.size_with_endings(
+  self,
+  signs: Signs,
+  endings: Endings,
+  text: Str,
+  prefix: Str,
+) -> Size {
+  if endings.is_empty() { return 0 }
+
+  var typed = "", end = 0, longest = 0
+  while part_at(signs, text, end) is some(part) and part.end < text.size {
+    typed.add(part.plain)
+    end = part.end
+    if prefix.starts_with(typed) { continue }
+
+    begun = typed.strip_prefix(prefix) else break
+    if not @beginnings.has(begun.bytes) { break }
+
+    // A doubtful sign after the next word may belong to an ending.
+    next = tokens.first_widened(signs, text[end..])
+    for size in next.end..next.size + 1 {
+      word = text.slice(end, end + size) else continue
+      if @completes(endings, begun, capitals.plain(word)) { longest = max(longest, end + size) }
+    }
+  }
+
+  longest
+}
+
+// Returns true if the word is the rest of a borrowed phrase, and then endings.
+fn Protected.completes(self, endings: Endings, begun: Str, word: Str) -> Bool {
+  endings.offsets_in(word).any(at => 0 < at <= @longest_entry and @borrowed.has(begun + word[..at]))
 }
 
 // A token, in the forms in which it's compared with names and with borrowed words.

@@ -7,7 +7,7 @@ const declarations = "vowels ai\nconsonants '\nprefixes na an ma'\n"
 
 // Two of these make a pair with a name's edge, as in nai and ang.
 const prefixes: List<Text> = ["na", "an", "ma'"]
-const endings: List<Text> = ["", "pa", "i", "ga"]
+const suffixes: List<Text> = ["", "pa", "i", "ga"]
 
 // Returns rules that drop, replace or lengthen one letter.
 fn book_protecting(line: Str) -> rulebook.Rulebook {
@@ -27,7 +27,7 @@ test "a name comes through with any prefix and ending" {
   name = each("Ica", "Gacin", "Ca'ic", "ca Lin", "C. Ica-C", "Ica gi Lan ca")
   book = book_protecting("name {name}")
   for prefix in prefixes + ["", "'"] {
-    for ending in endings {
+    for ending in suffixes {
       expect_kept(book, prefix, name, ending)
       expect_kept(book, prefix.upper_ascii(), name.upper_ascii(), ending.upper_ascii())
       if prefixes.has(prefix) {
@@ -41,4 +41,15 @@ test "a borrowed phrase comes through with any prefix" {
   phrase = each("ica", "gacin", "ica gin-ca")
   book = book_protecting("borrowed {phrase}")
   for prefix in prefixes { expect_kept(book, each("", "'") + prefix, phrase, "") }
+}
+
+test "a name or a borrowed phrase comes through with any prefix and known endings" {
+  phrase = each("ica", "gacin", "ica gin-ca")
+  book =
+    book_protecting("suffixes pa i ga\n{each("borrowed {phrase}", "name {phrase.upper_ascii()}")}")
+  for prefix in prefixes {
+    for first in suffixes {
+      for second in suffixes { expect_kept(book, prefix, phrase, first + second) }
+    }
+  }
 }

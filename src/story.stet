@@ -285,7 +285,7 @@ fn protected_size(book: Rulebook, text: Str, token: tokens.Widened) -> Size {
   if takes_sign_for_quote and book.word_list.find(text[..token.size]) is not none { 0 } else { end }
 }
 
-// Where a phrase ends that begins with a token, or after its prefix, if a name may have an ending.
+// Where a phrase ends that begins with a token, or after its prefix, if it may have endings.
 // A phrase with no prefix counts only if it goes on past that token.
 data Joined { unprefixed: Size = 0, prefixed: Size = 0 }
 
@@ -297,18 +297,25 @@ fn joined_phrases(book: Rulebook, text: Str, token: tokens.Widened) -> Joined {
   starts: List<Size> = if token.start > 0 { [0, token.start] } else { [0] }
   for start in starts {
     rest = text[start..]
-    end = start + book.protected.joined_size(book.signs, rest, "")
+    end = start + joined_size(book, rest, "")
     if end > token.size { joined.unprefixed = max(joined.unprefixed, end) }
 
     word = capitals.plain(text[start..token.size])
     for prefix in book.prefixes {
       size = exceptions.after_prefix(word, prefix) else continue
-      prefixed_end = start + book.protected.joined_size(book.signs, rest, word[..size])
+      prefixed_end = start + joined_size(book, rest, word[..size])
       joined.prefixed = max(joined.prefixed, prefixed_end)
     }
   }
 
   joined
+}
+
+fn joined_size(book: Rulebook, text: Str, prefix: Str) -> Size {
+  max(
+    book.protected.joined_size(book.signs, text, prefix),
+    book.protected.size_with_endings(book.signs, book.endings, text, prefix),
+  )
 }
 
 spec fn joined_at(book: Rulebook, story: Str, piece: Piece) -> Joined {
