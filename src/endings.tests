@@ -55,3 +55,8 @@ test "a phrase's ending is found with or without a doubtful sign" {
   expect converted("consonants '\nsuffixes a'", "'jam bunne' jam buna'")
     == "[?'jam?] bunne' [?jam?] buna'"
 }
+
+test "across a pair, a stem is guarded like a listed word" {
+  lines = "vowels ai\nstem man = maan\nstem ica = ika\nstem ira = iraa"
+  expect converted(lines, "manga naica naira") == "[?manga?] naika [?naira?]"
+}

@@ -16,8 +16,8 @@ pub data Draft { word: Str, letters: [Text], new_letters: [Choices] }
 // An exception that a word may hold between two offsets.
 pub data Held { entry: Text, start: Size, end: Size, kind: Kind }
 
-// A listed word has its new spelling, in lower case. If it has several, it's held once for each.
-pub type Kind = protected | word(Text)
+// What's listed has its new spelling, in lower case. A word with several is held once for each.
+pub type Kind = protected | word(Text) | stem(Text)
 
 // Returns an exception in the word that the rules would spell another way.
 pub fn overruled(book: Rulebook, draft: Draft, style: Capitals) -> Text? {
@@ -28,7 +28,7 @@ pub fn overruled(book: Rulebook, draft: Draft, style: Capitals) -> Text? {
   for held in held_in(book, draft.word, style) {
     agrees = match held.kind {
       :protected => draft.keeps(ends, held.start, held.end)
-      :word(spelling) => draft.spells(ends, held, spelling)
+      :word(spelling) | :stem(spelling) => draft.spells(ends, held, spelling)
     }
 
     if not agrees { return held.entry }
@@ -41,6 +41,7 @@ pub spec fn is_exception(book: Rulebook, entry: Str) -> Bool {
   book.protected.has_stem(entry)
     or book.protected.takes_endings(entry, true)
     or book.word_list.find(entry) is not none
+    or book.stems.has(entry)
 }
 
 // Returns each exception that a word may hold. The word is in lower case, and had these capitals.
@@ -182,6 +183,10 @@ fn add_entry(edit found: List<Held>, book: Rulebook, part: Str, start: Size, sty
         kind: :word(capitals.plain(choice)),
       })
     }
+  }
+
+  for stem in book.stems.find(part, style) {
+    found.push(Held { entry: stem.entry, start, end, kind: :stem(capitals.plain(stem.spelling)) })
   }
 }
 

@@ -10,6 +10,7 @@ import ./passages { Marks }
 import ./protected { Protected }
 import ./rules { Choices, Item, Prefix, Rule }
 import ./signs { AtEdge, Signs, Use }
+import ./stem_list { Stem, StemList }
 import ./syllables { Onset }
 import ./tokens
 import ./word_list { WordList }
@@ -27,6 +28,7 @@ pub type Rulebook {
   pub readonly protected: Protected = Protected.new(),
   pub readonly passages: List<Marks> = [],
   pub readonly word_list: WordList = WordList.new(),
+  pub readonly stems: StemList = StemList.new(),
   classes: Map<Text, Set<Text>> = Map.of_pairs([("V", Set()), ("C", Set())]),
 }
   claim @signs.knows_alphabet(@alphabet)
@@ -49,6 +51,7 @@ table Keyword | stage: Int | example: Str {
   borrowed    | 2          | "borrowed haus sik"
   passage     | 2          | "passage <en> </en>"
   word        | 3          | "word gaga = ghaga"
+  stem        | 4          | "stem gaba = ghaba"
 }
 
 type Line { file: Str, number: Int, keyword: Keyword, words: List<Text> }
@@ -114,6 +117,7 @@ fn Rulebook.add_line(edit self, line: Line) {
     }
     :passage => @add_passage(line.words)  // Marks are matched exactly as they were typed.
     :word => @add_word(words)
+    :stem => @add_stem(words)
   }
 }
 
@@ -338,11 +342,28 @@ fn phrase_of(words: [Text]) -> Text {
   phrase
 }
 
-// Reads `OLD = NEW`, or `OLD = NEW | NEW` for two words that were spelled alike. `OLD = ?` is a
-// question that nobody has answered yet.
 fn Rulebook.add_word(edit self, words: [Text]) {
+  (word, choices) = @entry_of(words) else return
+  if not @word_list.add(word, choices) { fail already_listed(word) }
+}
+
+fn Rulebook.add_stem(edit self, words: [Text]) {
+  (entry, choices) = @entry_of(words) else return
+  [spelling] = choices else fail Invalid.because("a stem can have only one spelling")
+  if @word_list.disagrees(entry, choices) or not @stems.add(Stem { entry, spelling }) {
+    fail already_listed(entry)
+  }
+}
+
+fn already_listed(entry: Str) -> Invalid {
+  :because("\"{entry}\" is already listed with another spelling")
+}
+
+// Reads `OLD = NEW`, or `OLD = NEW | NEW` for two words that were spelled alike. Returns none for
+// `OLD = ?`, a question that nobody has answered yet.
+fn Rulebook.entry_of(self, words: [Text]) -> (Text, Choices)? {
   [word, "=", ..] = words else fail Invalid.shape
-  if words[2..] is ["?"] { return }
+  if words[2..] is ["?"] { return none }
 
   token = tokens.first_widened(@signs, word)
   if token.kind is not :word or token.size < word.size {
@@ -360,11 +381,13 @@ fn Rulebook.add_word(edit self, words: [Text]) {
     parts.join(" ")
   })
 
-  if @protected.size_at(@signs, word) == word.size and choices != [word] {
+  if @is_protected(word) and choices != [word] {
     fail Invalid.because("\"{word}\" is protected, so it can't have another spelling")
   }
 
-  if not @word_list.add(word, choices) {
-    fail Invalid.because("\"{word}\" is already listed with another spelling")
-  }
+  (word, choices)
+}
+
+pub fn Rulebook.is_protected(self, word: Str) -> Bool {
+  @protected.size_at(@signs, word) == word.size
 }

@@ -95,6 +95,24 @@ test "refuses mistakes in the word list" {
     == "3: expected a line such as: word gaga = ghaga"
 }
 
+test "refuses mistakes in stems" {
+  listed = "\"ga\" is already listed with another spelling"
+  expect mistake_in("stem ga = ka\nstem ga = ka\nword ga = ka\nstem ga = ?") == "nothing"
+  expect mistake_in("stem ga = ka\nstem Ga = Ga\nword GA = NA") == "nothing"
+  expect mistake_in("stem ga = ka | ga") == "3: a stem can have only one spelling"
+  expect mistake_in("stem ga = ka\nstem ga = ga") == "4: {listed}"
+  expect mistake_in("word ga = ka\nstem ga = ga") == "4: {listed}"
+  expect mistake_in("stem ga = ka\nword ga = ka | ga") == "3: {listed}"
+  expect mistake_in("stem ga-ga = kaka") == "3: \"ga-ga\" isn't a single word"
+  expect mistake_in("stem ga") == "3: expected a line such as: stem gaba = ghaba"
+}
+
+test "refuses a stem that respells a protected word" {
+  expect mistake_in("stem Cin = Kin\n{each("name Cin", "borrowed cin")}")
+    == "3: \"Cin\" is protected, so it can't have another spelling"
+  expect mistake_in("stem Cin = Cin\nstem cin = kin\nname Cin") == "nothing"
+}
+
 test "refuses mistakes in names and borrowed words" {
   expect mistake_in(each("name Ana, Nina", "borrowed cin # from English", "name Ana = Anna"))
     .starts_with("3: put just one name")

@@ -17,7 +17,7 @@ pub fn WordList.new() -> WordList { WordList {} }
 
 // Returns false, and adds nothing, if the word is already listed with another spelling.
 pub fn WordList.add(edit self, word: Str, choices: Choices) -> Bool {
-  if @as_listed.get(word) is some(earlier) { return Set.of(earlier) == Set.of(choices) }
+  if @as_listed.has(word) { return not @disagrees(word, choices) }
 
   @as_listed[word] = choices
   @longest = max(@longest, word.size)
@@ -25,6 +25,10 @@ pub fn WordList.add(edit self, word: Str, choices: Choices) -> Bool {
   edit merged = @in_capitals.get_or_insert(Capitals.upper.put_on(word), raised)
   merged = distinct(merged + raised)
   true
+}
+
+pub fn WordList.disagrees(self, word: Str, choices: Choices) -> Bool {
+  @as_listed.get(word) is some(earlier) and Set.of(earlier) != Set.of(choices)
 }
 
 // An entry in lower case also covers the word with a capital, and any entry covers it in capitals.
