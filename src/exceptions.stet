@@ -19,6 +19,13 @@ pub data Held { entry: Text, start: Size, end: Size, kind: Kind }
 // What's listed has its new spelling, in lower case. A word with several is held once for each.
 pub type Kind = protected | word(Text) | stem(Text)
 
+pub fn Held.spelling(self) -> Str {
+  match @kind {
+    :protected => @entry
+    :word(spelling) | :stem(spelling) => spelling
+  }
+}
+
 // Returns an exception in the word that the rules would spell another way.
 pub fn overruled(book: Rulebook, draft: Draft, style: Capitals) -> Text? {
   claim if result is none { are_spared(book, draft, style is not :lower) }
@@ -28,7 +35,7 @@ pub fn overruled(book: Rulebook, draft: Draft, style: Capitals) -> Text? {
   for held in held_in(book, draft.word, style) {
     agrees = match held.kind {
       :protected => draft.keeps(ends, held.start, held.end)
-      :word(spelling) | :stem(spelling) => draft.spells(ends, held, spelling)
+      :word(_) | :stem(_) => draft.spells(ends, held)
     }
 
     if not agrees { return held.entry }
@@ -226,20 +233,20 @@ spec fn Draft.has_ends(self, ends: [Int]) -> Bool {
   }
 }
 
-// Returns true if the rules give an exception this spelling, and put no accent on it. If it begins
+// Returns true if the rules give an exception its spelling, and put no accent on it. If it begins
 // or ends inside a pair, they also have to keep the other half.
-fn Draft.spells(self, ends: [Int], held: Held, spelling: Str) -> Bool {
+fn Draft.spells(self, ends: [Int], held: Held) -> Bool {
   first = ends.partition_point(offset => offset <= held.start)
   last = ends.partition_point(offset => offset < held.end)
   (before, after) =
     (@word[ends[first] - @letters[first].size..held.start], @word[held.end..ends[last]])
-  unicode.nfc(joined(@new_letters[first..last + 1])) == before + spelling + after
+  unicode.nfc(joined(@new_letters[first..last + 1])) == before + held.spelling() + after
     and not begins_with_accent(@new_letters[last + 1..])
 }
 
-fn joined(new_letters: [Choices]) -> Text { new_letters.map(choices => choices[0]).join("") }
+pub fn joined(new_letters: [Choices]) -> Text { new_letters.map(choices => choices[0]).join("") }
 
-fn begins_with_accent(new_letters: [Choices]) -> Bool {
+pub fn begins_with_accent(new_letters: [Choices]) -> Bool {
   for choices in new_letters {
     if char_at(choices[0], 0) is some(c) { return chars.is_accent(c) }
   }

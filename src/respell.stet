@@ -5,6 +5,7 @@ import ./capitals
 import ./exceptions { Draft }
 import ./rulebook { Rulebook }
 import ./rules { Choices, Reading }
+import ./stems
 import ./syllables
 import ./tokens
 
@@ -76,7 +77,7 @@ fn unlisted(book: Rulebook, written: Str) -> Outcome {
   claim if result is :spelled(spelling) { is_replaced_once(book, written, spelling) }
   claim if result is :doubtful(doubt) { has_cause(book, written, doubt) }
 
-  outcome = by_rules(book, written)
+  outcome = by_stem_or_rules(book, written)
   :spelled(spelling) = outcome else return outcome
 
   token = tokens.first_widened(book.signs, written)
@@ -138,6 +139,18 @@ spec fn has_cause(book: Rulebook, written: Str, doubt: Doubt) -> Bool {
     :two_words(_) | :in_phrase | :broken => false
     :two_sounds(_) => not leaves_no_choice(book, written)
     :several_prefixes(_) => readings(book, letters).size > 1
+  }
+}
+
+fn by_stem_or_rules(book: Rulebook, written: Str) -> Outcome {
+  match stems.decide(book, written) {
+    :no_form => by_rules(book, written)
+    :spelled(spelling) => :spelled(spelling)
+
+    // If the rules have a doubt of their own, that tells a speaker more.
+    :in_doubt(stem) => :doubtful(
+      if by_rules(book, written) is :doubtful(doubt) { doubt } else { :holds_exception(stem) }
+    )
   }
 }
 

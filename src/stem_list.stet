@@ -12,6 +12,8 @@ pub type StemList {
 
 pub fn StemList.new() -> StemList { StemList {} }
 
+pub fn StemList.is_empty(self) -> Bool { @in_capitals.is_empty() }
+
 // Returns false, and adds nothing, if the stem is already listed with another spelling.
 pub fn StemList.add(edit self, stem: Stem) -> Bool {
   @longest = max(@longest, stem.entry.size)

@@ -1,0 +1,74 @@
+// A form of a stem is that stem, with at most one known prefix and any number of endings. Forms are
+// found by letters, so a stem never splits a pair.
+
+import ./capitals { Capitals }
+import ./rulebook { Rulebook }
+import ./rules { Choices, Reading }
+import ./syllables
+
+// The letters of a word from one gap to another.
+pub data Place { start: Size, end: Size } where start < end
+
+pub fn Place.has_inside(self, gap: Size) -> Bool { @start < gap < @end }
+
+// `plain` and `letters` are in lower case. `offsets` says where each gap is in `plain`.
+pub data Word { plain: Text, style: Capitals, letters: List<Text>, offsets: List<Size> }
+
+// Returns none if the word has mixed capitals.
+pub fn Word.of(book: Rulebook, written: Str) -> Word? {
+  style = try capitals.of(written)
+  plain = capitals.plain(written)
+  letters = book.alphabet.cut(plain)
+  var offsets: List<Size> = [0]
+  for at, letter in letters { offsets.push(offsets[at] + letter.size) }
+  Word { plain, style, letters, offsets }
+}
+
+pub fn Word.part(self, place: Place) -> Str { @plain[@offsets[place.start]..@offsets[place.end]] }
+
+// Returns the letters that lie even partly between two offsets.
+pub fn Word.place_around(self, start: Size, end: Size) -> Place {
+  Place {
+    start: @offsets.partition_point(offset => offset <= start) - 1,
+    end: @offsets.partition_point(offset => offset < end),
+  }
+}
+
+// Returns the place of each stem that the word is a form of.
+pub fn Word.stem_places(self, book: Rulebook) -> List<Place> {
+  var starts: List<Size> = [0], ends = book.endings.gaps_in(@letters), places = List<Place>()
+  for prefix in book.prefixes {
+    if @letters.first_items(prefix.size) == prefix { starts.push(prefix.size) }
+  }
+
+  ends.push(@letters.size)
+  for start in starts {
+    for end in ends {
+      if start < end { places.push(Place { start, end }) }
+    }
+  }
+
+  places
+}
+
+// Returns what the rules make of each letter if the stem is at this place, or none if a spelling
+// for that stem wouldn't be enough to decide the word.
+pub fn Word.new_letters(self, book: Rulebook, place: Place, is_protected: Bool) -> List<Choices>? {
+  new = converted(book, @letters, place.start)
+  for at, choices in new {
+    if choices.size > 1 and not place.start <= at < place.end { return none }
+  }
+
+  if is_protected { return new }
+
+  bare = converted(book, @letters[place.start..place.end], 0)
+  if new[place.start..place.end] == bare { new } else { none }
+}
+
+fn converted(book: Rulebook, letters: [Text], prefix_size: Size) -> List<Choices> {
+  rules.apply(book.rules, Reading {
+    letters,
+    is_syllable_edge: syllables.edges(book.alphabet, book.onsets, letters),
+    prefix: if prefix_size > 0 { letters[..prefix_size] } else { none },
+  })
+}

@@ -1,0 +1,121 @@
+// Decides a word that's a form of a listed stem, if every way of reading it agrees.
+
+import unicode
+import ./capitals { Capitals }
+import ./chars
+import ./exceptions { Held, begins_with_accent, joined }
+import ./forms { Place, Word }
+import ./rulebook { Rulebook }
+import ./rules { Choices }
+import ./stem_list { Stem }
+
+pub type Verdict = no_form | spelled(Text) | in_doubt(stem: Text)
+
+data Form { stem: Stem, place: Place }
+
+pub fn decide(book: Rulebook, written: Str) -> Verdict {
+  if book.stems.is_empty() { return :no_form }
+
+  word = Word.of(book, written) else return :no_form
+  listed = listed_forms(book, word)
+  first = listed.first() else return :no_form
+  if first.spelling(book, word) is some(spelling)
+      and listed[1..].all(other => other.spelling(book, word) == spelling)
+      and first.agrees_with_exceptions(book, word) {
+    :spelled(spelling)
+  } else {
+    :in_doubt(first.stem.entry)
+  }
+}
+
+fn listed_forms(book: Rulebook, word: Word) -> List<Form> {
+  var found = List<Form>()
+  for place in word.stem_places(book) {
+    for stem in stems_at(book, word, place) { found.push(Form { stem, place }) }
+  }
+
+  found
+}
+
+// An entry with a capital takes no prefix.
+fn stems_at(book: Rulebook, word: Word, place: Place) -> List<Stem> {
+  book.stems.find(word.part(place), if place.start == 0 { word.style } else { :lower })
+}
+
+fn Form.new_letters(self, book: Rulebook, word: Word) -> List<Choices>? {
+  word.new_letters(book, @place, book.is_protected(@stem.entry))
+}
+
+fn Form.spelling(self, book: Rulebook, word: Word) -> Text? {
+  new = try @new_letters(book, word)
+  with_capitals(joined(new[..@place.start]), @stem, joined(new[@place.end..]), word.style)
+}
+
+// An entry that has the word's own capitals is spelled just as it's listed.
+fn with_capitals(prefix: Str, stem: Stem, endings: Str, style: Capitals) -> Text {
+  if capitals.of(stem.entry) != style { return style.put_on(prefix + stem.spelling + endings) }
+  unicode.nfc(
+    prefix + stem.spelling + if style is :upper { style.put_on(endings) } else { endings }
+  )
+}
+
+// The spelling stands for the first letter at the place, and nothing for the others.
+fn spliced(take new: List<Choices>, place: Place, spelling: Str) -> List<Choices> {
+  for at in place.start..place.end {
+    new[at] = [if at == place.start { spelling } else { "" }]
+  }
+
+  new
+}
+
+fn in_lower_case(new: [Choices]) -> Text { capitals.plain(joined(new)) }
+
+fn Form.agrees_with_exceptions(self, book: Rulebook, word: Word) -> Bool {
+  by_rules = @new_letters(book, word) else return false
+  new = spliced(by_rules, @place, @stem.spelling)
+  spelling = in_lower_case(new)
+  stem_places = Set.of(word.stem_places(book))
+  exceptions.held_in(book, word.plain, word.style).all(held => {
+    place = word.place_around(held.start, held.end)
+    if stem_places.has(place) and word.part(place).size == held.end - held.start {
+      // The forms of stems have been compared already, with their capitals.
+      held.kind is :stem(_) or as_form_of(book, word, held, place) == spelling
+    } else {
+      @spares(word, new, held, place)
+    }
+  })
+}
+
+// Returns the word's spelling in lower case, if an exception is taken as its stem.
+fn as_form_of(book: Rulebook, word: Word, held: Held, place: Place) -> Text? {
+  is_protected = held.kind is :protected or book.is_protected(held.entry)
+  new = try word.new_letters(book, place, is_protected)
+  if is_protected and begins_with_accent(new[place.end..]) { return none }
+  in_lower_case(spliced(new, place, held.spelling()))
+}
+
+// Returns true if the form leaves alone an exception that the word holds, but isn't a form of. That
+// may be a name with an unknown ending, or any exception across a pair.
+fn Form.spares(self, word: Word, new: [Choices], held: Held, around: Place) -> Bool {
+  is_in_stem = @place.start <= around.start and around.end <= @place.end
+  if is_in_stem and held.kind is not :protected { return true }
+
+  wanted = word.plain[word.offsets[around.start]..held.start]
+    + held.spelling()
+    + word.plain[held.end..word.offsets[around.end]]
+
+  // Nothing says where a gap inside the stem is in its spelling, so it may be anywhere.
+  begins_inside = @place.has_inside(around.start)
+  text = in_lower_case(new[(if begins_inside { @place.start } else { around.start })..around.end])
+  for at in 0..(if begins_inside { text.size } else { 1 }) {
+    rest = text.slice(at, text.size)?.strip_prefix(wanted) else continue
+    ends_there = match chars.char_at(rest, 0) {
+      some(next) => @place.has_inside(around.end) and not chars.is_accent(next)
+      none => not begins_with_accent(new[around.end..])
+    }
+
+    if ends_there { return true }
+  }
+
+  false
+}
