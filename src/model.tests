@@ -95,12 +95,38 @@ fn ModelRule.line(self) -> Text {
 }
 
 // All that varies from one test to another, apart from the edges.
-data Book { rules: List<ModelRule>, endings: List<Text> = [] }
+data Book { rules: List<ModelRule>, endings: List<Text> = [], stems: List<(Text, Text)> = [] }
 
 // These make pairs with what's before them, with each other, and with a sign.
 const endings: List<Text> = ["i", "ga", "n", "ti", "'ra", "i’"]
 
 fn with_endings(rules: [ModelRule]) -> Book { Book { rules, endings } }
+
+// Some are forms of each other or of exceptions, some are protected, and some begin with a name.
+const stems: List<(Text, Text)> = [
+  ("gir", "ghit"),
+  ("giri", "ghiti"),
+  ("girga", "ghirga"),
+  ("Gir", "Kir"),
+  ("agir", "aghit"),
+  ("xi", "si"),
+  ("gi", "ghi"),
+  ("ri", "ri"),
+  ("ni", "nii"),
+  ("in", "iin"),
+  ("tin", "tin"),
+  ("Rita", "Rita"),
+  ("ráta", "ráta"),
+  ("tag", "tagh"),
+  ("tar", "dar"),
+  ("ragi", "raghi"),
+  ("’ir", "qir"),
+]
+
+fn with_stems(rules: [ModelRule], edges: Edges = Edges {}) -> Book {
+  accepted = stems.filter(((stem, _)) => not stem.contains("’") or edges.curly is not :punctuation)
+  Book { rules, endings, stems: accepted }
+}
 
 fn Book.is_endings(self, text: Str) -> Bool {
   @endings.any(
@@ -137,11 +163,24 @@ fn Parse.finds(self, items: [Surrounding], gap: Int, step: Int) -> Bool {
   }
 
   letter = @letters.get(if step < 0 { gap - 1 } else { gap }) else return false
-  fits = if item is :g { letter == "g" } else { is_vowel(letter) == (item is :vowel) }
+  fits = if item is :g {
+    letter == "g"
+  } else if item is :vowel {
+    is_vowel(letter)
+  } else {
+    consonants.has(letter)
+  }
+
   fits and @finds(items[1..], gap + step, step)
 }
 
 fn Parse.new_letters(self, rules: [ModelRule]) -> List<Text>? {
+  new = @draft(rules)
+  if new.has("?") { none } else { new }
+}
+
+// A letter that stands for two sounds becomes a question mark.
+fn Parse.draft(self, rules: [ModelRule]) -> List<Text> {
   var new = List<Text>()
   for at, letter in @letters {
     fitting = rules.first_where(rule => {
@@ -150,7 +189,7 @@ fn Parse.new_letters(self, rules: [ModelRule]) -> List<Text>? {
         and @finds(rule.after, at + 1, 1)
     })
 
-    new.push(if fitting is some(rule) { try rule.output.spelling } else { letter })
+    new.push(if fitting is some(rule) { rule.output.spelling else "?" } else { letter })
   }
 
   new
@@ -171,9 +210,15 @@ fn capitalized(text: Str) -> Text {
 }
 
 // Returns each spelling that the word list gives a word.
-fn listed_spellings(word: Str) -> List<Text> {
+fn listed_spellings(word: Str) -> List<Text> { spellings_in(entries, word) }
+
+fn Book.guarded_spellings(self, word: Str) -> List<Text> {
+  listed_spellings(word) + spellings_in(@stems, word)
+}
+
+fn spellings_in(list: [(Text, Text)], word: Str) -> List<Text> {
   var found = List<Text>()
-  for (entry, spellings) in entries {
+  for (entry, spellings) in list {
     choices = spellings.split_text(" | ")
     if word == entry { return choices.map(choice => copy choice) }
 
@@ -188,8 +233,8 @@ fn listed_spellings(word: Str) -> List<Text> {
 }
 
 // Takes the longest letter each time. Returns none if there's none, or another reaches past it.
-fn letters_of(word: Str) -> List<Text>? {
-  declared = vowels + consonants
+fn letters_of(word: Str, undeclared: [Text] = []) -> List<Text>? {
+  declared = vowels + consonants + undeclared
   var letters = List<Text>(), rest = word
   while not rest.is_empty() {
     letter = try declared.filter(each => rest.starts_with(each)).max_by(each => each.size)
@@ -230,9 +275,9 @@ fn overrules_with_endings(book: Book, word: Str, letters: [Text], new: [Text]) -
       if is_protected and new[first..last] != letters[first..last] { return true }
 
       listed = if prefix == "" {
-        listed_spellings(word[..end])
+        book.guarded_spellings(word[..end])
       } else {
-        listed_spellings(part) + listed_spellings(capitalized(part))
+        book.guarded_spellings(part) + book.guarded_spellings(capitalized(part))
       }
 
       respelled = (letters[..first] + new[first..last] + letters[last..]).join("")
@@ -243,6 +288,15 @@ fn overrules_with_endings(book: Book, word: Str, letters: [Text], new: [Text]) -
   }
 
   false
+}
+
+// Returns the old word, with stars over each letter that's replaced.
+fn starred(letters: [Text], new: [Text]) -> Text {
+  List
+    .filled_by(letters.size, at => {
+      if new[at] == letters[at] { letters[at] } else { "*".repeat(letters[at].size) }
+    })
+    .join("")
 }
 
 fn by_rules(book: Book, word: Str) -> Text? {
@@ -261,39 +315,128 @@ fn by_rules(book: Book, word: Str) -> Text? {
     new = try Parse { letters, prefix }.new_letters(book.rules)
     if new.join("") != spelling or overrules_with_endings(book, word, letters, new) { return none }
 
-    // The old word, with stars over each letter that's replaced.
-    starred = List
-      .filled_by(letters.size, at => {
-        if new[at] == letters[at] { letters[at] } else { "*".repeat(letters[at].size) }
-      })
-      .join("")
-
+    stars = starred(letters, new)
     for start in 0..plain.size {
       stem = plain.slice(start, plain.size) else continue
       before = plain[..start]
       is_after_sign = before.char_list().last() is some(c) and not is_word_char(c)
       if word != plain and (before is "" | "a" | "an" or is_after_sign) {
-        if name_words.any(
-          name => stem.starts_with(name) and not starred[start..].starts_with(name)
-        ) {
+        if name_words.any(name => stem.starts_with(name) and not stars[start..].starts_with(name)) {
           return none
         }
       }
 
       if before is not "a" | "an" { continue }
-      if protected_stems.has(stem) and not starred.ends_with(stem) { return none }
+      if protected_stems.has(stem) and not stars.ends_with(stem) { return none }
 
       // A prefix has no pairs, but its last letter may make one with the stem.
       first = if letters[start - 1].size == 1 { start } else { start - 1 }
-      for listed in listed_spellings(stem) + listed_spellings(capitalized(stem)) {
+      for listed in book.guarded_spellings(stem) + book.guarded_spellings(capitalized(stem)) {
         if plain[first..start] + lower(listed) != new[first..].join("") { return none }
       }
     }
   }
 
+  with_capitals_of(word, spelling)
+}
+
+fn with_capitals_of(word: Str, spelling: Str) -> Text? {
+  plain = lower(word)
   if word == plain { return spelling }
   if word == capitalized(plain) { return capitalized(spelling) }
   if word == upper(plain) { upper(spelling) } else { none }
+}
+
+// Returns true if there are no letters, or they can be cut into endings.
+fn Book.are_endings(self, letters: [Text]) -> Bool {
+  for size in 1..=letters.size {
+    if @endings.has(letters[..size].join("")) and @are_endings(letters[size..]) { return true }
+  }
+
+  letters.is_empty()
+}
+
+// One way to read a word as a form. `is_as_bare` if the rules treat the stem as they do alone.
+data Form { prefix: Text, stem: Text, new_prefix: Text, new_endings: Text, is_as_bare: Bool }
+
+fn Book.forms_of(self, plain: Str) -> List<Form> {
+  letters = letters_of(plain, ["x"]) else return []
+  var found = List<Form>()
+  for start in 0..letters.size {
+    prefix = letters[..start].join("")
+    for end in start + 1..=letters.size {
+      if prefix is not "" | "a" | "an" or not @are_endings(letters[end..]) { continue }
+
+      new = Parse { letters, prefix }.draft(@rules)
+      found.push(Form {
+        prefix,
+        stem: letters[start..end].join(""),
+        new_prefix: new[..start].join(""),
+        new_endings: new[end..].join(""),
+        is_as_bare: new[start..end]
+          == Parse { letters: letters[start..end], prefix: "" }.draft(@rules),
+      })
+    }
+  }
+
+  found
+}
+
+// The answer has a question mark if it's in doubt.
+fn Form.spelled(self, spelling: Str, is_protected: Bool) -> Text {
+  if @is_as_bare or is_protected { @new_prefix + lower(spelling) + @new_endings } else { "?" }
+}
+
+fn by_stems_or_rules(book: Book, word: Str) -> Text? {
+  plain = lower(word)
+  var by_stems = List<Text>(), by_others = List<Text>()
+  for form in book.forms_of(plain) {
+    is_prefixed = form.prefix != ""
+    written = if is_prefixed { form.stem } else { copy word[..form.stem.size] }
+    as_name = if is_prefixed { capitalized(written) } else { written }
+    is_protected = borrowed.has(form.stem) or names_as_written.has(written)
+    by_stems += spellings_in(book.stems, written).map(each => form.spelled(each, is_protected))
+    by_others += (listed_spellings(written) + listed_spellings(as_name)).map(
+      each => form.spelled(each, false)
+    )
+    if is_protected or (as_name != form.stem and name_words.has(form.stem)) {
+      by_others.push(form.spelled(form.stem, true))
+    }
+  }
+
+  spelling = by_stems.first() else return by_rules(book, word)
+  if spelling.has('?') or (by_stems + by_others).any(other => other != spelling) { return none }
+
+  if word != plain and changes_a_name(book, plain, spelling) { return none }
+  with_capitals_of(word, spelling)
+}
+
+// A name may have an unknown ending. No form of the model's stems holds a listed word across a
+// pair.
+fn changes_a_name(book: Book, plain: Str, spelling: Str) -> Bool {
+  letters = letters_of(plain, ["x"]) else panic("a form has letters")
+  for form in book.forms_of(plain) {
+    new = Parse { letters, prefix: form.prefix }.draft(book.rules)
+    for name in name_words {
+      if plain.starts_with(form.prefix + name)
+          and not spelling.starts_with(form.new_prefix + name) {
+        return true
+      }
+
+      for at, letter in letters {
+        if not letter.contains("’") and not letter.has('\'') { continue }
+
+        signed = letter.first_chars(1) + name
+        if letters[at..].join("").starts_with(signed)
+            and not starred(letters[at..], new[at..]).bytes[signed.size - name.size..]
+              .starts_with(name) {
+          return true
+        }
+      }
+    }
+  }
+
+  false
 }
 
 // Returns none for a word that has to be marked. The word has `before` doubtful signs at its start,
@@ -304,7 +447,7 @@ fn model_word(book: Book, word: Str, before: Int, after: Int) -> Text? {
     return if listed.size == 1 { listed[0] } else { none }
   }
 
-  spelling = try by_rules(book, word)
+  spelling = try by_stems_or_rules(book, word)
   if before > 0 {
     sign = word.first_chars(1)
     if sign + (try model_word(book, word[sign.size..], 0, after)) != spelling { return none }
@@ -609,6 +752,7 @@ fn expect_as_model(rules: [ModelRule], stories: [Text], edges: Edges = Edges {})
 fn Book.expect_as_model(self, stories: [Text], edges: Edges = Edges {}) {
   var lines = accepted_lines(@rules, edges)
   for ending in @endings { lines.add("suffixes {ending}\n") }
+  for (stem, spelling) in @stems { lines.add("stem {stem} = {spelling}\n") }
   book = rulebook.read([Source { name: "rules", text: lines }])
   for text in stories {
     expect (text, story.write(story.read(book, text))) == (text, model_story(self, edges, text))
@@ -686,6 +830,7 @@ test "a story of names, endings, signs and accents is converted as the model say
   expect_as_model(rules, [text], edges)
   expect_as_model(rules + fixed_rules + sign_rules, [text], edges)
   with_endings(rules + fixed_rules).expect_as_model([text], edges)
+  with_stems(rules + fixed_rules, edges).expect_as_model([text], edges)
 }
 
 test "any two scraps, together or apart, are converted as the model says" {
@@ -748,4 +893,27 @@ test "any scrap with a prefix and endings is converted as the model says" {
   tails = (endings + ["", "r"]).flat_map(first => (endings + [""]).map(second => first + second))
   stories = scraps.flat_map(scrap => tails.map(tail => style.put_on(prefix + scrap + tail)))
   with_endings(each(fixed_rules, fixed_rules + sign_rules)).expect_as_model(stories)
+}
+
+test "any stem with a prefix and endings is converted as the model says" {
+  style = each(Capitals.as_listed, Capitals.small, Capitals.first, Capitals.all)
+  prefix = each("", "a", "an", "’")
+  tails = (endings + ["", "r"]).flat_map(first => (endings + [""]).map(second => first + second))
+  stories = stems.flat_map(((stem, _)) => tails.map(tail => style.put_on(prefix + stem + tail)))
+  with_stems(each(fixed_rules, sign_rules)).expect_as_model(stories)
+}
+
+type Stack = List<u8> where it.size <= 3
+
+test "a form is converted as the model says, whatever the rules are" (
+  rules: List<ModelRule>,
+  edges: Edges,
+  style: Capitals,
+  stack: Stack,
+) {
+  tail = stack.map(pick => endings[Int(pick) % endings.size]).join("")
+  prefixes: List<Text> = ["", "a", "an"]
+  stories =
+    stems.flat_map(((stem, _)) => prefixes.map(prefix => style.put_on(prefix + stem + tail)))
+  with_stems(rules, edges).expect_as_model(stories, edges)
 }
