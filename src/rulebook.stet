@@ -355,6 +355,19 @@ fn Rulebook.add_stem(edit self, words: [Text]) {
   }
 }
 
+// Lists an unlisted stem just while `holds` runs. Returns false if its line would be refused.
+pub fn Rulebook.supposing_stem(
+  edit self,
+  entry: Str,
+  spelling: Str,
+  holds: fn(Rulebook) -> Bool,
+) -> Bool {
+  @add_stem([entry, "=", spelling]) catch _ { return false }
+  answer = holds(self)
+  @stems.remove(entry)
+  answer
+}
+
 fn already_listed(entry: Str) -> Invalid {
   :because("\"{entry}\" is already listed with another spelling")
 }

@@ -24,6 +24,13 @@ pub fn StemList.add(edit self, stem: Stem) -> Bool {
   true
 }
 
+pub fn StemList.remove(edit self, entry: Str) {
+  key = Capitals.upper.put_on(entry)
+  var alike = @in_capitals.swap_remove(key) else return
+  alike.retain(stem => stem.entry != entry)
+  if not alike.is_empty() { @in_capitals[key] = alike }
+}
+
 // Looks up part of a word, which is in lower case, as if it had these capitals. As in the word
 // list, an entry with just those capitals wins, one in lower case also covers a capital, and any
 // entry covers a word in capitals.

@@ -77,13 +77,18 @@ fn Form.agrees_with_exceptions(self, book: Rulebook, word: Word) -> Bool {
   stem_places = Set.of(word.stem_places(book))
   exceptions.held_in(book, word.plain, word.style).all(held => {
     place = word.place_around(held.start, held.end)
-    if stem_places.has(place) and word.part(place).size == held.end - held.start {
+    if is_form_of(word, stem_places, held) {
       // The forms of stems have been compared already, with their capitals.
       held.kind is :stem(_) or as_form_of(book, word, held, place) == spelling
     } else {
       @spares(word, new, held, place)
     }
   })
+}
+
+fn is_form_of(word: Word, stem_places: Set<Place>, held: Held) -> Bool {
+  place = word.place_around(held.start, held.end)
+  stem_places.has(place) and word.part(place).size == held.end - held.start
 }
 
 // Returns the word's spelling in lower case, if an exception is taken as its stem.
@@ -118,4 +123,23 @@ fn Form.spares(self, word: Word, new: [Choices], held: Held, around: Place) -> B
   }
 
   false
+}
+
+// Returns the spelling that gives a stem at this place its best chance to decide the word. That's
+// the one that agrees with the word's exceptions, or else the old one, which changes no name.
+pub fn safest_answer(book: Rulebook, word: Word, entry: Str, place: Place) -> Text? {
+  new = try word.new_letters(book, place, book.is_protected(entry))
+  if book.word_list.find(entry) is some([listed]) { return listed }
+
+  stem_places = Set.of(word.stem_places(book))
+  all_held = exceptions.held_in(book, word.plain, word.style)
+  held = all_held.first_where(
+    each => each.kind is not :stem(_) and is_form_of(word, stem_places, each)
+  ) else return entry
+
+  // Accents are taken apart, since an ending may put one on the stem.
+  whole = unicode.nfd(try as_form_of(book, word, held, word.place_around(held.start, held.end)))
+  unprefixed = try whole.strip_prefix(unicode.nfd(joined(new[..place.start])))
+  spelling = try unprefixed.strip_suffix(unicode.nfd(joined(new[place.end..])))
+  (try capitals.of(entry)).put_on(spelling)
 }
