@@ -10,17 +10,23 @@ import ./story { Piece }
 
 // Converts stories from an older spelling to the community's new one.
 type Command =
-  | convert(story: cli.File?, Options)     // print a story in the new spelling
-  | ask(stories: List<cli.File>, Options)  // list the marked words, for a speaker to fill in
+  | convert(story: cli.File?, Options)        // print a story in the new spelling
+  | ask(stories: List<cli.File>, AskOptions)  // list the marked words, for a speaker to fill in
 
 data Options {
   rules: RuleFiles,  // the committee's rules. Repeat it to add more files, such as a word list
+}
+
+data AskOptions {
+  rules: RuleFiles,  // the committee's rules. Repeat it to add more files, such as a word list
+  stems: Bool,       // ask once about a stem, in place of the words that it could settle
 }
 
 type RuleFiles = List<cli.File> where it.size > 0, "is needed, to name the file of rules"
 
 Command is cli.Cli
 Options is cli.Cli { rules as "-r --rules FILE" }
+AskOptions is cli.Cli { rules as "-r --rules FILE" }
 
 // The original stories are never changed.
 claim never uses files except [files.read]
@@ -53,8 +59,8 @@ fn read_source(file: cli.File?) -> Source {
   fail mistake_at(name, line, "this isn't UTF-8. Save the file as plain UTF-8 text")
 }
 
-fn read_rulebook(options: Options) -> Rulebook {
-  sources = options.rules.map(file => read_source(file))
+fn read_rulebook(files: [cli.File]) -> Rulebook {
+  sources = files.map(file => read_source(file))
   rulebook.read(sources) catch e { fail mistake_at(e.file, e.line, e.message) }
 }
 
@@ -102,11 +108,11 @@ fn convert(book: Rulebook, file: cli.File?) -> u8 {
   exit_marked
 }
 
-fn ask(book: Rulebook, files: [cli.File]) {
+fn ask(book: Rulebook, files: [cli.File], by_stems: Bool) {
   var sheet = Sheet.new()
   if files.is_empty() { add_questions(edit sheet, book, none) }
   for file in files { add_questions(edit sheet, book, file) }
-  print(sheet.text())
+  print(if by_stems { sheet.text_by_stems(book) } else { sheet.text() })
 }
 
 fn add_questions(edit sheet: Sheet, book: Rulebook, file: cli.File?) {
@@ -116,9 +122,9 @@ fn add_questions(edit sheet: Sheet, book: Rulebook, file: cli.File?) {
 
 fn run(command: Command) -> u8 {
   match command {
-    :convert(file, options) => convert(read_rulebook(options), file)
+    :convert(file, options) => convert(read_rulebook(options.rules), file)
     :ask(files, options) => {
-      ask(read_rulebook(options), files)
+      ask(read_rulebook(options.rules), files, options.stems)
       0
     }
   }

@@ -81,6 +81,36 @@ test "a speaker's answers to ask become a word list" with scenarios {
   })
 }
 
+test "one answer to ask --stems settles all of a stem's words" with scenarios {
+  with_tool(() => {
+    write_file("rules", helpers.rules_with_endings)
+    write_file("a.txt", "dogi gaba\nGabane")
+    write_file("b.txt", "nagabaka gabane")
+    sheet = """
+      # gaba, 4 times: it may be the stem of these words
+      #   gabane, gaba, nagabaka
+      #   a.txt, line 1: dogi [?gaba?] Gabane
+      #   a.txt, line 2: dogi gaba [?Gabane?]
+      #   b.txt, line 1: [?nagabaka?] gabane
+      stem gaba = ?
+
+      # dogi, 1 time: a letter stands for two sounds: do(g|gh)i
+      #   a.txt, line 1: [?dogi?] gaba Gabane
+      word dogi = ?
+
+      """
+    expect run_command("ask --stems -r rules a.txt b.txt") == CommandResult { stdout: sheet }
+
+    write_file("words", sheet.replace("gaba = ?", "gaba = ghaba"))
+    expect run_command("convert -r rules -r words b.txt")
+      == CommandResult { stdout: "naghabaka ghabane" }
+
+    write_file("words", "word gaba = gaba\nstem gaba = ghaba\n")
+    expect run_command("convert -r rules -r words", input: "gaba\n")
+      == failure("words: line 2: \"gaba\" is already listed with another spelling")
+  })
+}
+
 // Returns what's said of a story and its rules, if their lines end like this.
 fn report_with(ending: Str, rules: Str, story: [u8]) -> CommandResult {
   write_file("more", rules.replace("\n", ending))

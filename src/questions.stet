@@ -4,6 +4,7 @@
 import printf
 import unicode
 import ./capitals
+import ./groups
 import ./line_ends
 import ./respell { Doubt }
 import ./rulebook { Rulebook, Source }
@@ -11,13 +12,20 @@ import ./story { Piece }
 
 const max_examples = 3
 const context_bytes = 30
+const words_per_line = 8
 
-type Question { word: Text, doubt: Doubt, count: Size = 0, examples: List<Text> = [] }
+type Question { word: Text, doubt: Doubt, count: Size = 0, examples: List<Example> = [] }
+
+// `order` counts the marks before this one, in all the stories.
+data Example { order: Size, text: Text }
+
+// A question about a word or a stem, as it's printed.
+data Paragraph { count: Int, first_seen: Size, text: Text }
 
 // One word can raise several questions, which are settled in different ways.
 data Topic { word: Text, can_be_listed: Bool, is_broken: Bool }
 
-pub type Sheet { questions: Map<Topic, Question> = Map() }
+pub type Sheet { questions: Map<Topic, Question> = Map(), marks: Size = 0 }
 
 pub fn Sheet.new() -> Sheet { Sheet {} }
 
@@ -30,8 +38,11 @@ pub fn Sheet.add_story(edit self, book: Rulebook, source: Source, pieces: [Piece
       edit question = @questions.get_or_insert(fresh.topic(), fresh)
       question.count += 1
       if question.examples.size < max_examples {
-        question.examples.push("{source.name}, line {line}: {excerpt(source.text, at, end)}")
+        text = "{source.name}, line {line}: {excerpt(source.text, at, end)}"
+        question.examples.push(Example { order: @marks, text })
       }
+
+      @marks += 1
     }
 
     at = end
@@ -72,16 +83,55 @@ fn excerpt(story: Str, start: Size, end: Size) -> Text {
 fn from_first_space(text: Str) -> Str { unicode.split_prefix_where(text, c => not c.is_space()).1 }
 fn to_last_space(text: Str) -> Str { unicode.split_suffix_where(text, c => not c.is_space()).0 }
 
-// The commonest words come first, since their answers do the most good.
 pub fn Sheet.text(self) -> Text {
-  @questions.values().sorted_by(question => -question.count).map(each => each.text()).join("\n")
+  in_order(@questions.map((_, question) => question.paragraph()))
 }
 
-fn Question.text(self) -> Text {
-  var text = comment("{@word}, {@count.with_noun("time", "times")}: {reason(@doubt)}")
-  for example in @examples { text.add(comment("  {example}")) }
+// Asks about a stem in place of the words that it could settle.
+pub fn Sheet.text_by_stems(self, book: Rulebook) -> Text {
+  asked = @questions.values()
+  listable = asked.filter(question => can_be_listed(question.doubt))
+  var paragraphs = List<Paragraph>(), grouped = Set<Topic>()
+  for group in groups.by_stem(book, listable.map(question => question.word)) {
+    members = group.words.keys().sorted().map(index => listable[index])
+    paragraphs.push(about_stem(group.stem, members))
+    for member in members { grouped.add(member.topic()) }
+  }
+
+  for question in asked {
+    if not grouped.has(question.topic()) { paragraphs.push(question.paragraph()) }
+  }
+
+  in_order(paragraphs)
+}
+
+// The commonest come first, since their answers do the most good.
+fn in_order(take paragraphs: List<Paragraph>) -> Text {
+  paragraphs.sort_by(paragraph => (-paragraph.count, paragraph.first_seen))
+  paragraphs.map(paragraph => paragraph.text[..]).join("\n")
+}
+
+fn Question.paragraph(self) -> Paragraph {
+  var text = heading(@word, @count, reason(@doubt))
+  for example in @examples { text.add(comment("  {example.text}")) }
   if can_be_listed(@doubt) { text.add("word {@word} = ?\n") }
-  text
+  Paragraph { count: @count, first_seen: @examples[0].order, text }
+}
+
+// Takes the words' questions in the order that they were first seen.
+fn about_stem(stem: Str, members: [Question]) -> Paragraph {
+  count = members.sum(member => member.count)
+  words = members.sorted_by(member => -member.count).map(member => member.word)
+  examples = members.flat_map(member => member.examples).sorted_by(example => example.order)
+  var text = heading(stem, count, "it may be the stem of these words")
+  for line in words.chunks(words_per_line) { text.add(comment("  {line.join(", ")}")) }
+  for example in examples.first_items(max_examples) { text.add(comment("  {example.text}")) }
+  text.add("stem {stem} = ?\n")
+  Paragraph { count, first_seen: examples[0].order, text }
+}
+
+fn heading(subject: Str, count: Int, why: Str) -> Text {
+  comment("{subject}, {count.with_noun("time", "times")}: {why}")
 }
 
 fn comment(line: Str) -> Text { "# {printf.replace_control_chars(line)}\n" }

@@ -1,4 +1,4 @@
-import ./helpers { book_with }
+import ./helpers { book_with, book_with_endings }
 
 fn sheet_for(lines: Str, text: Str) -> Text {
   book = book_with(lines)
@@ -124,6 +124,74 @@ test "an answer settles the word that it was asked about, whatever is listed alr
   text = each("ga", "Ga", "GA", "gA")
   sheet = sheet_for(lines, text)
   expect entries(sheet) == [] or sheet_for(lines + sheet.replace(" = ?", " = ma"), text) == ""
+}
+
+fn sheet_by_stems(lines: Str, stories: [Source]) -> Text {
+  book = book_with_endings(lines)
+  var sheet = Sheet.new()
+  for source in stories { sheet.add_story(book, source, story.read(book, source.text)) }
+  sheet.text_by_stems(book)
+}
+
+test "asks about stems, and about each word that none could settle" {
+  stories = [
+    Source { name: "a.txt", text: "gune guneka gunega" },
+    Source { name: "b.txt", text: "Corane Coraka" },
+  ]
+  expect sheet_by_stems("", stories) == """
+    # gune, 2 times: it may be the stem of these words
+    #   gune, guneka
+    #   a.txt, line 1: [?gune?] guneka gunega
+    #   a.txt, line 1: gune [?guneka?] gunega
+    stem gune = ?
+
+    # Cora, 2 times: it may be the stem of these words
+    #   Corane, Coraka
+    #   b.txt, line 1: [?Corane?] Coraka
+    #   b.txt, line 1: Corane [?Coraka?]
+    stem Cora = ?
+
+    # gunega, 1 time: a letter stands for two sounds: (g|gh)une(g|gh)a
+    #   a.txt, line 1: gune guneka [?gunega?]
+    word gunega = ?
+
+    """
+}
+
+// Leaves out the examples and the blank lines.
+fn outline_by_stems(lines: Str, text: Str) -> List<Text> {
+  sheet = sheet_by_stems(lines, [Source { name: "pig", text }])
+  sheet.lines().filter(line => line != "" and not line.contains("pig, line")).map(line => copy line)
+}
+
+test "lists a stem's words eight to a line" {
+  expect outline_by_stems("", "go gone goka goca nago nagone nagoka nagoca gonene goka") == [
+    "# go, 10 times: it may be the stem of these words",
+    "#   goka, go, gone, goca, nago, nagone, nagoka, nagoca",
+    "#   gonene",
+    "stem go = ?",
+  ]
+}
+
+test "lists and counts a word under each picked stem that could settle it" {
+  expect outline_by_stems("suffixes e i", "go goka gone goni goni goni") == [
+    "# gon, 4 times: it may be the stem of these words",
+    "#   goni, gone",
+    "stem gon = ?",
+    "# go, 3 times: it may be the stem of these words",
+    "#   go, goka, gone",
+    "stem go = ?",
+  ]
+}
+
+test "marks that no stem could settle keep their questions" {
+  book = book_with_endings("stem gaba = ghaba\nstem cab = kap\nword goka = goka | ghoka")
+  text = "gabaga gabagane cabne cabka goka go go-\nne jam bunne"
+  var sheet = Sheet.new()
+  sheet.add_story(book, Source { name: "pig", text }, story.read(book, text))
+  expect sheet.text_by_stems(book) == sheet.text()
+  expect sheet.text().contains("# gabaga, 1 time: a letter stands for two sounds")
+  expect sheet.text().contains("# cabne, 1 time: it may hold the name or listed word \"cab\"")
 }
 
 table Part   | text: Str {
