@@ -51,6 +51,16 @@ pub fn Word.stem_places(self, book: Rulebook) -> List<Place> {
   places
 }
 
+// Leaves out the places whose endings have a letter that stands for two sounds. This converts the
+// word once for each prefix, where `new_letters` would do so for each place.
+pub fn Word.places_with_certain_endings(self, book: Rulebook) -> List<Place> {
+  @stem_places(book).chunks_by(place => place.start).flat_map(places => {
+    new = converted(book, @letters, places[0].start)
+    last_doubt = new.find_last_where(choices => choices.size > 1) else return copy places
+    places.filter(place => last_doubt < place.end)
+  })
+}
+
 // Returns what the rules make of each letter if the stem is at this place, or none if a spelling
 // for that stem wouldn't be enough to decide the word.
 pub fn Word.new_letters(self, book: Rulebook, place: Place, is_protected: Bool) -> List<Choices>? {

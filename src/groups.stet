@@ -58,15 +58,15 @@ fn Candidate.try_forms(edit self, edit book: Rulebook, words: [Text]) {
   }
 }
 
-// Returns the stems that a word is a form of, in the order that breaks ties, or none of them if one
-// is listed already.
+// Returns the stems that might settle a word, in the order that breaks ties. A form of a listed
+// stem has none.
 fn possible_stems(book: Rulebook, written: Str) -> List<(Text, Place)> {
   word = Word.of(book, written) else return []
   if stems.decide(book, written) is not :no_form { return [] }
 
   token = tokens.first_widened(book.signs, written)
   var found = List<(Text, Place)>()
-  for place in word.stem_places(book) {
+  for place in word.places_with_certain_endings(book) {
     // Only a `word` line can say that a doubtful sign is a letter.
     if place.start == 0 and token.start > 0 { continue }
     if place.end == word.letters.size and token.end < token.size { continue }

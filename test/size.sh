@@ -51,3 +51,36 @@ test "$(grep -c '200,000 times: the word may be broken' sheet.txt)" = 2
 # A mark for a speaker is begun 200,000 times, and never ended.
 repeat '[?ca' | timeout 20 "$PROGRAM" convert -r rules.txt > new.txt
 repeat '[?ka' | cmp - new.txt
+
+# A stem, a borrowed word and a borrowed phrase, each with 200,000 endings that stack in many ways.
+printf 'suffixes ne nene ca ga\nborrowed cap\nborrowed ice lolly\n' > endings.txt
+printf 'stem gaba = ghaba\nword tama = taama\n' > stem.txt
+stack=$(repeat ne)
+printf '%s\n' "gaba${stack}ca cap$stack ice lolly$stack" > stacked.txt
+code=0
+timeout 20 "$PROGRAM" convert -r rules.txt -r endings.txt -r stem.txt stacked.txt > new.txt || code=$?
+test "$code" = 1
+printf '%s\n' "ghaba${stack}ka [?cap$stack?] [?ice?] [?lolly$stack?]" | cmp - new.txt
+
+# One stem with up to a thousand endings is one question, but no stem settles a doubtful ending.
+awk 'BEGIN {
+  for (n = 0; n <= 1000; n++) { print "gaba" s; if (n > 800) print "gaba" s "ga"; s = s "ne" }
+}' > stacked.txt
+timeout 20 "$PROGRAM" ask --stems -r rules.txt -r endings.txt stacked.txt > sheet.txt
+test "$(grep '^stem ' sheet.txt)" = 'stem gaba = ?'
+test "$(grep -c '^word ' sheet.txt)" = 200
+
+# 60,000 forms of 10,000 stems take one answer for each stem.
+awk 'BEGIN {
+  split("di lo su ra ke po mi bu", part)
+  for (n = 0; n < 10000; n++) {
+    s = "go"
+    for (k = n; length(s) < 12; k = int(k / 8)) s = s part[k % 8 + 1]
+    print s, s "ne", s "ca", "na" s, "ma" s "cane", s "neca"
+  }
+}' > forms.txt
+timeout 60 "$PROGRAM" ask --stems -r rules.txt -r endings.txt forms.txt > sheet.txt
+test "$(grep -c ' = ?$' sheet.txt)" = 10000
+sed 's/^stem g\(.*\) = ?$/stem g\1 = gh\1/' sheet.txt > answers.txt
+"$PROGRAM" convert -r rules.txt -r endings.txt -r answers.txt forms.txt > new.txt
+sed 's/g/gh/g; s/c/k/g' forms.txt | cmp - new.txt
