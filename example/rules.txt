@@ -6,6 +6,7 @@ consonants b c d g h k l m n p r s t w y mb ng '
 class Front = e i
 onsets br tr
 prefixes na ma
+suffixes ne ca
 
 rule ng -> ŋ
 rule ' -> q

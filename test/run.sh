@@ -19,6 +19,19 @@ sed 's/^word mbogo = ?$/word mbogo = mbogho/' sheet.txt > answers.txt
 grep -qx 'Wagi mbogho, kabra mbogho.' new.txt
 cmp story.txt original.txt
 
+"$PROGRAM" ask --stems -r rules.txt forms.txt > sheet.txt
+diff - sheet.txt <<'END'
+# dugi, 3 times: it may be the stem of these words
+#   dugine, nadugica, dugi
+#   forms.txt, line 1: [?Dugine?] cina, nadugica ngai dugi.
+#   forms.txt, line 1: Dugine cina, [?nadugica?] ngai dugi.
+#   forms.txt, line 1: Dugine cina, nadugica ngai [?dugi?].
+stem dugi = ?
+END
+sed 's/= ?$/= dughi/' sheet.txt > answers.txt
+"$PROGRAM" convert -r rules.txt -r answers.txt forms.txt > new.txt
+grep -qx 'Dughine sina, nadughika ŋai dughi.' new.txt
+
 # A full disk isn't taken for success.
 if [ -c /dev/full ]; then
   code=0

@@ -1,0 +1,1 @@
+Dugine cina, nadugica ngai dugi.
