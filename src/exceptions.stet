@@ -53,60 +53,109 @@ pub spec fn is_exception(book: Rulebook, entry: Str) -> Bool {
 
 // Returns each exception that a word may hold. The word is in lower case, and had these capitals.
 pub fn held_in(book: Rulebook, word: Str, style: Capitals) -> List<Held> {
-  var found = List<Held>()
-  if style is not :lower {
-    add_name(edit found, book, word, 0)
-    for at in 0..word.size {
-      if after_sign(word, at) is some(start) { add_name(edit found, book, word, start) }
-    }
+  claim are_exceptions(book, result)
+  claim every start: Size, end: Size {
+    if is_guarded(book, word, style is not :lower, start, end) { protects(result, start, end) }
   }
 
+  var found = List<Held>()
+  if style is not :lower { add_names(edit found, book, word) }
+
   endings = book.endings.offsets_in(word)
-  for prefix in book.prefixes {
+  spec names = found
+  for index, prefix in book.prefixes {
+    invariant extends(book, names, found)
+    invariant every done in book.prefixes[..index] {
+      every from: Size, end: Size {
+        if after_prefix(word, done) == from
+            and is_guarded_after_prefix(book, word, style is not :lower, from, end) {
+          protects(found, from, end)
+        }
+      }
+    }
+
     start = after_prefix(word, prefix) else continue
     add_prefixed(edit found, book, word, start)
     if style is not :lower { add_name(edit found, book, word, start) }
-    for end in endings {
-      if start < end { add_with_endings(edit found, book, word, style, start, end) }
-    }
+    add_with_endings(edit found, book, word, start, endings, :first)
   }
 
-  for end in endings {
-    if 0 < end { add_with_endings(edit found, book, word, style, 0, end) }
-  }
-
+  add_with_endings(edit found, book, word, 0, endings, style)
   found
 }
 
-// The rules replace no letter of a protected word after a prefix. If the word has a capital, they
-// replace none of a name that begins it, or that follows a prefix or a sign.
+// The rules replace no letter of a protected word that the word holds.
 pub spec fn are_spared(book: Rulebook, draft: Draft, has_capital: Bool) -> Bool {
-  (every prefix in book.prefixes {
-    if after_prefix(draft.word, prefix) is some(start) {
-      spares_stem(book, draft, start) and if has_capital { spares_names(book, draft, start) }
-    }
-  })
-    and if has_capital {
-      spares_names(book, draft, 0) and every at in 0..draft.word.size {
-        if after_sign(draft.word, at) is some(start) { spares_names(book, draft, start) }
-      }
-    }
-}
-
-spec fn spares_names(book: Rulebook, draft: Draft, start: Size) -> Bool {
-  if draft.word.slice(start, draft.word.size) is some(rest) {
-    every name: Text {
-      if book.protected.has_name_word(name) and name != "" and rest.starts_with(name) {
-        draft.is_untouched(start, start + name.size)
-      }
-    }
+  every start: Size, end: Size {
+    if is_guarded(book, draft.word, has_capital, start, end) { draft.is_untouched(start, end) }
   }
 }
 
-spec fn spares_stem(book: Rulebook, draft: Draft, start: Size) -> Bool {
-  if draft.word.slice(start, draft.word.size) is some(stem) and book.protected.has_stem(stem) {
-    draft.is_untouched(start, draft.word.size)
+// A protected word is guarded if it has a prefix, known endings or both. If the word has a capital,
+// so is a name that begins it, or that follows a prefix or a sign.
+spec fn is_guarded(book: Rulebook, word: Str, has_capital: Bool, start: Size, end: Size) -> Bool {
+  (has_capital and is_first_or_after_sign(word, start) and is_name(book, word, start, end))
+    or (start == 0
+      and book.endings.follow_offset(word, end)
+      and takes_endings(book, word, 0, end, has_capital))
+    or any prefix in book.prefixes {
+      after_prefix(word, prefix) == start
+        and is_guarded_after_prefix(book, word, has_capital, start, end)
+    }
+}
+
+spec fn is_guarded_after_prefix(
+  book: Rulebook,
+  word: Str,
+  has_capital: Bool,
+  start: Size,
+  end: Size,
+) -> Bool {
+  is_last_part(book, word, start, end)
+    or (book.endings.follow_offset(word, end) and takes_endings(book, word, start, end, true))
+    or (has_capital and is_name(book, word, start, end))
+}
+
+spec fn is_first_or_after_sign(word: Str, start: Size) -> Bool {
+  start == 0 or any at in 0..word.size { after_sign(word, at) == start }
+}
+
+spec fn is_name(book: Rulebook, word: Str, start: Size, end: Size) -> Bool {
+  start < end and word.slice(start, end) is some(name) and book.protected.has_name_word(name)
+}
+
+spec fn is_last_part(book: Rulebook, word: Str, start: Size, end: Size) -> Bool {
+  end == word.size and word.slice(start, end) is some(part) and book.protected.has_stem(part)
+}
+
+spec fn takes_endings(
+  book: Rulebook,
+  word: Str,
+  start: Size,
+  end: Size,
+  may_be_name: Bool,
+) -> Bool {
+  start < end
+    and word.slice(start, end) is some(part)
+    and book.protected.takes_endings(part, may_be_name)
+}
+
+spec fn protects(found: [Held], start: Size, end: Size) -> Bool {
+  any held in found {
+    held.kind is :protected and held.start == start and end <= held.end
   }
+}
+
+spec fn are_exceptions(book: Rulebook, found: [Held]) -> Bool {
+  every held in found { is_exception(book, held.entry) }
+}
+
+// Nothing is lost, and only exceptions are added.
+spec fn extends(book: Rulebook, before: [Held], after: [Held]) -> Bool {
+  (if are_exceptions(book, before) { are_exceptions(book, after) })
+    and every start: Size, end: Size {
+      if protects(before, start, end) { protects(after, start, end) }
+    }
 }
 
 // Each letter that lies even partly between these offsets stays as it is.
@@ -139,13 +188,41 @@ fn after_sign(word: Str, at: Size) -> Size? {
   if chars.is_word_char(c) { none } else { at + c.utf8_size() }
 }
 
-fn add_name(edit found: List<Held>, book: Rulebook, word: Str, start: Size) {
-  if book.protected.name_at_start(word[start..]) is some(name) {
-    found.push(protected_at(name, start))
+fn add_names(edit found: List<Held>, book: Rulebook, word: Str) {
+  claim extends(book, old found, found)
+  claim every start: Size, end: Size {
+    if is_first_or_after_sign(word, start) and is_name(book, word, start, end) {
+      protects(found, start, end)
+    }
+  }
+
+  add_name(edit found, book, word, 0)
+  for at in 0..word.size {
+    invariant every from: Size, end: Size {
+      if (from == 0 or any done in 0..at { after_sign(word, done) == from })
+          and is_name(book, word, from, end) {
+        protects(found, from, end)
+      }
+    }
+
+    if after_sign(word, at) is some(start) { add_name(edit found, book, word, start) }
   }
 }
 
+fn add_name(edit found: List<Held>, book: Rulebook, word: Str, start: Size) {
+  claim extends(book, old found, found)
+  claim every end: Size {
+    if is_name(book, word, start, end) { protects(found, start, end) }
+  }
+
+  name = book.protected.name_at_start(word[start..]) else return
+  found.push(protected_at(name, start))
+}
+
 fn add_prefixed(edit found: List<Held>, book: Rulebook, word: Str, start: Size) {
+  claim extends(book, old found, found)
+  claim if is_last_part(book, word, start, word.size) { protects(found, start, word.size) }
+
   part = word[start..]
   if book.protected.has_stem(part) { found.push(protected_at(part, start)) }
   add_listed(edit found, book, part, start, :first)
@@ -155,17 +232,25 @@ fn add_with_endings(
   edit found: List<Held>,
   book: Rulebook,
   word: Str,
-  style: Capitals,
   start: Size,
-  end: Size,
+  endings: [Size],
+  as_name: Capitals,
 ) {
-  part = word[start..end]
-  as_name = if start > 0 { Capitals.first } else { style }
-  if book.protected.takes_endings(part, as_name is not :lower) {
-    found.push(protected_at(part, start))
+  claim extends(book, old found, found)
+  claim every end in endings {
+    if takes_endings(book, word, start, end, as_name is not :lower) { protects(found, start, end) }
   }
 
-  add_listed(edit found, book, part, start, as_name)
+  for end in endings {
+    if end <= start { continue }
+
+    part = word[start..end]
+    if book.protected.takes_endings(part, as_name is not :lower) {
+      found.push(protected_at(part, start))
+    }
+
+    add_listed(edit found, book, part, start, as_name)
+  }
 }
 
 fn protected_at(part: Str, start: Size) -> Held {
@@ -175,11 +260,15 @@ fn protected_at(part: Str, start: Size) -> Held {
 // A name loses its capital after a prefix. There, and in a word in capitals, the part may be either
 // the name or the common word.
 fn add_listed(edit found: List<Held>, book: Rulebook, part: Str, start: Size, as_name: Capitals) {
+  claim extends(book, old found, found)
+
   if start > 0 or as_name is :upper { add_entry(edit found, book, part, start, :lower) }
   add_entry(edit found, book, part, start, as_name)
 }
 
 fn add_entry(edit found: List<Held>, book: Rulebook, part: Str, start: Size, style: Capitals) {
+  claim extends(book, old found, found)
+
   end = start + part.size
   if book.word_list.find_part(part, style) is some(choices) {
     for choice in choices {

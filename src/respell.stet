@@ -25,11 +25,13 @@ pub type Doubt =
   | several_prefixes(List<Text>)
 
 pub fn word(book: Rulebook, written: Str) -> Outcome {
-  // A word is never guessed: it's listed with one spelling, or else the rules leave no choice.
+  // A word is never guessed: it has one listed spelling, a stem decides it, or the rules leave no
+  // choice.
   claim if result is :spelled(_) {
     match book.word_list.find(written) {
       some(choices) => choices.size == 1
-      none => leaves_no_choice(book, written)
+      none => is_by_stem(book, written, result)
+        or (is_no_form(book, written) and leaves_no_choice(book, written))
     }
   }
 
@@ -38,14 +40,18 @@ pub fn word(book: Rulebook, written: Str) -> Outcome {
     result == :spelled(if listed == unicode.nfc(written) { written } else { listed })
   }
 
-  // Any other gets its letters replaced once, or stays as it was typed if that changes nothing.
-  claim if book.word_list.find(written) is none and result is :spelled(spelling) {
+  // If it has no listed stem either, its letters are replaced once, or it stays as it was typed.
+  claim if book.word_list.find(written) is none
+      and is_no_form(book, written)
+      and result is :spelled(spelling) {
     is_replaced_once(book, written, spelling)
       or (spelling == written and is_replaced_once(book, written, unicode.nfc(written)))
   }
 
-  // The rules don't change a name that has an ending, or a protected word that has a prefix.
-  claim if book.word_list.find(written) is none and result is :spelled(_) {
+  // The rules don't change a name that has an ending, or a protected word with a prefix or endings.
+  claim if book.word_list.find(written) is none
+      and is_no_form(book, written)
+      and result is :spelled(_) {
     spares_names(book, written)
   }
 
@@ -70,12 +76,7 @@ pub fn word(book: Rulebook, written: Str) -> Outcome {
 // A doubtful sign at the word's edge is read both as a letter and as punctuation, and the two
 // readings have to agree.
 fn unlisted(book: Rulebook, written: Str) -> Outcome {
-  claim if result is :spelled(_) {
-    leaves_no_choice(book, written) and spares_names(book, written)
-  }
-
-  claim if result is :spelled(spelling) { is_replaced_once(book, written, spelling) }
-  claim if result is :doubtful(doubt) { has_cause(book, written, doubt) }
+  claim is_justified(book, written, result)
 
   outcome = by_stem_or_rules(book, written)
   :spelled(spelling) = outcome else return outcome
@@ -95,6 +96,24 @@ fn unlisted(book: Rulebook, written: Str) -> Outcome {
   }
 
   outcome
+}
+
+spec fn is_justified(book: Rulebook, written: Str, outcome: Outcome) -> Bool {
+  match outcome {
+    :doubtful(doubt) => has_cause(book, written, doubt)
+    :spelled(spelling) if is_no_form(book, written) => leaves_no_choice(book, written)
+      and spares_names(book, written)
+      and is_replaced_once(book, written, spelling)
+    :spelled(spelling) => stems.decide(book, written) == :spelled(spelling)
+  }
+}
+
+spec fn is_no_form(book: Rulebook, written: Str) -> Bool { stems.decide(book, written) is :no_form }
+
+// No rule converts what a stem decided.
+spec fn is_by_stem(book: Rulebook, written: Str, outcome: Outcome) -> Bool {
+  stems.decide(book, written) is :spelled(decided)
+    and outcome == :spelled(if decided == unicode.nfc(written) { written } else { decided })
 }
 
 // Every letter is known, and the rules give it one spelling, whichever prefix the word has.
@@ -143,6 +162,8 @@ spec fn has_cause(book: Rulebook, written: Str, doubt: Doubt) -> Bool {
 }
 
 fn by_stem_or_rules(book: Rulebook, written: Str) -> Outcome {
+  claim is_justified(book, written, result)
+
   match stems.decide(book, written) {
     :no_form => by_rules(book, written)
     :spelled(spelling) => :spelled(spelling)

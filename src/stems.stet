@@ -14,6 +14,9 @@ pub type Verdict = no_form | spelled(Text) | in_doubt(stem: Text)
 data Form { stem: Stem, place: Place }
 
 pub fn decide(book: Rulebook, written: Str) -> Verdict {
+  claim if book.stems.is_empty() { result is :no_form }
+  claim if result is :in_doubt(stem) { book.stems.has(stem) }
+
   if book.stems.is_empty() { return :no_form }
 
   word = Word.of(book, written) else return :no_form
@@ -29,6 +32,8 @@ pub fn decide(book: Rulebook, written: Str) -> Verdict {
 }
 
 fn listed_forms(book: Rulebook, word: Word) -> List<Form> {
+  claim every form in result { book.stems.has(form.stem.entry) }
+
   var found = List<Form>()
   for place in word.stem_places(book) {
     for stem in stems_at(book, word, place) { found.push(Form { stem, place }) }
