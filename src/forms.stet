@@ -16,6 +16,8 @@ pub data Word { plain: Text, style: Capitals, letters: List<Text>, offsets: List
 
 // Returns none if the word has mixed capitals.
 pub fn Word.of(book: Rulebook, written: Str) -> Word? {
+  claim if result is some(word) { word.letters == book.alphabet.cut(capitals.plain(written)) }
+
   style = try capitals.of(written)
   plain = capitals.plain(written)
   letters = book.alphabet.cut(plain)
@@ -36,12 +38,33 @@ pub fn Word.place_around(self, start: Size, end: Size) -> Place {
 
 // Returns the place of each stem that the word is a form of.
 pub fn Word.stem_places(self, book: Rulebook) -> List<Place> {
-  var starts: List<Size> = [0], ends = book.endings.gaps_in(@letters), places = List<Place>()
-  for prefix in book.prefixes {
+  claim every place: Place { result.has(place) == @can_have_stem_at(book, place) }
+
+  var starts: List<Size> = [0], ends = book.endings.gaps_in(@letters)
+  for index, prefix in book.prefixes {
+    invariant every start: Size {
+      starts.has(start)
+        == (start == 0
+          or (start <= @letters.size
+            and any done in book.prefixes[..index] { done == @letters[..start] }))
+    }
+
     if @letters.first_items(prefix.size) == prefix { starts.push(prefix.size) }
   }
 
   ends.push(@letters.size)
+  places_between(starts, ends)
+}
+
+fn places_between(starts: [Size], ends: [Size]) -> List<Place> {
+  claim every place in result { starts.has(place.start) and ends.has(place.end) }
+  claim every start in starts {
+    every end in ends {
+      if start < end { result.has(Place { start, end }) }
+    }
+  }
+
+  var places = List<Place>()
   for start in starts {
     for end in ends {
       if start < end { places.push(Place { start, end }) }
@@ -49,6 +72,12 @@ pub fn Word.stem_places(self, book: Rulebook) -> List<Place> {
   }
 
   places
+}
+
+pub spec fn Word.can_have_stem_at(self, book: Rulebook, place: Place) -> Bool {
+  place.end <= @letters.size
+    and (place.start == 0 or any prefix in book.prefixes { prefix == @letters[..place.start] })
+    and (place.end == @letters.size or book.endings.follow_gap(@letters, place.end))
 }
 
 // Leaves out the places whose endings have a letter that stands for two sounds. This converts the
@@ -64,6 +93,15 @@ pub fn Word.places_with_certain_endings(self, book: Rulebook) -> List<Place> {
 // Returns what the rules make of each letter if the stem is at this place, or none if a spelling
 // for that stem wouldn't be enough to decide the word.
 pub fn Word.new_letters(self, book: Rulebook, place: Place, is_protected: Bool) -> List<Choices>? {
+  spec in_word = converted(book, @letters, place.start)
+  claim if result is some(letters) { letters == in_word }
+
+  // The prefix and endings leave no choice, and don't change what the rules make of the stem.
+  claim (result is not none)
+    == ((every at, choices in in_word { choices.size == 1 or place.start <= at < place.end })
+      and (is_protected
+        or in_word[place.start..place.end] == converted(book, @letters[place.start..place.end], 0)))
+
   new = converted(book, @letters, place.start)
   for at, choices in new {
     if choices.size > 1 and not place.start <= at < place.end { return none }

@@ -17,26 +17,79 @@ pub fn decide(book: Rulebook, written: Str) -> Verdict {
   claim if book.stems.is_empty() { result is :no_form }
   claim if result is :in_doubt(stem) { book.stems.has(stem) }
 
+  // No form of a listed stem is overlooked.
+  claim (result is not :no_form)
+    == (Word.of(book, written) is some(word) and any form: Form { form.is_in(book, word) })
+
+  // A word is decided only if it has that spelling as a form of each listed stem and exception.
+  claim if result is :spelled(spelling) and Word.of(book, written) is some(word) {
+    every form: Form {
+      if form.is_in(book, word) { form.is_spelled(book, word, spelling) }
+    }
+  }
+
+  claim if result is :spelled(_) and Word.of(book, written) is some(word) {
+    any form: Form { form.is_in(book, word) and form.has_no_rival(book, word) }
+  }
+
   if book.stems.is_empty() { return :no_form }
 
   word = Word.of(book, written) else return :no_form
   listed = listed_forms(book, word)
-  first = listed.first() else return :no_form
-  if first.spelling(book, word) is some(spelling)
-      and listed[1..].all(other => other.spelling(book, word) == spelling)
-      and first.agrees_with_exceptions(book, word) {
-    :spelled(spelling)
-  } else {
-    :in_doubt(first.stem.entry)
+  prove every form: Form {
+    if form.is_in(book, word) { listed.has(form) }
   }
+
+  first = listed.first() else return :no_form
+  in_doubt = Verdict.in_doubt(first.stem.entry)
+  spelling = first.spelling(book, word) else return in_doubt
+  for index, other in listed {
+    invariant every form in listed[..index] { form.is_spelled(book, word, spelling) }
+
+    if other != first and other.spelling(book, word) != spelling { return in_doubt }
+  }
+
+  if first.agrees_with_exceptions(book, word) { :spelled(spelling) } else { in_doubt }
+}
+
+spec fn Form.is_in(self, book: Rulebook, word: Word) -> Bool {
+  word.can_have_stem_at(book, @place) and stems_at(book, word, @place).has(@stem)
+}
+
+// The stem's spelling goes through no rule, and each letter around it is replaced once.
+spec fn Form.is_spelled(self, book: Rulebook, word: Word, spelling: Str) -> Bool {
+  @new_letters(book, word) is some(new)
+    and spelling
+      == with_capitals(joined(new[..@place.start]), @stem, joined(new[@place.end..]), word.style)
+}
+
+spec fn Form.has_no_rival(self, book: Rulebook, word: Word) -> Bool {
+  @new_letters(book, word) is some(new)
+    and every held in exceptions.held_in(book, word.plain, word.style) {
+      place = word.place_around(held.start, held.end)
+      if held.kind is not :stem(_)
+          and word.can_have_stem_at(book, place)
+          and word.part(place).size == held.end - held.start {
+        as_form_of(book, word, held, place) == in_lower_case(spliced(new, @place, @stem.spelling))
+      }
+    }
 }
 
 fn listed_forms(book: Rulebook, word: Word) -> List<Form> {
   claim every form in result { book.stems.has(form.stem.entry) }
+  claim every form in result { form.is_in(book, word) }
+  claim every place in word.stem_places(book) {
+    every stem in stems_at(book, word, place) { result.has(Form { stem, place }) }
+  }
 
   var found = List<Form>()
-  for place in word.stem_places(book) {
-    for stem in stems_at(book, word, place) { found.push(Form { stem, place }) }
+  places = word.stem_places(book)
+  for index, place in places {
+    invariant every done in places[..index] {
+      every stem in stems_at(book, word, done) { found.has(Form { stem, place: done }) }
+    }
+
+    found += stems_at(book, word, place).map(stem => Form { stem, place })
   }
 
   found
@@ -52,6 +105,8 @@ fn Form.new_letters(self, book: Rulebook, word: Word) -> List<Choices>? {
 }
 
 fn Form.spelling(self, book: Rulebook, word: Word) -> Text? {
+  claim if result is some(spelling) { @is_spelled(book, word, spelling) }
+
   new = try @new_letters(book, word)
   with_capitals(joined(new[..@place.start]), @stem, joined(new[@place.end..]), word.style)
 }
@@ -76,6 +131,8 @@ fn spliced(take new: List<Choices>, place: Place, spelling: Str) -> List<Choices
 fn in_lower_case(new: [Choices]) -> Text { capitals.plain(joined(new)) }
 
 fn Form.agrees_with_exceptions(self, book: Rulebook, word: Word) -> Bool {
+  claim if result { @has_no_rival(book, word) }
+
   by_rules = @new_letters(book, word) else return false
   new = spliced(by_rules, @place, @stem.spelling)
   spelling = in_lower_case(new)
