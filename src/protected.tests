@@ -53,3 +53,17 @@ test "a name or a borrowed phrase comes through with any prefix and known ending
     }
   }
 }
+
+test "no stem changes a name or a borrowed phrase, whichever part of the word it is" {
+  phrase = each("Ica", "Gacin", "Ica Gin")
+  lines = "{declarations}suffixes pa i ga\n{each("name", "borrowed")} {phrase}\n"
+  (prefix, ending) = (each(prefixes + [""]), each(suffixes))
+  held = if prefix == "" { copy phrase } else { phrase.lower_ascii() }
+  typed = prefix + held + ending
+  for start in 0..typed.size {
+    for end in start + 1..=typed.size {
+      book = book_with("{lines}stem {typed[start..end].lower_ascii()} = x") catch _ { continue }
+      expect_kept(book, prefix, held, ending)
+    }
+  }
+}

@@ -194,6 +194,20 @@ test "marks that no stem could settle keep their questions" {
   expect sheet.text().contains("# cabne, 1 time: it may hold the name or listed word \"cab\"")
 }
 
+test "a sheet by stems can be read as rules, and leaves out no word" (parts: List<Part>) {
+  lines = "consonants ' gw\nprefixes ca\nsuffixes 'ca a'\nname Ca\n"
+  typed = parts.map(part => part.text).join("")
+  text = "{typed} {typed}ca {typed}ne ca{typed}"
+  sheet = sheet_by_stems(lines, [Source { name: "pig", text }])
+  expect sheet_by_stems(lines + sheet, [Source { name: "pig", text }]) == sheet
+
+  book = book_with_endings(lines)
+  var plain = Sheet.new()
+  plain.add_story(book, Source { name: "pig", text }, story.read(book, text))
+  outline = outline_by_stems(lines, text).join(" ").replace(",", "")
+  for _, question in plain.questions { expect outline.words().has(question.word) }
+}
+
 table Part   | text: Str {
   ga         | "ga"
   ca         | "ca"
