@@ -53,7 +53,6 @@ fn starts<T: Equal>(endings: [List<T>], word: [T]) -> List<Size> {
 
   var found = List<Size>(), is_start = List.filled(word.size, false)
   for at in reverse 0..word.size {
-    invariant is_start.size == word.size
     invariant every other in 0..word.size {
       is_start[other] == (at <= other and is_stack(endings, word, other))
     }

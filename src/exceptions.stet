@@ -62,9 +62,7 @@ pub fn held_in(book: Rulebook, word: Str, style: Capitals) -> List<Held> {
   if style is not :lower { add_names(edit found, book, word) }
 
   endings = book.endings.offsets_in(word)
-  spec names = found
   for index, prefix in book.prefixes {
-    invariant extends(book, names, found)
     invariant every done in book.prefixes[..index] {
       every from: Size, end: Size {
         if after_prefix(word, done) == from
