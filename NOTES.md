@@ -2,14 +2,12 @@
 
 ## Open questions for the committee
 
-- **Does a stem settle a doubtful sign or mixed capitals that it has itself?** It's taken not to.
-  With `stem 'ama = qama` or `stem McKay = McKay`, `'ama`, `'amane` and `McKayne` still need `word`
-  lines.
-- **Is a capitalized stem guarded after a prefix?** It's taken to be, as a listed name is. With
-  `stem Tami = Taami`, `natami` is marked and not left to the rules. Another stem may still decide it.
-- **Which wins, if a word is a form of one stem and holds another across a pair?** With
-  `stem man = maan`, `manga` is taken to be decided by `stem manga`, which has the whole pair, but
-  not by `stem ma` and the ending `nga`. No stem may change a protected word that's held like that.
+- **What if `--to` would put a copy in an original's place,** as `--to shelf shelf/pig.txt` would?
+  The ticket has files replaced, but rule 6 outranks it. So the run is refused before anything is
+  made or written, if a copy's place holds one of its stories or rules files, by any path or link.
+- **Should `--to` be able to tell an earlier copy from an original that the command doesn't name?**
+  It's taken not to, as that needs a record in FOLDER. So `--to shelf other/pig.txt` replaces
+  `shelf/pig.txt`.
 
 ## Rules that must always hold
 
@@ -18,7 +16,7 @@
 3. An ambiguous word is never guessed. The word list or a stem decides it, or it's marked.
 4. Protected names and passages in other languages come through exactly.
 5. Punctuation, numbers, spaces and line endings come through exactly, and no word is lost.
-6. Our original stories are never changed.
+6. Our original stories are never changed. Only `convert --to` writes, and never over a file it read.
 7. An output in which a word was marked is never converted again.
 8. A word with a break comes out unmarked only if it's spelled the same whole and in parts, or is
    protected as it stands.
@@ -26,6 +24,9 @@
    differently.
 10. A stem's new spelling is never converted again, and no stem splits a pair.
 11. Without `--stems`, endings and stems change nothing for rules with no `suffixes` or `stem` line.
+12. Each file that `--to` writes holds exactly what `convert` prints for that story alone, and is
+    never left half written.
+13. If the rules or any story is refused, no file is written and no folder is made.
 
 ## Other rules that a user would notice
 
@@ -66,7 +67,13 @@
 - A form is marked if it's also a form of another stem, or of a listed or protected word, and that
   taken as a stem would give another spelling or none. Mixed capitals, a doubtful sign, a break, and
   a name or a phrase that would change mark it as they do any unlisted word.
-- A stem's capitals work as a `word` line's do, and a stem with a capital takes no prefix.
+- A stem doesn't settle a doubtful sign or mixed capitals, even its own. With `stem 'ama = qama` or
+  `stem McKay = McKay`, `'ama`, `'amane` and `McKayne` still need `word` lines.
+- A stem's capitals work as a `word` line's do, and a stem with a capital takes no prefix. It's
+  guarded after one, as a listed name is: with `stem Tami = Taami`, `natami` is marked, unless
+  another stem decides it.
+- With `stem man = maan`, `manga` is decided by `stem manga`, which has the whole pair, but not by
+  `stem ma` and the ending `nga`. No stem may change a protected word that's held across a pair.
 - A stem is refused if it has several spellings, disagrees with a `stem` or `word` line for the same
   text, or respells a protected word. The mistake is reported at the `stem` line.
 - A name that's also a common word is the name if it has a capital, even at the start of a sentence.
@@ -116,3 +123,9 @@
   and `cora` counts `Corane` and `nacorane`. A stem that has the word's doubtful sign doesn't count it.
 - A stem's question lists and counts all that it could settle, even words that picked another stem.
   Words and questions go commonest first, and ties go to the first seen.
+- `--to` writes the stories in the order given, and stops at the first that can't be written. Those
+  before it stay written. A symbolic link in a copy's place is such an error, and isn't followed.
+- File names are compared exactly. If FOLDER's disk takes two for the same, as some do `Pig.txt` and
+  `pig.txt`, the second story can't be written.
+- `--to` counts marks as `convert` does: one for each part of a broken word, and with commas, as in
+  `1,200 words marked`.
