@@ -1,7 +1,8 @@
-// The command line. Only this module reads files or prints.
+// The command line. Only this module uses files or prints.
 
 import cli
 import io
+import system
 import ./line_ends
 import ./passages
 import ./questions { Sheet }
@@ -10,11 +11,12 @@ import ./story { Piece }
 
 // Converts stories from an older spelling to the community's new one.
 type Command =
-  | convert(story: cli.File?, Options)        // print a story in the new spelling
-  | ask(stories: List<cli.File>, AskOptions)  // list the marked words, for a speaker to fill in
+  | convert(stories: List<cli.File>, Options)  // print a story in the new spelling, or save several
+  | ask(stories: List<cli.File>, AskOptions)   // list the marked words, for a speaker to fill in
 
 data Options {
   rules: RuleFiles,  // the committee's rules. Repeat it to add more files, such as a word list
+  to: cli.File?,     // save each story in this folder, under its own file name
 }
 
 data AskOptions {
@@ -25,11 +27,12 @@ data AskOptions {
 type RuleFiles = List<cli.File> where it.size > 0, "is needed, to name the file of rules"
 
 Command is cli.Cli
-Options is cli.Cli { rules as "-r --rules FILE" }
+Options is cli.Cli { rules as "-r --rules FILE", to as "--to FOLDER" }
 AskOptions is cli.Cli { rules as "-r --rules FILE" }
 
-// The original stories are never changed.
-claim never uses files except [files.read]
+// Only `convert --to` changes any file, and only by making its folder and saving whole files.
+claim never uses files except [files.read, convert_shelf]
+claim never uses files except [files.read, io.make_folders, io.save]
 claim never uses programs
 
 const exit_marked: u8 = 1
@@ -41,6 +44,8 @@ type Stop { message: Text }
 fn mistake_at(file: Str, line: Int, message: Str) -> Stop {
   Stop { message: "{file}: line {line}: {message}" }
 }
+
+fn file_error(path: Path, e: io.Error) -> Stop { Stop { message: "{path}: {e.reason}" } }
 
 // Reads standard input if there's no file.
 fn read_source(file: cli.File?) -> Source {
@@ -77,12 +82,16 @@ fn read_story(book: Rulebook, source: Source) -> List<Piece> {
   }
 }
 
-fn print(text: Str) {
-  claim if succeeds { io.printed() == text.bytes }
+fn print(output: [u8]) {
+  claim if succeeds { io.printed() == output }
 
-  io.with_stdout(add => add(text)) catch e {
+  io.with_stdout(add => add(output)) catch e {
     fail Stop { message: "the output is incomplete: {e.reason}" }
   }
+}
+
+fn count_marked(pieces: [Piece]) -> Size {
+  pieces.count(piece => piece.fate is :word(:doubtful(_)))
 }
 
 fn convert(book: Rulebook, file: cli.File?) -> u8 {
@@ -100,12 +109,89 @@ fn convert(book: Rulebook, file: cli.File?) -> u8 {
   pieces = read_story(book, source)
   print(story.write(pieces))
 
-  marked = pieces.count(piece => piece.fate is :word(:doubtful(_)))
+  marked = count_marked(pieces)
   if marked == 0 { return 0 }
 
   count = marked.with_noun("word", "words")
   io.print_error("respell: {source.name}: {count} marked [?like this?] for a speaker")
   exit_marked
+}
+
+// A story in the new spelling, and the file name that it's saved under.
+data Converted { name: Text, text: Text, marked: Size }
+
+fn convert_shelf(rules: [cli.File], files: [cli.File], folder: Path) -> u8 {
+  book = read_rulebook(rules)
+  shelf = files.map(file => read_converted(book, file))
+  check_names_differ(shelf)
+  check_inputs_are_spared(rules + files, folder, shelf)
+  save_shelf(folder, shelf)
+
+  print(shelf.flat_map(summary_line))
+  if shelf.any(converted => converted.marked > 0) { exit_marked } else { 0 }
+}
+
+fn read_converted(book: Rulebook, file: cli.File) -> Converted {
+  source = read_source(file)
+  pieces = read_story(book, source)
+  Converted { name: file_name(file), text: story.write(pieces), marked: count_marked(pieces) }
+}
+
+fn file_name(file: cli.File) -> Text {
+  name = file.path().name() else panic("only a folder has no file name, and it can't be read")
+  system.decode_file_name(name.bytes)
+}
+
+fn Converted.path_in(self, folder: Path) -> Path { "{folder}/{@name}" }
+
+// It's bytes, since a file's name needn't be UTF-8.
+fn summary_line(converted: Converted) -> List<u8> {
+  count = converted.marked.with_noun("word", "words")
+  concat([system.raw_name_bytes(converted.name), ": {count} marked\n"])
+}
+
+fn check_names_differ(shelf: [Converted]) {
+  var names = Set<Text>()
+  for converted in shelf {
+    if names.has(converted.name) {
+      fail Stop { message: "two stories have the file name {converted.name}" }
+    }
+
+    names.add(converted.name)
+  }
+}
+
+// Fails if a story would be saved over one of these files, whatever path or link leads to it.
+fn check_inputs_are_spared(inputs: [cli.File], folder: Path, shelf: [Converted]) {
+  var input_names = Map<FileId, Text>()
+  for input in inputs {
+    if file_id(input.path()) is some(id) { input_names[id] = input.text() }
+  }
+
+  for converted in shelf {
+    path = converted.path_in(folder)
+    if file_id(path) is some(id) and input_names.get(id) is some(input) {
+      fail Stop {
+        message: "{path}: this would replace the original {input}. Give --to another folder",
+      }
+    }
+  }
+}
+
+data FileId { device: Int, inode: Int }
+
+// Returns none if there's no such file.
+fn file_id(path: Path) -> FileId? {
+  stat = try (io.stat(path) catch e { fail file_error(path, e) })
+  FileId { device: stat.device, inode: stat.inode }
+}
+
+fn save_shelf(folder: Path, shelf: [Converted]) {
+  io.make_folders(folder) catch e { fail file_error(folder, e) }
+  for converted in shelf {
+    path = converted.path_in(folder)
+    io.save(path, converted.text) catch e { fail file_error(path, e) }
+  }
 }
 
 fn ask(book: Rulebook, files: [cli.File], by_stems: Bool) {
@@ -120,9 +206,16 @@ fn add_questions(edit sheet: Sheet, book: Rulebook, file: cli.File?) {
   sheet.add_story(book, source, read_story(book, source))
 }
 
+fn usage_error(message: LogLine) -> u8 { cli.report(cli.invalid("respell", message)) }
+
 fn run(command: Command) -> u8 {
   match command {
-    :convert(file, options) => convert(read_rulebook(options.rules), file)
+    :convert(files, options) => match options.to {
+      some(_) if files.is_empty() => usage_error("--to needs at least one story")
+      some(folder) => convert_shelf(options.rules, files, folder.path())
+      none if files.size > 1 => usage_error("too many arguments for [STORY]: expected at most 1")
+      none => convert(read_rulebook(options.rules), files.first())
+    }
     :ask(files, options) => {
       ask(read_rulebook(options.rules), files, options.stems)
       0

@@ -1,5 +1,5 @@
 // These tests run the real main on a simulated machine.
-import server/scenarios { CommandResult, run_command, write_file }
+import server/scenarios { CommandResult, main_host, read_file, run_command, write_file }
 import ./helpers
 
 fn with_tool(scene: fn()) {
@@ -167,5 +167,148 @@ test "a story that has our marks is refused, even if they're in a passage" with 
     write_file("marked", "ca{ending}ca <[?gaba?]> ca{ending}[?ga?]")
     expect run_command(command)
       == failure("marked: line 2: a word is already marked for a speaker. Use the original story")
+  })
+}
+
+fn with_shelf(scene: fn()) {
+  rules = """
+    vowels a e i o u
+    consonants b c d g j k m n ng p r t
+    prefixes na
+    suffixes ne ca
+    rule c -> k
+    rule ng -> ŋ
+    rule g -> g | gh
+    name Cora
+    borrowed coffee
+    passage \{ }
+    """
+  files: [(Str, [u8])] = [
+    ("rules.txt", rules),
+    ("shelf/pig.txt", "Cora canga coffee, \{come back}.\r\nNacabe 12!"),
+    ("shelf/sky/moon.txt", "Gabane cina.\ngaba dogi gaba\n"),
+    ("sun.txt", "dogi manga\n"),
+    ("empty.txt", ""),
+    ("bad.txt", "cina\ncina \{come\n"),
+    ("other/pig.txt", "cuma\n"),
+  ]
+  scenarios.run(main, autostart: false, files: files, scene)
+}
+
+const new_pig = "Cora kaŋa coffee, \{come back}.\r\nNakabe 12!"
+const new_moon = "[?Gabane?] kina.\n[?gaba?] [?dogi?] [?gaba?]\n"
+const already_marked = "a word is already marked for a speaker. Use the original story"
+
+fn convert_to(arguments: Str) -> CommandResult {
+  run_command("convert -r rules.txt --to {arguments}", input: "cina\n")
+}
+
+// Runs a command that mustn't try to make or write anything.
+fn run_untouched(command: Str) -> CommandResult {
+  before = main_host().edit_disk(disk => disk.changes_tried)
+  result = run_command(command, input: "cina\n")
+  expect main_host().edit_disk(disk => disk.changes_tried) == before
+  result
+}
+
+fn expect_refused(arguments: Str, message: Str) {
+  expect run_untouched("convert -r rules.txt --to {arguments}") == failure(message)
+}
+
+test "--to saves each story, and a later round replaces just its own copies" with scenarios {
+  with_shelf(() => {
+    expect convert_to("new/book shelf/pig.txt shelf/sky/moon.txt sun.txt empty.txt")
+      == CommandResult {
+        exit_code: 1,
+        stdout: """
+          pig.txt: 0 words marked
+          moon.txt: 4 words marked
+          sun.txt: 1 word marked
+          empty.txt: 0 words marked
+
+          """,
+      }
+
+    expect read_file("new/book/moon.txt") == new_moon
+    expect read_file("new/book/empty.txt") == ""
+    expect convert_to("newer new/book/moon.txt")
+      == failure("new/book/moon.txt: line 1: {already_marked}")
+
+    write_file("answers.txt", "stem gaba = ghaba\n")
+    write_file("last.txt", "word dogi = doghi\n")
+    expect convert_to("new/book -r answers.txt -r last.txt shelf/sky/moon.txt")
+      == CommandResult { stdout: "moon.txt: 0 words marked\n" }
+
+    expect read_file("new/book/moon.txt") == "Ghabane kina.\nghaba doghi ghaba\n"
+    expect read_file("new/book/pig.txt") == new_pig
+    expect read_file("new/book/sun.txt") == "[?dogi?] maŋa\n"
+  })
+}
+
+test "--to makes and writes nothing if an input is wrong" with scenarios {
+  has_earlier_run = each(false, true)
+  with_shelf(() => {
+    if has_earlier_run { expect convert_to("new shelf/pig.txt").exit_code == 0 }
+    write_file("wide.txt", "c\0a\0")
+    write_file("marked.txt", "[?ga?]")
+    write_file("more.txt", "rule c -> s / _ Front")
+
+    expect_refused("new", "--to needs at least one story (see --help)")
+    expect_refused(
+      "new shelf/pig.txt sun.txt other/pig.txt",
+      "two stories have the file name pig.txt",
+    )
+    expect_refused("new sun.txt sun.txt", "two stories have the file name sun.txt")
+    expect_refused("new other/pig.txt bad.txt", `bad.txt: line 2: "{" has no matching "}"`)
+    expect_refused("new other/pig.txt marked.txt", "marked.txt: line 1: {already_marked}")
+    expect_refused("new other/pig.txt lost.txt", "lost.txt: no such file or folder")
+    expect_refused("new other/pig.txt shelf/..", "shelf/..: it's a folder")
+    expect_refused("new other/pig.txt -r more.txt", "more.txt: line 1: there's no class Front")
+    expect run_untouched("convert -r rules.txt --to new other/pig.txt wide.txt")
+      == not_utf8("wide.txt", 1)
+    expect read_file("new/pig.txt") == if has_earlier_run { new_pig } else { none }
+  })
+}
+
+fn would_replace(path: Str, original: Str) -> Text {
+  "{path}: this would replace the original {original}. Give --to another folder"
+}
+
+test "--to never replaces a story or a rules file that it read" with scenarios {
+  with_shelf(() => {
+    expect_refused("shelf sun.txt shelf/pig.txt", would_replace("shelf/pig.txt", "shelf/pig.txt"))
+    expect_refused(". shelf/pig.txt sun.txt", would_replace("./sun.txt", "sun.txt"))
+    expect_refused(
+      "shelf/sky/.. shelf/pig.txt",
+      would_replace("shelf/sky/../pig.txt", "shelf/pig.txt"),
+    )
+
+    write_file("shelf/rules.txt", "cina")
+    expect_refused(". shelf/rules.txt", would_replace("./rules.txt", "rules.txt"))
+
+    // A folder may hold originals, as long as none is in a copy's place.
+    expect convert_to("shelf shelf/sky/moon.txt").exit_code == 1
+    expect read_file("shelf/moon.txt") == new_moon
+  })
+}
+
+test "--to names the file or folder that it can't write, and prints no lines" with scenarios {
+  with_shelf(() => {
+    expect convert_to("empty.txt sun.txt") == failure("empty.txt: it isn't a folder")
+
+    write_file("new/sun.txt/notes", "ours")
+    expect convert_to("new shelf/pig.txt sun.txt empty.txt")
+      == failure("new/sun.txt: it's a folder")
+    expect read_file("new/pig.txt") == new_pig and read_file("new/empty.txt") is none
+    expect read_file("new/sun.txt/notes") == "ours"
+  })
+}
+
+test "without --to, convert takes at most one story, and nothing is written" with scenarios {
+  with_shelf(() => {
+    expect run_untouched("convert -r lost sun.txt empty.txt")
+      == failure("too many arguments for [STORY]: expected at most 1 (see --help)")
+    expect run_untouched("convert -r rules.txt shelf/pig.txt") == CommandResult { stdout: new_pig }
+    expect run_untouched("ask -r rules.txt sun.txt empty.txt").exit_code == 0
   })
 }
