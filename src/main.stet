@@ -3,6 +3,7 @@
 import cli
 import io
 import system
+import ./capitals
 import ./line_ends
 import ./passages
 import ./questions { Sheet }
@@ -188,9 +189,20 @@ fn file_id(path: Path) -> FileId? {
 
 fn save_shelf(folder: Path, shelf: [Converted]) {
   io.make_folders(folder) catch e { fail file_error(folder, e) }
+
+  // Some disks take names for the same if only their capitals or the typing of an accent differ.
+  var saved_by_plain_name = Map<Text, List<Path>>()
   for converted in shelf {
     path = converted.path_in(folder)
+    edit alike = saved_by_plain_name.get_or_insert(capitals.plain(converted.name), [])
+    for earlier in alike {
+      if file_id(path) is some(id) and file_id(earlier) == id {
+        fail Stop { message: "{path}: this disk takes that for the same name as {earlier}" }
+      }
+    }
+
     io.save(path, converted.text) catch e { fail file_error(path, e) }
+    alike.push(path)
   }
 }
 

@@ -312,3 +312,30 @@ test "without --to, convert takes at most one story, and nothing is written" wit
     expect run_untouched("ask -r rules.txt sun.txt empty.txt").exit_code == 0
   })
 }
+
+test "no story takes another's place on a disk that ignores capitals" with scenarios {
+  ignores_case = each(false, true)
+  (first, second) = each(("Pig.txt", "pig.txt"), ("pé.txt", "pe\u{301}.txt"))
+  with_shelf(() => {
+    main_host().edit_disk((edit disk) => disk.ignores_case = ignores_case)
+    write_file("one/{first}", "ca")
+    write_file("two/{second}", "co")
+    for _round in 0..2 {
+      result = convert_to("new one/{first} two/{second}")
+      expect read_file("new/{first}") == "ka"
+      if ignores_case {
+        expect result
+          == failure("new/{second}: this disk takes that for the same name as new/{first}")
+      } else {
+        expect result.exit_code == 0 and read_file("new/{second}") == "ko"
+      }
+    }
+  })
+}
+
+test "an original is spared on a disk that ignores capitals" with scenarios {
+  with_shelf(() => {
+    main_host().edit_disk((edit disk) => disk.ignores_case = true)
+    expect_refused("Shelf shelf/pig.txt", would_replace("Shelf/pig.txt", "shelf/pig.txt"))
+  })
+}
