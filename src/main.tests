@@ -1,5 +1,7 @@
 // These tests run the real main on a simulated machine.
-import server/scenarios { CommandResult, main_host, read_file, run_command, write_file }
+import server/scenarios {
+  CommandResult, check_concurrent, main_host, power_loss, read_file, run_command, write_file,
+}
 import ./helpers
 
 fn with_tool(scene: fn()) {
@@ -337,5 +339,88 @@ test "an original is spared on a disk that ignores capitals" with scenarios {
   with_shelf(() => {
     main_host().edit_disk((edit disk) => disk.ignores_case = true)
     expect_refused("Shelf shelf/pig.txt", would_replace("Shelf/pig.txt", "shelf/pig.txt"))
+  })
+}
+
+test "whatever fails, each copy is whole, and the next run finishes the shelf" with scenarios {
+  with_shelf(() => {
+    expect convert_to("new other/pig.txt sun.txt").exit_code == 1
+    arguments = "new shelf/pig.txt shelf/sky/moon.txt"
+    lines = "pig.txt: 0 words marked\nmoon.txt: 4 words marked\n"
+    result = simulate(() => convert_to(arguments))
+
+    (pig, moon) = (read_file("new/pig.txt"), read_file("new/moon.txt"))
+    expect pig == "kuma\n" or pig == new_pig
+    expect moon is none or moon == new_moon
+
+    // The printing itself may fail, and then lines that were printed can't be taken back.
+    expect lines.starts_with(result.stdout)
+    if result.stdout != "" { expect pig == new_pig and moon == new_moon }
+    if result.exit_code < 2 {
+      expect result == CommandResult { exit_code: 1, stdout: lines }
+    }
+
+    expect convert_to(arguments) == CommandResult { exit_code: 1, stdout: lines }
+    power_loss()
+    expect read_file("new/pig.txt") == new_pig and read_file("new/moon.txt") == new_moon
+    expect read_file("new/sun.txt") == "[?dogi?] maŋa\n"
+  })
+}
+
+test "a full disk leaves the earlier copy" with scenarios {
+  with_shelf(() => {
+    expect convert_to("new other/pig.txt").exit_code == 0
+    main_host().edit_disk((edit disk) => disk.free_bytes = 10)
+    expect convert_to("new shelf/pig.txt") == failure("new/pig.txt: the disk is full")
+    expect read_file("new/pig.txt") == "kuma\n"
+  })
+}
+
+test "two runs can save to one folder at once" with scenarios {
+  with_shelf(() => {
+    check_concurrent(
+      "convert -r rules.txt --to new/book sun.txt shelf/pig.txt",
+      "convert -r rules.txt --to new/book empty.txt other/pig.txt",
+    )
+  })
+}
+
+const scraps: List<Text> = [
+  "cina",
+  "Cora",
+  "gaba",
+  "man",
+  "ga",
+  "é",
+  " ",
+  " ",
+  "-\n",
+  "\r\n",
+  "\u{feff}",
+  "\{come}",
+  "\{",
+  "[?ga?]",
+]
+
+type Scrap = Int where 0 <= it < scraps.size
+type Scraps = List<Scrap> where it.size <= 8
+
+test "a shelf comes out as its stories do alone" (first: Scraps, second: Scraps) with scenarios {
+  with_shelf(() => {
+    write_file("a", first.map(scrap => scraps[scrap]).join(""))
+    write_file("b", second.map(scrap => scraps[scrap]).join(""))
+    (a, b) = (run_command("convert -r rules.txt a"), run_command("convert -r rules.txt b"))
+    if [a, b].first_where(alone => alone.exit_code == 2) is some(refusal) {
+      expect run_untouched("convert -r rules.txt --to new a b") == refusal
+      return
+    }
+
+    counts = [a, b].map(alone => alone.stdout.count("[?").with_noun("word", "words"))
+    expect convert_to("new a b") == CommandResult {
+      exit_code: max(a.exit_code, b.exit_code),
+      stdout: "a: {counts[0]} marked\nb: {counts[1]} marked\n",
+    }
+
+    expect read_file("new/a") == a.stdout and read_file("new/b") == b.stdout
   })
 }

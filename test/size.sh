@@ -22,6 +22,18 @@ cmp expected.txt new.txt
 test "$(grep -c '^word go' sheet.txt)" = 50000
 echo "a million words took $(( $(date +%s) - start )) s"
 
+# The same words as a shelf of 1,000 stories, and then again over their copies, with marks.
+mkdir shelf
+split -a 3 -l 200 story.txt shelf/
+timeout 60 "$PROGRAM" convert -r rules.txt -r words.txt --to book shelf/* > lines.txt
+cat book/* | cmp expected.txt -
+ls shelf | sed 's/$/: 0 words marked/' | cmp - lines.txt
+code=0
+timeout 60 "$PROGRAM" convert -r rules.txt --to book shelf/* story.txt > lines.txt || code=$?
+test "$code" = 1
+cat book/??? | cmp book/story.txt -
+test "$(tail -n 1 lines.txt)" = 'story.txt: 200,000 words marked'
+
 repeat() { awk -v text="$1" 'BEGIN { for (n = 0; n < 200000; n++) printf "%s", text }'; }
 
 # One very long word, number, run of spaces and nest of passages.
