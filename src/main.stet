@@ -34,6 +34,7 @@ AskOptions is cli.Cli { rules as "-r --rules FILE" }
 // Only `convert --to` changes any file, and only by making its folder and saving whole files.
 claim never uses files except [files.read, convert_shelf]
 claim never uses files except [files.read, io.make_folders, io.save]
+claim never uses convert_shelf except [run]
 claim never uses programs
 
 const exit_marked: u8 = 1
@@ -122,6 +123,24 @@ fn convert(book: Rulebook, file: cli.File?) -> u8 {
 data Converted { name: Text, text: Text, marked: Size }
 
 fn convert_shelf(rules: [cli.File], files: [cli.File], folder: Path) -> u8 {
+  // Nothing is made or written until the rules and every story are accepted, and the checks pass.
+  claim never uses files except [files.read, save_shelf]
+  claim before save_shelf(place, shelf) {
+    place == folder
+      and is_shelf_of(rules, files, shelf)
+      and names_differ(shelf)
+      and check_inputs_are_spared(rules + files, folder, shelf) returned _
+  }
+
+  // Nothing is printed until all is saved. Then each story has its line, and 0 means no marks.
+  claim before print(_) { save_shelf returned _ }
+  claim if succeeds {
+    any save_shelf(_, shelf) returned _ {
+      io.printed() == shelf.flat_map(converted => summary_line(converted))
+        and (result == 0) == every converted in shelf { converted.marked == 0 }
+    }
+  }
+
   book = read_rulebook(rules)
   shelf = files.map(file => read_converted(book, file))
   check_names_differ(shelf)
@@ -132,7 +151,28 @@ fn convert_shelf(rules: [cli.File], files: [cli.File], folder: Path) -> u8 {
   if shelf.any(converted => converted.marked > 0) { exit_marked } else { 0 }
 }
 
+// Each file was read and converted by these rules, and the results are in the same order.
+spec fn is_shelf_of(rules: [cli.File], files: [cli.File], shelf: [Converted]) -> Bool {
+  shelf.size == files.size and any read_rulebook(named) returned book {
+    named == rules and every index, file in files {
+      any read_converted(by, from) returned converted {
+        identical(by, book) and from == file and converted == shelf[index]
+      }
+    }
+  }
+}
+
 fn read_converted(book: Rulebook, file: cli.File) -> Converted {
+  // The text is just what `convert` claims to print.
+  claim if succeeds {
+    result.name == file_name(file) and any read_source(named) returned source {
+      named == file
+        and story.read(book, source.text) returns pieces
+        and result.text == story.write(pieces)
+        and result.marked == pieces.count(piece => piece.fate is :word(:doubtful(_)))
+    }
+  }
+
   source = read_source(file)
   pieces = read_story(book, source)
   Converted { name: file_name(file), text: story.write(pieces), marked: count_marked(pieces) }
@@ -151,9 +191,21 @@ fn summary_line(converted: Converted) -> List<u8> {
   concat([system.raw_name_bytes(converted.name), ": {count} marked\n"])
 }
 
+spec fn names_differ(shelf: [Converted]) -> Bool {
+  every later in 0..shelf.size {
+    every earlier in 0..later { shelf[earlier].name != shelf[later].name }
+  }
+}
+
 fn check_names_differ(shelf: [Converted]) {
+  claim succeeds == names_differ(shelf)
+
   var names = Set<Text>()
-  for converted in shelf {
+  for index, converted in shelf {
+    invariant every name in names {
+      any earlier in 0..index { shelf[earlier].name == name }
+    }
+
     if names.has(converted.name) {
       fail Stop { message: "two stories have the file name {converted.name}" }
     }
@@ -164,17 +216,44 @@ fn check_names_differ(shelf: [Converted]) {
 
 // Fails if a story would be saved over one of these files, whatever path or link leads to it.
 fn check_inputs_are_spared(inputs: [cli.File], folder: Path, shelf: [Converted]) {
+  claim if succeeds {
+    every input in inputs {
+      every converted in shelf { were_apart(input.path(), converted.path_in(folder)) }
+    }
+  }
+
   var input_names = Map<FileId, Text>()
-  for input in inputs {
+  for index, input in inputs {
+    invariant every earlier in inputs[..index] {
+      any file_id(path) returned found {
+        path == earlier.path() and if found is some(id) { input_names.has(id) }
+      }
+    }
+
     if file_id(input.path()) is some(id) { input_names[id] = input.text() }
   }
 
-  for converted in shelf {
+  for index, converted in shelf {
+    invariant every earlier in shelf[..index] {
+      any file_id(path) returned found {
+        path == earlier.path_in(folder) and if found is some(id) { not input_names.has(id) }
+      }
+    }
+
     path = converted.path_in(folder)
     if file_id(path) is some(id) and input_names.get(id) is some(input) {
       fail Stop {
         message: "{path}: this would replace the original {input}. Give --to another folder",
       }
+    }
+  }
+}
+
+// Both paths were looked up, and they didn't lead to one file.
+spec fn were_apart(first: Path, second: Path) -> Bool {
+  any file_id(one) returned one_id {
+    one == first and any file_id(other) returned other_id {
+      other == second and (one_id is none or one_id != other_id)
     }
   }
 }
@@ -188,6 +267,19 @@ fn file_id(path: Path) -> FileId? {
 }
 
 fn save_shelf(folder: Path, shelf: [Converted]) {
+  // Only a story's own text is saved under its name, and no story is left out.
+  claim before io.save(path, bytes) {
+    any converted in shelf {
+      path == converted.path_in(folder) and bytes == converted.text.bytes
+    }
+  }
+
+  claim if succeeds {
+    every converted in shelf {
+      io.save(converted.path_in(folder), converted.text.bytes) returned _
+    }
+  }
+
   io.make_folders(folder) catch e { fail file_error(folder, e) }
 
   // Some disks take names for the same if only their capitals or the typing of an accent differ.
@@ -221,6 +313,8 @@ fn add_questions(edit sheet: Sheet, book: Rulebook, file: cli.File?) {
 fn usage_error(message: LogLine) -> u8 { cli.report(cli.invalid("respell", message)) }
 
 fn run(command: Command) -> u8 {
+  claim before convert_shelf(_, _, _) { command is :convert(_, options) and options.to is not none }
+
   match command {
     :convert(files, options) => match options.to {
       some(_) if files.is_empty() => usage_error("--to needs at least one story")
