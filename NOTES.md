@@ -16,7 +16,8 @@
 3. An ambiguous word is never guessed. The word list or a stem decides it, or it's marked.
 4. Protected names and passages in other languages come through exactly.
 5. Punctuation, numbers, spaces and line endings come through exactly, and no word is lost.
-6. Our original stories are never changed. Only `convert --to` writes, and never over a file it read.
+6. Our original stories are never changed. Only `convert --to` writes, and never over a story or a
+   rules file that it was given.
 7. An output in which a word was marked is never converted again.
 8. A word with a break comes out unmarked only if it's spelled the same whole and in parts, or is
    protected as it stands.

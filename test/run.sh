@@ -13,6 +13,15 @@ Cecilia naraba Mount Hagen, ŋai coffee sina.
 Wagi [?mbogo?], kabra [?mbogo?].
 END
 
+code=0
+"$PROGRAM" convert -r rules.txt -r words.txt --to new story.txt forms.txt > lines.txt || code=$?
+test "$code" = 1
+diff - lines.txt <<'END'
+story.txt: 2 words marked
+forms.txt: 3 words marked
+END
+cmp new.txt new/story.txt
+
 "$PROGRAM" ask -r rules.txt -r words.txt story.txt > sheet.txt
 sed 's/^word mbogo = ?$/word mbogo = mbogho/' sheet.txt > answers.txt
 "$PROGRAM" convert -r rules.txt -r words.txt -r answers.txt < story.txt > new.txt
