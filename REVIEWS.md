@@ -70,3 +70,61 @@ These two aren't named anywhere:
   an unanswered sheet changed nothing, and no answered question was asked again.
 - A million words in 500 stories, with breaks, 2,000 names and some 190 prefixes and endings. Each
   command took 12 to 29 s and at most 580 MB.
+
+## 2027-01-07, a second review, at 4632468
+
+No new bug. The two above are still open, and each reaches further than it was reported. The cases
+again use example/rules.txt and the lines shown, and each wrong word has no mark.
+
+### More inputs for the two open bugs
+
+- **Bug 1 isn't only about apostrophes, and needs no `edge` line.** With `vowels a:`, `rule a: -> aa`
+  and `edge : = punctuation`, `ca:-⏎la` gives `ka:-⏎la`, where `ca:la` gives `kaala`. If `ng'` and its
+  rule take the place of `'` and its rule, `mang-⏎'a` gives `maŋ-⏎'a`. Both parts should be marked.
+- **Bug 2 needs no ending.** With `name Ana Gaba`, the story `gaba gaba gaba. Ngai Gaba.` gets one
+  question, which shows only the common word. Its answer, `word gaba = ghaba`, gives `Ŋai Ghaba.`, and
+  turns `Ana GABA` into `Ana GHABA`. The name should be kept, marked or asked about.
+
+### For the owner to decide
+
+Each was seen, and could hurt a user. The likeliest come first.
+
+- **A choice between two words has nowhere safe to go.** With `word ya = wa | waa`, `ask` says "choose
+  in each story". Typed into the original, the choice `wa` is converted again, to `va`. Typed into the
+  copy, it's lost at the next `--to`. README.md doesn't say what to do.
+- **A curly apostrophe at a word's edge is taken for punctuation, unless it's declared.** Even with
+  `edge ' = letter`, `mag’ ‘ama` gives `mak’ ‘ama`, where `mag' 'ama` gives `[?mag'?] qama`. README.md
+  says to declare `’`, but a word processor puts `‘` at a word's start.
+- **A right answer for a name can stop a common word from being converted.** With `name Cora`,
+  `Corane nacora. cora corane` gets the question `stem cora = ?`, which lists only the name's two
+  forms. The answer `cora` also turns the common word's `kora korane` back into `cora corane`.
+  README.md's limits allow this, but the sheet gives no warning.
+- **Some mistaken `borrowed` lines are accepted, and don't protect what was meant.** With
+  `borrowed cola coffee`, `borrowed "coca cola"` and `borrowed car | bus`, the story gets `kola`,
+  `koka kola` and `kar`. A comma in such a line is refused.
+- **Text that looks like a passage stays in the old spelling.** With `passage * *`, that's a whole
+  scene between two `* * *` lines. With `passage { }`, it's all of a story that was saved as RTF, such
+  as `{\rtf1\ansi Cina gaba.}`. Both exit with 0.
+- **An answer that has a sign also takes closing quotes.** With `word ma' = maq`, a speech that ends in
+  `ma'` loses its quote. With `name Cora` and `word cora' = koraq`, one that ends in `Cora'` gets
+  `Koraq`, and `ask` never showed that place. NOTES.md allows both.
+- **A name is kept only with its listed punctuation and capitals.** `name C. Mara` doesn't keep
+  `C.Mara` from becoming `K.Mara`. With `name Ana de Mara` and `rule d -> t`, the heading
+  `ANA de MARA` gives `ANA te MARA`.
+- **If `-` is a letter, a hyphen ends a borrowed word's protection.** With `consonants -` and
+  `borrowed cola`, `cola-ne` gives `kola-ne`.
+- A word that only looks prefixed, or like a form, is converted as one, as the documents say: `natu`
+  gives `naru`, and with `stem ga = gha`, `gane` gives `ghane`.
+
+### What else was tried, with no fault found
+
+- Some 25,000 random sets of rules, each with 150 words and phrases built from its names, borrowed
+  words, stems, prefixes and endings, in quotes and capitals. Accents typed apart, CR LF in the rules
+  and shuffled declarations changed nothing. No name was changed but by a `word` line. A break between
+  two letters gave the unbroken spelling or a mark, unless a part was protected as it stood.
+- `?`, `7`, `-` and `ꞌ` as letters, stacked accents, no-break spaces in names, a byte order mark in the
+  rules, and a sheet for a story whose file name has a line end and isn't UTF-8.
+- Each way of writing the options, pipes as inputs, closed or full standard streams, `--to` through a
+  missing folder or a dangling link, and four kills of `--to`, after which a last run left a clean shelf.
+- 10,000 stories with 64 open files allowed, 100,000 listed words, stems and names, 600 rules, a word
+  of 2 MB, 200,000 breaks in one word and passages nested 500,000 deep. No command took over 9 s.
