@@ -35,3 +35,18 @@ pub fn book_with_endings(lines: Str) -> Rulebook {
 pub fn converted(lines: Str, text: Str) -> Text {
   story.write(story.read(book_with_endings(lines), text))
 }
+
+pub const rules_with_glottal = """
+  vowels a e i o u
+  consonants b c g l m n ng r t w y '
+  prefixes na
+  suffixes ne ca
+  rule c -> k
+  rule ng -> ŋ
+  rule ' -> q
+  rule w -> v
+  rule y -> w
+  rule g -> k / _ #
+  rule g -> g | gh
+
+  """

@@ -424,3 +424,23 @@ test "a shelf comes out as its stories do alone" (first: Scraps, second: Scraps)
     expect read_file("new/a") == a.stdout and read_file("new/b") == b.stdout
   })
 }
+
+fn not_replaced(path: Str) -> Text {
+  "{path}: this wasn't replaced, as it isn't just what --to wrote there. "
+    + "Move it, or give --to another folder"
+}
+
+test "--to replaces neither an original nor a copy that was corrected by hand" with scenarios {
+  with_shelf(() => {
+    write_file("rules.txt", helpers.rules_with_glottal)
+    write_file("shelf/pig.txt", "cuma yawa\n")
+    expect convert_to("new shelf/pig.txt") == CommandResult { stdout: "pig.txt: 0 words marked\n" }
+
+    expect_refused("shelf new/pig.txt", not_replaced("shelf/pig.txt"))
+    expect read_file("shelf/pig.txt") == "cuma yawa\n"
+
+    write_file("new/pig.txt", "kuma wave\n")
+    expect_refused("new sun.txt shelf/pig.txt", not_replaced("new/pig.txt"))
+    expect read_file("new/pig.txt") == "kuma wave\n"
+  })
+}
