@@ -444,3 +444,75 @@ test "--to replaces neither an original nor a copy that was corrected by hand" w
     expect read_file("new/pig.txt") == "kuma wave\n"
   })
 }
+
+type Folder = left | right
+type Story = pig | moon
+data Spot { folder: Folder, story: Story }
+
+fn Spot.path(self) -> Text { "{@folder.name}/{@story.name}" }
+
+table Wording | typed: Str | converted: Str {
+  short       | "ca"       | "ka"
+  same_size   | "co"       | "ko"
+  empty       | ""         | ""
+}
+
+// A person may type just what `--to` would write, or once wrote.
+type Step =
+  | save(Spot, Wording)
+  | save_both(Folder, Wording)
+  | type_by_hand(Spot, Wording)
+  | remove(Spot)
+
+type Steps = List<Step> where it.size <= 10
+
+// What each file holds, and what `--to` last wrote there.
+data Folders { held: Map<Spot, Text> = Map(), written: Map<Spot, Text> = Map() }
+
+fn Folders.expect_run(edit self, spots: [Spot], wording: Wording) {
+  for spot in spots { write_file(spot.story.name, wording.typed) }
+  arguments = "{spots[0].folder.name} {spots.map(spot => spot.story.name).join(" ")}"
+  foreign = spots.first_where(spot => @held.has(spot) and @held.get(spot) != @written.get(spot))
+  if foreign is some(spot) { return expect_refused(arguments, not_replaced(spot.path())) }
+
+  expect convert_to(arguments).exit_code == 0
+  for spot in spots {
+    @held[spot] = wording.converted
+    @written[spot] = wording.converted
+  }
+}
+
+fn expect_only_own_copies_replaced(steps: [Step]) {
+  var model = Folders {}
+  for step in steps {
+    match step {
+      :save(spot, wording) => model.expect_run([spot], wording)
+      :save_both(folder, wording) =>
+        model.expect_run(Story.all.map(which => Spot { folder, story: which }), wording)
+      :type_by_hand(spot, wording) => {
+        write_file(spot.path(), wording.converted)
+        model.held[spot] = wording.converted
+      }
+      :remove(spot) => {
+        _ = main_host().edit_disk((edit disk) => disk.files.swap_remove(spot.path()))
+        _ = model.held.swap_remove(spot)
+      }
+    }
+
+    for spot, text in model.held { expect read_file(spot.path()) == text }
+  }
+}
+
+test "--to replaces a file just if it holds what --to last wrote" (steps: Steps) with scenarios {
+  with_shelf(() => expect_only_own_copies_replaced(steps))
+}
+
+test "a copy that's changed back to an earlier wording counts as corrected" with scenarios {
+  spot = Spot { folder: :left, story: :pig }
+  with_shelf(() => expect_only_own_copies_replaced([
+    :save(spot, :short),
+    :save(spot, :same_size),
+    :type_by_hand(spot, :short),
+    :save(spot, :same_size),
+  ]))
+}
