@@ -2,12 +2,7 @@
 
 ## Open questions for the committee
 
-- **What if `--to` would put a copy in an original's place,** as `--to shelf shelf/pig.txt` would?
-  The ticket has files replaced, but rule 6 outranks it. So the run is refused before anything is
-  made or written, if a copy's place holds one of its stories or rules files, by any path or link.
-- **Should `--to` be able to tell an earlier copy from an original that the command doesn't name?**
-  It's taken not to, as that needs a record in FOLDER. So `--to shelf other/pig.txt` replaces
-  `shelf/pig.txt`.
+None.
 
 ## Rules that must always hold
 
@@ -28,6 +23,7 @@
 12. Each file that `--to` writes holds exactly what `convert` prints for that story alone, and is
     never left half written.
 13. If the rules or any story is refused, no file is written and no folder is made.
+14. `--to` never destroys text that it didn't write.
 
 ## Other rules that a user would notice
 
@@ -125,7 +121,12 @@
 - A stem's question lists and counts all that it could settle, even words that picked another stem.
   Words and questions go commonest first, and ties go to the first seen.
 - `--to` writes the stories in the order given, and stops at the first that can't be written. Those
-  before it stay written. A symbolic link in a copy's place is such an error, and isn't followed.
+  before it stay written. A killed or failed run never gets its own copies refused by the next.
+- `--to` is refused before anything is made or written if a copy's place holds one of its stories or
+  rules files, by any path or link. So it is for a symbolic link, a folder or a pipe there, for a
+  file that it didn't write but has the right text, and for a copy changed back to an earlier one.
+- `--to` is refused if `.respell-copies` in FOLDER isn't a record or is one of its inputs, or if a
+  story has that file name. Two runs for one folder take turns, if its disk has locks.
 - File names are compared exactly. If FOLDER's disk takes two for the same, as some do `Pig.txt` and
   `pig.txt`, the second story can't be written.
 - `--to` counts marks as `convert` does: one for each part of a broken word, and with commas, as in

@@ -1,9 +1,13 @@
 // The command line. Only this module uses files or prints.
 
 import cli
+import file_changes { Snapshot }
+import file_details
 import io
+import json
 import system
 import ./capitals
+import ./copies { Record }
 import ./line_ends
 import ./passages
 import ./questions { Sheet }
@@ -33,7 +37,15 @@ AskOptions is cli.Cli { rules as "-r --rules FILE" }
 
 // Only `convert --to` changes any file, and only by making its folder and saving whole files.
 claim never uses files except [files.read, convert_shelf]
-claim never uses files except [files.read, io.make_folders, io.save]
+
+claim never uses files except [
+  files.read,
+  io.make_folders,
+  io.lock,
+  io.save,
+  Snapshot.replace_if_unchanged,
+]
+
 claim never uses convert_shelf except [run]
 claim never uses programs
 
@@ -144,6 +156,7 @@ fn convert_shelf(rules: [cli.File], files: [cli.File], folder: Path) -> u8 {
   book = read_rulebook(rules)
   shelf = files.map(file => read_converted(book, file))
   check_names_differ(shelf)
+  check_record_is_apart(rules + files, folder, shelf)
   check_inputs_are_spared(rules + files, folder, shelf)
   save_shelf(folder, shelf)
 
@@ -266,21 +279,48 @@ fn file_id(path: Path) -> FileId? {
   FileId { device: stat.device, inode: stat.inode }
 }
 
+fn record_path(folder: Path) -> Path { "{folder}/{copies.record_name}" }
+
+// Fails if the record would be saved over an input or a copy.
+fn check_record_is_apart(inputs: [cli.File], folder: Path, shelf: [Converted]) {
+  path = record_path(folder)
+  is_input = file_id(path) is some(id) and inputs.any(input => file_id(input.path()) == id)
+  if is_input or shelf.any(converted => capitals.plain(converted.name) == copies.record_name) {
+    fail Stop { message: "{path}: this is kept for the record of what --to wrote" }
+  }
+}
+
 fn save_shelf(folder: Path, shelf: [Converted]) {
-  // Only a story's own text is saved under its name, and no story is left out.
-  claim before io.save(path, bytes) {
-    any converted in shelf {
-      path == converted.path_in(folder) and bytes == converted.text.bytes
+  // Nothing is written until each copy's place is found to be free, or to hold our own copy.
+  claim before io.save(path, _) { path == record_path(folder) and were_checked(folder, shelf) }
+
+  // Only a story's own text is saved under its name, and only over what was last found to be ours.
+  claim before Snapshot.replace_if_unchanged(earlier, path, bytes, _) {
+    were_checked(folder, shelf) and any converted in shelf {
+      path == converted.path_in(folder)
+        and bytes == converted.text.bytes
+        and read_own_copy(folder, _, converted) returned earlier
     }
   }
 
+  // No story is left out.
   claim if succeeds {
     every converted in shelf {
-      io.save(converted.path_in(folder), converted.text.bytes) returned _
+      Snapshot.replace_if_unchanged(_, converted.path_in(folder), converted.text.bytes) returned _
     }
   }
 
+  _lock = take_turn(folder) catch e { fail file_error(folder, e) }
+  found = read_record(folder)
+  for converted in shelf { _ = read_own_copy(folder, found, converted) }
+
+  // This syncs the folder's name, in case the run that made it was killed.
   io.make_folders(folder) catch e { fail file_error(folder, e) }
+
+  // The record comes first, so that it has each copy wherever the run stops.
+  var record = copy found
+  for converted in shelf { record.begin(converted.name, converted.text) }
+  save_record(folder, record)
 
   // Some disks take names for the same if only their capitals or the typing of an accent differ.
   var saved_by_plain_name = Map<Text, List<Path>>()
@@ -288,14 +328,94 @@ fn save_shelf(folder: Path, shelf: [Converted]) {
     path = converted.path_in(folder)
     edit alike = saved_by_plain_name.get_or_insert(capitals.plain(converted.name), [])
     for earlier in alike {
-      if file_id(path) is some(id) and file_id(earlier) == id {
+      if is_one_file(path, earlier) {
         fail Stop { message: "{path}: this disk takes that for the same name as {earlier}" }
       }
     }
 
-    io.save(path, converted.text) catch e { fail file_error(path, e) }
+    // It's read again, since someone may have corrected it while the others were being saved.
+    own = read_own_copy(folder, found, converted)
+    own.replace_if_unchanged(path, converted.text) catch e {
+      fail if e.reason is :changed { not_ours(path) } else { file_error(path, e) }
+    }
+
+    record.finish(converted.name, converted.text)
     alike.push(path)
   }
+
+  save_record(folder, record)
+}
+
+// Each story's place was held up against the folder's record, and passed.
+spec fn were_checked(folder: Path, shelf: [Converted]) -> Bool {
+  any read_record(from) returned record {
+    from == folder and every converted in shelf {
+      any read_own_copy(place, by, checked) returned _ {
+        place == folder and identical(by, record) and checked == converted
+      }
+    }
+  }
+}
+
+// Makes the folder if it's missing, and keeps other runs out of it, if its disk has locks.
+fn take_turn(folder: Path) -> io.Lock? {
+  if io.stat(folder)?.kind is not some(:folder) { io.make_folders(folder) }
+  io.lock("{folder}/") catch io.Error { reason: :unsupported, .. } { return none }
+}
+
+fn is_one_file(first: Path, second: Path) -> Bool {
+  file_id(first) is some(id) and file_id(second) == id
+}
+
+fn not_ours(path: Path) -> Stop {
+  why = "it isn't just what --to wrote there"
+  Stop { message: "{path}: this wasn't replaced, as {why}. Move it, or give --to another folder" }
+}
+
+// Reads a place that `--to` will write in. It never puts a link, a folder or a pipe there.
+fn read_place(path: Path) -> Snapshot {
+  found = file_details.metadata(path, follow: false) catch e { fail file_error(path, e) }
+  if found is some(entry) and entry.kind is not :file { fail not_ours(path) }
+
+  file_changes.snapshot(path) catch e {
+    fail Stop { message: "{path}: this wasn't replaced, as it can't be read: {e.reason}" }
+  }
+}
+
+// Fails unless a story's place is free, or holds a copy that the record has.
+fn read_own_copy(folder: Path, record: Record, converted: Converted) -> Snapshot {
+  claim if succeeds and result.bytes is some(contents) {
+    any name: Text {
+      capitals.plain(name) == capitals.plain(converted.name) and record.has(name, contents)
+    }
+  }
+
+  path = converted.path_in(folder)
+  found = read_place(path)
+  contents = found.bytes else return found
+  if record.has(converted.name, contents) { return found }
+
+  // It may have been written under a name that this disk takes for the same.
+  for name in record.names() {
+    if capitals.plain(name) == capitals.plain(converted.name)
+        and record.has(name, contents)
+        and is_one_file(path, "{folder}/{name}") {
+      return found
+    }
+  }
+
+  fail not_ours(path)
+}
+
+fn read_record(folder: Path) -> Record {
+  path = record_path(folder)
+  saved = read_place(path).bytes else return Record.new()
+  json.decode_saved<Record>(saved) catch _ { fail not_ours(path) }
+}
+
+fn save_record(folder: Path, record: Record) {
+  path = record_path(folder)
+  io.save(path, json.encode(record)) catch e { fail file_error(path, e) }
 }
 
 fn ask(book: Rulebook, files: [cli.File], by_stems: Bool) {

@@ -2,6 +2,7 @@
 import server/scenarios {
   CommandResult, check_concurrent, main_host, power_loss, read_file, run_command, write_file,
 }
+import sim
 import ./helpers
 
 fn with_tool(scene: fn()) {
@@ -299,10 +300,15 @@ test "--to names the file or folder that it can't write, and prints no lines" wi
     expect convert_to("empty.txt sun.txt") == failure("empty.txt: it isn't a folder")
 
     write_file("new/sun.txt/notes", "ours")
-    expect convert_to("new shelf/pig.txt sun.txt empty.txt")
-      == failure("new/sun.txt: it's a folder")
-    expect read_file("new/pig.txt") == new_pig and read_file("new/empty.txt") is none
+    expect_refused("new shelf/pig.txt sun.txt empty.txt", not_replaced("new/sun.txt"))
     expect read_file("new/sun.txt/notes") == "ours"
+
+    write_file("long.txt", "ca ".repeat(1000))
+    main_host().edit_disk((edit disk) => disk.free_bytes = 1000)
+    expect convert_to("new shelf/pig.txt long.txt empty.txt")
+      == failure("new/long.txt: the disk is full")
+    expect read_file("new/pig.txt") == new_pig and read_file("new/empty.txt") is none
+    expect convert_to("new other/pig.txt").exit_code == 0
   })
 }
 
@@ -368,10 +374,12 @@ test "whatever fails, each copy is whole, and the next run finishes the shelf" w
 }
 
 test "a full disk leaves the earlier copy" with scenarios {
+  (room, unsaved) = each((10, ".respell-copies"), (1000, "pig.txt"))
   with_shelf(() => {
     expect convert_to("new other/pig.txt").exit_code == 0
-    main_host().edit_disk((edit disk) => disk.free_bytes = 10)
-    expect convert_to("new shelf/pig.txt") == failure("new/pig.txt: the disk is full")
+    write_file("shelf/pig.txt", "ca ".repeat(1000))
+    main_host().edit_disk((edit disk) => disk.free_bytes = room)
+    expect convert_to("new shelf/pig.txt") == failure("new/{unsaved}: the disk is full")
     expect read_file("new/pig.txt") == "kuma\n"
   })
 }
@@ -515,4 +523,70 @@ test "a copy that's changed back to an earlier wording counts as corrected" with
     :type_by_hand(spot, :short),
     :save(spot, :same_size),
   ]))
+}
+
+test "a copy from before there was a record is refused, even if it wouldn't change" with scenarios {
+  with_shelf(() => {
+    write_file("new/pig.txt", new_pig)
+    expect_refused("new shelf/pig.txt", not_replaced("new/pig.txt"))
+  })
+}
+
+test "the record replaces nobody's text, and no story replaces it" with scenarios {
+  with_shelf(() => {
+    write_file("new/.respell-copies", each("cuma", "\{}", `{"sha256_by_name":{},"note":"ours"}`))
+    expect_refused("new sun.txt", not_replaced("new/.respell-copies"))
+    expect_refused(
+      "newer new/.respell-copies",
+      "newer/.respell-copies: this is kept for the record of what --to wrote",
+    )
+  })
+}
+
+test "wherever two runs stop, a third with other answers replaces their copies" with scenarios {
+  with_shelf(() => {
+    write_file("moon.txt", "dogi")
+    for answer in ["one", "two", "three"] { write_file(answer, "word dogi = {answer}") }
+    simulate(() => {
+      _ = convert_to("new -r one sun.txt moon.txt")
+      _ = convert_to("new -r two sun.txt moon.txt")
+    })
+
+    expect convert_to("new -r three sun.txt moon.txt").exit_code == 0
+    expect read_file("new/sun.txt") == "three maŋa\n" and read_file("new/moon.txt") == "three"
+  })
+}
+
+test "a copy that's corrected while earlier stories are being saved is kept" with scenarios {
+  operation = each(1..=80)
+  with_shelf(() => {
+    expect convert_to("new other/pig.txt").exit_code == 0
+    (result, was_corrected) = sim.pause_at_file_operation(
+      operation,
+      1m,
+      () => convert_to("new sun.txt shelf/pig.txt"),
+      _ => {
+        is_early = read_file("new/sun.txt") is none
+        if is_early { write_file("new/pig.txt", "ours") }
+        is_early
+      },
+    )
+
+    if operation == 80 { expect was_corrected != true }  // So no operation was left out.
+    if was_corrected == true {
+      expect result == failure(not_replaced("new/pig.txt")) and read_file("new/pig.txt") == "ours"
+    }
+  })
+}
+
+test "--to works on a disk that has no locks or links" with scenarios {
+  with_shelf(() => {
+    main_host().edit_disk((edit disk) => {
+      (disk.has_flock, disk.supports_links) = (false, false)
+      (disk.supports_swaps, disk.supports_new_renames) = (false, false)
+    })
+
+    expect convert_to("new other/pig.txt").exit_code == 0
+    expect convert_to("new shelf/pig.txt").exit_code == 0 and read_file("new/pig.txt") == new_pig
+  })
 }

@@ -1,0 +1,32 @@
+// The record that `--to` keeps in its folder, to tell its own copies from anyone else's text.
+
+import codec
+import json { Json }
+import sha256
+
+pub const record_name = ".respell-copies"
+
+// A file has several digests while it's being replaced, since that may or may not get done.
+pub type Record { sha256_by_name: Map<Text, List<Text>> }
+
+pub Record is Json { is_saved = true }
+
+pub fn Record.new() -> Record { Record { sha256_by_name: Map() } }
+
+pub fn Record.has(self, name: Str, contents: [u8]) -> Bool {
+  @sha256_by_name.get(name) is some(digests) and digests.has(digest_of(contents))
+}
+
+pub fn Record.names(self) -> List<Text> { @sha256_by_name.keys() }
+
+// Notes a copy that's about to be written.
+pub fn Record.begin(edit self, name: Str, contents: [u8]) {
+  @sha256_by_name.get_or_insert(name, []).push_unique(digest_of(contents))
+}
+
+// Forgets the earlier copies, so that changing the file back to one counts as a correction.
+pub fn Record.finish(edit self, name: Str, contents: [u8]) {
+  @sha256_by_name[name] = [digest_of(contents)]
+}
+
+fn digest_of(contents: [u8]) -> Text { codec.hex(sha256.sha256(contents)) }
