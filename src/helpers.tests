@@ -50,3 +50,11 @@ pub const rules_with_glottal = """
   rule g -> g | gh
 
   """
+
+pub fn book_with_glottal(lines: Str) -> Rulebook {
+  rulebook.read([Source { name: "rules", text: rules_with_glottal + lines }])
+}
+
+pub fn converted_with_glottal(lines: Str, text: Str) -> Text {
+  story.write(story.read(book_with_glottal(lines), text))
+}

@@ -1,5 +1,5 @@
 // Whatever is joined to a name, and whatever the rules are, no letter of it changes.
-import ./helpers { book_with }
+import ./helpers { book_with, converted_with_glottal }
 import ./rulebook
 import ./story
 
@@ -66,4 +66,27 @@ test "no stem changes a name or a borrowed phrase, whichever part of the word it
       expect_kept(book, prefix, held, ending)
     }
   }
+}
+
+test "an answer for a common word doesn't respell a name" {
+  lines = """
+    name Gora
+    name Ana Gaba
+    name Gima
+    name Tama
+    word gorane = ghorane
+    word gaba = ghaba
+    word goraca = ghoraka
+    word Goraca = Goraka
+    word gimane = ghimane
+    stem Gima = Gima
+    word tamago = tamagho
+    word gumi = ghumi
+    """
+  expect converted_with_glottal(lines, "gorane Gorane GORANE Gora.")
+    == "ghorane [?Gorane?] [?GORANE?] Gora."
+  expect converted_with_glottal(lines, "gaba, Gaba, Ana Gaba, Ana GABA.")
+    == "ghaba, [?Gaba?], Ana Gaba, Ana [?GABA?]."
+  expect converted_with_glottal(lines, "goraca Goraca, gimane Gimane, Tamago Gumi.")
+    == "ghoraka Goraka, ghimane Gimane, Tamagho Ghumi."
 }

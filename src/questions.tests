@@ -223,3 +223,23 @@ table Part   | text: Str {
   space      | " "
   line_break | "\n"
 }
+
+test "a name with an ending isn't counted under the common word" {
+  book = helpers.book_with_glottal("name Gora")
+  var sheet = Sheet.new()
+  for (name, text) in [("pig.txt", "gorane, gorane."), ("moon.txt", "Cuma Gorane.")] {
+    sheet.add_story(book, Source { name, text }, story.read(book, text))
+  }
+
+  expect each(sheet.text(), sheet.text_by_stems(book)) == """
+    # gorane, 2 times: a letter stands for two sounds: (g|gh)orane
+    #   pig.txt, line 1: [?gorane?], gorane.
+    #   pig.txt, line 1: gorane, [?gorane?].
+    word gorane = ?
+
+    # Gorane, 1 time: it may hold the name or listed word "gora"
+    #   moon.txt, line 1: Cuma [?Gorane?].
+    word Gorane = ?
+
+    """
+}
