@@ -90,3 +90,44 @@ test "an answer for a common word doesn't respell a name" {
   expect converted_with_glottal(lines, "goraca Goraca, gimane Gimane, Tamago Gumi.")
     == "ghoraka Goraka, ghimane Gimane, Tamagho Ghumi."
 }
+
+// Returns the word with a letter added, dropped or given an accent, at each place.
+fn respellings(word: Str) -> List<Text> {
+  var found = List<Text>()
+  for at in 0..word.size {
+    (before, letter, after) = (word[..at], word[at..at + 1], word[at + 1..])
+    for new in ["x{letter}", "{letter}x", "", "{letter}\u{331}"] {
+      found.push(before + new + after)
+    }
+  }
+
+  found
+}
+
+test "a lower-case answer decides a word with a capital just if it keeps the name that begins it" {
+  (name, part) = each(
+    ("Ica", "ica"),
+    ("Ca'ic", "ca'ic"),
+    ("Ana Gacin", "gacin"),
+    ("gi Lan", "gi"),
+    ("Gaca-Lin\nname Ga", "gaca"),
+  )
+  (quote, ending) = (each("", "'"), each(suffixes + ["'"]))
+  common = quote + part + ending
+  for answer in respellings(part + ending) {
+    book = book_with("{declarations}name {name}\nword {common} = {quote}{answer}")
+    for style in Capitals.all {
+      typed = style.put_on(common)
+      keeps_name = answer.starts_with(part) and not answer.starts_with("{part}\u{331}")
+      expected = if book.is_protected(typed) {
+        typed
+      } else if keeps_name or style is :lower {
+        style.put_on(quote + answer)
+      } else {
+        "[?{typed}?]"
+      }
+
+      expect (answer, story.write(story.read(book, typed))) == (answer, expected)
+    }
+  }
+}
