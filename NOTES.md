@@ -2,7 +2,10 @@
 
 ## Open questions for the committee
 
-None.
+- **Does `word Gorane = Gorane` settle `GORANE`, if `word gorane = ghorane` is listed too?** It's taken
+  not to, since a heading could have either word (rule 3). `word GORANE` or a stem with a capital does.
+- **Should a lower-case `word` line decide a name after a prefix?** The ticket guards only a word's
+  start, so with `name Gora`, `word nagora = naghora` turns `Nagora` into `Naghora`.
 
 ## Rules that must always hold
 
@@ -24,6 +27,7 @@ None.
     never left half written.
 13. If the rules or any story is refused, no file is written and no folder is made.
 14. `--to` never destroys text that it didn't write.
+15. No answer for a common word respells a protected name.
 
 ## Other rules that a user would notice
 
@@ -77,6 +81,10 @@ None.
   A capital alone doesn't protect a word that isn't listed as a name.
 - A word with a capital is marked if it has a word of a protected name at its start, or after a
   prefix or a sign, and the rules would replace a letter of that or put an accent on it.
+- A lower-case `word` line also has to keep a name that follows a doubtful sign, and put no new accent
+  on a name's last letter. If it has several spellings, each has to keep the name.
+- Rule 9 holds for a stem with a capital too. With `word gaba = ghaba`, `stem Gaba = Gaba` settles the
+  name `Gaba`, but `Gabane` needs a `word` line.
 - A prefixed word is marked if the rules would spell its stem another way, and that is a word of a
   name, the first word of a borrowed phrase, or a listed word or name. So an answer to `ask` can
   raise a new question.
@@ -112,6 +120,9 @@ None.
 - A word can't be listed twice with different spellings, or be both protected and respelled.
 - A line of the rules or of a story ends with LF, CR LF or CR alone.
 - `ask` shows up to three places for each word.
+- `ask` keeps a word that begins with a name apart from the common word if the name has an undeclared
+  letter, or the rules may change it or another exception in the word. Only a stem with a capital
+  then counts it. With `name Tama`, `Tamago` is asked about as `tamago`, and again if that loses the name.
 - `ask --stems` groups the words that would get a `word` line, except forms of listed stems. Each
   picks the stem that could settle most of them, and a picked stem that could settle two or more is
   asked about. Ties go to the stem with more characters, then the earlier in the word, then the one

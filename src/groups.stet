@@ -65,6 +65,7 @@ fn possible_stems(book: Rulebook, written: Str) -> List<(Text, Place)> {
   if stems.decide(book, written) is not :no_form { return [] }
 
   token = tokens.first_widened(book.signs, written)
+  needs_capital = respell.name_to_ask_apart(book, written) is not none
   var found = List<(Text, Place)>()
   for place in word.places_with_certain_endings(book) {
     // Only a `word` line can say that a doubtful sign is a letter.
@@ -80,7 +81,7 @@ fn possible_stems(book: Rulebook, written: Str) -> List<(Text, Place)> {
       found.push((Capitals.first.put_on(part), place))
     }
 
-    found.push((part, place))
+    if not needs_capital { found.push((part, place)) }
   }
 
   found.dedup()

@@ -20,6 +20,8 @@ const entries: List<(Text, Text)> = [
   ("Gi", "Ki"),
   ("tá", "taa"),
   ("gat", "kat"),
+  ("gatr", "gatl"),
+  ("ritai", "litai"),
   ("Nir", "Nil"),
   ("rir", "rir | lil"),
   ("tin’", "tinq"),
@@ -396,9 +398,14 @@ fn by_stems_or_rules(book: Book, word: Str) -> Text? {
     as_name = if is_prefixed { capitalized(written) } else { written }
     is_protected = borrowed.has(form.stem) or names_as_written.has(written)
     by_stems += spellings_in(book.stems, written).map(each => form.spelled(each, is_protected))
-    by_others += (listed_spellings(written) + listed_spellings(as_name)).map(
-      each => form.spelled(each, false)
-    )
+
+    // A line for the whole word can only be here if it was for the common word.
+    if form.stem != plain {
+      by_others += (listed_spellings(written) + listed_spellings(as_name)).map(
+        each => form.spelled(each, false)
+      )
+    }
+
     if is_protected or (as_name != form.stem and name_words.has(form.stem)) {
       by_others.push(form.spelled(form.stem, true))
     }
@@ -439,11 +446,31 @@ fn changes_a_name(book: Book, plain: Str, spelling: Str) -> Bool {
   false
 }
 
+fn has_capital_line(list: [(Text, Text)], word: Str) -> Bool {
+  list.any(((entry, _)) => entry != lower(entry) and (word == entry or word == upper(entry)))
+}
+
+// Returns true if an answer for the common word would take a name off this word's start.
+fn loses_name(word: Str, signs_before: Int) -> Bool {
+  if word == lower(word) or has_capital_line(entries, word) { return false }
+
+  ["", word.first_chars(signs_before)].any(quote => name_words.any(name => {
+    lower(word).starts_with(quote + name)
+      and listed_spellings(word).any(new => not lower(new).trim_prefix(quote).starts_with(name))
+  }))
+}
+
 // Returns none for a word that has to be marked. The word has `before` doubtful signs at its start,
 // and `after` at its end.
 fn model_word(book: Book, word: Str, before: Int, after: Int) -> Text? {
   listed = listed_spellings(word)
-  if listed.size > 0 {
+  if loses_name(word, before) {
+    has_capital_stem = book.forms_of(lower(word)).any(form => {
+      form.prefix == "" and has_capital_line(book.stems, word[..form.stem.size])
+    })
+
+    if not has_capital_stem { return none }
+  } else if listed.size > 0 {
     return if listed.size == 1 { listed[0] } else { none }
   }
 

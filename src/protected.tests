@@ -131,3 +131,18 @@ test "a lower-case answer decides a word with a capital just if it keeps the nam
     }
   }
 }
+
+test "only a line with a capital settles a name that the common word's answer would respell" {
+  lines = "name Tama\nword tamane = {each("taamane", "tamane | taamane")}\n"
+  expect converted_with_glottal(lines + each("", "stem tama = tama"), "Tamane") == "[?Tamane?]"
+  expect converted_with_glottal(lines + "stem Tama = Tama", "Tamane TAMANE") == "Tamane TAMANE"
+  expect converted_with_glottal(lines + "word Tamane = Tamane", "Tamane TAMANE")
+    == "Tamane [?TAMANE?]"
+  expect converted_with_glottal(lines + "word TAMANE = TAMANE", "Tamane TAMANE")
+    == "[?Tamane?] TAMANE"
+}
+
+test "a line with a capital may agree with the common word's" {
+  lines = "name Tama\nword tamane = taamane\nword Tamane = Taamane"
+  expect converted_with_glottal(lines, "Tamane TAMANE") == "Taamane TAAMANE"
+}

@@ -51,8 +51,12 @@ pub fn Sheet.add_story(edit self, book: Rulebook, source: Source, pieces: [Piece
 }
 
 // Asks about the word in lower case, so that one answer covers it however it's written, unless its
-// capitals are the cause of the doubt.
+// capitals are the cause of the doubt, or may show that it's a name.
 fn question_about(book: Rulebook, written: Str, doubt: Doubt) -> Question {
+  if can_be_listed(doubt) and respell.name_to_ask_apart(book, written) is some(name) {
+    return Question { word: unicode.nfc(written), doubt: :holds_exception(name) }
+  }
+
   plain = capitals.plain(written)
   if doubt is not :mixed_capitals | :in_phrase | :broken
       and respell.word(book, plain) is :doubtful(plain_doubt)

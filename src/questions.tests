@@ -243,3 +243,28 @@ test "a name with an ending isn't counted under the common word" {
 
     """
 }
+
+test "a word is asked about apart just if the common word's answer may well respell its name" {
+  lines = "suffixes ne\nrule c -> k\nrule g -> g | gh\nname Cora\nname Zo\nname Tama\nname Lin\n"
+  sheet = sheet_for(lines + "word lin = rin", "Corago Zone Linne Tamago tamago")
+  expect entries(sheet) == ["word tamago = ?", "word Corago = ?", "word Zone = ?", "word Linne = ?"]
+  expect sheet.count("it may hold the name") == 3
+}
+
+test "a name keeps its question once the common word is answered" {
+  answer = each("ghorane", "gorane | ghorane")
+  sheet = sheet_for("rule g -> g | gh\nname Gora\nword gorane = {answer}", "Gorane")
+  expect sheet == sheet_for("rule g -> g | gh\nname Gora", "Gorane")
+}
+
+test "a name and a common word don't share a question about their stem" {
+  expect outline_by_stems("name Gora", "gorane Gorane goraka Goraka") == [
+    "# gora, 2 times: it may be the stem of these words",
+    "#   gorane, goraka",
+    "stem gora = ?",
+    "# Gora, 2 times: it may be the stem of these words",
+    "#   Gorane, Goraka",
+    "stem Gora = ?",
+  ]
+  expect outline_by_stems("name Ana Gaba\nword gaba = ghaba", "Gaba GABA").has("stem Gaba = ?")
+}

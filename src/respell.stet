@@ -3,6 +3,7 @@
 import unicode
 import ./capitals
 import ./exceptions { Draft }
+import ./names
 import ./rulebook { Rulebook }
 import ./rules { Choices, Reading }
 import ./stems
@@ -25,10 +26,14 @@ pub type Doubt =
   | several_prefixes(List<Text>)
 
 pub fn word(book: Rulebook, written: Str) -> Outcome {
+  spec lost_name = names.lost_to_common_word(book, written)
+
   // A word is never guessed: it has one listed spelling, a stem decides it, or the rules leave no
   // choice.
   claim if result is :spelled(_) {
     match book.word_list.find(written) {
+      some(_) if lost_name is not none =>
+        stems.has_capital_stem(book, written) and is_by_stem(book, written, result)
       some(choices) => choices.size == 1
       none => is_by_stem(book, written, result)
         or (is_no_form(book, written) and leaves_no_choice(book, written))
@@ -36,11 +41,21 @@ pub fn word(book: Rulebook, written: Str) -> Outcome {
   }
 
   // A listed word gets the spelling that a speaker gave, and no rule converts that again.
-  claim if book.word_list.find(written) is some([listed]) {
+  claim if book.word_list.find(written) is some([listed]) and lost_name is none {
     result == :spelled(if listed == unicode.nfc(written) { written } else { listed })
   }
 
-  // If it has no listed stem either, its letters are replaced once, or it stays as it was typed.
+  // An answer for a common word never takes a name off the start of a word that has a capital.
+  claim if book.word_list.find(written) is some([listed])
+      and result is :spelled(_)
+      and not book.word_list.has_with_capital(written)
+      and not stems.has_capital_stem(book, written) {
+    every name: Text {
+      if names.begins_with(book, written, name) { capitals.plain(listed).starts_with(name) }
+    }
+  }
+
+  // With no listed word or stem, its letters are replaced once, or it stays as it was typed.
   claim if book.word_list.find(written) is none
       and is_no_form(book, written)
       and result is :spelled(spelling) {
@@ -58,12 +73,15 @@ pub fn word(book: Rulebook, written: Str) -> Outcome {
   // A word isn't marked without cause.
   claim if result is :doubtful(doubt) {
     match book.word_list.find(written) {
+      some(_) if lost_name is some(name) => doubt == :holds_exception(name)
       some(choices) => choices.size > 1
       none => has_cause(book, written, doubt)
     }
   }
 
   outcome = match book.word_list.find(written) {
+    some(_) if names.lost_to_common_word(book, written) is some(name) =>
+      as_name(book, written, name)
     some([listed]) => Outcome.spelled(listed)
     some(choices) => :doubtful(:two_words(choices))
     none => unlisted(book, written)
@@ -71,6 +89,36 @@ pub fn word(book: Rulebook, written: Str) -> Outcome {
 
   // A word that doesn't change keeps even the way that its accents were typed.
   if outcome == :spelled(unicode.nfc(written)) { :spelled(written) } else { outcome }
+}
+
+// The word list's spelling is only for the common word, so just a stem with a capital can decide.
+fn as_name(book: Rulebook, written: Str, name: Str) -> Outcome {
+  if stems.has_capital_stem(book, written) and stems.decide(book, written) is :spelled(spelling) {
+    // A doubtful sign may still put it in doubt.
+    if unlisted(book, written) == :spelled(spelling) { return :spelled(spelling) }
+  }
+
+  :doubtful(:holds_exception(name))
+}
+
+// Returns the name that a marked word begins with, if the common word is in doubt too, and an
+// answer for that may well respell the name. Then they can't share a question.
+pub fn name_to_ask_apart(book: Rulebook, written: Str) -> Text? {
+  found = names.at_start(book, written)
+  name = (try found.first()).name
+  style = try capitals.of(written)
+  plain = capitals.plain(written)
+  if word(book, plain) is :spelled(_) { return none }
+  if book.alphabet.cut(name).any(letter => not book.alphabet.has(letter)) { return name }
+
+  letters = book.alphabet.cut(plain)
+  for reading in readings(book, letters) {
+    new_letters = rules.apply(book.rules, reading)
+    draft = Draft { word: plain, letters, new_letters }
+    if exceptions.overruled(book, draft, style) is not none { return name }
+  }
+
+  none
 }
 
 // A doubtful sign at the word's edge is read both as a letter and as punctuation, and the two

@@ -5,6 +5,7 @@ import ./capitals { Capitals }
 import ./chars
 import ./exceptions { Held, begins_with_accent, joined }
 import ./forms { Place, Word }
+import ./names
 import ./rulebook { Rulebook }
 import ./rules { Choices }
 import ./stem_list { Stem }
@@ -50,6 +51,12 @@ pub fn decide(book: Rulebook, written: Str) -> Verdict {
   }
 
   if first.agrees_with_exceptions(book, word) { :spelled(spelling) } else { in_doubt }
+}
+
+// Returns true if the word is a form of a stem that's listed with a capital.
+pub fn has_capital_stem(book: Rulebook, written: Str) -> Bool {
+  Word.of(book, written) is some(word)
+    and listed_forms(book, word).any(form => capitals.of(form.stem.entry) is not some(:lower))
 }
 
 spec fn Form.is_in(self, book: Rulebook, word: Word) -> Bool {
@@ -191,7 +198,10 @@ fn Form.spares(self, word: Word, new: [Choices], held: Held, around: Place) -> B
 // the one that agrees with the word's exceptions, or else the old one, which changes no name.
 pub fn safest_answer(book: Rulebook, word: Word, entry: Str, place: Place) -> Text? {
   new = try word.new_letters(book, place, book.is_protected(entry))
-  if book.word_list.find(entry) is some([listed]) { return listed }
+  if book.word_list.find(entry) is some([listed])
+      and names.lost_to_common_word(book, entry) is none {
+    return listed
+  }
 
   stem_places = Set.of(word.stem_places(book))
   all_held = exceptions.held_in(book, word.plain, word.style)

@@ -41,7 +41,8 @@ test "no word of a name is respelled when the name has an ending" {
   lines = "consonants d\nrule c -> k\nrule d -> t\nname de Luna\nname C. Luna\nname Wau creek\nname Cape Lae"
   expect converted(lines, "de Lunapa, C. Lunapa, de") == "[?de?] Lunapa, [?C?]. Lunapa, te"
   expect converted(lines, "Wau creekpa, Ana Laeca") == "Wau [?creekpa?], Ana Laeka"
-  expect converted(lines + "\nword cape = kape", "Cape Laeca, Cape") == "[?Cape?] Laeka, Kape"
+  expect converted(lines + "\nword cape = kape", "Cape Laeca, Cape") == "[?Cape?] Laeka, [?Cape?]"
+  expect converted(lines + "\nword Cape = Kape", "Cape Laeca, Cape") == "[?Cape?] Laeka, Kape"
 }
 
 test "no word of a name or a borrowed phrase is respelled when it has a prefix" {

@@ -4,12 +4,13 @@ import unicode
 import ./capitals { Capitals }
 import ./rules { Choices }
 
-// Both Maps are keyed in NFC.
+// The words are kept in NFC.
 pub type WordList {
   as_listed: Map<Text, Choices> = Map(),
 
   // In capitals, as in a heading, the entries for "Gabi" and "gabi" are for the same word.
   in_capitals: Map<Text, Choices> = Map(),
+  names_in_capitals: Set<Text> = Set(),  // just those of the entries that have a capital
   longest: Size = 0,
 }
 
@@ -24,6 +25,7 @@ pub fn WordList.add(edit self, word: Str, choices: Choices) -> Bool {
   raised = with_capitals(choices, :upper)
   edit merged = @in_capitals.get_or_insert(Capitals.upper.put_on(word), raised)
   merged = distinct(merged + raised)
+  if word != capitals.plain(word) { @names_in_capitals.add(Capitals.upper.put_on(word)) }
   true
 }
 
@@ -41,6 +43,12 @@ pub fn WordList.find(self, written: Str) -> Choices? {
     some(:upper) => @in_capitals.get(word)
     some(:lower) | none => none
   }
+}
+
+// Returns true if a word that has a capital is covered by an entry that has one too.
+pub fn WordList.has_with_capital(self, written: Str) -> Bool {
+  word = unicode.nfc(written)
+  @as_listed.has(word) or @names_in_capitals.has(word)
 }
 
 // Looks up part of a word, which is in lower case, as if it had these capitals.
