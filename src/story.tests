@@ -1,5 +1,5 @@
 import unicode
-import ./helpers { book_with }
+import ./helpers { book_with, converted_with_glottal }
 
 fn converted(lines: Str, story: Str) -> Text { write(read(book_with(lines), story)) }
 
@@ -317,4 +317,9 @@ test "brackets and question marks that aren't a mark come through" {
 
 test "a mark is found after one that was only begun" {
   expect converted("", "[?[?gaba?]?]") fails AlreadyMarked { at: 2 }
+}
+
+test "a curly apostrophe at a word's edge may be the straight one that's declared" {
+  expect converted_with_glottal("edge ' = letter\nname Cora", "mag’ ‘ama, 'ama, ‘Cora’, “cuma”.\n")
+    == "[?mag’?] [?‘ama?], qama, ‘Cora’, “kuma”.\n"
 }
