@@ -323,3 +323,24 @@ test "a curly apostrophe at a word's edge may be the straight one that's declare
   expect converted_with_glottal("edge ' = letter\nname Cora", "mag’ ‘ama, 'ama, ‘Cora’, “cuma”.\n")
     == "[?mag’?] [?‘ama?], qama, ‘Cora’, “kuma”.\n"
 }
+
+test "an undeclared apostrophe at an edge is read as the declared one would be if it were doubtful" {
+  (declared, typed) = (each(Apostrophe.all).text, each(Apostrophe.all).text)
+  if declared == typed { return }
+
+  letter = each("'", "ng'", "'r")
+  rule = each("", "rule {letter} -> q", "rule {letter} -> 0", "rule a -> e / _ #", "word ra = la")
+  lines =
+    "vowels a:\nconsonants {letter}\nrule c -> k\n{rule}\nname Cora\nborrowed rac cang\n".replace(
+      "'",
+      declared,
+    )
+  doubtful = book_with(lines)
+  book = book_with(lines + each("", "edge {declared} = letter"))
+  for word in ["ca", "ra", "Racang", "RANG", "ca:", "za", "Cora", "rac cang", "12"] {
+    for text in ["'{word}", "{word}'", "'{word}'", "''{word}''", "{word}': “'{word}”"] {
+      expected = write(read(doubtful, text.replace("'", declared))).replace(declared, typed)
+      expect write(read(book, text.replace("'", typed))) == expected
+    }
+  }
+}
