@@ -95,6 +95,11 @@
   in lower case. List that form as a name or as borrowed, or else correct it in the story.
 - A word with a doubtful sign at its edge is read with the sign as a letter and as punctuation, and
   is marked if the two differ. A `word` entry that has the sign settles it everywhere.
+- An undeclared apostrophe is read as each declared one that isn't `punctuation` and would make a
+  letter there. So with only `ng'` declared, it's doubtful in `mang’` and not in `ma’`. If the rules
+  leave the declared one alone, the typed one stays. It can be called `punctuation`, and nothing else.
+- `word mag' = maghq` doesn't settle `mag’`, which needs a line as it's typed. `ask` gives the
+  undeclared apostrophe, or else a name, as the reason for the mark, and groups the word under no stem.
 - A name or a borrowed word with a doubtful sign, such as `ka'`, is taken as quoted and is kept,
   unless the word list has it with that sign.
 - A sign that's always a `letter` at an edge never quotes. So the rules convert `'coffee'`, and the

@@ -2,11 +2,8 @@
 
 import unicode
 import ./chars
-import ./signs { Signs }
+import ./signs { Signs, apostrophes }
 import ./tokens
-
-// A word processor turns the first of these into the others.
-const apostrophes = "'’‘"
 
 // Returns the phrase, and its forms with no invisible characters and with other apostrophes.
 pub fn of(signs: Signs, phrase: Str) -> Set<Text> {

@@ -30,9 +30,21 @@ const entries: List<(Text, Text)> = [
 
 // What each sign is at the edge of a word. The hyphen of n-g can't be there.
 type AtEdge = doubtful | letter | punctuation
-data Edges { straight: AtEdge = :doubtful, curly: AtEdge = :doubtful, colon: AtEdge = :doubtful }
+
+data Edges {
+  straight: AtEdge = :doubtful,
+  curly: AtEdge = :doubtful,
+  colon: AtEdge = :doubtful,
+  undeclared_quotes: Bool = false,
+}
+
+const undeclared_sign = '‘'
 
 fn Edges.of(self, sign: Char) -> AtEdge {
+  if sign == undeclared_sign {
+    return if @undeclared_quotes { :punctuation } else { :doubtful }
+  }
+
   if sign == '\'' { @straight } else if sign == '’' { @curly } else { @colon }
 }
 
@@ -41,7 +53,7 @@ fn declarations(edges: Edges) -> Text {
   text.add("onsets tr\nprefixes a an\npassage < >\n")
   for name in names { text.add("name {name}\n") }
   for phrase in borrowed { text.add("borrowed {phrase}\n") }
-  for sign in "'’:".chars {
+  for sign in "'’:‘".chars {
     if edges.of(sign) is not :doubtful { text.add("edge {sign} = {edges.of(sign).name}\n") }
   }
 
@@ -462,7 +474,7 @@ fn loses_name(word: Str, signs_before: Int) -> Bool {
 
 // Returns none for a word that has to be marked. The word has `before` doubtful signs at its start,
 // and `after` at its end.
-fn model_word(book: Book, word: Str, before: Int, after: Int) -> Text? {
+fn model_word(book: Book, edges: Edges, word: Str, before: Int, after: Int) -> Text? {
   listed = listed_spellings(word)
   if loses_name(word, before) {
     has_capital_stem = book.forms_of(lower(word)).any(form => {
@@ -474,20 +486,66 @@ fn model_word(book: Book, word: Str, before: Int, after: Int) -> Text? {
     return if listed.size == 1 { listed[0] } else { none }
   }
 
-  spelling = try by_stems_or_rules(book, word)
+  spelling = try as_letters(book, edges, word, before, after)
   if before > 0 {
     sign = word.first_chars(1)
-    if sign + (try model_word(book, word[sign.size..], 0, after)) != spelling { return none }
+    if sign + (try model_word(book, edges, word[sign.size..], 0, after)) != spelling { return none }
   }
 
   if after > 0 {
     rest = word.first_chars(word.char_count() - 1)
-    if (try model_word(book, rest, before, after - 1)) + word[rest.size..] != spelling {
+    if (try model_word(book, edges, rest, before, after - 1)) + word[rest.size..] != spelling {
       return none
     }
   }
 
   spelling
+}
+
+// Every way of putting declared apostrophes in the undeclared ones' places has to give one
+// spelling.
+fn as_letters(book: Book, edges: Edges, word: Str, before: Int, after: Int) -> Text? {
+  typed = word.char_list()
+  var readings: List<List<Char>> = [typed]
+  for at, c in typed {
+    if c != undeclared_sign or before <= at < typed.size - after { continue }
+    readings =
+      readings.flat_map(chars => edges.meant(typed, at).map(sign => retyped(chars, at, sign)))
+  }
+
+  var spellings = List<Text>()
+  for chars in readings {
+    is_listed = chars != typed and listed_spellings(joined(chars)).size > 0
+    var new = (try if is_listed {
+      model_word(book, edges, joined(chars), before, after)
+    } else {
+      by_stems_or_rules(book, joined(chars))
+    }).char_list()
+
+    // A sign that the rules leave alone comes through as it was typed.
+    if new[0] == chars[0] { new[0] = typed[0] }
+    for back in 1..=min(after, new.size) {
+      if new[new.size - back] != chars[chars.size - back] { break }
+      new[new.size - back] = typed[typed.size - back]
+    }
+
+    spellings.push_unique(joined(new))
+  }
+
+  if spellings is [only] { only } else { none }
+}
+
+fn retyped(take chars: List<Char>, at: Int, sign: Char) -> List<Char> {
+  chars[at] = sign
+  chars
+}
+
+// Returns each declared sign that the character at a word's edge may be.
+fn Edges.meant(self, chars: [Char], at: Int) -> List<Char> {
+  possible = if chars[at] == undeclared_sign { "'’".char_list() } else { [chars[at]] }
+  possible.filter(
+    sign => @of(sign) is not :punctuation and makes_letter(retyped(chars, at, sign), at)
+  )
 }
 
 type Kind = word | sign_before | sign_after | space | passage | other
@@ -520,7 +578,7 @@ fn is_bridge(chars: [Char], start: Int, end: Int) -> Bool {
 
     before = chars[max(start - 2, 0)..at].filter(c => c != soft_hyphen)
     seen = before + chars[at..end + 1].filter(c => c != soft_hyphen)
-    if chars[at] != '\'' and not makes_letter(seen, before.size) { return false }
+    if chars[at] is not '\'' | '‘' and not makes_letter(seen, before.size) { return false }
   }
 
   true
@@ -552,7 +610,7 @@ fn kinds_of(edges: Edges, chars: [Char]) -> List<Kind> {
     end += run.size
     if run[0] is not :word or not chars[start..end].any(is_letter) { continue }
 
-    if start > 0 and makes_letter(chars, start - 1) {
+    if start > 0 and edges.meant(chars, start - 1).size > 0 {
       kinds[start - 1] = match edges.of(chars[start - 1]) {
         :letter => :word
         :doubtful => :sign_before
@@ -562,7 +620,10 @@ fn kinds_of(edges: Edges, chars: [Char]) -> List<Kind> {
 
     for at in end..chars.size {
       is_repeated = chars[end..at].has(chars[at])
-      if is_repeated or not makes_letter(chars, at) or edges.of(chars[at]) is :punctuation { break }
+      if is_repeated or edges.meant(chars, at).is_empty() or edges.of(chars[at]) is :punctuation {
+        break
+      }
+
       kinds[at] = if edges.of(chars[at]) is :letter { kinds[at - 1] } else { :sign_after }
     }
   }
@@ -599,6 +660,7 @@ fn phrases_in(units: [Unit]) -> List<(Int, Int)> {
     var phrase = ""
     for last in first..min(first + most_units_in_a_phrase, units.size) {
       phrase.add(if units[last].kind is :space { " " } else { composed(units[last].text) })
+      if units[last].kind is :sign_before and phrase == "‘" { phrase = "’" }
       if names_as_written.has(phrase) or borrowed.has(lower(phrase)) { found.push((first, last)) }
     }
   }
@@ -668,7 +730,7 @@ fn items_of(book: Book, edges: Edges, text: Str) -> List<Item> {
       first <= at <= last and not (is_quoted and listed_spellings(composed(typed)).size > 0)
     })
 
-    new: Text? = match model_word(book, composed(typed), at - start, end - at) {
+    new: Text? = match model_word(book, edges, composed(typed), at - start, end - at) {
       _ if is_protected => typed
       some(spelling) if spelling == composed(typed) => typed
       some(spelling) if not in_doubt.has(at) => spelling
@@ -816,7 +878,7 @@ const scraps: List<Text> =
 
 const halves: List<Text> = ["Xing", "Ta", "Gat", "Tr.", "Ra\u{301}n", "Tan", "gin", "tar", "Ra'it"]
 const short_scraps: List<Text> = ["a", "an", "g", "i", "n", "r", "a\u{301}", "ta\u{301}", "x", "7"]
-const signs: List<Text> = ["'", "’", ":", "ng'", "\u{ad}"]
+const signs: List<Text> = ["'", "’", "‘", ":", "ng'", "\u{ad}"]
 const separators: List<Text> = [" ", "\r\n ", "-", "-\n", "\u{2010}\t\r", ".", "<ngata, <Gi> ta>"]
 
 type Capitals = as_listed | small | first | all
@@ -877,7 +939,7 @@ test "any two scraps, together or apart, are converted as the model says" {
 test "any scrap with signs around it is converted as the model says" {
   meaning = each(AtEdge.all)
   edges = Edges { straight: meaning, curly: meaning, colon: each(meaning, AtEdge.doubtful) }
-  around: List<Text> = ["", "’", "'", ":", ":’", "’’"]
+  around: List<Text> = ["", "’", "'", ":", ":’", "’’", "‘", "‘’"]
   stories = scraps.flat_map(scrap => {
     around.flat_map(before => around.map(after => before + scrap + after))
   })
@@ -886,7 +948,7 @@ test "any scrap with signs around it is converted as the model says" {
 }
 
 test "every short run of signs and of the letters that take them is cut as the model says" {
-  parts: List<Text> = ["a", "A\u{301}", "n", "G", "ng", "r", "7", "'", "’", ":", "-", "\u{ad}"]
+  parts: List<Text> = ["a", "A\u{301}", "n", "G", "ng", "r", "7", "'", "’", "‘", ":", "-", "\u{ad}"]
   var stories: List<Text> = [""]
   for _ in 0..4 {
     stories = stories.flat_map(start => parts.map(part => start + part))

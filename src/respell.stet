@@ -6,6 +6,7 @@ import ./exceptions { Draft }
 import ./names
 import ./rulebook { Rulebook }
 import ./rules { Choices, Reading }
+import ./signs { StandIn }
 import ./stems
 import ./syllables
 import ./tokens
@@ -29,13 +30,14 @@ pub fn word(book: Rulebook, written: Str) -> Outcome {
   spec lost_name = names.lost_to_common_word(book, written)
 
   // A word is never guessed: it has one listed spelling, a stem decides it, or the rules leave no
-  // choice.
+  // choice. The claims leave out how an unlisted word with a stand-in is spelled.
   claim if result is :spelled(_) {
     match book.word_list.find(written) {
       some(_) if lost_name is not none =>
         stems.has_capital_stem(book, written) and is_by_stem(book, written, result)
       some(choices) => choices.size == 1
-      none => is_by_stem(book, written, result)
+      none => has_stand_in(book, written)
+        or is_by_stem(book, written, result)
         or (is_no_form(book, written) and leaves_no_choice(book, written))
     }
   }
@@ -57,6 +59,7 @@ pub fn word(book: Rulebook, written: Str) -> Outcome {
 
   // With no listed word or stem, its letters are replaced once, or it stays as it was typed.
   claim if book.word_list.find(written) is none
+      and not has_stand_in(book, written)
       and is_no_form(book, written)
       and result is :spelled(spelling) {
     is_replaced_once(book, written, spelling)
@@ -65,6 +68,7 @@ pub fn word(book: Rulebook, written: Str) -> Outcome {
 
   // The rules don't change a name that has an ending, or a protected word with a prefix or endings.
   claim if book.word_list.find(written) is none
+      and not has_stand_in(book, written)
       and is_no_form(book, written)
       and result is :spelled(_) {
     spares_names(book, written)
@@ -125,8 +129,9 @@ pub fn name_to_ask_apart(book: Rulebook, written: Str) -> Text? {
 // readings have to agree.
 fn unlisted(book: Rulebook, written: Str) -> Outcome {
   claim is_justified(book, written, result)
+    or (result is :spelled(_) and has_stand_in(book, written))
 
-  outcome = by_stem_or_rules(book, written)
+  outcome = with_signs_as_letters(book, written)
   :spelled(spelling) = outcome else return outcome
 
   token = tokens.first_widened(book.signs, written)
@@ -146,6 +151,45 @@ fn unlisted(book: Rulebook, written: Str) -> Outcome {
   outcome
 }
 
+fn with_signs_as_letters(book: Rulebook, written: Str) -> Outcome {
+  claim is_justified(book, written, result)
+    or (result is :spelled(_) and has_stand_in(book, written))
+
+  cut = book.signs.stand_in_at_edge(written) else return by_stem_or_rules(book, written)
+  spelling = as_meant(book, written) else return :doubtful(:sign_at_edge("{cut.sign}"))
+  :spelled(spelling)
+}
+
+// Returns a word's spelling, if that's the same whichever apostrophes its stand-ins are for.
+fn as_meant(book: Rulebook, written: Str) -> Text? {
+  if book.word_list.find(written) is some(choices) {
+    return if choices is [listed] { listed } else { none }
+  }
+
+  cut = book.signs.stand_in_at_edge(written) else {
+    return if by_stem_or_rules(book, written) is :spelled(spelling) { spelling } else { none }
+  }
+
+  var spellings = List<Text>()
+  for meant in book.signs.meant_by(cut) {
+    spelling = try as_meant(book, "{cut.before}{meant}{cut.after}")
+    spellings.push_unique(with_stand_in(spelling, cut, meant))
+  }
+
+  if spellings is [only] { only } else { none }
+}
+
+// Puts a stand-in back, if the spelling still has the apostrophe that took its place.
+fn with_stand_in(spelling: Str, cut: StandIn, meant: Char) -> Text {
+  if cut.before == "" {
+    if spelling.strip_prefix("{meant}") is some(rest) { return "{cut.sign}{rest}" }
+  } else if spelling.strip_suffix("{meant}{cut.after}") is some(rest) {
+    return "{rest}{cut.sign}{cut.after}"
+  }
+
+  spelling
+}
+
 spec fn is_justified(book: Rulebook, written: Str, outcome: Outcome) -> Bool {
   match outcome {
     :doubtful(doubt) => has_cause(book, written, doubt)
@@ -154,6 +198,10 @@ spec fn is_justified(book: Rulebook, written: Str, outcome: Outcome) -> Bool {
       and is_replaced_once(book, written, spelling)
     :spelled(spelling) => stems.decide(book, written) == :spelled(spelling)
   }
+}
+
+spec fn has_stand_in(book: Rulebook, written: Str) -> Bool {
+  book.signs.stand_in_at_edge(written) is not none
 }
 
 spec fn is_no_form(book: Rulebook, written: Str) -> Bool { stems.decide(book, written) is :no_form }
@@ -201,8 +249,8 @@ spec fn has_cause(book: Rulebook, written: Str, doubt: Doubt) -> Bool {
       shown(rules.apply(book.rules, reading)) == ""
     }
     :holds_exception(part) => exceptions.is_exception(book, part)
-    :sign_at_edge(_) =>
-      written != "" and tokens.first_widened(book.signs, written).has_doubtful_edge()
+    :sign_at_edge(_) => has_stand_in(book, written)
+      or (written != "" and tokens.first_widened(book.signs, written).has_doubtful_edge())
     :two_words(_) | :in_phrase | :broken => false
     :two_sounds(_) => not leaves_no_choice(book, written)
     :several_prefixes(_) => readings(book, letters).size > 1

@@ -63,8 +63,16 @@ const reserved = ascii_set("#_/|.+=>,")
 pub fn read(sources: [Source]) -> Rulebook {
   var lines = sources.flat_map(source => lines_of(source)), book = Rulebook {}
   lines.sort_by(line => line.keyword.stage)
+  declared = lines.partition_point(line => line.keyword.stage <= Keyword.edge.stage)
+  book.add_lines(lines[..declared])
+  book.add_stand_ins()
+  book.add_lines(lines[declared..])
+  book
+}
+
+fn Rulebook.add_lines(edit self, lines: [Line]) {
   for line in lines {
-    book.add_line(line) catch invalid {
+    @add_line(line) catch invalid {
       message = match invalid {
         :shape => "expected a line such as: {line.keyword.example}"
         :because(reason) => reason
@@ -73,8 +81,6 @@ pub fn read(sources: [Source]) -> Rulebook {
       fail Mistake { file: line.file, line: line.number, message }
     }
   }
-
-  book
 }
 
 fn lines_of(source: Source) -> List<Line> {
@@ -188,13 +194,19 @@ fn Rulebook.add_edge(edit self, words: [Text]) {
   [written, "=", name] = words else fail Invalid.shape
   [sign] = written.char_list() else fail Invalid.shape
   some(meaning) = AtEdge.from_name(name) else fail Invalid.shape
-  if not @signs.has(sign) {
+  if not @signs.has(sign) and not (meaning is :punctuation and @signs.could_be_stand_in(sign)) {
     fail Invalid.because("\"{sign}\" isn't a sign that a letter has")
   }
 
   if not @signs.set_edge(sign, meaning) {
     fail Invalid.because("\"{sign}\" already has another meaning at an edge")
   }
+}
+
+fn Rulebook.add_stand_ins(edit self) {
+  require @passages.is_empty()  // As in `add_letter`.
+
+  @signs.add_stand_ins()
 }
 
 fn Rulebook.add_class(edit self, words: [Text]) {

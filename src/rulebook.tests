@@ -147,6 +147,13 @@ test "refuses mistakes about signs" {
   expect mistake_in("vowels a:\npassage :: ::").starts_with("4: \"::\" can't be a mark")
 }
 
+test "an undeclared apostrophe can only be called punctuation, and only if another is declared" {
+  undeclared = "3: \"‘\" isn't a sign that a letter has"
+  expect mistake_in("edge ‘ = punctuation\nconsonants ng'") == "nothing"
+  expect mistake_in("edge ‘ = {each("letter", "doubtful")}\nconsonants ng'") == undeclared
+  expect mistake_in("edge ‘ = punctuation\nvowels a:") == undeclared
+}
+
 const odd_words = "a ng A V ' a: -> / _ | = # . + na+ 0 ? < \u{301} \u{ad} é İ"
 
 test "any line is either read or refused by its number" (keyword: Keyword, picks: List<u8>) {

@@ -8,12 +8,23 @@ import ./chars { char_at }
 // What a sign is at the start or end of a word, where ' may just as well be a quotation mark.
 pub type AtEdge = letter | punctuation | doubtful
 
+// A word processor turns the first of these into the others. So at a word's edge, one that's in no
+// letter may be a stand-in for one that is.
+pub const apostrophes = "'’‘"
+
+// A word, cut at a stand-in.
+pub data StandIn { before: Str, sign: Char, after: Str }
+
 // A declared letter, cut at its sign.
 pub data Use { before: Text, sign: Char, after: Text } where is_punctuation(sign)
 
 fn is_punctuation(c: Char) -> Bool { not chars.is_word_char(c) and not c.is_space() }
 
-pub type Signs { uses_of: Map<Char, List<Use>> = Map(), edges: Map<Char, AtEdge> = Map() }
+pub type Signs {
+  uses_of: Map<Char, List<Use>> = Map(),
+  edges: Map<Char, AtEdge> = Map(),
+  stand_ins: List<Char> = [],
+}
   claim every sign, _ in @uses_of { is_punctuation(sign) }
 
 pub fn Signs.new() -> Signs { Signs {} }
@@ -53,6 +64,63 @@ pub fn Signs.set_edge(edit self, sign: Char, meaning: AtEdge) -> Bool {
 }
 
 pub fn Signs.at_edge(self, sign: Char) -> AtEdge { @edges.get(sign) else :doubtful }
+
+// Makes each stand-in a doubtful sign, in the letters of the apostrophes that it may stand for. All
+// the letters and edges have to be known by now.
+pub fn Signs.add_stand_ins(edit self) {
+  claim every letter: Text {
+    if (old self).knows_letter(letter) { @knows_letter(letter) }
+  }
+
+  uses = @edge_apostrophes().flat_map(sign => @uses_of[sign])
+  if uses.is_empty() { return }
+
+  stand_ins = apostrophes.char_list().filter(c => not @has(c) and @at_edge(c) is :doubtful)
+  for sign in stand_ins {
+    for use in uses { @add(Use { ..use, sign }) }
+  }
+
+  @stand_ins = stand_ins
+}
+
+// The declared apostrophes that may be in a letter at a word's edge.
+fn Signs.edge_apostrophes(self) -> List<Char> {
+  apostrophes.chars.filter(
+    c => @has(c) and not @stand_ins.has(c) and @at_edge(c) is not :punctuation
+  )
+}
+
+pub fn Signs.could_be_stand_in(self, c: Char) -> Bool {
+  apostrophes.chars.has(c) and apostrophes.chars.any(other => @has(other))
+}
+
+// Cuts a word at the first stand-in that's at one of its edges.
+pub fn Signs.stand_in_at_edge(self, word: Str) -> StandIn? {
+  from word
+
+  if @stand_in_at(word, 0) is some(cut) { return cut }
+
+  var first: StandIn? = none
+  for at in reverse 0..word.size {
+    if char_at(word, at) is some(c) and chars.is_word_char(c) { break }
+    first = @stand_in_at(word, at) else first
+  }
+
+  first
+}
+
+fn Signs.stand_in_at(self, word: Str, at: Size) -> StandIn? {
+  from word
+
+  sign = try char_at(word, at)
+  if not @stand_ins.has(sign) { return none }
+  StandIn { before: word[..at], sign, after: word[at + sign.utf8_size()..] }
+}
+
+// Returns the declared apostrophes that would make a letter in a stand-in's place.
+pub fn Signs.meant_by(self, cut: StandIn) -> List<Char> {
+  @edge_apostrophes().filter(sign => @makes_letter(cut.before, sign, cut.after))
+}
 
 // Returns true if the sign makes a declared letter with the text around it.
 pub fn Signs.makes_letter(self, before: Str, sign: Char, after: Str) -> Bool {

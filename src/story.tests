@@ -68,7 +68,9 @@ test "a name is kept whether its apostrophe is straight or curly" {
 }
 
 test "a quotation mark isn't taken for the sign of a borrowed word, unless it's a sign too" {
-  expect converted("consonants '\nrule c -> k\nborrowed 'ca", "'ca ‘ca’") == "'ca ‘ka’"
+  lines = "consonants '\nrule c -> k\nborrowed 'ca\n"
+  expect converted(lines + "edge ‘ = punctuation", "'ca ‘ca’") == "'ca ‘ka’"
+  expect converted(lines, "'ca ‘ca’") == "'ca ‘ca’"
 }
 
 test "names that overlap are both kept" {
@@ -343,4 +345,32 @@ test "an undeclared apostrophe at an edge is read as the declared one would be i
       expect write(read(book, text.replace("'", typed))) == expected
     }
   }
+}
+
+test "the committee can say that an undeclared apostrophe quotes" {
+  lines = each("edge ' = punctuation", "edge ‘ = punctuation\nedge ’ = punctuation")
+  expect converted_with_glottal(lines, "mag’ ‘ama ‘gaba’") == "mak’ ‘ama ‘[?gaba?]’"
+  expect converted_with_glottal("edge ‘ = punctuation", "mag’ ‘ama") == "[?mag’?] ‘ama"
+  expect converted("rule c -> k", "‘ca’ ‘za’") == "‘ka’ ‘[?za?]’"
+}
+
+test "an undeclared apostrophe is read as each declared one that isn't punctuation" {
+  lines = "consonants ' ’\nrule c -> k\nrule ’ -> q\n"
+  expect converted(lines + each("", "edge ' = punctuation"), "‘ca") == "[?‘ca?]"
+  expect converted(lines + "edge ’ = punctuation", "‘ca") == "‘ka"
+}
+
+test "the readings agree if the rules turn the declared apostrophe into the one that was typed" {
+  expect converted("consonants '\nrule ' -> ’\nrule c -> k", "ca’ ‘ca") == "ka’ [?‘ca?]"
+}
+
+test "only a word line with the undeclared apostrophe says that it's a letter" {
+  expect converted_with_glottal("word mag' = maghq", "mag' mag’") == "maghq [?mag’?]"
+  expect converted_with_glottal("word mag’ = maghq", "Mag’") == "Maghq"
+  expect converted_with_glottal("word mag' = mak'", "mag’") == "mak’"
+}
+
+test "a name that has an apostrophe at its edge is kept when that's curled" {
+  lines = "name 'Aca\nname Caca'\nedge ' = {each("letter", "doubtful")}"
+  expect converted_with_glottal(lines, "‘Aca Caca’ ‘Acane") == "‘Aca Caca’ [?‘Acane?]"
 }
