@@ -1,3 +1,4 @@
+import ./helpers
 import ./rulebook { Source }
 import ./story
 
@@ -167,4 +168,21 @@ test "no letter of a phrase changes when lines end at any of its own hyphens" {
   (prefix, ending) = (each("", "na"), if keyword == "name" { each("", "pa") } else { "" })
   typed = "{prefix}{first}{hyphen}{each("", "\n")}cab{hyphen}{each("", " \r\n")}ding ca{ending}"
   expect converted(lines, typed).replace("[?", "").replace("?]", "") == typed
+}
+
+test "a break is found beside a sign that's punctuation in its part" {
+  lines = """
+    vowels a:
+    consonants ng'
+    rule a: -> aa
+    rule ng' -> ngg
+    edge ' = punctuation
+    edge : = punctuation
+    name Ca'ora
+    """
+  expect helpers.converted_with_glottal(lines, "Ca-\n'ora, ma'-\r\n  la, mang-\n'a, ca:-\nla")
+    == "[?Ca?]-\n'[?ora?], [?ma?]'-\r\n  [?la?], [?mang?]-\n'[?a?], [?ca?]:-\n[?la?]"
+  expect helpers.converted_with_glottal(lines, "co:-\nla, ca-\n\"la\", ‘cuma’.\n")
+    == "ko:-\nla, ka-\n\"la\", ‘kuma’.\n"
+  expect converted("consonants ng'\nrule ng' -> ngg", "mang-\n'a") == "[?mang?]-\n'[?a?]"
 }
