@@ -186,3 +186,26 @@ test "a break is found beside a sign that's punctuation in its part" {
     == "ko:-\nla, ka-\n\"la\", ‘kuma’.\n"
   expect converted("consonants ng'\nrule ng' -> ngg", "mang-\n'a") == "[?mang?]-\n'[?a?]"
 }
+
+// This doesn't say what a break is, so it can't share a mistake about that with the code.
+test "wherever a word is hyphenated, it's marked or else spelled as it is on one line" {
+  (letters, signs) = each(("ng' ^r", "':^"), ("' ng' ^r", "':^"), ("mb^ n7 ng’", "’:^"))
+  meaning = each("letter", "punctuation", "doubtful")
+  var lines = "vowels a:\nrule a: -> aa\nconsonants {letters}\nname Ca'ora\n"
+  for letter in letters.words() { lines.add("rule {letter} -> q\n") }
+  for sign in signs.chars { lines.add("edge {sign} = {meaning}\n") }
+  book = rulebook.read([Source { name: "rules", text: common_rules + lines }])
+
+  words = "Ca'ora Ca’ora mang'a mang' mang’ ca:ra ca: ca:'ra ca:^ra ^ra camb^a can7 man\u{2060}ga"
+  for word in words.words() {
+    whole = story.write(story.read(book, word))
+    for first in 1..word.size {
+      for second in first..word.size {
+        middle = word.slice(first, second) else continue
+        typed = [word[..first], middle, word[second..]].filter(part => part != "").join("-\n")
+        output = story.write(story.read(book, typed))
+        if not output.contains("[?") { expect (typed, output.replace("-\n", "")) == (typed, whole) }
+      }
+    }
+  }
+}
