@@ -6,6 +6,9 @@
   not to, since a heading could have either word (rule 3). `word GORANE` or a stem with a capital does.
 - **Should a lower-case `word` line decide a name after a prefix?** The ticket guards only a word's
   start, so with `name Gora`, `word nagora = naghora` turns `Nagora` into `Naghora`.
+- **Is there a break beside a number, or at a hyphen that's in a declared letter?** Taking the hyphen
+  and line end out of `cab-⏎12`, or of `man-⏎ga` with the letter `n-g`, makes one word. But the first
+  ticket about breaks ruled both out, and that's taken to stand.
 
 ## Rules that must always hold
 
@@ -28,16 +31,18 @@
 13. If the rules or any story is refused, no file is written and no folder is made.
 14. `--to` never destroys text that it didn't write.
 15. No answer for a common word respells a protected name.
+16. A pair is never split unmarked at a break.
 
 ## Other rules that a user would notice
 
 - A word is a run of letters, accents and digits. A hyphen separates words, unless it's a declared
   letter. An apostrophe or an invisible character inside a word doesn't. The same sign twice, as in
   `ma''a`, does.
-- A break is a hyphen (`-`, U+2010 or a soft hyphen) straight after a word, then one line end with
-  any spaces or tabs around it, then a word, all outside passages. A word may have several. A hyphen
-  that spells a declared letter with the words beside it makes none. So if `n-g` is a letter, a
-  broken `Co-ra` still has a break.
+- A break is a hyphen (`-`, U+2010 or a soft hyphen), then one line end with any spaces or tabs around
+  it, all outside passages. It's straight between two words, or else inside one word once all such are
+  taken out. A word may have several. A hyphen that spells a declared letter with the words beside it
+  makes none. So if `n-g` is a letter, a broken `Co-ra` still has a break. There's none beside a
+  number, unless each of its digits is in a declared letter.
 - A word with breaks is read as separate words, and with the breaks taken out. If either reading
   marks it, or the parts' spellings put together aren't the whole's, each part is marked as typed.
   A part that's protected as it stands is still kept.

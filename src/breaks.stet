@@ -6,25 +6,30 @@ import ./chars
 import ./rulebook { Rulebook }
 import ./signs { Signs }
 import ./story { Piece }
+import ./tokens
 
 // Marks the words that a break puts in doubt.
 pub fn mark(book: Rulebook, take typed: List<Piece>) -> List<Piece> {
   from typed
   claim only_marks_words(old typed, result)
-  claim if find(book.signs, old typed).is_empty() { identical(result, old typed) }
+  claim if find(book, old typed).is_empty() { identical(result, old typed) }
 
   // A word with a break is converted only if it's spelled the same whole and in parts.
   claim every at, piece in result {
-    if piece.fate is :word(:spelled(_)) and has_break(book.signs, old typed, at) {
-      parts = without_breaks(old typed, find(book.signs, old typed), :word)
-      wholes = read_again(book, joined(parts))
-      every span in spans(parts, wholes) {
-        if span.holds(at) { span.is_spelled_alike(parts, wholes) }
+    if piece.fate is :word(:spelled(_)) {
+      every hyphen in find(book, old typed) {
+        parts = without_breaks(old typed, find(book, old typed), :word)
+        wholes = read_again(book, joined(parts))
+        every span in spans(parts, wholes) {
+          if span.holds(at) and (span.holds(hyphen) or at == hyphen - 1 or at == hyphen + 2) {
+            span.is_spelled_alike(parts, wholes)
+          }
+        }
       }
     }
   }
 
-  hyphens = find(book.signs, typed)
+  hyphens = find(book, typed)
   if hyphens.is_empty() { return typed }
 
   as_words = without_breaks(typed, hyphens, :word)
@@ -35,12 +40,6 @@ pub fn mark(book: Rulebook, take typed: List<Piece>) -> List<Piece> {
   mark_disputed(book, marked, as_compounds)
 }
 
-spec fn has_break(signs: Signs, pieces: [Piece], word: Int) -> Bool {
-  any at in 0..pieces.size {
-    is_break(signs, pieces, at) and (word == at - 1 or word == at + 2)
-  }
-}
-
 pub spec fn only_marks_words(typed: [Piece], marked: [Piece]) -> Bool {
   marked.size == typed.size and every at, piece in marked {
     identical(piece, Piece { ..typed[at], fate: piece.fate })
@@ -49,33 +48,71 @@ pub spec fn only_marks_words(typed: [Piece], marked: [Piece]) -> Bool {
   }
 }
 
-// Returns the index of each break's hyphen.
-fn find(signs: Signs, pieces: [Piece]) -> List<Size> {
-  claim every at in 0..pieces.size { result.has(at) == is_break(signs, pieces, at) }
-  claim every at in result { 0 < at < pieces.size - 2 }
+// Returns the index of each break's hyphen. It's between two words, or taking it out makes one.
+fn find(book: Rulebook, pieces: [Piece]) -> List<Size> {
+  claim every at in 0..pieces.size {
+    if may_be_break(book, pieces, at) and is_between_words(pieces, at) { result.has(at) }
+  }
+
+  claim every at in result { 0 < at < pieces.size - 2 and may_be_break(book, pieces, at) }
 
   var hyphens = List<Size>()
   for at in 0..pieces.size {
-    if is_break(signs, pieces, at) { hyphens.push(at) }
+    if may_be_break(book, pieces, at) { hyphens.push(at) }
   }
 
-  hyphens
+  if hyphens.all(at => is_between_words(pieces, at)) { return hyphens }
+
+  // They're all taken out at once, since a letter may be broken twice.
+  is_in_word = begin_inside_words(book.signs, without_breaks(pieces, hyphens, :word))
+  hyphens.filter(at => is_between_words(pieces, at) or is_in_word[at])
 }
 
 const blanks = ascii_set(" \t")
 
-fn is_break(signs: Signs, pieces: [Piece], at: Size) -> Bool {
+fn may_be_break(book: Rulebook, pieces: [Piece], at: Size) -> Bool {
   if not 0 < at < pieces.size - 2 or pieces[at].text is not "-" | "\u{2010}" | "\u{ad}" {
     return false
   }
 
   (before, after) = (pieces[at - 1].text, pieces[at + 2].text)
   pieces[at + 1].text.trim_chars(blanks) is "\n" | "\r\n" | "\r"
-    and chars.has_letter(before)
-    and chars.has_letter(after)
+    and not before.chars.any(c => c.is_space())
+    and not is_number(book, before)
+    and not is_number(book, after)
     and not pieces[at - 1..at + 3].any(piece => piece.is_passage)
     and chars.char_at(pieces[at].text, 0) is some(hyphen)
-    and not signs.makes_letter(before, hyphen, after)
+    and not book.signs.makes_letter(before, hyphen, after)
+}
+
+// A digit that's in a declared letter may be the end of a word.
+fn is_number(book: Rulebook, text: Str) -> Bool {
+  not chars.has_letter(text) and text.chars.any(c => {
+    unicode.category(c) is :decimal_number
+      and not book.alphabet.letters.any((letter, _) => letter.chars.has(c))
+  })
+}
+
+fn is_between_words(pieces: [Piece], hyphen: Size) -> Bool {
+  chars.has_letter(pieces[hyphen - 1].text) and chars.has_letter(pieces[hyphen + 2].text)
+}
+
+// Says of each part whether it begins inside a word, once the parts are joined.
+fn begin_inside_words(signs: Signs, parts: [Piece]) -> List<Bool> {
+  text = joined(parts)
+  var inside = List<Bool>(), start = 0, token_end = 0, is_word = false
+  for part in parts {
+    while token_end < start {
+      token = tokens.first_widened(signs, text[token_end..])
+      token_end += token.size
+      is_word = token.kind is :word
+    }
+
+    inside.push(is_word and start < token_end)
+    start += part.text.size
+  }
+
+  inside
 }
 
 // What was broken. A compound keeps its hyphen, unless that's a soft one.
@@ -107,10 +144,10 @@ fn mark_disputed(book: Rulebook, take pieces: List<Piece>, parts: [Piece]) -> Li
   require parts.size == pieces.size
   claim only_marks_words(old pieces, result)
   claim every at, piece in result {
-    if piece.fate is :word(:spelled(_)) and (is_at_break(parts, at) or is_at_break(parts, at + 1)) {
+    if piece.fate is :word(:spelled(_)) {
       again = read_again(book, joined(parts))
       every span in spans(parts, again) {
-        if span.holds(at) { span.is_spelled_alike(parts, again) }
+        if span.holds(at) and span.end - span.start > 1 { span.is_spelled_alike(parts, again) }
       }
     }
   }

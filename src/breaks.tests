@@ -189,9 +189,9 @@ test "a break is found beside a sign that's punctuation in its part" {
 
 // This doesn't say what a break is, so it can't share a mistake about that with the code.
 test "wherever a word is hyphenated, it's marked or else spelled as it is on one line" {
-  (letters, signs) = each(("ng' ^r", "':^"), ("' ng' ^r", "':^"), ("mb^ n7 ng’", "’:^"))
+  (letters, signs) = each(("ng' ^r", "':^"), ("' ng' ^r", "':^"), ("mb^ ng’", "’:^"))
   meaning = each("letter", "punctuation", "doubtful")
-  var lines = "vowels a:\nrule a: -> aa\nconsonants {letters}\nname Ca'ora\n"
+  var lines = "vowels a:\nrule a: -> aa\nconsonants n7 {letters}\nrule n7 -> q\nname Ca'ora\n"
   for letter in letters.words() { lines.add("rule {letter} -> q\n") }
   for sign in signs.chars { lines.add("edge {sign} = {meaning}\n") }
   book = rulebook.read([Source { name: "rules", text: common_rules + lines }])

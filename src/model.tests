@@ -743,14 +743,33 @@ fn items_of(book: Book, edges: Edges, text: Str) -> List<Item> {
   items
 }
 
-fn is_hyphen_of_break(items: [Item], at: Int) -> Bool {
-  if items.get(at - 1)?.kind != :word or items.get(at + 2)?.kind != :word { return false }
+fn is_hyphen_at_line_end(items: [Item], at: Int) -> Bool {
+  for side in [at - 1, at + 2] {
+    item = items.get(side) else return false
+    if item.kind is :space | :passage { return false }
+    if item.kind is not :word and item.typed.chars.any(c => c.is_digit()) { return false }
+  }
 
   (before, hyphen, after) = (items[at - 1].typed, items[at].typed, items[at + 2].typed)
-  line_end = items[at + 1].typed.replace("\r\n", "\n").replace(" ", "").replace("\t", "")
   hyphen is "-" | "\u{2010}" | "\u{ad}"
-    and line_end is "\n" | "\r"
+    and items[at + 1].typed.replace("\r\n", "\n").replace(" ", "").replace("\t", "") is "\n" | "\r"
     and not makes_letter((before + hyphen + after).char_list(), before.char_count())
+}
+
+fn is_hyphen_of_break(edges: Edges, items: [Item], at: Int) -> Bool {
+  if not is_hyphen_at_line_end(items, at) { return false }
+  if items[at - 1].kind is :word and items[at + 2].kind is :word { return true }
+
+  var text = "", cut = 0
+  for index, item in items {
+    if index == at { cut = text.size }
+    if is_hyphen_at_line_end(items, index) or is_hyphen_at_line_end(items, index - 1) { continue }
+    text.add(item.typed)
+  }
+
+  wholes = items_of(Book { rules: [] }, edges, text)
+  offsets = offsets_of(wholes)
+  not offsets.has(cut) and wholes[offsets.count(offset => offset < cut) - 1].kind is :word
 }
 
 // Returns the offset of each item, and then that of their end.
@@ -774,8 +793,8 @@ fn spelling_between(items: [Item], start: Int, end: Int) -> Text? {
 fn same_without(book: Book, edges: Edges, items: [Item], hyphens: Str) -> List<Bool> {
   var parts = copy items
   for at, item in items {
-    if is_hyphen_of_break(items, at - 1)
-        or (is_hyphen_of_break(items, at) and hyphens.contains(item.typed)) {
+    if is_hyphen_of_break(edges, items, at - 1)
+        or (is_hyphen_of_break(edges, items, at) and hyphens.contains(item.typed)) {
       parts[at] = Item { typed: "", new: "", kind: :other, is_kept: true }
     }
   }

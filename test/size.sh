@@ -60,6 +60,14 @@ test "$code" = 1
 timeout 60 "$PROGRAM" ask -r rules.txt broken.txt > sheet.txt
 test "$(grep -c '200,000 times: the word may be broken' sheet.txt)" = 2
 
+# The same beside a sign that's punctuation in its part.
+echo "edge ' = punctuation" > edge.txt
+{ repeat "ca'-\n"; echo ca; repeat "ma-\n'a "; } > broken.txt
+code=0
+timeout 60 "$PROGRAM" convert -r rules.txt -r edge.txt broken.txt > new.txt || code=$?
+test "$code" = 1
+{ repeat "[?ca?]'-\n"; echo '[?ca?]'; repeat "[?ma?]-\n'[?a?] "; } | cmp - new.txt
+
 # A mark for a speaker is begun 200,000 times, and never ended.
 repeat '[?ca' | timeout 20 "$PROGRAM" convert -r rules.txt > new.txt
 repeat '[?ka' | cmp - new.txt
