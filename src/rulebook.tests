@@ -1,3 +1,5 @@
+import ./helpers
+
 const letters = "vowels a e i\nconsonants c g n ng\n"
 
 fn read_text(text: Str) -> Rulebook { read([Source { name: "rules", text }]) }
@@ -161,4 +163,20 @@ test "any line is either read or refused by its number" (keyword: Keyword, picks
   line = "{keyword.name} {picks.map(pick => known[Int(pick) % known.size]).join(" ")}"
   answer = mistake_in(line)
   expect answer == "nothing" or answer.starts_with("3: ")
+}
+
+test "refuses an unsure answer" {
+  sure = "word gaba = ?\nword gumi = ghu mi\nword gima = ghi-ma\n"
+  unsure = each(
+    "word wagi = waghi?",
+    "word wagi = ?waghi",
+    "word wagi = \"waghi\"",
+    "word wagi = wagi or waghi",
+    "stem gaba = [?x?]",
+  )
+  sources = [
+    Source { name: "rules.txt", text: helpers.rules_with_glottal },
+    Source { name: "more.txt", text: sure + unsure },
+  ]
+  expect read(sources) fails Mistake { file: "more.txt", line: 4, .. }
 }
