@@ -180,3 +180,24 @@ test "refuses an unsure answer" {
   ]
   expect read(sources) fails Mistake { file: "more.txt", line: 4, .. }
 }
+
+test "a spelling may have a question mark, a quote or a bracket just if a letter or a rule has it" {
+  sign = each("?\"“”„\u{201f}«»[]".char_list())
+  spelling = each("{sign}ka", "k{sign}a", "ka{sign}", "na k{sign}a")
+  line = each("word ga = ", "stem ga = ", "word Ga = N", "word ga = na | ") + spelling
+  expect mistake_in(line).starts_with("3: ") and mistake_in(line).contains("looks unsure")
+
+  known = each("consonants {sign}", "vowels e{sign}", "rule c -> k{sign}", "rule c -> k | {sign}")
+  expect mistake_in("{line}\n{known}") == "nothing"
+  other = if sign == '?' { "]" } else { "?" }
+  expect mistake_in("{line}{other}\n{known}").contains("looks unsure")
+}
+
+test "a speaker's mark, or \"or\" between two words, is refused whatever is declared" {
+  (keyword, known) = (each("word", "stem"), each("", "consonants [ ] ? or", "rule c -> [?]"))
+  unsure = each("ga = [?ka?]", "ga = na[?ka?]", "ga = ka or na", "ga = a ka or na", "GA = KA OR NA")
+  expect mistake_in("{keyword} {unsure}\n{known}").contains("looks unsure")
+
+  sure = each("?", "or", "or ka", "ka or", "kora", "ka-or-na", "ka ora na")
+  expect mistake_in("{keyword} ga = {sure}\n{known}") == "nothing"
+}
