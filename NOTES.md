@@ -128,6 +128,7 @@
 - Rules are tried in the order of their files and lines. A rule that repeats all of an earlier one's
   surroundings for the same letter is refused, as it could never be used.
 - A word can't be listed twice with different spellings, or be both protected and respelled.
+- In an unsure answer, a double quote is any of `" “ ” „ ‟ « »`, and `or` may have capitals.
 - A line of the rules or of a story ends with LF, CR LF or CR alone.
 - `ask` shows up to three places for each word.
 - `ask` keeps a word that begins with a name apart from the common word if the name has an undeclared

@@ -10,6 +10,7 @@ import ./passages { Marks }
 import ./protected { Protected }
 import ./rules { Choices, Item, Prefix, Rule }
 import ./signs { AtEdge, Signs, Use }
+import ./speaker_marks
 import ./stem_list { Stem, StemList }
 import ./syllables { Onset }
 import ./tokens
@@ -403,6 +404,7 @@ fn Rulebook.entry_of(self, words: [Text]) -> (Text, Choices)? {
       if not chars.has_letter(part) { fail Invalid.because("\"{part}\" isn't a word") }
     }
 
+    @check_is_sure(parts)
     parts.join(" ")
   })
 
@@ -411,6 +413,31 @@ fn Rulebook.entry_of(self, words: [Text]) -> (Text, Choices)? {
   }
 
   (word, choices)
+}
+
+const signs_of_doubt = "?\"“”„\u{201f}«»[]"
+
+// A speaker's doubt would otherwise go into the story as part of the spelling.
+fn Rulebook.check_is_sure(self, words: [Text]) {
+  spelling = words.join(" ")
+  if speaker_marks.find(@signs, spelling) is not none { fail unsure(spelling, "a speaker's mark") }
+  for at in 1..words.size - 1 {
+    if words[at].equals_no_case_ascii("or") { fail unsure(spelling, "\"or\" between two words") }
+  }
+
+  for c in spelling.chars {
+    if signs_of_doubt.chars.has(c) and not @spells_with(c) {
+      fail unsure(spelling, "a {c} that's in no letter or replacement")
+    }
+  }
+}
+
+fn Rulebook.spells_with(self, sign: Char) -> Bool {
+  @signs.has(sign) or @rules.any(rule => rule.choices.any(choice => choice.chars.has(sign)))
+}
+
+fn unsure(spelling: Str, cause: Str) -> Invalid {
+  :because("\"{spelling}\" looks unsure, as it has {cause}. Leave just \"= ?\" until it's settled")
 }
 
 pub fn Rulebook.is_protected(self, word: Str) -> Bool {
