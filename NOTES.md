@@ -6,6 +6,8 @@
   not to, since a heading could have either word (rule 3). `word GORANE` or a stem with a capital does.
 - **Should a lower-case `word` line decide a name after a prefix?** The ticket guards only a word's
   start, so with `name Gora`, `word nagora = naghora` turns `Nagora` into `Naghora`.
+- **Is `‘ca’` the borrowed word `'ca`, or the common word in quotes?** It's kept as the borrowed word
+  (rule 4), just as `'ca'` is, unless there's an `edge ‘ = punctuation` line.
 - **Is there a break beside a number, or at a hyphen that's in a declared letter?** Taking the hyphen
   and line end out of `cab-⏎12`, or of `man-⏎ga` with the letter `n-g`, makes one word. But the first
   ticket about breaks ruled both out, and that's taken to stand.

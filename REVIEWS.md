@@ -1,5 +1,8 @@
 # Reviews
 
+Both bugs below have since been fixed. So have three of the points for the owner: an original that
+`--to` could destroy, an unsure answer, and a curly apostrophe at a word's edge.
+
 ## 2027-01-07, at ebeb36e
 
 Two bugs, both wrong words with no mark and exit code 0. None was found in `convert --to`. Each case
