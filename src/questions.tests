@@ -194,7 +194,11 @@ test "marks that no stem could settle keep their questions" {
   expect sheet.text().contains("# cabne, 1 time: it may hold the name or listed word \"cab\"")
 }
 
-test "a sheet by stems can be read as rules, and leaves out no word" (parts: List<Part>) {
+// A word with hundreds of endings is slow to group, so test/size.sh tries that on the built
+// program.
+type FewParts = List<Part> where it.size <= 60
+
+test "a sheet by stems can be read as rules, and leaves out no word" (parts: FewParts) {
   lines = "consonants ' gw\nprefixes ca\nsuffixes 'ca a'\nname Ca\n"
   typed = parts.map(part => part.text).join("")
   text = "{typed} {typed}ca {typed}ne ca{typed}"
