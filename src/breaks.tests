@@ -120,19 +120,28 @@ type LaterParts = List<(Gap, Part)> where 1 <= it.size <= 3
 
 fn text_of(part: Part) -> Text { part.map(scrap => scrap.text).join("") }
 
+fn is_spelled_as_parts(lines: Str, parts: [Text]) -> Bool {
+  whole = converted(lines, parts.join(""))
+  not whole.has('[') and whole == parts.map(part => converted(lines, part)).join("")
+}
+
 // What's expected comes from converting the whole word and each part, with no break in sight.
 fn expect_both_readings(first: Part, later: LaterParts) {
   lines = "rule z -> s | z / _ #\nword ta = taa\nword tata = taataa"
   parts = [text_of(first)] + later.map(((_, part)) => text_of(part))
   gaps = later.map(((gap, _)) => copy gap.text) + [""]
-  whole = converted(lines, parts.join(""))
-  agree = not whole.has('[') and whole == parts.map(part => converted(lines, part)).join("")
+  agree = is_spelled_as_parts(lines, parts)
 
   var typed = "", expected = ""
   for at, part in parts {
     typed.add(part + gaps[at])
     is_protected = part == "Cora" or part == "coffee"
-    expected.add(if agree or is_protected { converted(lines, part) } else { "[?{part}?]" })
+
+    // In a compound, only the soft hyphens join parts.
+    start = (gaps[..at].find_last_where(gap => gap != Gap.soft.text) else -1) + 1
+    last = at + (gaps[at..].find_where(gap => gap != Gap.soft.text) else panic("the last is empty"))
+    is_sure = agree and is_spelled_as_parts(lines, parts[start..last + 1])
+    expected.add(if is_sure or is_protected { converted(lines, part) } else { "[?{part}?]" })
     expected.add(gaps[at])
   }
 
@@ -144,6 +153,11 @@ test "a broken word is unmarked just if it's spelled the same whole and in parts
   later: LaterParts,
 ) {
   expect_both_readings(first, later)
+}
+
+test "a soft hyphen may break a borrowed word that's part of a compound" {
+  expect converted("", "n-\ncof\u{ad}\rfee") == "n-\n[?cof?]\u{ad}\r[?fee?]"
+  expect_both_readings([:n], [(:plain, [:borrowed_start]), (:soft, [:borrowed_end])])
 }
 
 test "each pair of scraps is read both ways, at each kind of break" {
