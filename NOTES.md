@@ -1,39 +1,25 @@
 # Notes
 
-## Open questions for the committee
-
-- **Does `word Gorane = Gorane` settle `GORANE`, if `word gorane = ghorane` is listed too?** It's taken
-  not to, since a heading could have either word (rule 3). `word GORANE` or a stem with a capital does.
-- **Should a lower-case `word` line decide a name after a prefix?** The ticket guards only a word's
-  start, so with `name Gora`, `word nagora = naghora` turns `Nagora` into `Naghora`.
-- **Is `‘ca’` the borrowed word `'ca`, or the common word in quotes?** It's kept as the borrowed word
-  (rule 4), just as `'ca'` is, unless there's an `edge ‘ = punctuation` line.
-- **Is there a break beside a number, or at a hyphen that's in a declared letter?** Taking the hyphen
-  and line end out of `cab-⏎12`, or of `man-⏎ga` with the letter `n-g`, makes one word. But the first
-  ticket about breaks ruled both out, and that's taken to stand.
-
 ## Rules that must always hold
 
-1. Two letters that the committee declared as one sound are never split.
-2. A replacement is never converted again. Every rule looks only at the old spelling.
+1. Two letters that the committee declared as one sound are never split inside a word: not by a rule,
+   not by a stem, and never unmarked at a break. Not every hyphen at a line's end is a break.
+2. A rule's replacement or a listed spelling is never converted again. Every rule looks only at the old
+   spelling.
 3. An ambiguous word is never guessed. The word list or a stem decides it, or it's marked.
-4. Protected names and passages in other languages come through exactly.
+4. Protected names and passages in other languages come through exactly, and no answer for a common
+   word respells a name at a word's start.
 5. Punctuation, numbers, spaces and line endings come through exactly, and no word is lost.
-6. Our original stories are never changed. Only `convert --to` writes, and never over a story or a
-   rules file that it was given.
+6. Only `convert --to` writes, and it never destroys text that it didn't write. Nor does it write over
+   a story or a rules file that it was given, so our original stories are never changed.
 7. An output in which a word was marked is never converted again.
 8. A word with a break comes out unmarked only if it's spelled the same whole and in parts, or is
    protected as it stands.
 9. A stem never decides a word that, as a form of another listed stem or exception, is spelled
    differently.
-10. A stem's new spelling is never converted again, and no stem splits a pair.
-11. Without `--stems`, endings and stems change nothing for rules with no `suffixes` or `stem` line.
-12. Each file that `--to` writes holds exactly what `convert` prints for that story alone, and is
+10. Each file that `--to` writes holds exactly what `convert` prints for that story alone, and is
     never left half written.
-13. If the rules or any story is refused, no file is written and no folder is made.
-14. `--to` never destroys text that it didn't write.
-15. No answer for a common word respells a protected name.
-16. A pair is never split unmarked at a break.
+11. If the rules or any story is refused, no file is written and no folder is made.
 
 ## Other rules that a user would notice
 
@@ -90,6 +76,8 @@
   prefix or a sign, and the rules would replace a letter of that or put an accent on it.
 - A lower-case `word` line also has to keep a name that follows a doubtful sign, and put no new accent
   on a name's last letter. If it has several spellings, each has to keep the name.
+- If `word gorane` and `word Gorane` give different spellings, the heading `GORANE` is marked, since it
+  could be either. `word GORANE` settles it.
 - Rule 9 holds for a stem with a capital too. With `word gaba = ghaba`, `stem Gaba = Gaba` settles the
   name `Gaba`, but `Gabane` needs a `word` line.
 - A prefixed word is marked if the rules would spell its stem another way, and that is a word of a
@@ -109,6 +97,8 @@
   undeclared apostrophe, or else a name, as the reason for the mark, and groups the word under no stem.
 - A name or a borrowed word with a doubtful sign, such as `ka'`, is taken as quoted and is kept,
   unless the word list has it with that sign.
+- With `borrowed 'ca`, `‘ca’` is kept as that word, just as `'ca'` is, unless there's an
+  `edge ‘ = punctuation` line.
 - A sign that's always a `letter` at an edge never quotes. So the rules convert `'coffee'`, and the
   `de` of `'de Cruz'`. Only a name's words that have a capital are guarded.
 - Any spaces or line breaks may separate the words of a name or a borrowed phrase. It's also kept
