@@ -173,6 +173,120 @@ test "a story that has our marks is refused, even if they're in a passage" with 
   })
 }
 
+const small_language = """
+  vowels a e i o u
+  consonants b c d g l m n ng r t w y '
+  prefixes na
+  suffixes ne ca
+  rule c -> k
+  rule d -> t
+  rule ng -> ŋ
+  rule ' -> q
+  rule g -> g | gh
+
+  """
+
+fn expect_output(command: Str, rules: Str, input: Str, exit_code: u8, output: Str) {
+  with_tool(() => {
+    write_file("rules", rules)
+    result = run_command("{command} -r rules", input: input)
+    expect result.exit_code == exit_code and result.stdout == output
+  })
+}
+
+test "every kind of rule works in one story" with scenarios {
+  rules = """
+    vowels a e i o u ai
+    consonants b c l m n r t
+    class Front = e i
+    onsets br
+    prefixes na
+    rule c -> s / _ Front
+    rule c -> k
+    rule b -> p / _ .
+    rule t -> d / na+ _
+    rule l -> r
+    rule r -> l
+    passage %
+    """
+  story = "Cina cai cabra cabta, nataba mataba LARA % come later\r\ncab\n"
+  output = "Sina kai kabla kapta, nadaba mataba RALA % come later\r\nkap\n"
+  expect_output("convert", rules, story, 0, output)
+}
+
+test "a heading may be either of two lines, but a word line outranks a stem line" with scenarios {
+  lines = """
+    word gabi = gabi
+    word Gabi = Ghabi
+    stem gumi = gumi
+    stem Gumi = Ghumi
+    stem gelo = gelo
+    word Gelo = Ghelo
+    word gota = gota
+    stem Gota = Ghota
+    """
+  story = "gabi Gabi GABI, gumine Gumine GUMINE, gelo Gelo GELO, gota Gota Gotane.\n"
+  output =
+    "gabi Ghabi [?GABI?], gumine Ghumine [?GUMINE?], gelo Ghelo GHELO, gota Gota [?Gotane?].\n"
+  expect_output("convert", small_language + lines, story, 1, output)
+}
+
+test "a name is guarded from a common word's answer only at a word's start" with scenarios {
+  lines = """
+    name Gora
+    name Gima
+    word gorane = ghorane
+    word Gorane = Gorane
+    word nagora = naghora
+    word gimane = ghimane
+    stem Gima = Gima
+    """
+  story = "gorane Gorane GORANE, nagora Nagora, gimane Gimane GIMANE.\n"
+  output = "ghorane Gorane [?GORANE?], naghora Naghora, ghimane Gimane GIMANE.\n"
+  expect_output("convert", small_language + lines, story, 1, output)
+}
+
+test "ask --stems asks about a name's stem apart from the common word's" with scenarios {
+  sheet = """
+    # gora, 2 times: it may be the stem of these words
+    #   gorane, goraca
+    #   the input, line 1: [?gorane?] Gorane goraca Goraca
+    #   the input, line 1: gorane Gorane [?goraca?] Goraca
+    stem gora = ?
+
+    # Gora, 2 times: it may be the stem of these words
+    #   Gorane, Goraca
+    #   the input, line 1: gorane [?Gorane?] goraca Goraca
+    #   the input, line 1: gorane Gorane goraca [?Goraca?]
+    stem Gora = ?
+
+    """
+  story = "gorane Gorane goraca Goraca"
+  expect_output("ask --stems", small_language + "name Gora", story, 0, sheet)
+}
+
+test "a curly apostrophe at a word's edge needs a line as it's typed" with scenarios {
+  lines = "borrowed 'ca\nword mag’ = maghq\nword ‘ama = qama\nword 'ora = qola\n"
+  story = "‘ca’ Mag’ ‘Ama 'ora ‘ora ‘cuma’ ma’a\n"
+  output = "‘ca’ Maghq Qama qola [?‘ora?] [?‘cuma’?] [?ma’a?]\n"
+  expect_output("convert", small_language + lines, story, 1, output)
+}
+
+test "curly apostrophes that are called punctuation are no part of a word" with scenarios {
+  lines = "borrowed 'ca\nedge ‘ = punctuation\nedge ’ = punctuation\n"
+  story = "‘ca’ 'ca ‘Cuma’ ‘gaba’ ma'a\n"
+  expect_output("convert", small_language + lines, story, 1, "‘ka’ 'ca ‘Kuma’ ‘[?gaba?]’ maqa\n")
+}
+
+test "a phrase is kept as it's listed, and is marked with a prefix or an ending" with scenarios {
+  lines = "name Ana de Luna\nborrowed ice cream\n"
+  story =
+    "Ana de\nLuna, Ana de Lunaca, Naana de Luna, ICE Cream, naice cream, ice creamne, cream de.\n"
+  output = "Ana de\nLuna, Ana [?de?] Lunaka, Naana [?de?] Luna, ICE Cream, "
+    + "[?naice?] [?cream?], [?ice?] [?creamne?], kream te.\n"
+  expect_output("convert", small_language + lines, story, 1, output)
+}
+
 fn with_shelf(scene: fn()) {
   rules = """
     vowels a e i o u
@@ -534,7 +648,8 @@ test "a copy from before there was a record is refused, even if it wouldn't chan
 
 test "the record replaces nobody's text, and no story replaces it" with scenarios {
   with_shelf(() => {
-    write_file("new/.respell-copies", each("cuma", "\{}", `{"sha256_by_name":{},"note":"ours"}`))
+    text = each("cuma", "our notes\n", "\{}", `{"sha256_by_name":{},"note":"ours"}`)
+    write_file("new/.respell-copies", text)
     expect_refused("new sun.txt", not_replaced("new/.respell-copies"))
     expect_refused(
       "newer new/.respell-copies",
