@@ -2,6 +2,7 @@
 
 import ./capitals { Capitals }
 import ./forms { Place, Word }
+import ./namesakes
 import ./respell
 import ./rulebook { Rulebook }
 import ./stems
@@ -65,7 +66,7 @@ fn possible_stems(book: Rulebook, written: Str) -> List<(Text, Place)> {
   if stems.decide(book, written) is not :no_form { return [] }
 
   token = tokens.first_widened(book.signs, written)
-  needs_capital = respell.name_to_ask_apart(book, written) is not none
+  needs_capital = namesakes.name_to_ask_apart(book, written) is not none
   var found = List<(Text, Place)>()
   for place in word.places_with_certain_endings(book) {
     // Only a `word` line can say that a doubtful sign is a letter.

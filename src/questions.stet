@@ -6,6 +6,7 @@ import unicode
 import ./capitals
 import ./groups
 import ./line_ends
+import ./namesakes
 import ./respell { Doubt }
 import ./rulebook { Rulebook, Source }
 import ./story { Piece }
@@ -53,7 +54,7 @@ pub fn Sheet.add_story(edit self, book: Rulebook, source: Source, pieces: [Piece
 // Asks about the word in lower case, so that one answer covers it however it's written, unless its
 // capitals are the cause of the doubt, or may show that it's a name.
 fn question_about(book: Rulebook, written: Str, doubt: Doubt) -> Question {
-  if can_be_listed(doubt) and respell.name_to_ask_apart(book, written) is some(name) {
+  if can_be_listed(doubt) and namesakes.name_to_ask_apart(book, written) is some(name) {
     return Question { word: unicode.nfc(written), doubt: :holds_exception(name) }
   }
 

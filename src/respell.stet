@@ -4,11 +4,11 @@ import unicode
 import ./capitals
 import ./exceptions { Draft }
 import ./names
+import ./readings
 import ./rulebook { Rulebook }
-import ./rules { Choices, Reading }
+import ./rules { Choices }
 import ./signs { StandIn }
 import ./stems
-import ./syllables
 import ./tokens
 
 pub type Outcome = spelled(Text) | doubtful(Doubt)
@@ -105,26 +105,6 @@ fn as_name(book: Rulebook, written: Str, name: Str) -> Outcome {
   :doubtful(:holds_exception(name))
 }
 
-// Returns the name that a marked word begins with, if the common word is in doubt too, and an
-// answer for that may well respell the name. Then they can't share a question.
-pub fn name_to_ask_apart(book: Rulebook, written: Str) -> Text? {
-  found = names.at_start(book, written)
-  name = (try found.first()).name
-  style = try capitals.of(written)
-  plain = capitals.plain(written)
-  if word(book, plain) is :spelled(_) { return none }
-  if book.alphabet.cut(name).any(letter => not book.alphabet.has(letter)) { return name }
-
-  letters = book.alphabet.cut(plain)
-  for reading in readings(book, letters) {
-    new_letters = rules.apply(book.rules, reading)
-    draft = Draft { word: plain, letters, new_letters }
-    if exceptions.overruled(book, draft, style) is not none { return name }
-  }
-
-  none
-}
-
 // A doubtful sign at the word's edge is read both as a letter and as punctuation, and the two
 // readings have to agree.
 fn unlisted(book: Rulebook, written: Str) -> Outcome {
@@ -216,7 +196,7 @@ spec fn is_by_stem(book: Rulebook, written: Str, outcome: Outcome) -> Bool {
 spec fn leaves_no_choice(book: Rulebook, written: Str) -> Bool {
   letters = book.alphabet.cut(capitals.plain(written))
   (every letter in letters { book.alphabet.has(letter) })
-    and every reading in readings(book, letters) {
+    and every reading in readings.of(book, letters) {
       every choices in rules.apply(book.rules, reading) { choices.size == 1 }
     }
 }
@@ -224,7 +204,7 @@ spec fn leaves_no_choice(book: Rulebook, written: Str) -> Bool {
 // The spelling is the replacements of the old letters, joined and given the word's capitals.
 spec fn is_replaced_once(book: Rulebook, written: Str, spelling: Str) -> Bool {
   letters = book.alphabet.cut(capitals.plain(written))
-  capitals.of(written) is some(style) and every reading in readings(book, letters) {
+  capitals.of(written) is some(style) and every reading in readings.of(book, letters) {
     spelling == style.put_on(shown(rules.apply(book.rules, reading)))
   }
 }
@@ -232,7 +212,7 @@ spec fn is_replaced_once(book: Rulebook, written: Str, spelling: Str) -> Bool {
 spec fn spares_names(book: Rulebook, written: Str) -> Bool {
   plain = capitals.plain(written)
   letters = book.alphabet.cut(plain)
-  every reading in readings(book, letters) {
+  every reading in readings.of(book, letters) {
     draft = Draft { word: plain, letters, new_letters: rules.apply(book.rules, reading) }
     exceptions.are_spared(book, draft, capitals.of(written) != :lower)
   }
@@ -245,7 +225,7 @@ spec fn has_cause(book: Rulebook, written: Str, doubt: Doubt) -> Bool {
     :unknown_letter(part) | :overlapping_letters(part) =>
       letters.has(part) and not book.alphabet.has(part)
     :mixed_capitals => capitals.of(written) is none
-    :nothing_left => any reading in readings(book, letters) {
+    :nothing_left => any reading in readings.of(book, letters) {
       shown(rules.apply(book.rules, reading)) == ""
     }
     :holds_exception(part) => exceptions.is_exception(book, part)
@@ -253,7 +233,7 @@ spec fn has_cause(book: Rulebook, written: Str, doubt: Doubt) -> Bool {
       or (written != "" and tokens.first_widened(book.signs, written).has_doubtful_edge())
     :two_words(_) | :in_phrase | :broken => false
     :two_sounds(_) => not leaves_no_choice(book, written)
-    :several_prefixes(_) => readings(book, letters).size > 1
+    :several_prefixes(_) => readings.of(book, letters).size > 1
   }
 }
 
@@ -287,7 +267,7 @@ fn by_rules(book: Rulebook, written: Str) -> Outcome {
     return :doubtful(if is_one_char { :unknown_letter(part) } else { :overlapping_letters(part) })
   }
 
-  drafts = readings(book, letters).map(reading => rules.apply(book.rules, reading))
+  drafts = readings.drafts(book, letters)
   outcome = agreed(drafts)
   :spelled(spelling) = outcome else return outcome
 
@@ -343,34 +323,4 @@ fn shown(draft: [Choices]) -> Text {
   }
 
   text
-}
-
-// Returns a reading for each prefix that the word may have, or else one with no prefix. Prefixes
-// are compared letter by letter, so "an" isn't a prefix of "anga" if "ng" is one sound.
-fn readings(book: Rulebook, letters: List<Text>) -> List<Reading> {
-  claim result.size > 0 and every reading in result { reading.letters == letters }
-
-  // No prefix that fits is left out, and no other is supposed.
-  claim every prefix in book.prefixes {
-    if has_prefix(letters, prefix) {
-      any reading in result { reading.prefix == prefix }
-    }
-  }
-
-  claim every reading in result {
-    match reading.prefix {
-      some(prefix) => book.prefixes.has(prefix) and has_prefix(letters, prefix)
-      none => not book.prefixes.any(prefix => has_prefix(letters, prefix))
-    }
-  }
-
-  is_syllable_edge = syllables.edges(book.alphabet, book.onsets, letters)
-  prefixed = book.prefixes
-    .filter(prefix => prefix.size < letters.size and letters[..prefix.size] == prefix)
-    .map(prefix => Reading { letters, is_syllable_edge, prefix })
-  if prefixed.is_empty() { [Reading { letters, is_syllable_edge }] } else { prefixed }
-}
-
-spec fn has_prefix(letters: [Text], prefix: [Text]) -> Bool {
-  prefix.is_prefix_of(letters) and prefix.size < letters.size
 }
