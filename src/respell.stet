@@ -26,6 +26,11 @@ pub type Doubt =
   | two_sounds(List<Text>)
   | several_prefixes(List<Text>)
 
+// What a word comes to if each of its signs is a letter.
+type Answer = listed(Choices) | unlisted(Outcome)
+
+// A word is spelled with its signs as letters, and then that answer is checked: a listed one
+// mustn't lose a name, and any other has to hold with a doubtful sign as punctuation too.
 pub fn word(book: Rulebook, written: Str) -> Outcome {
   spec lost_name = names.lost_to_common_word(book, written)
 
@@ -83,172 +88,97 @@ pub fn word(book: Rulebook, written: Str) -> Outcome {
     }
   }
 
-  outcome = match book.word_list.find(written) {
-    some(_) if names.lost_to_common_word(book, written) is some(name) =>
-      as_name(book, written, name)
-    some([listed]) => Outcome.spelled(listed)
-    some(choices) => :doubtful(:two_words(choices))
-    none => unlisted(book, written)
+  outcome: Outcome = match with_signs_as_letters(book, written) {
+    :listed(choices)
+      if names.lost_to_common_word(book, written) is some(name) => match by_name_stem(
+        book, written, choices,
+      ) {
+        some(spelling) if disputed_sign(book, written, spelling) is none => :spelled(spelling)
+        else => :doubtful(:holds_exception(name))
+      }
+    :listed([spelling]) => :spelled(spelling)
+    :listed(choices) => :doubtful(:two_words(choices))
+    :unlisted(:spelled(spelling)) if disputed_sign(book, written, spelling) is some(sign) =>
+      :doubtful(:sign_at_edge(sign))
+    :unlisted(other) => other
   }
 
   // A word that doesn't change keeps even the way that its accents were typed.
   if outcome == :spelled(unicode.nfc(written)) { :spelled(written) } else { outcome }
 }
 
-// The word list's spelling is only for the common word, so just a stem with a capital can decide.
-fn as_name(book: Rulebook, written: Str, name: Str) -> Outcome {
-  if stems.has_capital_stem(book, written) and stems.decide(book, written) is :spelled(spelling) {
-    // A doubtful sign may still put it in doubt.
-    if unlisted(book, written) == :spelled(spelling) { return :spelled(spelling) }
+// The first of these that applies gives the answer: the word list, the declared apostrophes that a
+// stand-in may be, a listed stem, and the rules.
+fn with_signs_as_letters(book: Rulebook, written: Str) -> Answer {
+  claim match result {
+    :listed(choices) => book.word_list.find(written) == choices
+    :unlisted(outcome) => book.word_list.find(written) is none
+      and (is_justified(book, written, outcome)
+        or (outcome is :spelled(_) and has_stand_in(book, written)))
   }
 
-  :doubtful(:holds_exception(name))
+  if book.word_list.find(written) is some(choices) { return :listed(choices) }
+  if book.signs.stand_in_at_edge(written) is some(cut) { return :unlisted(as_meant(book, cut)) }
+
+  :unlisted(match stems.decide(book, written) {
+    :spelled(spelling) => :spelled(spelling)
+    :no_form => by_rules(book, written)
+
+    // If the rules have a doubt of their own, that tells a speaker more.
+    :in_doubt(stem) => :doubtful(
+      if by_rules(book, written) is :doubtful(doubt) { doubt } else { :holds_exception(stem) }
+    )
+  })
 }
 
-// A doubtful sign at the word's edge is read both as a letter and as punctuation, and the two
-// readings have to agree.
-fn unlisted(book: Rulebook, written: Str) -> Outcome {
-  claim is_justified(book, written, result)
-    or (result is :spelled(_) and has_stand_in(book, written))
+// A word with a stand-in has to come out the same, whichever declared apostrophe was meant.
+fn as_meant(book: Rulebook, cut: StandIn) -> Outcome {
+  claim result is :spelled(_) | :doubtful(:sign_at_edge(_))
 
-  outcome = with_signs_as_letters(book, written)
-  :spelled(spelling) = outcome else return outcome
+  in_doubt = Outcome.doubtful(:sign_at_edge("{cut.sign}"))
+  var spellings = List<Text>()
+  for meant in book.signs.meant_by(cut) {
+    match with_signs_as_letters(book, "{cut.before}{meant}{cut.after}") {
+      :listed([spelling]) | :unlisted(:spelled(spelling)) =>
+        spellings.push_unique(cut.put_back(meant, spelling))
+      else => return in_doubt
+    }
+  }
+
+  if spellings is [only] { :spelled(only) } else { in_doubt }
+}
+
+// The listed spellings are only for the common word, so just a stem with a capital can decide.
+fn by_name_stem(book: Rulebook, written: Str, listed: Choices) -> Text? {
+  if not stems.has_capital_stem(book, written) { return none }
+  :spelled(spelling) = stems.decide(book, written) else return none
+
+  // Only a `word` line can say that a stand-in is a letter, so the stem has to agree with it.
+  if book.signs.stand_in_at_edge(written) is not none and listed != [spelling] { return none }
+  spelling
+}
+
+// Returns a doubtful sign at the word's edge, if taking it for punctuation gives another spelling.
+fn disputed_sign(book: Rulebook, written: Str, spelling: Str) -> Text? {
+  claim if result is not none {
+    written != "" and tokens.first_widened(book.signs, written).has_doubtful_edge()
+  }
 
   token = tokens.first_widened(book.signs, written)
   if token.start > 0 {
     sign = written[..token.start]
     agrees =
       word(book, written[token.start..]) is :spelled(rest) and unicode.nfc(sign + rest) == spelling
-    if not agrees { return :doubtful(:sign_at_edge(sign)) }
+    if not agrees { return sign }
   }
 
   var inner = written
   if token.end < token.size and inner.next_back() is some(sign) {
     agrees = word(book, inner) is :spelled(rest) and unicode.nfc("{rest}{sign}") == spelling
-    if not agrees { return :doubtful(:sign_at_edge("{sign}")) }
+    if not agrees { return "{sign}" }
   }
 
-  outcome
-}
-
-fn with_signs_as_letters(book: Rulebook, written: Str) -> Outcome {
-  claim is_justified(book, written, result)
-    or (result is :spelled(_) and has_stand_in(book, written))
-
-  cut = book.signs.stand_in_at_edge(written) else return by_stem_or_rules(book, written)
-  spelling = as_meant(book, written) else return :doubtful(:sign_at_edge("{cut.sign}"))
-  :spelled(spelling)
-}
-
-// Returns a word's spelling, if that's the same whichever apostrophes its stand-ins are for.
-fn as_meant(book: Rulebook, written: Str) -> Text? {
-  if book.word_list.find(written) is some(choices) {
-    return if choices is [listed] { listed } else { none }
-  }
-
-  cut = book.signs.stand_in_at_edge(written) else {
-    return if by_stem_or_rules(book, written) is :spelled(spelling) { spelling } else { none }
-  }
-
-  var spellings = List<Text>()
-  for meant in book.signs.meant_by(cut) {
-    spelling = try as_meant(book, "{cut.before}{meant}{cut.after}")
-    spellings.push_unique(with_stand_in(spelling, cut, meant))
-  }
-
-  if spellings is [only] { only } else { none }
-}
-
-// Puts a stand-in back, if the spelling still has the apostrophe that took its place.
-fn with_stand_in(spelling: Str, cut: StandIn, meant: Char) -> Text {
-  if cut.before == "" {
-    if spelling.strip_prefix("{meant}") is some(rest) { return "{cut.sign}{rest}" }
-  } else if spelling.strip_suffix("{meant}{cut.after}") is some(rest) {
-    return "{rest}{cut.sign}{cut.after}"
-  }
-
-  spelling
-}
-
-spec fn is_justified(book: Rulebook, written: Str, outcome: Outcome) -> Bool {
-  match outcome {
-    :doubtful(doubt) => has_cause(book, written, doubt)
-    :spelled(spelling) if is_no_form(book, written) => leaves_no_choice(book, written)
-      and spares_names(book, written)
-      and is_replaced_once(book, written, spelling)
-    :spelled(spelling) => stems.decide(book, written) == :spelled(spelling)
-  }
-}
-
-spec fn has_stand_in(book: Rulebook, written: Str) -> Bool {
-  book.signs.stand_in_at_edge(written) is not none
-}
-
-spec fn is_no_form(book: Rulebook, written: Str) -> Bool { stems.decide(book, written) is :no_form }
-
-// No rule converts what a stem decided.
-spec fn is_by_stem(book: Rulebook, written: Str, outcome: Outcome) -> Bool {
-  stems.decide(book, written) is :spelled(decided)
-    and outcome == :spelled(if decided == unicode.nfc(written) { written } else { decided })
-}
-
-// Every letter is known, and the rules give it one spelling, whichever prefix the word has.
-spec fn leaves_no_choice(book: Rulebook, written: Str) -> Bool {
-  letters = book.alphabet.cut(capitals.plain(written))
-  (every letter in letters { book.alphabet.has(letter) })
-    and every reading in readings.of(book, letters) {
-      every choices in rules.apply(book.rules, reading) { choices.size == 1 }
-    }
-}
-
-// The spelling is the replacements of the old letters, joined and given the word's capitals.
-spec fn is_replaced_once(book: Rulebook, written: Str, spelling: Str) -> Bool {
-  letters = book.alphabet.cut(capitals.plain(written))
-  capitals.of(written) is some(style) and every reading in readings.of(book, letters) {
-    spelling == style.put_on(shown(rules.apply(book.rules, reading)))
-  }
-}
-
-spec fn spares_names(book: Rulebook, written: Str) -> Bool {
-  plain = capitals.plain(written)
-  letters = book.alphabet.cut(plain)
-  every reading in readings.of(book, letters) {
-    draft = Draft { word: plain, letters, new_letters: rules.apply(book.rules, reading) }
-    exceptions.are_spared(book, draft, capitals.of(written) != :lower)
-  }
-}
-
-// What an unlisted word has to have, to be marked for each reason.
-spec fn has_cause(book: Rulebook, written: Str, doubt: Doubt) -> Bool {
-  letters = book.alphabet.cut(capitals.plain(written))
-  match doubt {
-    :unknown_letter(part) | :overlapping_letters(part) =>
-      letters.has(part) and not book.alphabet.has(part)
-    :mixed_capitals => capitals.of(written) is none
-    :nothing_left => any reading in readings.of(book, letters) {
-      shown(rules.apply(book.rules, reading)) == ""
-    }
-    :holds_exception(part) => exceptions.is_exception(book, part)
-    :sign_at_edge(_) => has_stand_in(book, written)
-      or (written != "" and tokens.first_widened(book.signs, written).has_doubtful_edge())
-    :two_words(_) | :in_phrase | :broken => false
-    :two_sounds(_) => not leaves_no_choice(book, written)
-    :several_prefixes(_) => readings.of(book, letters).size > 1
-  }
-}
-
-fn by_stem_or_rules(book: Rulebook, written: Str) -> Outcome {
-  claim is_justified(book, written, result)
-
-  match stems.decide(book, written) {
-    :no_form => by_rules(book, written)
-    :spelled(spelling) => :spelled(spelling)
-
-    // If the rules have a doubt of their own, that tells a speaker more.
-    :in_doubt(stem) => :doubtful(
-      if by_rules(book, written) is :doubtful(doubt) { doubt } else { :holds_exception(stem) }
-    )
-  }
+  none
 }
 
 fn by_rules(book: Rulebook, written: Str) -> Outcome {
@@ -323,4 +253,71 @@ fn shown(draft: [Choices]) -> Text {
   }
 
   text
+}
+
+spec fn is_justified(book: Rulebook, written: Str, outcome: Outcome) -> Bool {
+  match outcome {
+    :doubtful(doubt) => has_cause(book, written, doubt)
+    :spelled(spelling) if is_no_form(book, written) => leaves_no_choice(book, written)
+      and spares_names(book, written)
+      and is_replaced_once(book, written, spelling)
+    :spelled(spelling) => stems.decide(book, written) == :spelled(spelling)
+  }
+}
+
+spec fn has_stand_in(book: Rulebook, written: Str) -> Bool {
+  book.signs.stand_in_at_edge(written) is not none
+}
+
+spec fn is_no_form(book: Rulebook, written: Str) -> Bool { stems.decide(book, written) is :no_form }
+
+// No rule converts what a stem decided.
+spec fn is_by_stem(book: Rulebook, written: Str, outcome: Outcome) -> Bool {
+  stems.decide(book, written) is :spelled(decided)
+    and outcome == :spelled(if decided == unicode.nfc(written) { written } else { decided })
+}
+
+// Every letter is known, and the rules give it one spelling, whichever prefix the word has.
+spec fn leaves_no_choice(book: Rulebook, written: Str) -> Bool {
+  letters = book.alphabet.cut(capitals.plain(written))
+  (every letter in letters { book.alphabet.has(letter) })
+    and every reading in readings.of(book, letters) {
+      every choices in rules.apply(book.rules, reading) { choices.size == 1 }
+    }
+}
+
+// The spelling is the replacements of the old letters, joined and given the word's capitals.
+spec fn is_replaced_once(book: Rulebook, written: Str, spelling: Str) -> Bool {
+  letters = book.alphabet.cut(capitals.plain(written))
+  capitals.of(written) is some(style) and every reading in readings.of(book, letters) {
+    spelling == style.put_on(shown(rules.apply(book.rules, reading)))
+  }
+}
+
+spec fn spares_names(book: Rulebook, written: Str) -> Bool {
+  plain = capitals.plain(written)
+  letters = book.alphabet.cut(plain)
+  every reading in readings.of(book, letters) {
+    draft = Draft { word: plain, letters, new_letters: rules.apply(book.rules, reading) }
+    exceptions.are_spared(book, draft, capitals.of(written) != :lower)
+  }
+}
+
+// What an unlisted word has to have, to be marked for each reason.
+spec fn has_cause(book: Rulebook, written: Str, doubt: Doubt) -> Bool {
+  letters = book.alphabet.cut(capitals.plain(written))
+  match doubt {
+    :unknown_letter(part) | :overlapping_letters(part) =>
+      letters.has(part) and not book.alphabet.has(part)
+    :mixed_capitals => capitals.of(written) is none
+    :nothing_left => any reading in readings.of(book, letters) {
+      shown(rules.apply(book.rules, reading)) == ""
+    }
+    :holds_exception(part) => exceptions.is_exception(book, part)
+    :sign_at_edge(_) => has_stand_in(book, written)
+      or (written != "" and tokens.first_widened(book.signs, written).has_doubtful_edge())
+    :two_words(_) | :in_phrase | :broken => false
+    :two_sounds(_) => not leaves_no_choice(book, written)
+    :several_prefixes(_) => readings.of(book, letters).size > 1
+  }
 }

@@ -122,6 +122,17 @@ pub fn Signs.meant_by(self, cut: StandIn) -> List<Char> {
   @edge_apostrophes().filter(sign => @makes_letter(cut.before, sign, cut.after))
 }
 
+// Puts a stand-in back in a spelling, if that still has the apostrophe that took its place.
+pub fn StandIn.put_back(self, meant: Char, spelling: Str) -> Text {
+  if @before == "" {
+    if spelling.strip_prefix("{meant}") is some(rest) { return "{@sign}{rest}" }
+  } else if spelling.strip_suffix("{meant}{@after}") is some(rest) {
+    return "{rest}{@sign}{@after}"
+  }
+
+  spelling
+}
+
 // Returns true if the sign makes a declared letter with the text around it.
 pub fn Signs.makes_letter(self, before: Str, sign: Char, after: Str) -> Bool {
   claim result == @has_use_between(before, sign, after)

@@ -374,3 +374,11 @@ test "a name that has an apostrophe at its edge is kept when that's curled" {
   lines = "name 'Aca\nname Caca'\nedge ' = {each("letter", "doubtful")}"
   expect converted_with_glottal(lines, "‘Aca Caca’ ‘Acane") == "‘Aca Caca’ [?‘Acane?]"
 }
+
+test "a name's stem settles an undeclared apostrophe only if the word line agrees" {
+  lines = "name Cora\nword ‘corane = ‘acorane\n"
+  expect converted_with_glottal(lines + "stem ‘Corane = ‘Acorane\nword Corane = Acorane", "‘Corane")
+    == "‘Acorane"
+  expect converted_with_glottal(lines + "stem ‘Corane = ‘Corane\nword Corane = Corane", "‘Corane")
+    == "[?‘Corane?]"
+}
