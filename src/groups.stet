@@ -6,7 +6,6 @@ import ./namesakes
 import ./respell
 import ./rulebook { Rulebook }
 import ./stems
-import ./tokens
 
 // `words` has the index of each word that the stem could settle.
 pub data Group { stem: Text, words: Set<Size> }
@@ -65,13 +64,13 @@ fn possible_stems(book: Rulebook, written: Str) -> List<(Text, Place)> {
   word = Word.of(book, written) else return []
   if stems.decide(book, written) is not :no_form { return [] }
 
-  token = tokens.first_widened(book.signs, written)
+  edges = book.signs.doubtful_edges(written)
   needs_capital = namesakes.name_to_ask_apart(book, written) is not none
   var found = List<(Text, Place)>()
   for place in word.places_with_certain_endings(book) {
     // Only a `word` line can say that a doubtful sign is a letter.
-    if place.start == 0 and token.start > 0 { continue }
-    if place.end == word.letters.size and token.end < token.size { continue }
+    if place.start == 0 and edges.any(edge => edge.before == "") { continue }
+    if place.end == word.letters.size and edges.any(edge => edge.after == "") { continue }
 
     part = word.part(place)
     if place.start == 0 and word.style is :upper {

@@ -5,7 +5,6 @@ import unicode
 import ./capitals
 import ./chars
 import ./rulebook { Rulebook }
-import ./tokens
 
 // A word in lower case, cut around a word of a name. `quote` is a doubtful sign, or is empty.
 pub data Named { quote: Text, name: Text, rest: Text }
@@ -24,8 +23,12 @@ pub fn at_start(book: Rulebook, written: Str) -> List<Named> {
   var found = List<Named>()
   if named_at(book, plain, 0) is some(named) { found.push(named) }
 
-  start = tokens.first_widened(book.signs, plain).start
-  if start > 0 and named_at(book, plain, start) is some(named) { found.push(named) }
+  for edge in book.signs.doubtful_edges(plain) {
+    if edge.before == "" and named_at(book, plain, edge.sign.utf8_size()) is some(named) {
+      found.push(named)
+    }
+  }
+
   found
 }
 

@@ -7,9 +7,8 @@ import ./names
 import ./readings
 import ./rulebook { Rulebook }
 import ./rules { Choices }
-import ./signs { StandIn }
+import ./signs { Cut }
 import ./stems
-import ./tokens
 
 pub type Outcome = spelled(Text) | doubtful(Doubt)
 
@@ -35,7 +34,7 @@ pub fn word(book: Rulebook, written: Str) -> Outcome {
   spec lost_name = names.lost_to_common_word(book, written)
 
   // A word is never guessed: it has one listed spelling, a stem decides it, or the rules leave no
-  // choice. The claims leave out how an unlisted word with a stand-in is spelled.
+  // choice. An unlisted word with a stand-in has its own claim below.
   claim if result is :spelled(_) {
     match book.word_list.find(written) {
       some(_) if lost_name is not none =>
@@ -49,7 +48,7 @@ pub fn word(book: Rulebook, written: Str) -> Outcome {
 
   // A listed word gets the spelling that a speaker gave, and no rule converts that again.
   claim if book.word_list.find(written) is some([listed]) and lost_name is none {
-    result == :spelled(if listed == unicode.nfc(written) { written } else { listed })
+    result == :spelled(as_typed(written, listed))
   }
 
   // An answer for a common word never takes a name off the start of a word that has a capital.
@@ -79,6 +78,26 @@ pub fn word(book: Rulebook, written: Str) -> Outcome {
     spares_names(book, written)
   }
 
+  // An unlisted word with a doubtful sign is spelled only as it is with that sign as punctuation.
+  claim if book.word_list.find(written) is none and result is :spelled(spelling) {
+    every edge in book.signs.doubtful_edges(written) {
+      word(book, without_sign(edge)) is :spelled(rest)
+        and spelling == as_typed(written, with_sign(edge, rest))
+    }
+  }
+
+  // That covers each word with a stand-in. So it's spelled as a shorter word is, and by these same
+  // claims that one is never guessed, is replaced once and spares names.
+  claim if book.word_list.find(written) is none
+      and book.signs.stand_in_at_edge(written) is some(stand_in)
+      and result is :spelled(spelling) {
+    any edge in book.signs.doubtful_edges(written) {
+      edge.is_outermost_beside(stand_in)
+        and word(book, without_sign(edge)) is :spelled(rest)
+        and spelling == as_typed(written, with_sign(edge, rest))
+    }
+  }
+
   // A word isn't marked without cause.
   claim if result is :doubtful(doubt) {
     match book.word_list.find(written) {
@@ -89,17 +108,16 @@ pub fn word(book: Rulebook, written: Str) -> Outcome {
   }
 
   outcome: Outcome = match with_signs_as_letters(book, written) {
-    :listed(choices)
-      if names.lost_to_common_word(book, written) is some(name) => match by_name_stem(
-        book, written, choices,
-      ) {
+    :listed(choices) => match names.lost_to_common_word(book, written) {
+      none if choices is [spelling] => :spelled(spelling)
+      none => :doubtful(:two_words(choices))
+      some(name) => match by_name_stem(book, written, choices) {
         some(spelling) if disputed_sign(book, written, spelling) is none => :spelled(spelling)
         else => :doubtful(:holds_exception(name))
       }
-    :listed([spelling]) => :spelled(spelling)
-    :listed(choices) => :doubtful(:two_words(choices))
+    }
     :unlisted(:spelled(spelling)) if disputed_sign(book, written, spelling) is some(sign) =>
-      :doubtful(:sign_at_edge(sign))
+      :doubtful(:sign_at_edge("{sign}"))
     :unlisted(other) => other
   }
 
@@ -132,7 +150,7 @@ fn with_signs_as_letters(book: Rulebook, written: Str) -> Answer {
 }
 
 // A word with a stand-in has to come out the same, whichever declared apostrophe was meant.
-fn as_meant(book: Rulebook, cut: StandIn) -> Outcome {
+fn as_meant(book: Rulebook, cut: Cut) -> Outcome {
   claim result is :spelled(_) | :doubtful(:sign_at_edge(_))
 
   in_doubt = Outcome.doubtful(:sign_at_edge("{cut.sign}"))
@@ -159,26 +177,31 @@ fn by_name_stem(book: Rulebook, written: Str, listed: Choices) -> Text? {
 }
 
 // Returns a doubtful sign at the word's edge, if taking it for punctuation gives another spelling.
-fn disputed_sign(book: Rulebook, written: Str, spelling: Str) -> Text? {
-  claim if result is not none {
-    written != "" and tokens.first_widened(book.signs, written).has_doubtful_edge()
+fn disputed_sign(book: Rulebook, written: Str, spelling: Str) -> Char? {
+  claim if result is none {
+    every edge in book.signs.doubtful_edges(written) {
+      word(book, without_sign(edge)) is :spelled(rest) and spelling == with_sign(edge, rest)
+    }
   }
 
-  token = tokens.first_widened(book.signs, written)
-  if token.start > 0 {
-    sign = written[..token.start]
-    agrees =
-      word(book, written[token.start..]) is :spelled(rest) and unicode.nfc(sign + rest) == spelling
-    if not agrees { return sign }
-  }
+  claim if result is not none { not book.signs.doubtful_edges(written).is_empty() }
 
-  var inner = written
-  if token.end < token.size and inner.next_back() is some(sign) {
-    agrees = word(book, inner) is :spelled(rest) and unicode.nfc("{rest}{sign}") == spelling
-    if not agrees { return "{sign}" }
+  for edge in book.signs.doubtful_edges(written) {
+    if with_sign_as_punctuation(book, edge) != spelling { return edge.sign }
   }
 
   none
+}
+
+// Spells the rest of the word by itself, and leaves the sign beside it.
+fn with_sign_as_punctuation(book: Rulebook, edge: Cut) -> Text? {
+  if edge.before == "" {
+    :spelled(rest) = word(book, edge.after) else return none
+    unicode.nfc("{edge.sign}{rest}")
+  } else {
+    :spelled(rest) = word(book, edge.before) else return none
+    unicode.nfc("{rest}{edge.sign}")
+  }
 }
 
 fn by_rules(book: Rulebook, written: Str) -> Outcome {
@@ -255,6 +278,19 @@ fn shown(draft: [Choices]) -> Text {
   text
 }
 
+spec fn without_sign(edge: Cut) -> Str {
+  if edge.before == "" { edge.after } else { edge.before }
+}
+
+// Only claims use this. It can't be a spec function, as the text that those join has no limit.
+fn with_sign(edge: Cut, rest: Str) -> Text {
+  unicode.nfc(if edge.before == "" { "{edge.sign}{rest}" } else { "{rest}{edge.sign}" })
+}
+
+spec fn as_typed(written: Str, spelling: Str) -> Str {
+  if spelling == unicode.nfc(written) { written } else { spelling }
+}
+
 spec fn is_justified(book: Rulebook, written: Str, outcome: Outcome) -> Bool {
   match outcome {
     :doubtful(doubt) => has_cause(book, written, doubt)
@@ -274,7 +310,7 @@ spec fn is_no_form(book: Rulebook, written: Str) -> Bool { stems.decide(book, wr
 // No rule converts what a stem decided.
 spec fn is_by_stem(book: Rulebook, written: Str, outcome: Outcome) -> Bool {
   stems.decide(book, written) is :spelled(decided)
-    and outcome == :spelled(if decided == unicode.nfc(written) { written } else { decided })
+    and outcome == :spelled(as_typed(written, decided))
 }
 
 // Every letter is known, and the rules give it one spelling, whichever prefix the word has.
@@ -314,8 +350,7 @@ spec fn has_cause(book: Rulebook, written: Str, doubt: Doubt) -> Bool {
       shown(rules.apply(book.rules, reading)) == ""
     }
     :holds_exception(part) => exceptions.is_exception(book, part)
-    :sign_at_edge(_) => has_stand_in(book, written)
-      or (written != "" and tokens.first_widened(book.signs, written).has_doubtful_edge())
+    :sign_at_edge(_) => not book.signs.doubtful_edges(written).is_empty()
     :two_words(_) | :in_phrase | :broken => false
     :two_sounds(_) => not leaves_no_choice(book, written)
     :several_prefixes(_) => readings.of(book, letters).size > 1

@@ -12,8 +12,8 @@ pub type AtEdge = letter | punctuation | doubtful
 // letter may be a stand-in for one that is.
 pub const apostrophes = "'’‘"
 
-// A word, cut at a stand-in.
-pub data StandIn { before: Str, sign: Char, after: Str }
+// A word, cut at a sign.
+pub data Cut { before: Str, sign: Char, after: Str }
 
 // A declared letter, cut at its sign.
 pub data Use { before: Text, sign: Char, after: Text } where is_punctuation(sign)
@@ -26,6 +26,7 @@ pub type Signs {
   stand_ins: List<Char> = [],
 }
   claim every sign, _ in @uses_of { is_punctuation(sign) }
+  claim every sign in @stand_ins { @is_doubtful(sign) }
 
 pub fn Signs.new() -> Signs { Signs {} }
 
@@ -60,10 +61,14 @@ pub fn Signs.has(self, c: Char) -> Bool { @uses_of.has(c) }
 
 // Returns false if the sign already has another meaning there.
 pub fn Signs.set_edge(edit self, sign: Char, meaning: AtEdge) -> Bool {
+  require @stand_ins.is_empty()  // They're chosen by the edges, so they're added later.
+
   @edges.get_or_insert(sign, meaning) == meaning
 }
 
 pub fn Signs.at_edge(self, sign: Char) -> AtEdge { @edges.get(sign) else :doubtful }
+
+fn Signs.is_doubtful(self, c: Char) -> Bool { @has(c) and @at_edge(c) is :doubtful }
 
 // Makes each stand-in a doubtful sign, in the letters of the apostrophes that it may stand for. All
 // the letters and edges have to be known by now.
@@ -78,9 +83,8 @@ pub fn Signs.add_stand_ins(edit self) {
   stand_ins = apostrophes.char_list().filter(c => not @has(c) and @at_edge(c) is :doubtful)
   for sign in stand_ins {
     for use in uses { @add(Use { ..use, sign }) }
+    @stand_ins.push(sign)
   }
-
-  @stand_ins = stand_ins
 }
 
 // The declared apostrophes that may be in a letter at a word's edge.
@@ -94,36 +98,74 @@ pub fn Signs.could_be_stand_in(self, c: Char) -> Bool {
   apostrophes.chars.has(c) and apostrophes.chars.any(other => @has(other))
 }
 
-// Cuts a word at the first stand-in that's at one of its edges.
-pub fn Signs.stand_in_at_edge(self, word: Str) -> StandIn? {
+// Cuts a word at its first sign, if that's doubtful, and at its last, if any at its end is.
+pub fn Signs.doubtful_edges(self, word: Str) -> List<Cut> {
   from word
-
-  if @stand_in_at(word, 0) is some(cut) { return cut }
-
-  var first: StandIn? = none
-  for at in reverse 0..word.size {
-    if char_at(word, at) is some(c) and chars.is_word_char(c) { break }
-    first = @stand_in_at(word, at) else first
+  claim every edge in result {
+    cut_at(word, edge.before.size) == edge and (edge.before == "" or edge.after == "")
   }
 
-  first
+  // A stand-in's edge is always doubtful.
+  claim if @stand_in_at_edge(word) is some(stand_in) {
+    any edge in result { edge.is_outermost_beside(stand_in) }
+  }
+
+  var edges = List<Cut>()
+  if cut_at(word, 0) is some(first) and @is_doubtful(first.sign) { edges.push(first) }
+
+  last = last_signs(word)
+  if last.any(cut => @is_doubtful(cut.sign)) { edges.push(last[0]) }
+  edges
 }
 
-fn Signs.stand_in_at(self, word: Str, at: Size) -> StandIn? {
+// The cut is at this other one, or at the last of the signs that follow it.
+pub spec fn Cut.is_outermost_beside(self, other: Cut) -> Bool {
+  if other.before == "" { self == other } else { @after == "" }
+}
+
+// Cuts a word at the first stand-in that's at one of its edges.
+pub fn Signs.stand_in_at_edge(self, word: Str) -> Cut? {
+  from word
+
+  if cut_at(word, 0) is some(first) and @stand_ins.has(first.sign) { return first }
+  last_signs(word).last_where(cut => @stand_ins.has(cut.sign))
+}
+
+// Cuts a word at each sign that follows its last letter, from the outermost in.
+fn last_signs(word: Str) -> List<Cut> {
+  from word
+  claim every cut in result { cut_at(word, cut.before.size) == cut }
+  claim if result.first() is some(outermost) { outermost.after == "" }
+
+  var cuts = List<Cut>()
+  for at in reverse 0..word.size {
+    invariant match cuts.first() {
+      some(outermost) => outermost.after == ""
+      none => every inside in at..word.size { not word.is_boundary(inside) }
+    }
+
+    cut = cut_at(word, at) else continue
+    if chars.is_word_char(cut.sign) { break }
+    cuts.push(cut)
+  }
+
+  cuts
+}
+
+fn cut_at(word: Str, at: Size) -> Cut? {
   from word
 
   sign = try char_at(word, at)
-  if not @stand_ins.has(sign) { return none }
-  StandIn { before: word[..at], sign, after: word[at + sign.utf8_size()..] }
+  Cut { before: word[..at], sign, after: word[at + sign.utf8_size()..] }
 }
 
 // Returns the declared apostrophes that would make a letter in a stand-in's place.
-pub fn Signs.meant_by(self, cut: StandIn) -> List<Char> {
+pub fn Signs.meant_by(self, cut: Cut) -> List<Char> {
   @edge_apostrophes().filter(sign => @makes_letter(cut.before, sign, cut.after))
 }
 
 // Puts a stand-in back in a spelling, if that still has the apostrophe that took its place.
-pub fn StandIn.put_back(self, meant: Char, spelling: Str) -> Text {
+pub fn Cut.put_back(self, meant: Char, spelling: Str) -> Text {
   if @before == "" {
     if spelling.strip_prefix("{meant}") is some(rest) { return "{@sign}{rest}" }
   } else if spelling.strip_suffix("{meant}{@after}") is some(rest) {

@@ -22,8 +22,6 @@ pub fn first(signs: Signs, text: Str) -> Token {
 // A token with any doubtful signs at its edges. Without them, it lies from `start` to `end`.
 pub data Widened { size: Size, kind: Kind, start: Size, end: Size }
 
-pub spec fn Widened.has_doubtful_edge(self) -> Bool { @start > 0 or @end < @size }
-
 pub fn first_widened(signs: Signs, text: Str) -> Widened {
   require not text.is_empty()
   claim 0 <= result.start < result.end <= result.size
