@@ -8,11 +8,11 @@ import json
 import system
 import ./capitals
 import ./copies { Record }
-import ./line_ends
-import ./passages
+import ./inputs
 import ./questions { Sheet }
-import ./rulebook { Rulebook, Source }
-import ./story { Piece }
+import ./rulebook { Rulebook }
+import ./stop { Stop, file_error }
+import ./story
 
 // Converts stories from an older spelling to the community's new one.
 type Command =
@@ -52,50 +52,6 @@ claim never uses programs
 const exit_marked: u8 = 1
 const exit_failed: u8 = 2
 
-// Why the command stopped, in words for the user.
-type Stop { message: Text }
-
-fn mistake_at(file: Str, line: Int, message: Str) -> Stop {
-  Stop { message: "{file}: line {line}: {message}" }
-}
-
-fn file_error(path: Path, e: io.Error) -> Stop { Stop { message: "{path}: {e.reason}" } }
-
-// Reads standard input if there's no file.
-fn read_source(file: cli.File?) -> Source {
-  claim if succeeds { not result.text.bytes.has(0) }
-
-  name = file?.text() else "the input"
-  bytes = io.reader_or_stdin(file?.path()).read_all() catch e {
-    fail Stop { message: "{name}: {e.reason}" }
-  }
-
-  // UTF-16 with no byte order mark can pass for UTF-8, but for its zeros.
-  if bytes.utf8() is some(text) and not bytes.has(0) { return Source { name, text } }
-
-  at = min(bytes.find_invalid_utf8() else bytes.size, bytes.find_or_end(0))
-  line = line_ends.count(bytes[..at]) + 1
-  fail mistake_at(name, line, "this isn't UTF-8. Save the file as plain UTF-8 text")
-}
-
-fn read_rulebook(files: [cli.File]) -> Rulebook {
-  sources = files.map(file => read_source(file))
-  rulebook.read(sources) catch e { fail mistake_at(e.file, e.line, e.message) }
-}
-
-fn read_story(book: Rulebook, source: Source) -> List<Piece> {
-  story.read(book, source.text) catch e {
-    (at, message) = match e {
-      passages.Unmatched(stray) =>
-        (stray.at, "\"{stray.mark}\" has no matching \"{stray.missing}\"")
-      story.AlreadyMarked(word) =>
-        (word.at, "a word is already marked for a speaker. Use the original story")
-    }
-
-    fail mistake_at(source.name, line_ends.count(source.text[..at]) + 1, message)
-  }
-}
-
 fn print(output: [u8]) {
   claim if succeeds { io.printed() == output }
 
@@ -104,14 +60,10 @@ fn print(output: [u8]) {
   }
 }
 
-fn count_marked(pieces: [Piece]) -> Size {
-  pieces.count(piece => piece.fate is :word(:doubtful(_)))
-}
-
 fn convert(book: Rulebook, file: cli.File?) -> u8 {
   // What's printed is the story that was read, converted once, and 0 means that nothing is marked.
   claim if succeeds {
-    any read_source(named) returned source {
+    any inputs.read_source(named) returned source {
       named == file
         and story.read(book, source.text) returns pieces
         and io.printed() == story.write(pieces).bytes
@@ -119,15 +71,12 @@ fn convert(book: Rulebook, file: cli.File?) -> u8 {
     }
   }
 
-  source = read_source(file)
-  pieces = read_story(book, source)
-  print(story.write(pieces))
+  conversion = inputs.read_and_convert(book, file)
+  print(conversion.text)
+  if conversion.marked == 0 { return 0 }
 
-  marked = count_marked(pieces)
-  if marked == 0 { return 0 }
-
-  count = marked.with_noun("word", "words")
-  io.print_error("respell: {source.name}: {count} marked [?like this?] for a speaker")
+  count = conversion.marked.with_noun("word", "words")
+  io.print_error("respell: {inputs.name_of(file)}: {count} marked [?like this?] for a speaker")
   exit_marked
 }
 
@@ -153,7 +102,7 @@ fn convert_shelf(rules: [cli.File], files: [cli.File], folder: Path) -> u8 {
     }
   }
 
-  book = read_rulebook(rules)
+  book = inputs.read_rulebook(rules)
   shelf = files.map(file => read_converted(book, file))
   check_names_differ(shelf)
   check_record_is_apart(rules + files, folder, shelf)
@@ -166,7 +115,7 @@ fn convert_shelf(rules: [cli.File], files: [cli.File], folder: Path) -> u8 {
 
 // Each file was read and converted by these rules, and the results are in the same order.
 spec fn is_shelf_of(rules: [cli.File], files: [cli.File], shelf: [Converted]) -> Bool {
-  shelf.size == files.size and any read_rulebook(named) returned book {
+  shelf.size == files.size and any inputs.read_rulebook(named) returned book {
     named == rules and every index, file in files {
       any read_converted(by, from) returned converted {
         identical(by, book) and from == file and converted == shelf[index]
@@ -178,7 +127,7 @@ spec fn is_shelf_of(rules: [cli.File], files: [cli.File], shelf: [Converted]) ->
 fn read_converted(book: Rulebook, file: cli.File) -> Converted {
   // The text is just what `convert` claims to print.
   claim if succeeds {
-    result.name == file_name(file) and any read_source(named) returned source {
+    result.name == file_name(file) and any inputs.read_source(named) returned source {
       named == file
         and story.read(book, source.text) returns pieces
         and result.text == story.write(pieces)
@@ -186,9 +135,8 @@ fn read_converted(book: Rulebook, file: cli.File) -> Converted {
     }
   }
 
-  source = read_source(file)
-  pieces = read_story(book, source)
-  Converted { name: file_name(file), text: story.write(pieces), marked: count_marked(pieces) }
+  conversion = inputs.read_and_convert(book, file)
+  Converted { name: file_name(file), text: conversion.text, marked: conversion.marked }
 }
 
 fn file_name(file: cli.File) -> Text {
@@ -228,16 +176,16 @@ fn check_names_differ(shelf: [Converted]) {
 }
 
 // Fails if a story would be saved over one of these files, whatever path or link leads to it.
-fn check_inputs_are_spared(inputs: [cli.File], folder: Path, shelf: [Converted]) {
+fn check_inputs_are_spared(originals: [cli.File], folder: Path, shelf: [Converted]) {
   claim if succeeds {
-    every input in inputs {
+    every input in originals {
       every converted in shelf { were_apart(input.path(), converted.path_in(folder)) }
     }
   }
 
   var input_names = Map<FileId, Text>()
-  for index, input in inputs {
-    invariant every earlier in inputs[..index] {
+  for index, input in originals {
+    invariant every earlier in originals[..index] {
       any file_id(path) returned found {
         path == earlier.path() and if found is some(id) { input_names.has(id) }
       }
@@ -282,9 +230,9 @@ fn file_id(path: Path) -> FileId? {
 fn record_path(folder: Path) -> Path { "{folder}/{copies.record_name}" }
 
 // Fails if the record would be saved over an input or a copy.
-fn check_record_is_apart(inputs: [cli.File], folder: Path, shelf: [Converted]) {
+fn check_record_is_apart(originals: [cli.File], folder: Path, shelf: [Converted]) {
   path = record_path(folder)
-  is_input = file_id(path) is some(id) and inputs.any(input => file_id(input.path()) == id)
+  is_input = file_id(path) is some(id) and originals.any(input => file_id(input.path()) == id)
   if is_input or shelf.any(converted => capitals.plain(converted.name) == copies.record_name) {
     fail Stop { message: "{path}: this is kept for the record of what --to wrote" }
   }
@@ -426,8 +374,8 @@ fn ask(book: Rulebook, files: [cli.File], by_stems: Bool) {
 }
 
 fn add_questions(edit sheet: Sheet, book: Rulebook, file: cli.File?) {
-  source = read_source(file)
-  sheet.add_story(book, source, read_story(book, source))
+  source = inputs.read_source(file)
+  sheet.add_story(book, source, inputs.read_story(book, source))
 }
 
 fn usage_error(message: LogLine) -> u8 { cli.report(cli.invalid("respell", message)) }
@@ -440,10 +388,10 @@ fn run(command: Command) -> u8 {
       some(_) if files.is_empty() => usage_error("--to needs at least one story")
       some(folder) => convert_shelf(options.rules, files, folder.path())
       none if files.size > 1 => usage_error("too many arguments for [STORY]: expected at most 1")
-      none => convert(read_rulebook(options.rules), files.first())
+      none => convert(inputs.read_rulebook(options.rules), files.first())
     }
     :ask(files, options) => {
-      ask(read_rulebook(options.rules), files, options.stems)
+      ask(inputs.read_rulebook(options.rules), files, options.stems)
       0
     }
   }
@@ -451,8 +399,8 @@ fn run(command: Command) -> u8 {
 
 fn main() -> u8 {
   command = cli.read<Command>("respell") catch e { return cli.report(e) }
-  run(command) catch stop {
-    io.print_error("respell: {stop.message}")
+  run(command) catch e {
+    io.print_error("respell: {e.message}")
     exit_failed
   }
 }
