@@ -1,10 +1,17 @@
-// The record that `--to` keeps in its folder, to tell its own copies from anyone else's text.
+// The copies that `--to` saves, and the record by which it tells them from anyone else's text.
 
 import codec
 import json { Json }
 import sha256
 
+// A story in the new spelling, and the file name that it's saved under.
+pub data Converted { name: Text, text: Text, marked: Size }
+
+pub fn Converted.path_in(self, folder: Path) -> Path { "{folder}/{@name}" }
+
 pub const record_name = ".respell-copies"
+
+pub fn record_path(folder: Path) -> Path { "{folder}/{record_name}" }
 
 // A file has several digests while it's being replaced, since that may or may not get done.
 pub type Record { sha256_by_name: Map<Text, List<Text>> }
