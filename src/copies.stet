@@ -24,16 +24,28 @@ pub fn Record.has(self, name: Str, contents: [u8]) -> Bool {
   @sha256_by_name.get(name) is some(digests) and digests.has(digest_of(contents))
 }
 
-pub fn Record.names(self) -> List<Text> { @sha256_by_name.keys() }
+pub fn Record.names_with(self, contents: [u8]) -> List<Text> {
+  claim every name in result { @has(name, contents) }
 
-// Notes a copy that's about to be written.
-pub fn Record.begin(edit self, name: Str, contents: [u8]) {
-  @sha256_by_name.get_or_insert(name, []).push_unique(digest_of(contents))
+  digest = digest_of(contents)
+  @sha256_by_name.keys().filter(name => @sha256_by_name[name].has(digest))
 }
 
-// Forgets the earlier copies, so that changing the file back to one counts as a correction.
-pub fn Record.finish(edit self, name: Str, contents: [u8]) {
-  @sha256_by_name[name] = [digest_of(contents)]
+// Returns the record with both the earlier copies and those that are about to be written.
+pub fn Record.while_saving(take self, shelf: [Converted]) -> Record {
+  var digests = take @sha256_by_name
+  for converted in shelf {
+    digests.get_or_insert(converted.name, []).push_unique(digest_of(converted.text))
+  }
+
+  Record { sha256_by_name: digests }
+}
+
+// Forgets the earlier copies, so that changing a file back to one counts as a correction.
+pub fn Record.after_saving(take self, shelf: [Converted]) -> Record {
+  var digests = take @sha256_by_name
+  for converted in shelf { digests[converted.name] = [digest_of(converted.text)] }
+  Record { sha256_by_name: digests }
 }
 
 fn digest_of(contents: [u8]) -> Text { codec.hex(sha256.sha256(contents)) }

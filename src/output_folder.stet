@@ -6,7 +6,7 @@ import io
 import json
 import ./capitals
 import ./copies { Converted, Record, record_path }
-import ./same_file { is_one_file }
+import ./same_file { Names }
 import ./stop { Stop, file_error }
 
 pub fn save(folder: Path, shelf: [Converted]) {
@@ -30,39 +30,15 @@ pub fn save(folder: Path, shelf: [Converted]) {
   }
 
   _lock = take_turn(folder) catch e { fail file_error(folder, e) }
-  found = read_record(folder)
-  for converted in shelf { _ = read_own_copy(folder, found, converted) }
+  found = check_places(folder, shelf)
 
   // This syncs the folder's name, in case the run that made it was killed.
   io.make_folders(folder) catch e { fail file_error(folder, e) }
 
   // The record comes first, so that it has each copy wherever the run stops.
-  var record = copy found
-  for converted in shelf { record.begin(converted.name, converted.text) }
-  save_record(folder, record)
-
-  // Some disks take names for the same if only their capitals or the typing of an accent differ.
-  var saved_by_plain_name = Map<Text, List<Path>>()
-  for converted in shelf {
-    path = converted.path_in(folder)
-    edit alike = saved_by_plain_name.get_or_insert(capitals.plain(converted.name), [])
-    for earlier in alike {
-      if is_one_file(path, earlier) {
-        fail Stop { message: "{path}: this disk takes that for the same name as {earlier}" }
-      }
-    }
-
-    // It's read again, since someone may have corrected it while the others were being saved.
-    own = read_own_copy(folder, found, converted)
-    own.replace_if_unchanged(path, converted.text) catch e {
-      fail if e.reason is :changed { not_ours(path) } else { file_error(path, e) }
-    }
-
-    record.finish(converted.name, converted.text)
-    alike.push(path)
-  }
-
-  save_record(folder, record)
+  save_record(folder, found.while_saving(shelf))
+  save_copies(folder, found, shelf)
+  save_record(folder, found.after_saving(shelf))
 }
 
 // Each story's place was held up against the folder's record, and passed.
@@ -80,6 +56,31 @@ spec fn were_checked(folder: Path, shelf: [Converted]) -> Bool {
 fn take_turn(folder: Path) -> io.Lock? {
   if io.stat(folder)?.kind is not some(:folder) { io.make_folders(folder) }
   io.lock("{folder}/") catch io.Error { reason: :unsupported, .. } { return none }
+}
+
+// Returns the folder's record, and fails unless each story's place is free or holds our own copy.
+fn check_places(folder: Path, shelf: [Converted]) -> Record {
+  found = read_record(folder)
+  for converted in shelf { _ = read_own_copy(folder, found, converted) }
+  found
+}
+
+fn save_copies(folder: Path, found: Record, shelf: [Converted]) {
+  var saved = Names.new()
+  for converted in shelf {
+    path = converted.path_in(folder)
+    if saved.alias_of(folder, converted.name) is some(earlier) {
+      fail Stop { message: "{path}: this disk takes that for the same name as {folder}/{earlier}" }
+    }
+
+    // It's read again, since someone may have corrected it while the others were being saved.
+    own = read_own_copy(folder, found, converted)
+    own.replace_if_unchanged(path, converted.text) catch e {
+      fail if e.reason is :changed { not_ours(path) } else { file_error(path, e) }
+    }
+
+    saved.add(converted.name)
+  }
 }
 
 fn not_ours(path: Path) -> Stop {
@@ -111,15 +112,11 @@ fn read_own_copy(folder: Path, record: Record, converted: Converted) -> Snapshot
   if record.has(converted.name, contents) { return found }
 
   // It may have been written under a name that this disk takes for the same.
-  for name in record.names() {
-    if capitals.plain(name) == capitals.plain(converted.name)
-        and record.has(name, contents)
-        and is_one_file(path, "{folder}/{name}") {
-      return found
-    }
+  if Names.of(record.names_with(contents)).alias_of(folder, converted.name) is none {
+    fail not_ours(path)
   }
 
-  fail not_ours(path)
+  found
 }
 
 fn read_record(folder: Path) -> Record {

@@ -2,12 +2,11 @@
 
 import cli
 import system
-import ./capitals
 import ./copies { Converted, record_path }
 import ./inputs
 import ./output_folder
 import ./rulebook { Rulebook }
-import ./same_file { FileId, file_id }
+import ./same_file { FileId, file_id, plain_name }
 import ./stop { Stop }
 import ./story
 
@@ -135,7 +134,7 @@ spec fn were_apart(first: Path, second: Path) -> Bool {
 fn check_record_is_apart(originals: [cli.File], folder: Path, shelf: [Converted]) {
   path = record_path(folder)
   is_input = file_id(path) is some(id) and originals.any(input => file_id(input.path()) == id)
-  if is_input or shelf.any(converted => capitals.plain(converted.name) == copies.record_name) {
+  if is_input or shelf.any(converted => plain_name(converted.name) == copies.record_name) {
     fail Stop { message: "{path}: this is kept for the record of what --to wrote" }
   }
 }
