@@ -9,9 +9,7 @@ import ./capitals { Capitals }
 import ./chars { char_at }
 import ./rulebook { Rulebook }
 import ./rules { Choices }
-
-// A word in lower case, its letters, and what the rules make of each.
-pub data Draft { word: Str, letters: [Text], new_letters: [Choices] }
+import ./words { Word }
 
 // An exception that a word may hold between two offsets.
 pub data Held { entry: Text, start: Size, end: Size, kind: Kind }
@@ -26,19 +24,29 @@ pub fn Held.spelling(self) -> Str {
   }
 }
 
-// Returns an exception in the word that the rules would spell another way.
-pub fn overruled(book: Rulebook, draft: Draft, style: Capitals) -> Text? {
-  claim if result is none { are_spared(book, draft, style is not :lower) }
+// Returns the exception's spelling, with the other half of any pair that it begins or ends inside.
+pub fn Held.in_whole_letters(self, word: Word) -> Text {
+  place = word.place_around(@start, @end)
+  word.plain[word.offsets[place.start]..@start]
+    + @spelling()
+    + word.plain[@end..word.offsets[place.end]]
+}
+
+// Returns an exception in the word that this draft of its new letters would spell another way, or
+// put an accent on.
+pub fn overruled(book: Rulebook, word: Word, draft: [Choices]) -> Text? {
+  claim if result is none { are_spared(book, word, draft) }
   claim if result is some(entry) { is_exception(book, entry) }
 
-  ends = draft.letter_ends()
-  for held in held_in(book, draft.word, style) {
+  for held in held_in(book, word.plain, word.style) {
+    place = word.place_around(held.start, held.end)
     agrees = match held.kind {
-      :protected => draft.keeps(ends, held.start, held.end)
-      :word(_) | :stem(_) => draft.spells(ends, held)
+      :protected => keeps(word, draft, held.start, held.end)
+      :word(_) | :stem(_) =>
+        unicode.nfc(joined(draft[place.start..place.end])) == held.in_whole_letters(word)
     }
 
-    if not agrees { return held.entry }
+    if not agrees or begins_with_accent(draft[place.end..]) { return held.entry }
   }
 
   none
@@ -83,9 +91,11 @@ pub fn held_in(book: Rulebook, word: Str, style: Capitals) -> List<Held> {
 }
 
 // The rules replace no letter of a protected word that the word holds.
-pub spec fn are_spared(book: Rulebook, draft: Draft, has_capital: Bool) -> Bool {
+pub spec fn are_spared(book: Rulebook, word: Word, draft: [Choices]) -> Bool {
   every start: Size, end: Size {
-    if is_guarded(book, draft.word, has_capital, start, end) { draft.is_untouched(start, end) }
+    if is_guarded(book, word.plain, word.style is not :lower, start, end) {
+      is_untouched(word.letters, draft, start, end)
+    }
   }
 }
 
@@ -157,12 +167,10 @@ spec fn extends(book: Rulebook, before: [Held], after: [Held]) -> Bool {
 }
 
 // Each letter that lies even partly between these offsets stays as it is.
-spec fn Draft.is_untouched(self, start: Int, end: Int) -> Bool {
-  every at, letter in @letters {
-    offset = @letters[..at].sum(earlier => earlier.size)
-    if start < offset + letter.size and offset < end {
-      at < @new_letters.size and @new_letters[at] == [letter]
-    }
+spec fn is_untouched(letters: [Text], draft: [Choices], start: Int, end: Int) -> Bool {
+  every at, letter in letters {
+    offset = letters[..at].sum(earlier => earlier.size)
+    if start < offset + letter.size and offset < end { at < draft.size and draft[at] == [letter] }
   }
 }
 
@@ -284,51 +292,16 @@ fn add_entry(edit found: List<Held>, book: Rulebook, part: Str, start: Size, sty
   }
 }
 
-// Returns true if the rules replace no letter between these offsets, and put no accent on the last.
-fn Draft.keeps(self, ends: [Int], start: Size, end: Size) -> Bool {
-  proved require @has_ends(ends)
-  claim if result { @is_untouched(start, end) }
+// Returns true if the draft replaces no letter between these offsets.
+fn keeps(word: Word, draft: [Choices], start: Size, end: Size) -> Bool {
+  claim if result { is_untouched(word.letters, draft, start, end) }
 
-  for at in ends.partition_point(offset => offset <= start)..@letters.size {
-    (letter, new) = (@letters[at], @new_letters[at])
-    if ends[at] - letter.size < end {
-      if new != [letter] { return false }
-    } else if char_at(new[0], 0) is some(next) {
-      return not chars.is_accent(next)
-    }
+  place = word.place_around(start, end)
+  for at in place.start..place.end {
+    if draft[at] != [word.letters[at]] { return false }
   }
 
   true
-}
-
-// Returns the offset at which each letter ends.
-fn Draft.letter_ends(self) -> List<Int> {
-  claim @has_ends(result)
-
-  var ends = List<Int>(), offset = 0
-  for letter in @letters {
-    offset += letter.size
-    ends.push(offset)
-  }
-
-  ends
-}
-
-spec fn Draft.has_ends(self, ends: [Int]) -> Bool {
-  ends.size == @letters.size and ends.is_sorted() and every at, letter in @letters {
-    ends[at] == @letters[..at].sum(earlier => earlier.size) + letter.size
-  }
-}
-
-// Returns true if the rules give an exception its spelling, and put no accent on it. If it begins
-// or ends inside a pair, they also have to keep the other half.
-fn Draft.spells(self, ends: [Int], held: Held) -> Bool {
-  first = ends.partition_point(offset => offset <= held.start)
-  last = ends.partition_point(offset => offset < held.end)
-  (before, after) =
-    (@word[ends[first] - @letters[first].size..held.start], @word[held.end..ends[last]])
-  unicode.nfc(joined(@new_letters[first..last + 1])) == before + held.spelling() + after
-    and not begins_with_accent(@new_letters[last + 1..])
 }
 
 pub fn joined(new_letters: [Choices]) -> Text { new_letters.map(choices => choices[0]).join("") }

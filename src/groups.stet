@@ -1,11 +1,12 @@
 // Groups marked words under the stems that could settle them.
 
 import ./capitals { Capitals }
-import ./forms { Place, Word }
+import ./forms
 import ./namesakes
 import ./respell
 import ./rulebook { Rulebook }
 import ./stems
+import ./words { Place, Word }
 
 // `words` has the index of each word that the stem could settle.
 pub data Group { stem: Text, words: Set<Size> }
@@ -61,13 +62,13 @@ fn Candidate.try_forms(edit self, edit book: Rulebook, words: [Text]) {
 // Returns the stems that might settle a word, in the order that breaks ties. A form of a listed
 // stem has none.
 fn possible_stems(book: Rulebook, written: Str) -> List<(Text, Place)> {
-  word = Word.of(book, written) else return []
+  word = Word.of(book.alphabet, written) else return []
   if stems.decide(book, written) is not :no_form { return [] }
 
   edges = book.signs.doubtful_edges(written)
   needs_capital = namesakes.name_to_ask_apart(book, written) is not none
   var found = List<(Text, Place)>()
-  for place in word.places_with_certain_endings(book) {
+  for place in forms.places_with_certain_endings(book, word) {
     // Only a `word` line can say that a doubtful sign is a letter.
     if place.start == 0 and edges.any(edge => edge.before == "") { continue }
     if place.end == word.letters.size and edges.any(edge => edge.after == "") { continue }
@@ -92,7 +93,7 @@ fn possible_stems(book: Rulebook, written: Str) -> List<(Text, Place)> {
 
 // This converts the word with an answer listed, so that `ask` can't disagree with `convert`.
 fn could_settle(edit book: Rulebook, stem: Str, written: Str, place: Place) -> Bool {
-  word = Word.of(book, written) else panic("a word with mixed capitals has no candidates")
+  word = Word.of(book.alphabet, written) else panic("a word with mixed capitals has no candidates")
   spelling = stems.safest_answer(book, word, stem, place) else return false
   book.supposing_stem(stem, spelling, answered => respell.word(answered, written) is :spelled(_))
 }

@@ -2,13 +2,14 @@
 
 import unicode
 import ./capitals
-import ./exceptions { Draft }
+import ./exceptions
 import ./names
 import ./readings
 import ./rulebook { Rulebook }
 import ./rules { Choices }
 import ./signs { Cut }
 import ./stems
+import ./words { Word }
 
 pub type Outcome = spelled(Text) | doubtful(Doubt)
 
@@ -212,26 +213,23 @@ fn by_rules(book: Rulebook, written: Str) -> Outcome {
   claim if result is :spelled(spelling) { is_replaced_once(book, written, spelling) }
   claim if result is :doubtful(doubt) { has_cause(book, written, doubt) }
 
-  style = capitals.of(written) else return :doubtful(:mixed_capitals)
-  plain = capitals.plain(written)
-  letters = book.alphabet.cut(plain)
-  if letters.first_where(letter => not book.alphabet.has(letter)) is some(part) {
+  cut_word = Word.of(book.alphabet, written) else return :doubtful(:mixed_capitals)
+  if cut_word.letters.first_where(letter => not book.alphabet.has(letter)) is some(part) {
     is_one_char = part.char_count() == 1
     return :doubtful(if is_one_char { :unknown_letter(part) } else { :overlapping_letters(part) })
   }
 
-  drafts = readings.drafts(book, letters)
+  drafts = readings.drafts(book, cut_word.letters)
   outcome = agreed(drafts)
   :spelled(spelling) = outcome else return outcome
 
-  for new_letters in drafts {
-    draft = Draft { word: plain, letters, new_letters }
-    if exceptions.overruled(book, draft, style) is some(part) {
+  for draft in drafts {
+    if exceptions.overruled(book, cut_word, draft) is some(part) {
       return :doubtful(:holds_exception(part))
     }
   }
 
-  :spelled(style.put_on(spelling))
+  :spelled(cut_word.style.put_on(spelling))
 }
 
 // Takes the choices for each letter, in each reading of a word.
@@ -331,12 +329,10 @@ spec fn is_replaced_once(book: Rulebook, written: Str, spelling: Str) -> Bool {
 }
 
 spec fn spares_names(book: Rulebook, written: Str) -> Bool {
-  plain = capitals.plain(written)
-  letters = book.alphabet.cut(plain)
-  every reading in readings.of(book, letters) {
-    draft = Draft { word: plain, letters, new_letters: rules.apply(book.rules, reading) }
-    exceptions.are_spared(book, draft, capitals.of(written) != :lower)
-  }
+  Word.of(book.alphabet, written) is some(cut_word)
+    and every reading in readings.of(book, cut_word.letters) {
+      exceptions.are_spared(book, cut_word, rules.apply(book.rules, reading))
+    }
 }
 
 // What an unlisted word has to have, to be marked for each reason.

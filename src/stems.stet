@@ -4,11 +4,12 @@ import unicode
 import ./capitals { Capitals }
 import ./chars
 import ./exceptions { Held, begins_with_accent, joined }
-import ./forms { Place, Word }
+import ./forms
 import ./names
 import ./rulebook { Rulebook }
 import ./rules { Choices }
 import ./stem_list { Stem }
+import ./words { Place, Word }
 
 pub type Verdict = no_form | spelled(Text) | in_doubt(stem: Text)
 
@@ -20,22 +21,22 @@ pub fn decide(book: Rulebook, written: Str) -> Verdict {
 
   // No form of a listed stem is overlooked.
   claim (result is not :no_form)
-    == (Word.of(book, written) is some(word) and any form: Form { form.is_in(book, word) })
+    == (Word.of(book.alphabet, written) is some(word) and any form: Form { form.is_in(book, word) })
 
   // A word is decided only if it has that spelling as a form of each listed stem and exception.
-  claim if result is :spelled(spelling) and Word.of(book, written) is some(word) {
+  claim if result is :spelled(spelling) and Word.of(book.alphabet, written) is some(word) {
     every form: Form {
       if form.is_in(book, word) { form.is_spelled(book, word, spelling) }
     }
   }
 
-  claim if result is :spelled(_) and Word.of(book, written) is some(word) {
+  claim if result is :spelled(_) and Word.of(book.alphabet, written) is some(word) {
     any form: Form { form.is_in(book, word) and form.has_no_rival(book, word) }
   }
 
   if book.stems.is_empty() { return :no_form }
 
-  word = Word.of(book, written) else return :no_form
+  word = Word.of(book.alphabet, written) else return :no_form
   listed = listed_forms(book, word)
   prove every form: Form {
     if form.is_in(book, word) { listed.has(form) }
@@ -55,12 +56,12 @@ pub fn decide(book: Rulebook, written: Str) -> Verdict {
 
 // Returns true if the word is a form of a stem that's listed with a capital.
 pub fn has_capital_stem(book: Rulebook, written: Str) -> Bool {
-  Word.of(book, written) is some(word)
+  Word.of(book.alphabet, written) is some(word)
     and listed_forms(book, word).any(form => capitals.of(form.stem.entry) is not some(:lower))
 }
 
 spec fn Form.is_in(self, book: Rulebook, word: Word) -> Bool {
-  word.can_have_stem_at(book, @place) and stems_at(book, word, @place).has(@stem)
+  forms.can_have_stem_at(book, word, @place) and stems_at(book, word, @place).has(@stem)
 }
 
 // The stem's spelling goes through no rule, and each letter around it is replaced once.
@@ -75,7 +76,7 @@ spec fn Form.has_no_rival(self, book: Rulebook, word: Word) -> Bool {
     and every held in exceptions.held_in(book, word.plain, word.style) {
       place = word.place_around(held.start, held.end)
       if held.kind is not :stem(_)
-          and word.can_have_stem_at(book, place)
+          and forms.can_have_stem_at(book, word, place)
           and word.part(place).size == held.end - held.start {
         as_form_of(book, word, held, place) == in_lower_case(spliced(new, @place, @stem.spelling))
       }
@@ -85,12 +86,12 @@ spec fn Form.has_no_rival(self, book: Rulebook, word: Word) -> Bool {
 fn listed_forms(book: Rulebook, word: Word) -> List<Form> {
   claim every form in result { book.stems.has(form.stem.entry) }
   claim every form in result { form.is_in(book, word) }
-  claim every place in word.stem_places(book) {
+  claim every place in forms.stem_places(book, word) {
     every stem in stems_at(book, word, place) { result.has(Form { stem, place }) }
   }
 
   var found = List<Form>()
-  places = word.stem_places(book)
+  places = forms.stem_places(book, word)
   for index, place in places {
     invariant every done in places[..index] {
       every stem in stems_at(book, word, done) { found.has(Form { stem, place: done }) }
@@ -108,7 +109,7 @@ fn stems_at(book: Rulebook, word: Word, place: Place) -> List<Stem> {
 }
 
 fn Form.new_letters(self, book: Rulebook, word: Word) -> List<Choices>? {
-  word.new_letters(book, @place, book.is_protected(@stem.entry))
+  forms.new_letters(book, word, @place, book.is_protected(@stem.entry))
 }
 
 fn Form.spelling(self, book: Rulebook, word: Word) -> Text? {
@@ -143,7 +144,7 @@ fn Form.agrees_with_exceptions(self, book: Rulebook, word: Word) -> Bool {
   by_rules = @new_letters(book, word) else return false
   new = spliced(by_rules, @place, @stem.spelling)
   spelling = in_lower_case(new)
-  stem_places = Set.of(word.stem_places(book))
+  stem_places = Set.of(forms.stem_places(book, word))
   exceptions.held_in(book, word.plain, word.style).all(held => {
     place = word.place_around(held.start, held.end)
     if is_form_of(word, stem_places, held) {
@@ -163,7 +164,7 @@ fn is_form_of(word: Word, stem_places: Set<Place>, held: Held) -> Bool {
 // Returns the word's spelling in lower case, if an exception is taken as its stem.
 fn as_form_of(book: Rulebook, word: Word, held: Held, place: Place) -> Text? {
   is_protected = held.kind is :protected or book.is_protected(held.entry)
-  new = try word.new_letters(book, place, is_protected)
+  new = try forms.new_letters(book, word, place, is_protected)
   if is_protected and begins_with_accent(new[place.end..]) { return none }
   in_lower_case(spliced(new, place, held.spelling()))
 }
@@ -174,9 +175,7 @@ fn Form.spares(self, word: Word, new: [Choices], held: Held, around: Place) -> B
   is_in_stem = @place.start <= around.start and around.end <= @place.end
   if is_in_stem and held.kind is not :protected { return true }
 
-  wanted = word.plain[word.offsets[around.start]..held.start]
-    + held.spelling()
-    + word.plain[held.end..word.offsets[around.end]]
+  wanted = held.in_whole_letters(word)
 
   // Nothing says where a gap inside the stem is in its spelling, so it may be anywhere.
   begins_inside = @place.has_inside(around.start)
@@ -197,13 +196,13 @@ fn Form.spares(self, word: Word, new: [Choices], held: Held, around: Place) -> B
 // Returns the spelling that gives a stem at this place its best chance to decide the word. That's
 // the one that agrees with the word's exceptions, or else the old one, which changes no name.
 pub fn safest_answer(book: Rulebook, word: Word, entry: Str, place: Place) -> Text? {
-  new = try word.new_letters(book, place, book.is_protected(entry))
+  new = try forms.new_letters(book, word, place, book.is_protected(entry))
   if book.word_list.find(entry) is some([listed])
       and names.lost_to_common_word(book, entry) is none {
     return listed
   }
 
-  stem_places = Set.of(word.stem_places(book))
+  stem_places = Set.of(forms.stem_places(book, word))
   all_held = exceptions.held_in(book, word.plain, word.style)
   held = all_held.first_where(
     each => each.kind is not :stem(_) and is_form_of(word, stem_places, each)
