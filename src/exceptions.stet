@@ -287,8 +287,8 @@ fn add_entry(edit found: List<Held>, book: Rulebook, part: Str, start: Size, sty
     }
   }
 
-  for stem in book.stems.find(part, style) {
-    found.push(Held { entry: stem.entry, start, end, kind: :stem(capitals.plain(stem.spelling)) })
+  for stem in book.stems.covering_part(part, style) {
+    found.push(Held { entry: stem.text, start, end, kind: :stem(capitals.plain(stem.spelling)) })
   }
 }
 

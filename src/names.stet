@@ -45,10 +45,14 @@ pub spec fn begins_with(book: Rulebook, written: Str, name: Str) -> Bool {
     and capitals.plain(written).starts_with(name)
 }
 
+pub spec fn has_capital_word_line(book: Rulebook, written: Str) -> Bool {
+  any entry in book.word_list.covering(written) { entry.has_capital() }
+}
+
 // Returns the name that a word would lose, if only a `word` line in lower case lists it.
 pub fn lost_to_common_word(book: Rulebook, written: Str) -> Text? {
   claim if result is none
-      and not book.word_list.has_with_capital(written)
+      and not has_capital_word_line(book, written)
       and book.word_list.find(written) is some([listed]) {
     every name: Text {
       if begins_with(book, written, name) { capitals.plain(listed).starts_with(name) }
@@ -56,7 +60,7 @@ pub fn lost_to_common_word(book: Rulebook, written: Str) -> Text? {
   }
 
   for named in at_start(book, written) {
-    if book.word_list.has_with_capital(written) { return none }
+    if book.word_list.covering(written).any(entry => entry.has_capital()) { return none }
 
     choices = try book.word_list.find(written)
     if not choices.all(spelling => named.is_kept_in(spelling)) { return named.name }

@@ -39,7 +39,7 @@ pub fn word(book: Rulebook, written: Str) -> Outcome {
   claim if result is :spelled(_) {
     match book.word_list.find(written) {
       some(_) if lost_name is not none =>
-        stems.has_capital_stem(book, written) and is_by_stem(book, written, result)
+        is_by_capital_stem(book, written) and is_by_stem(book, written, result)
       some(choices) => choices.size == 1
       none => has_stand_in(book, written)
         or is_by_stem(book, written, result)
@@ -55,8 +55,8 @@ pub fn word(book: Rulebook, written: Str) -> Outcome {
   // An answer for a common word never takes a name off the start of a word that has a capital.
   claim if book.word_list.find(written) is some([listed])
       and result is :spelled(_)
-      and not book.word_list.has_with_capital(written)
-      and not stems.has_capital_stem(book, written) {
+      and not names.has_capital_word_line(book, written)
+      and not is_by_capital_stem(book, written) {
     every name: Text {
       if names.begins_with(book, written, name) { capitals.plain(listed).starts_with(name) }
     }
@@ -140,7 +140,7 @@ fn with_signs_as_letters(book: Rulebook, written: Str) -> Answer {
   if book.signs.stand_in_at_edge(written) is some(cut) { return :unlisted(as_meant(book, cut)) }
 
   :unlisted(match stems.decide(book, written) {
-    :spelled(spelling) => :spelled(spelling)
+    :spelled(spelling, _) => :spelled(spelling)
     :no_form => by_rules(book, written)
 
     // If the rules have a doubt of their own, that tells a speaker more.
@@ -169,8 +169,7 @@ fn as_meant(book: Rulebook, cut: Cut) -> Outcome {
 
 // The listed spellings are only for the common word, so just a stem with a capital can decide.
 fn by_name_stem(book: Rulebook, written: Str, listed: Choices) -> Text? {
-  if not stems.has_capital_stem(book, written) { return none }
-  :spelled(spelling) = stems.decide(book, written) else return none
+  :spelled(spelling, true) = stems.decide(book, written) else return none
 
   // Only a `word` line can say that a stand-in is a letter, so the stem has to agree with it.
   if book.signs.stand_in_at_edge(written) is not none and listed != [spelling] { return none }
@@ -295,7 +294,8 @@ spec fn is_justified(book: Rulebook, written: Str, outcome: Outcome) -> Bool {
     :spelled(spelling) if is_no_form(book, written) => leaves_no_choice(book, written)
       and spares_names(book, written)
       and is_replaced_once(book, written, spelling)
-    :spelled(spelling) => stems.decide(book, written) == :spelled(spelling)
+    :spelled(spelling) =>
+      stems.decide(book, written) is :spelled(decided, _) and spelling == decided
   }
 }
 
@@ -305,9 +305,13 @@ spec fn has_stand_in(book: Rulebook, written: Str) -> Bool {
 
 spec fn is_no_form(book: Rulebook, written: Str) -> Bool { stems.decide(book, written) is :no_form }
 
+spec fn is_by_capital_stem(book: Rulebook, written: Str) -> Bool {
+  stems.decide(book, written) is :spelled(_, true)
+}
+
 // No rule converts what a stem decided.
 spec fn is_by_stem(book: Rulebook, written: Str, outcome: Outcome) -> Bool {
-  stems.decide(book, written) is :spelled(decided)
+  stems.decide(book, written) is :spelled(decided, _)
     and outcome == :spelled(as_typed(written, decided))
 }
 

@@ -4,6 +4,7 @@ import unicode
 import ./alphabet { Alphabet, Sound }
 import ./chars
 import ./endings { Endings }
+import ./entries { Entries }
 import ./line_ends
 import ./lookalikes
 import ./passages { Marks }
@@ -11,7 +12,6 @@ import ./protected { Protected }
 import ./rules { Choices, Item, Prefix, Rule }
 import ./signs { AtEdge, Signs, Use }
 import ./speaker_marks
-import ./stem_list { Stem, StemList }
 import ./syllables { Onset }
 import ./tokens
 import ./word_list { WordList }
@@ -29,7 +29,7 @@ pub type Rulebook {
   pub readonly protected: Protected = Protected.new(),
   pub readonly passages: List<Marks> = [],
   pub readonly word_list: WordList = WordList.new(),
-  pub readonly stems: StemList = StemList.new(),
+  pub readonly stems: Entries<Text> = Entries.new(),
   classes: Map<Text, Set<Text>> = Map.of_pairs([("V", Set()), ("C", Set())]),
 }
   claim @signs.knows_alphabet(@alphabet)
@@ -363,9 +363,10 @@ fn Rulebook.add_word(edit self, words: [Text]) {
 fn Rulebook.add_stem(edit self, words: [Text]) {
   (entry, choices) = @entry_of(words) else return
   [spelling] = choices else fail Invalid.because("a stem can have only one spelling")
-  if @word_list.disagrees(entry, choices) or not @stems.add(Stem { entry, spelling }) {
-    fail already_listed(entry)
-  }
+  is_listed_otherwise = @stems.get(entry) is some(earlier) and earlier != spelling
+  if is_listed_otherwise or @word_list.disagrees(entry, choices) { fail already_listed(entry) }
+
+  @stems.add(entry, spelling)
 }
 
 // Lists an unlisted stem just while `holds` runs. Returns false if its line would be refused.

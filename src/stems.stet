@@ -3,16 +3,18 @@
 import unicode
 import ./capitals { Capitals }
 import ./chars
+import ./entries { Entry }
 import ./exceptions { Held, begins_with_accent, joined }
 import ./forms
 import ./names
 import ./rulebook { Rulebook }
 import ./rules { Choices }
-import ./stem_list { Stem }
 import ./words { Place, Word }
 
-pub type Verdict = no_form | spelled(Text) | in_doubt(stem: Text)
+// `has_capital` if the word is a form of a stem that's listed with one.
+pub type Verdict = no_form | spelled(spelling: Text, has_capital: Bool) | in_doubt(stem: Text)
 
+type Stem = Entry<Text>
 data Form { stem: Stem, place: Place }
 
 pub fn decide(book: Rulebook, written: Str) -> Verdict {
@@ -24,14 +26,18 @@ pub fn decide(book: Rulebook, written: Str) -> Verdict {
     == (Word.of(book.alphabet, written) is some(word) and any form: Form { form.is_in(book, word) })
 
   // A word is decided only if it has that spelling as a form of each listed stem and exception.
-  claim if result is :spelled(spelling) and Word.of(book.alphabet, written) is some(word) {
+  claim if result is :spelled(spelling, _) and Word.of(book.alphabet, written) is some(word) {
     every form: Form {
       if form.is_in(book, word) { form.is_spelled(book, word, spelling) }
     }
   }
 
-  claim if result is :spelled(_) and Word.of(book.alphabet, written) is some(word) {
+  claim if result is :spelled(_, _) and Word.of(book.alphabet, written) is some(word) {
     any form: Form { form.is_in(book, word) and form.has_no_rival(book, word) }
+  }
+
+  claim if result is :spelled(_, has_capital) and Word.of(book.alphabet, written) is some(word) {
+    has_capital == any form: Form { form.is_in(book, word) and form.stem.has_capital() }
   }
 
   if book.stems.is_empty() { return :no_form }
@@ -43,7 +49,7 @@ pub fn decide(book: Rulebook, written: Str) -> Verdict {
   }
 
   first = listed.first() else return :no_form
-  in_doubt = Verdict.in_doubt(first.stem.entry)
+  in_doubt = Verdict.in_doubt(first.stem.text)
   spelling = first.spelling(book, word) else return in_doubt
   for index, other in listed {
     invariant every form in listed[..index] { form.is_spelled(book, word, spelling) }
@@ -51,13 +57,8 @@ pub fn decide(book: Rulebook, written: Str) -> Verdict {
     if other != first and other.spelling(book, word) != spelling { return in_doubt }
   }
 
-  if first.agrees_with_exceptions(book, word) { :spelled(spelling) } else { in_doubt }
-}
-
-// Returns true if the word is a form of a stem that's listed with a capital.
-pub fn has_capital_stem(book: Rulebook, written: Str) -> Bool {
-  Word.of(book.alphabet, written) is some(word)
-    and listed_forms(book, word).any(form => capitals.of(form.stem.entry) is not some(:lower))
+  if not first.agrees_with_exceptions(book, word) { return in_doubt }
+  :spelled(spelling, listed.any(form => form.stem.has_capital()))
 }
 
 spec fn Form.is_in(self, book: Rulebook, word: Word) -> Bool {
@@ -84,7 +85,7 @@ spec fn Form.has_no_rival(self, book: Rulebook, word: Word) -> Bool {
 }
 
 fn listed_forms(book: Rulebook, word: Word) -> List<Form> {
-  claim every form in result { book.stems.has(form.stem.entry) }
+  claim every form in result { book.stems.has(form.stem.text) }
   claim every form in result { form.is_in(book, word) }
   claim every place in forms.stem_places(book, word) {
     every stem in stems_at(book, word, place) { result.has(Form { stem, place }) }
@@ -105,11 +106,11 @@ fn listed_forms(book: Rulebook, word: Word) -> List<Form> {
 
 // An entry with a capital takes no prefix.
 fn stems_at(book: Rulebook, word: Word, place: Place) -> List<Stem> {
-  book.stems.find(word.part(place), if place.start == 0 { word.style } else { :lower })
+  book.stems.covering_part(word.part(place), if place.start == 0 { word.style } else { :lower })
 }
 
 fn Form.new_letters(self, book: Rulebook, word: Word) -> List<Choices>? {
-  forms.new_letters(book, word, @place, book.is_protected(@stem.entry))
+  forms.new_letters(book, word, @place, book.is_protected(@stem.text))
 }
 
 fn Form.spelling(self, book: Rulebook, word: Word) -> Text? {
@@ -121,7 +122,7 @@ fn Form.spelling(self, book: Rulebook, word: Word) -> Text? {
 
 // An entry that has the word's own capitals is spelled just as it's listed.
 fn with_capitals(prefix: Str, stem: Stem, endings: Str, style: Capitals) -> Text {
-  if capitals.of(stem.entry) != style { return style.put_on(prefix + stem.spelling + endings) }
+  if capitals.of(stem.text) != style { return style.put_on(prefix + stem.spelling + endings) }
   unicode.nfc(
     prefix + stem.spelling + if style is :upper { style.put_on(endings) } else { endings }
   )

@@ -2,62 +2,43 @@
 
 import unicode
 import ./capitals { Capitals }
+import ./entries { Entries, Entry }
 import ./rules { Choices }
 
-// The words are kept in NFC.
-pub type WordList {
-  as_listed: Map<Text, Choices> = Map(),
-
-  // In capitals, as in a heading, the entries for "Gabi" and "gabi" are for the same word.
-  in_capitals: Map<Text, Choices> = Map(),
-  names_in_capitals: Set<Text> = Set(),  // just those of the entries that have a capital
-  longest: Size = 0,
-}
+pub type WordList { entries: Entries<Choices> = Entries.new() }
 
 pub fn WordList.new() -> WordList { WordList {} }
 
 // Returns false, and adds nothing, if the word is already listed with another spelling.
 pub fn WordList.add(edit self, word: Str, choices: Choices) -> Bool {
-  if @as_listed.has(word) { return not @disagrees(word, choices) }
+  if @disagrees(word, choices) { return false }
 
-  @as_listed[word] = choices
-  @longest = max(@longest, word.size)
-  raised = with_capitals(choices, :upper)
-  edit merged = @in_capitals.get_or_insert(Capitals.upper.put_on(word), raised)
-  merged = distinct(merged + raised)
-  if word != capitals.plain(word) { @names_in_capitals.add(Capitals.upper.put_on(word)) }
+  @entries.add(word, choices)
   true
 }
 
 pub fn WordList.disagrees(self, word: Str, choices: Choices) -> Bool {
-  @as_listed.get(word) is some(earlier) and Set.of(earlier) != Set.of(choices)
+  @entries.get(word) is some(earlier) and Set.of(earlier) != Set.of(choices)
 }
 
-// An entry in lower case also covers the word with a capital, and any entry covers it in capitals.
+// Returns the spellings of the entries that cover a word, with the word's capitals.
 pub fn WordList.find(self, written: Str) -> Choices? {
   word = unicode.nfc(written)
-  if @as_listed.get(word) is some(choices) { return choices }
+  style = capitals.of(word)
+  found = @entries.covering(word, capitals.plain(word), style)
+  first = try found.first()
+  if first.text == word { return first.spelling }
 
-  match capitals.of(word) {
-    some(:first) => with_capitals(try @as_listed.get(capitals.plain(word)), :first)
-    some(:upper) => @in_capitals.get(word)
-    some(:lower) | none => none
-  }
-}
-
-// Returns true if a word that has a capital is covered by an entry that has one too.
-pub fn WordList.has_with_capital(self, written: Str) -> Bool {
-  word = unicode.nfc(written)
-  @as_listed.has(word) or @names_in_capitals.has(word)
+  raised = try style
+  Set.of(found.flat_map(entry => entry.spelling).map(choice => raised.put_on(choice))).keys()
 }
 
 // Looks up part of a word, which is in lower case, as if it had these capitals.
 pub fn WordList.find_part(self, part: Str, style: Capitals) -> Choices? {
-  if capitals.is_longer_than(part, @longest) { none } else { @find(style.put_on(part)) }
+  if @entries.could_cover(part) { @find(style.put_on(part)) } else { none }
 }
 
-fn with_capitals(choices: Choices, style: Capitals) -> Choices {
-  distinct(choices.map(choice => style.put_on(choice)))
+pub fn WordList.covering(self, written: Str) -> List<Entry<Choices>> {
+  word = unicode.nfc(written)
+  @entries.covering(word, capitals.plain(word), capitals.of(word))
 }
-
-fn distinct(spellings: [Text]) -> List<Text> { Set.of(spellings).keys() }
