@@ -75,21 +75,42 @@ fn add_beginnings(edit beginnings: Set<List<u8>>, phrase: [u8]) {
   for size in 0..phrase.size + 1 { beginnings.add(phrase[..size]) }
 }
 
-// Returns the size of the longest protected phrase that `text` begins with, or 0. Any spaces or
-// line breaks may separate its words.
-pub fn Protected.size_at(self, signs: Signs, text: Str) -> Size {
+// How far into a text the longest phrase reaches, or 0. It's `whole` if it ends where a token does.
+// A name may have any ending, and a borrowed phrase of several words may have known ones.
+pub data Reach { whole: Size, with_ending: Size }
+
+// Finds the phrases that `text` has after this prefix, which may be empty. Any spaces or line
+// breaks may separate their words.
+pub fn Protected.reach(self, signs: Signs, endings: Endings, text: Str, prefix: Str) -> Reach {
   // Stopping early never misses a phrase.
-  claim result == @phrase_size(signs, text)
+  claim if prefix == "" { result.whole == @phrase_size(signs, text) }
 
-  var written = "", plain = "", end = 0, longest = 0
+  names = if prefix == "" { @names } else { @plain_names }
+  var written = "", plain = "", end = 0, checked = 0, whole = 0, with_ending = 0
   while part_at(signs, text, end) is some(part) {
-    invariant longest <= end
-    invariant @longest_phrase(signs, text, 0, [], [])
-      == max(longest, @longest_phrase(signs, text, end, written, plain))
+    invariant whole <= end
+    invariant if prefix == "" {
+      @longest_phrase(signs, text, 0, [], [])
+        == max(whole, @longest_phrase(signs, text, end, written, plain))
+    }
 
+    start = end
     written.add(part.written)
     plain.add(part.plain)
     end = part.end
+    if prefix != "" and prefix.starts_with(plain) { continue }
+
+    // After a prefix, a name may have lost its capitals.
+    as_borrowed = plain.strip_prefix(prefix) else break
+    as_name = if prefix == "" { written[..] } else { as_borrowed }
+
+    // The word with a name's ending is left out if it's guarded by itself, since the rules may
+    // still convert the ending.
+    if @begins_with_one_of(names, as_name, checked) {
+      with_ending = max(with_ending, if @is_guarded_alone(part) { start } else { end })
+    }
+
+    checked = as_name.size
 
     prove every name in @names {
       if written.bytes.is_prefix_of(name.bytes) { @beginnings.has(written.bytes) }
@@ -99,70 +120,57 @@ pub fn Protected.size_at(self, signs: Signs, text: Str) -> Size {
       if plain.bytes.is_prefix_of(phrase.bytes) { @beginnings.has(plain.bytes) }
     }
 
-    if not @beginnings.has(written.bytes) and not @beginnings.has(plain.bytes) { break }
-    if @names.has(written) or @borrowed.has(plain) { longest = end }
-  }
-
-  longest
-}
-
-// Returns how far a phrase reaches that `text` has after this prefix, which may be empty, or 0. A
-// name may have an ending, and after a prefix it may have lost its capitals. The word with the
-// ending is left out if it's guarded by itself, since the rules may still convert the ending.
-pub fn Protected.joined_size(self, signs: Signs, text: Str, prefix: Str) -> Size {
-  names = if prefix == "" { @names } else { @plain_names }
-  var typed = "", end = 0, longest = 0
-  while part_at(signs, text, end) is some(part) {
-    (start, known) = (end, max(typed.size - prefix.size, 0))
-    typed.add(if prefix == "" { part.written } else { part.plain })
-    end = part.end
-    if prefix.starts_with(typed) { continue }
-
-    phrase = typed.strip_prefix(prefix) else break
-    for size in known + 1..phrase.size + 1 {
-      if not @beginnings.has(phrase.bytes[..size]) { return longest }
-
-      found = phrase.slice(0, size) else continue
-      if found == phrase {
-        if names.has(found) or @borrowed.has(found) { longest = end }
-      } else if names.has(found) {
-        is_guarded = part.written != part.plain and @name_at_start(part.plain) is not none
-        longest = if is_guarded { start } else { end }
-      }
+    if not @beginnings.has(as_name.bytes) and not @beginnings.has(as_borrowed.bytes) { break }
+    if names.has(as_name) or @borrowed.has(as_borrowed) { whole = end }
+    if @rest_with_endings(signs, endings, as_borrowed, text[end..]) is some(size) {
+      with_ending = max(with_ending, end + size)
     }
   }
 
-  longest
+  Reach { whole, with_ending }
 }
 
-// The same for a borrowed phrase of several words that has known endings.
-pub fn Protected.size_with_endings(
+// Returns the size of the longest whole phrase that `text` begins with, or 0.
+pub fn Protected.size_at(self, signs: Signs, text: Str) -> Size {
+  claim result == @phrase_size(signs, text)
+
+  @reach(signs, Endings.new(), text, "").whole
+}
+
+// Returns true if `typed` is one of the names and then more. The name has to be longer than the
+// bytes that were already `checked`.
+fn Protected.begins_with_one_of(self, names: Set<Text>, typed: Str, checked: Size) -> Bool {
+  for size in checked + 1..typed.size {
+    if not @beginnings.has(typed.bytes[..size]) { return false }
+    if typed.slice(0, size) is some(start) and names.has(start) { return true }
+  }
+
+  false
+}
+
+fn Protected.is_guarded_alone(self, part: Part) -> Bool {
+  part.written != part.plain and @name_at_start(part.plain) is not none
+}
+
+// Returns the size of the word that `rest` begins with, if that completes a borrowed phrase and
+// then has known endings.
+fn Protected.rest_with_endings(
   self,
   signs: Signs,
   endings: Endings,
-  text: Str,
-  prefix: Str,
-) -> Size {
-  if endings.is_empty() { return 0 }
+  begun: Str,
+  rest: Str,
+) -> Size? {
+  if endings.is_empty() or rest == "" or not @beginnings.has(begun.bytes) { return none }
 
-  var typed = "", end = 0, longest = 0
-  while part_at(signs, text, end) is some(part) and part.end < text.size {
-    typed.add(part.plain)
-    end = part.end
-    if prefix.starts_with(typed) { continue }
-
-    begun = typed.strip_prefix(prefix) else break
-    if not @beginnings.has(begun.bytes) { break }
-
-    // A doubtful sign after the next word may belong to an ending.
-    next = tokens.first_widened(signs, text[end..])
-    for size in next.end..next.size + 1 {
-      word = text.slice(end, end + size) else continue
-      if @completes(endings, begun, capitals.plain(word)) { longest = max(longest, end + size) }
-    }
+  // A doubtful sign after the word may belong to an ending.
+  next = tokens.first_widened(signs, rest)
+  for size in reverse next.end..next.size + 1 {
+    word = rest.slice(0, size) else continue
+    if @completes(endings, begun, capitals.plain(word)) { return size }
   }
 
-  longest
+  none
 }
 
 // Returns true if the word is the rest of a borrowed phrase, and then endings.

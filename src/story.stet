@@ -1,10 +1,9 @@
 // Converts a story word by word, and leaves all else as it is.
 
 import ./breaks
-import ./capitals
 import ./chars
-import ./exceptions
 import ./passages { Marks }
+import ./phrases { Phrases }
 import ./respell { Outcome }
 import ./rulebook { Rulebook }
 import ./speaker_marks
@@ -142,7 +141,7 @@ pub fn read_as_typed(book: Rulebook, all_marks: [Marks], story: Str) -> List<Pie
     }
   }
 
-  var pieces = List<Piece>(), at = 0, protected_end = 0, joined_end = 0
+  var pieces = List<Piece>(), at = 0, protected_end = 0, affixed_end = 0
   while at < story.size {
     invariant pieces.flat_map(piece => piece.text.bytes) == story.bytes[..at]
     invariant story.is_boundary(at) and at == pieces.sum(piece => piece.text.size)
@@ -159,13 +158,13 @@ pub fn read_as_typed(book: Rulebook, all_marks: [Marks], story: Str) -> List<Pie
 
     invariant every first in pieces {
       if not opens_passage(all_marks, story, first) {
-        joined_phrase_end(book, story, first) <= joined_end
+        affixed_phrase_end(book, story, first) <= affixed_end
       }
     }
 
-    invariant joined_end <= at or any first in pieces {
+    invariant affixed_end <= at or any first in pieces {
       not opens_passage(all_marks, story, first)
-        and joined_phrase_end(book, story, first) == joined_end
+        and affixed_phrase_end(book, story, first) == affixed_end
     }
 
     if passages.end_of(all_marks, story, at) is some(end) {
@@ -196,11 +195,11 @@ pub fn read_as_typed(book: Rulebook, all_marks: [Marks], story: Str) -> List<Pie
     }
 
     // Names may overlap, so one is looked for even inside another.
-    protected_end = max(protected_end, at + protected_size(book, story[at..], token))
+    found = phrases.at(book, story[at..], token)
+    protected_end = max(protected_end, at + protected_size(book, text, found.whole))
     is_kept = at < protected_end or token.kind is not :word
-    joined = joined_phrases(book, story[at..], token)
-    is_in_phrase = at < joined_end or joined.unprefixed > 0
-    joined_end = max(joined_end, at + max(joined.unprefixed, joined.prefixed))
+    is_in_phrase = at < affixed_end or found.with_ending > 0
+    affixed_end = max(affixed_end, at + max(found.with_ending, found.with_prefix))
 
     fate: Fate = if is_kept { :kept } else { :word(decided(book, text, is_in_phrase)) }
     pieces.push(Piece { text, fate, start: proof_only(at) })
@@ -271,65 +270,26 @@ spec fn is_listed_with_sign(book: Rulebook, story: Str, piece: Piece) -> Bool {
     and piece.start < phrase_end(book, story, piece) <= piece.end()
 }
 
-// Returns how much of `text`, which begins with this token, is protected. A doubtful sign beside a
-// name is taken for a quotation mark, unless the word list has the word with that sign.
-fn protected_size(book: Rulebook, text: Str, token: tokens.Widened) -> Size {
-  var end = book.protected.size_at(book.signs, text)
-  if token.start > 0 {
-    after_sign = book.protected.size_at(book.signs, text[token.start..])
-    if after_sign > 0 { end = max(end, token.start + after_sign) }
-  }
-
-  takes_sign_for_quote =
-    0 < end <= token.size and book.protected.size_at(book.signs, text[..token.size]) < token.size
-  if takes_sign_for_quote and book.word_list.find(text[..token.size]) is not none { 0 } else { end }
+// Returns how much is protected by a phrase of this size that begins in a token. A doubtful sign
+// beside a name is taken for a quotation mark, unless the word list has the word with that sign.
+fn protected_size(book: Rulebook, token: Str, size: Size) -> Size {
+  takes_sign_for_quote = 0 < size <= token.size and not book.is_protected(token)
+  if takes_sign_for_quote and book.word_list.find(token) is not none { 0 } else { size }
 }
 
-// Where a phrase ends that begins with a token, or after its prefix, if it may have endings.
-// A phrase with no prefix counts only if it goes on past that token.
-data Joined { unprefixed: Size = 0, prefixed: Size = 0 }
-
-fn joined_phrases(book: Rulebook, text: Str, token: tokens.Widened) -> Joined {
-  var joined = Joined {}
-  if token.kind is :space { return joined }
-
-  // A doubtful sign may be a quotation mark.
-  starts: List<Size> = if token.start > 0 { [0, token.start] } else { [0] }
-  for start in starts {
-    rest = text[start..]
-    end = start + joined_size(book, rest, "")
-    if end > token.size { joined.unprefixed = max(joined.unprefixed, end) }
-
-    word = capitals.plain(text[start..token.size])
-    for prefix in book.prefixes {
-      size = exceptions.after_prefix(word, prefix) else continue
-      prefixed_end = start + joined_size(book, rest, word[..size])
-      joined.prefixed = max(joined.prefixed, prefixed_end)
-    }
-  }
-
-  joined
-}
-
-fn joined_size(book: Rulebook, text: Str, prefix: Str) -> Size {
-  max(
-    book.protected.joined_size(book.signs, text, prefix),
-    book.protected.size_with_endings(book.signs, book.endings, text, prefix),
-  )
-}
-
-spec fn joined_at(book: Rulebook, story: Str, piece: Piece) -> Joined {
+spec fn phrases_at(book: Rulebook, story: Str, piece: Piece) -> Phrases {
   rest = rest_from(story, piece)
   if rest == "" {
-    Joined {}
+    Phrases { whole: 0, with_ending: 0, with_prefix: 0 }
   } else {
-    joined_phrases(book, rest, tokens.first_widened(book.signs, rest))
+    phrases.at(book, rest, tokens.first_widened(book.signs, rest))
   }
 }
 
-spec fn joined_phrase_end(book: Rulebook, story: Str, piece: Piece) -> Int {
-  joined = joined_at(book, story, piece)
-  piece.start + max(joined.unprefixed, joined.prefixed)
+// Where a phrase ends that was found in this piece with a prefix or an ending.
+spec fn affixed_phrase_end(book: Rulebook, story: Str, piece: Piece) -> Int {
+  found = phrases_at(book, story, piece)
+  piece.start + max(found.with_ending, found.with_prefix)
 }
 
 // Such a phrase begins in `first` and reaches `piece`. A word with a prefix is guarded by itself.
@@ -341,8 +301,8 @@ spec fn may_protect(
   piece: Piece,
 ) -> Bool {
   not opens_passage(all_marks, story, first)
-    and (first.start < piece.start < joined_phrase_end(book, story, first)
-      or (first.start == piece.start and joined_at(book, story, first).unprefixed > 0))
+    and (first.start < piece.start < affixed_phrase_end(book, story, first)
+      or (first.start == piece.start and phrases_at(book, story, first).with_ending > 0))
 }
 
 fn decided(book: Rulebook, word: Str, is_in_phrase: Bool) -> Outcome {
