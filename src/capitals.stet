@@ -24,9 +24,11 @@ pub fn of(word: Str) -> Capitals? {
 
 pub fn Capitals.put_on(self, word: Str) -> Text {
   if self is :lower { return unicode.nfc(word) }
+  if self is :upper and word.is_ascii() { return word.upper_ascii() }
 
   // Accents are taken apart, since some accented letters have no capital of their own.
   var result = "", is_raising = true
+  result.reserve(word.size)
   for c in unicode.nfd(word).chars {
     raised = if is_raising { unicode.upper_char(c) } else { c }
     if self is :first and unicode.is_upper(raised) { is_raising = false }

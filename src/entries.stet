@@ -54,16 +54,16 @@ pub fn Entries.covering<T: Copy>(
 ) -> List<Entry<T>> {
   claim every entry in result { @has(entry.text) }
 
-  // In a word in capitals, one letter by itself only looks like an entry with a capital.
-  if @has(written) and (style != :upper or capitals.of(written) == :upper) {
-    return @entries_of([written])
+  if style is some(:upper) {
+    alike = @in_capitals.get(written) else return []
+
+    // In a word in capitals, one letter by itself only looks like an entry with a capital.
+    is_exact = alike.has(written) and capitals.of(written) is some(:upper)
+    return if is_exact { @entries_of([written]) } else { @entries_of(alike) }
   }
 
-  match style {
-    some(:lower) | none => []
-    some(:first) => @entries_of([plain])
-    some(:upper) => @entries_of(@in_capitals.get(written) else return [])
-  }
+  if @has(written) { return @entries_of([written]) }
+  if style is some(:first) { @entries_of([plain]) } else { [] }
 }
 
 // The same for part of a word, which is in lower case.

@@ -44,6 +44,8 @@ fn starting_at(book: Rulebook, text: Str, token: tokens.Widened, start: Size) ->
 }
 
 fn size_with_prefix(book: Rulebook, text: Str, word_size: Size) -> Size {
+  if book.prefixes.is_empty() { return 0 }
+
   word = capitals.plain(text[..word_size])
   var longest = 0
   for prefix in book.prefixes {

@@ -24,13 +24,15 @@ pub fn WordList.disagrees(self, word: Str, choices: Choices) -> Bool {
 // Returns the spellings of the entries that cover a word, with the word's capitals.
 pub fn WordList.find(self, written: Str) -> Choices? {
   word = unicode.nfc(written)
-  style = capitals.of(word)
-  found = @entries.covering(word, capitals.plain(word), style)
-  first = try found.first()
-  if first.text == word { return first.spelling }
+  if @entries.get(word) is some(choices) { return choices }
 
-  raised = try style
-  Set.of(found.flat_map(entry => entry.spelling).map(choice => raised.put_on(choice))).keys()
+  style = try capitals.of(word)
+  var spellings = List<Text>()
+  for entry in @entries.covering(word, capitals.plain(word), style) {
+    for choice in entry.spelling { spellings.push_unique(style.put_on(choice)) }
+  }
+
+  if spellings.is_empty() { none } else { spellings }
 }
 
 // Looks up part of a word, which is in lower case, as if it had these capitals.
