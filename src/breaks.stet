@@ -19,7 +19,7 @@ pub fn mark(book: Rulebook, take typed: List<Piece>) -> List<Piece> {
     if piece.fate is :word(:spelled(_)) {
       every hyphen in find(book, old typed) {
         parts = without_breaks(old typed, find(book, old typed), :word)
-        wholes = read_again(book, joined(parts))
+        wholes = read_again(book, text_of_parts(parts))
         every span in spans(parts, wholes) {
           if span.holds(at) and (span.holds(hyphen) or at == hyphen - 1 or at == hyphen + 2) {
             span.is_spelled_alike(parts, wholes)
@@ -99,11 +99,11 @@ fn is_between_words(pieces: [Piece], hyphen: Size) -> Bool {
 
 // Says of each part whether it begins inside a word, once the parts are joined.
 fn begin_inside_words(signs: Signs, parts: [Piece]) -> List<Bool> {
-  text = joined(parts)
+  text = text_of_parts(parts)
   var inside = List<Bool>(), start = 0, token_end = 0, is_word = false
   for part in parts {
     while token_end < start {
-      token = tokens.first_widened(signs, text[token_end..])
+      token = tokens.first(signs, text[token_end..])
       token_end += token.size
       is_word = token.kind is :word
     }
@@ -145,14 +145,14 @@ fn mark_disputed(book: Rulebook, take pieces: List<Piece>, parts: [Piece]) -> Li
   claim only_marks_words(old pieces, result)
   claim every at, piece in result {
     if piece.fate is :word(:spelled(_)) {
-      again = read_again(book, joined(parts))
+      again = read_again(book, text_of_parts(parts))
       every span in spans(parts, again) {
         if span.holds(at) and span.end - span.start > 1 { span.is_spelled_alike(parts, again) }
       }
     }
   }
 
-  text = joined(parts)
+  text = text_of_parts(parts)
   wholes = read_again(book, text)
   for span in spans(parts, wholes) {
     if span.is_unaffected(parts, wholes) or span.is_spelled_alike(parts, wholes) { continue }
@@ -165,7 +165,7 @@ fn mark_disputed(book: Rulebook, take pieces: List<Piece>, parts: [Piece]) -> Li
   pieces
 }
 
-fn joined(parts: [Piece]) -> Text { parts.map(part => part.text).join("") }
+fn text_of_parts(parts: [Piece]) -> Text { parts.map(part => part.text).join("") }
 
 // No passages are looked for, since taking a break out could spell a mark that wasn't typed.
 fn read_again(book: Rulebook, text: Str) -> List<Piece> {

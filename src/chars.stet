@@ -41,7 +41,7 @@ pub fn has_letter(text: Str) -> Bool {
   false
 }
 
-pub fn can_be_in_word(c: Char) -> Bool { is_word_char(c) or is_apostrophe(c) or is_invisible(c) }
+pub fn can_be_in_word(c: Char) -> Bool { is_word_char(c) or is_tick(c) or is_invisible(c) }
 
 // Digits count so that "K20" is one word with an unknown letter, and its K isn't converted.
 pub fn is_word_char(c: Char) -> Bool {
@@ -56,6 +56,7 @@ pub fn is_accent(c: Char) -> Bool {
 pub fn is_letter(c: Char) -> Bool { unicode.is_letter(c) or unicode.category(c) is :private_use }
 
 // These two don't end a word if it goes on after them. Otherwise its halves would be converted as
-// two words, and a soft hyphen could split a pair of letters.
-pub fn is_apostrophe(c: Char) -> Bool { c is '\'' | '’' | '‘' | '`' | '´' }
+// two words, and a soft hyphen could split a pair of letters. A tick is any apostrophe, or a loose
+// accent that's typed for one.
+pub fn is_tick(c: Char) -> Bool { c is '\'' | '’' | '‘' | '`' | '´' }
 pub fn is_invisible(c: Char) -> Bool { unicode.category(c) is :format }

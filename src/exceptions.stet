@@ -7,6 +7,7 @@
 import unicode
 import ./capitals { Capitals }
 import ./chars { char_at }
+import ./readings { begins_with_accent, spelling_of }
 import ./rulebook { Rulebook }
 import ./rules { Choices }
 import ./words { Word }
@@ -43,7 +44,7 @@ pub fn overruled(book: Rulebook, word: Word, draft: [Choices]) -> Text? {
     agrees = match held.kind {
       :protected => keeps(word, draft, held.start, held.end)
       :word(_) | :stem(_) =>
-        unicode.nfc(joined(draft[place.start..place.end])) == held.in_whole_letters(word)
+        unicode.nfc(spelling_of(draft[place.start..place.end])) == held.in_whole_letters(word)
     }
 
     if not agrees or begins_with_accent(draft[place.end..]) { return held.entry }
@@ -53,7 +54,7 @@ pub fn overruled(book: Rulebook, word: Word, draft: [Choices]) -> Text? {
 }
 
 pub spec fn is_exception(book: Rulebook, entry: Str) -> Bool {
-  book.protected.has_stem(entry)
+  book.protected.takes_prefix(entry)
     or book.protected.takes_endings(entry, true)
     or book.word_list.find(entry) is not none
     or book.stems.has(entry)
@@ -133,7 +134,7 @@ spec fn is_name(book: Rulebook, word: Str, start: Size, end: Size) -> Bool {
 }
 
 spec fn is_last_part(book: Rulebook, word: Str, start: Size, end: Size) -> Bool {
-  end == word.size and word.slice(start, end) is some(part) and book.protected.has_stem(part)
+  end == word.size and word.slice(start, end) is some(part) and book.protected.takes_prefix(part)
 }
 
 spec fn takes_endings(
@@ -230,7 +231,7 @@ fn add_prefixed(edit found: List<Held>, book: Rulebook, word: Str, start: Size) 
   claim if is_last_part(book, word, start, word.size) { protects(found, start, word.size) }
 
   part = word[start..]
-  if book.protected.has_stem(part) { found.push(protected_at(part, start)) }
+  if book.protected.takes_prefix(part) { found.push(protected_at(part, start)) }
   add_listed(edit found, book, part, start, :first)
 }
 
@@ -302,14 +303,4 @@ fn keeps(word: Word, draft: [Choices], start: Size, end: Size) -> Bool {
   }
 
   true
-}
-
-pub fn joined(new_letters: [Choices]) -> Text { new_letters.map(choices => choices[0]).join("") }
-
-pub fn begins_with_accent(new_letters: [Choices]) -> Bool {
-  for choices in new_letters {
-    if char_at(choices[0], 0) is some(c) { return chars.is_accent(c) }
-  }
-
-  false
 }

@@ -36,7 +36,7 @@ fn with_apostrophes(phrase: Str, at_start: Char, elsewhere: Char) -> Text {
 fn has_quotation_mark(signs: Signs, form: Str) -> Bool {
   var rest = form
   while not rest.is_empty() {
-    size = tokens.first_widened(signs, rest).size
+    size = tokens.first(signs, rest).size
     if apostrophes.contains(rest[..size]) { return true }
     rest = rest[size..]
   }

@@ -13,7 +13,7 @@ pub data Phrases {
 }
 
 // `text` begins with the token.
-pub fn at(book: Rulebook, text: Str, token: tokens.Widened) -> Phrases {
+pub fn at(book: Rulebook, text: Str, token: tokens.Token) -> Phrases {
   found = starting_at(book, text, token, 0)
   if token.start == 0 { return found }
 
@@ -26,7 +26,7 @@ pub fn at(book: Rulebook, text: Str, token: tokens.Widened) -> Phrases {
   }
 }
 
-fn starting_at(book: Rulebook, text: Str, token: tokens.Widened, start: Size) -> Phrases {
+fn starting_at(book: Rulebook, text: Str, token: tokens.Token, start: Size) -> Phrases {
   spec size = book.protected.phrase_size(book.signs, text[start..])
   claim result.whole == if size > 0 { start + size } else { 0 }
 

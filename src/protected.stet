@@ -45,7 +45,7 @@ pub fn Protected.add_name(edit self, signs: Signs, name: Str) {
   // A name is cut into words as a story is, so a hyphen or a full stop ends one.
   var at = 0
   while at < name.size {
-    token = tokens.first_widened(signs, name[at..])
+    token = tokens.first(signs, name[at..])
     plain = capitals.plain(name[at..at + token.size])
     if at == 0 { @first_words.add(plain) }
     at += token.size
@@ -64,9 +64,7 @@ pub fn Protected.add_borrowed(edit self, signs: Signs, phrase: Str) {
   add_beginnings(edit @beginnings, plain)
   @borrowed.add(plain)
   @longest_entry = max(@longest_entry, plain.size)
-  if plain != "" {
-    @first_words.add(plain[..tokens.first_widened(signs, plain).size])
-  }
+  if plain != "" { @first_words.add(plain[..tokens.first(signs, plain).size]) }
 }
 
 fn add_beginnings(edit beginnings: Set<List<u8>>, phrase: [u8]) {
@@ -164,7 +162,7 @@ fn Protected.rest_with_endings(
   if endings.is_empty() or rest == "" or not @beginnings.has(begun.bytes) { return none }
 
   // A doubtful sign after the word may belong to an ending.
-  next = tokens.first_widened(signs, rest)
+  next = tokens.first(signs, rest)
   for size in reverse next.end..next.size + 1 {
     word = rest.slice(0, size) else continue
     if @completes(endings, begun, capitals.plain(word)) { return size }
@@ -187,7 +185,7 @@ fn part_at(signs: Signs, text: Str, at: Size) -> Part? {
 
   if at == text.size or not text.is_boundary(at) { return none }
 
-  token = tokens.first(signs, text[at..])
+  token = tokens.first_without_doubtful_signs(signs, text[at..])
   typed = if token.kind is :space { " " } else { text[at..at + token.size] }
   Part { end: at + token.size, written: unicode.nfc(typed), plain: capitals.plain(typed) }
 }
@@ -228,7 +226,7 @@ spec fn Protected.longest_phrase(
 // Returns the longest word of a name that a word in lower case begins with. It may end inside a
 // pair of letters, since an ending can make one with the name's last letter.
 pub fn Protected.name_at_start(self, word: Str) -> Text? {
-  claim if result is some(name) { @has_stem(name) }
+  claim if result is some(name) { @takes_prefix(name) }
   claim every name in @name_words {
     if name != "" and word.starts_with(name) {
       result is some(longest) and longest.starts_with(name)
@@ -242,9 +240,10 @@ pub fn Protected.name_at_start(self, word: Str) -> Text? {
   none
 }
 
-// Returns true if a word in lower case is borrowed, begins a phrase or is in a name.
-pub fn Protected.has_stem(self, stem: Str) -> Bool {
-  @borrowed.has(stem) or @first_words.has(stem) or @name_words.has(stem)
+// Returns true if a word in lower case is still protected after a prefix: it's borrowed, begins a
+// phrase or is in a name.
+pub fn Protected.takes_prefix(self, word: Str) -> Bool {
+  @borrowed.has(word) or @first_words.has(word) or @name_words.has(word)
 }
 
 // Returns true if a word in lower case is still protected when it has endings. It `may_be_name` if

@@ -1,5 +1,6 @@
 // The rules are tried on a word once for each prefix that it may have.
 
+import ./chars { char_at }
 import ./rulebook { Rulebook }
 import ./rules { Choices, Reading }
 import ./syllables
@@ -7,6 +8,17 @@ import ./syllables
 // Returns what the rules make of each letter, in each reading of a word.
 pub fn drafts(book: Rulebook, letters: List<Text>) -> List<List<Choices>> {
   of(book, letters).map(reading => rules.apply(book.rules, reading))
+}
+
+// Returns the text of a draft, or of part of one, by the first choice for each letter.
+pub fn spelling_of(draft: [Choices]) -> Text { draft.map(choices => choices[0]).join("") }
+
+pub fn begins_with_accent(draft: [Choices]) -> Bool {
+  for choices in draft {
+    if char_at(choices[0], 0) is some(c) { return chars.is_accent(c) }
+  }
+
+  false
 }
 
 // Returns a reading for each prefix that the word may have, or else one with no prefix. Prefixes

@@ -392,7 +392,7 @@ fn Rulebook.entry_of(self, words: [Text]) -> (Text, Choices)? {
   [word, "=", ..] = words else fail Invalid.shape
   if words[2..] is ["?"] { return none }
 
-  token = tokens.first_widened(@signs, word)
+  token = tokens.first(@signs, word)
   if token.kind is not :word or token.size < word.size {
     fail Invalid.because("\"{word}\" isn't a single word")
   }

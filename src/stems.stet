@@ -4,9 +4,10 @@ import unicode
 import ./capitals { Capitals }
 import ./chars
 import ./entries { Entry }
-import ./exceptions { Held, begins_with_accent, joined }
+import ./exceptions { Held }
 import ./forms
 import ./names
+import ./readings { begins_with_accent, spelling_of }
 import ./rulebook { Rulebook }
 import ./rules { Choices }
 import ./words { Place, Word }
@@ -68,8 +69,12 @@ spec fn Form.is_in(self, book: Rulebook, word: Word) -> Bool {
 // The stem's spelling goes through no rule, and each letter around it is replaced once.
 spec fn Form.is_spelled(self, book: Rulebook, word: Word, spelling: Str) -> Bool {
   @new_letters(book, word) is some(new)
-    and spelling
-      == with_capitals(joined(new[..@place.start]), @stem, joined(new[@place.end..]), word.style)
+    and spelling == with_capitals(
+      spelling_of(new[..@place.start]),
+      @stem,
+      spelling_of(new[@place.end..]),
+      word.style,
+    )
 }
 
 spec fn Form.has_no_rival(self, book: Rulebook, word: Word) -> Bool {
@@ -117,7 +122,7 @@ fn Form.spelling(self, book: Rulebook, word: Word) -> Text? {
   claim if result is some(spelling) { @is_spelled(book, word, spelling) }
 
   new = try @new_letters(book, word)
-  with_capitals(joined(new[..@place.start]), @stem, joined(new[@place.end..]), word.style)
+  with_capitals(spelling_of(new[..@place.start]), @stem, spelling_of(new[@place.end..]), word.style)
 }
 
 // An entry that has the word's own capitals is spelled just as it's listed.
@@ -137,7 +142,7 @@ fn spliced(take new: List<Choices>, place: Place, spelling: Str) -> List<Choices
   new
 }
 
-fn in_lower_case(new: [Choices]) -> Text { capitals.plain(joined(new)) }
+fn in_lower_case(new: [Choices]) -> Text { capitals.plain(spelling_of(new)) }
 
 fn Form.agrees_with_exceptions(self, book: Rulebook, word: Word) -> Bool {
   claim if result { @has_no_rival(book, word) }
@@ -211,7 +216,7 @@ pub fn safest_answer(book: Rulebook, word: Word, entry: Str, place: Place) -> Te
 
   // Accents are taken apart, since an ending may put one on the stem.
   whole = unicode.nfd(try as_form_of(book, word, held, word.place_around(held.start, held.end)))
-  unprefixed = try whole.strip_prefix(unicode.nfd(joined(new[..place.start])))
-  spelling = try unprefixed.strip_suffix(unicode.nfd(joined(new[place.end..])))
+  unprefixed = try whole.strip_prefix(unicode.nfd(spelling_of(new[..place.start])))
+  spelling = try unprefixed.strip_suffix(unicode.nfd(spelling_of(new[place.end..])))
   (try capitals.of(entry)).put_on(spelling)
 }

@@ -179,7 +179,7 @@ pub fn read_as_typed(book: Rulebook, all_marks: [Marks], story: Str) -> List<Pie
       continue
     }
 
-    token = tokens.first_widened(book.signs, story[at..])
+    token = tokens.first(book.signs, story[at..])
     text = story[at..at + token.size]
     prove every inside in at + 1..at + token.size {
       every marks in all_marks {
@@ -282,7 +282,7 @@ spec fn phrases_at(book: Rulebook, story: Str, piece: Piece) -> Phrases {
   if rest == "" {
     Phrases { whole: 0, with_ending: 0, with_prefix: 0 }
   } else {
-    phrases.at(book, rest, tokens.first_widened(book.signs, rest))
+    phrases.at(book, rest, tokens.first(book.signs, rest))
   }
 }
 

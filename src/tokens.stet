@@ -6,23 +6,13 @@ import ./chars { char_at, is_word_char, is_word_char_at }
 import ./signs { Signs, finds_each_letter, is_in_letter }
 
 pub type Kind = word | space | other
-pub data Token { size: Size, kind: Kind }
+
+// A token has any doubtful signs at its edges. Without them, it lies from `start` to `end`.
+pub data Token { size: Size, kind: Kind, start: Size, end: Size }
 
 // Returns the token that `text` begins with: a word, a run of spaces, a number, or else one
-// character. A word takes a sign at its edge only if the sign is always a letter there.
+// character.
 pub fn first(signs: Signs, text: Str) -> Token {
-  require not text.is_empty()
-  claim result.size > 0 and text.is_boundary(result.size)
-
-  token = first_widened(signs, text)
-  if token.start > 0 { return Token { size: token.start, kind: :other } }
-  Token { size: token.end, kind: token.kind }
-}
-
-// A token with any doubtful signs at its edges. Without them, it lies from `start` to `end`.
-pub data Widened { size: Size, kind: Kind, start: Size, end: Size }
-
-pub fn first_widened(signs: Signs, text: Str) -> Widened {
   require not text.is_empty()
   claim 0 <= result.start < result.end <= result.size
   claim text.is_boundary(result.start)
@@ -63,11 +53,24 @@ pub fn first_widened(signs: Signs, text: Str) -> Widened {
   }
 
   is_doubtful = start > 0 and signs.at_edge(c) is :doubtful
-  Widened {
+  Token {
     size: run.with_doubtful_signs,
     kind: :word,
     start: if is_doubtful { start } else { 0 },
     end: run.with_letter_signs,
+  }
+}
+
+// The same, but a word takes a sign at its edge only if the sign is always a letter there.
+pub fn first_without_doubtful_signs(signs: Signs, text: Str) -> Token {
+  require not text.is_empty()
+  claim result.size > 0 and text.is_boundary(result.size)
+
+  token = first(signs, text)
+  if token.start > 0 {
+    with_no_edges(token.start, :other)
+  } else {
+    with_no_edges(token.end, token.kind)
   }
 }
 
@@ -105,7 +108,7 @@ pub spec fn stands_apart(signs: Signs, mark: Str) -> Bool {
   char_at(mark, 0) is some(c) and not can_join(signs, c) and not c.is_space()
 }
 
-fn with_no_edges(size: Size, kind: Kind) -> Widened { Widened { size, kind, start: 0, end: size } }
+fn with_no_edges(size: Size, kind: Kind) -> Token { Token { size, kind, start: 0, end: size } }
 
 fn spaces_size(text: Str) -> Size {
   claim text.is_boundary(result) and not (char_at(text, result) is some(c) and c.is_space())
@@ -195,7 +198,7 @@ fn run_from(signs: Signs, text: Str, start: Size) -> Run {
       joiners.clear()
     } else {
       is_new = not joiners.has(c)
-      joins = chars.is_apostrophe(c) or looks_like_letter(signs, text[..at], c, text[next..])
+      joins = chars.is_tick(c) or looks_like_letter(signs, text[..at], c, text[next..])
       if not (joins and is_new) and not chars.is_invisible(c) { break }
       if is_new { joiners.push(c) }
 

@@ -2,7 +2,7 @@
 fn words_in(text: Str) -> Text {
   var shown = "", rest = text
   while not rest.is_empty() {
-    token = first(Signs.new(), rest)
+    token = first_without_doubtful_signs(Signs.new(), rest)
     shown.add(if token.kind is :word { "<{rest[..token.size]}>" } else { rest[..token.size] })
     rest = rest[token.size..]
   }
