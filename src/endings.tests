@@ -1,4 +1,4 @@
-import ./helpers { converted }
+import ./helpers { converted, ending_rules }
 
 test "endings are found in any number and order" {
   var endings = Endings.new()
@@ -10,53 +10,55 @@ test "endings are found in any number and order" {
 }
 
 test "an exception with endings is marked if the rules would spell it another way" {
-  expect converted("word tama = taama", "jip jipne najipneka jinga jipa, tamane, nacorane corane")
+  rules = ending_rules + "name Cora\nborrowed jip\nborrowed jin\nword tama = taama"
+  expect converted(rules, "jip jipne najipneka jinga jipa, tamane, nacorane corane")
     == "jip [?jipne?] [?najipneka?] [?jinga?] yipa, [?tamane?], [?nacorane?] korane"
 }
 
 test "the endings of an exception are converted if the rules agree with it" {
-  expect converted("borrowed bom\nword cam = kam\nname Rina", "bomca Camcane narinaca jobne")
-    == "bomka Kamkane narinaka [?jobne?]"
+  rules = ending_rules + "borrowed bom\nborrowed job\nword cam = kam\nname Rina"
+  expect converted(rules, "bomca Camcane narinaca jobne") == "bomka Kamkane narinaka [?jobne?]"
 }
 
 test "the rules have to agree with an exception where it stands" {
-  expect converted("word cab = kap\nword tom = tom", "cabne nacab tomne natomne")
+  expect converted(ending_rules + "word cab = kap\nword tom = tom", "cabne nacab tomne natomne")
     == "[?cabne?] nakap tomne [?natomne?]"
 }
 
 test "a word that's listed with two spellings is marked with endings too" {
-  expect converted("word mapa = mapa | maapa", "mapane") == "[?mapane?]"
+  expect converted(ending_rules + "word mapa = mapa | maapa", "mapane") == "[?mapane?]"
 }
 
 test "an ending that makes a pair with a listed word has to leave it as it's listed" {
-  lines = "vowels ai\nsuffixes i an\nword man = man\nword ca = ka\nword ra = raa"
-  expect converted(lines, "manga cai rai raanga") == "[?manga?] kai [?rai?] [?raanga?]"
+  rules = ending_rules + "vowels ai\nsuffixes i an\nword man = man\nword ca = ka\nword ra = raa"
+  expect converted(rules, "manga cai rai raanga") == "[?manga?] kai [?rai?] [?raanga?]"
 }
 
 test "an ending puts no accent on an exception" {
-  expect converted("rule n -> \u{303} / V _\nborrowed bo\nword ma = ma", "bone mane mine")
-    == "[?bone?] [?mane?] mĩe"
+  rules = ending_rules + "rule n -> \u{303} / V _\nborrowed bo\nword ma = ma"
+  expect converted(rules, "bone mane mine") == "[?bone?] [?mane?] mĩe"
 }
 
 test "with endings, an entry covers the capitals that it does without" {
-  lines = "word Rama = Raama\nword tama = taama\nword E = O\nname cana"
-  expect converted(lines, "Jipne JIPNE Tamane TAMANE ENE canane")
+  rules = ending_rules + "borrowed jip\nword Rama = Raama\nword tama = taama\nword E = O\nname cana"
+  expect converted(rules, "Jipne JIPNE Tamane TAMANE ENE canane")
     == "[?Jipne?] [?JIPNE?] [?Tamane?] [?TAMANE?] [?ENE?] [?canane?]"
-  expect converted(lines, "Ramane RAMANE naramane ramane")
+  expect converted(rules, "Ramane RAMANE naramane ramane")
     == "[?Ramane?] [?RAMANE?] [?naramane?] ramane"
 }
 
 test "in a borrowed phrase with endings, the words that would change are marked" {
-  expect converted("", "jam bunne, Jam\nBunneca, najam bunca, jam buni, jamne")
+  rules = ending_rules + "borrowed jam bun"
+  expect converted(rules, "jam bunne, Jam\nBunneca, najam bunca, jam buni, jamne")
     == "[?jam?] bunne, [?Jam?]\n[?Bunneca?], [?najam?] [?bunca?], yam buni, yamne"
 }
 
 test "a phrase's ending is found with or without a doubtful sign" {
-  expect converted("consonants '\nsuffixes a'", "'jam bunne' jam buna'")
-    == "[?'jam?] bunne' [?jam?] buna'"
+  rules = ending_rules + "consonants '\nsuffixes a'\nborrowed jam bun"
+  expect converted(rules, "'jam bunne' jam buna'") == "[?'jam?] bunne' [?jam?] buna'"
 }
 
 test "across a pair, a stem is guarded like a listed word" {
-  lines = "vowels ai\nstem man = maan\nstem ica = ika\nstem ira = iraa"
-  expect converted(lines, "manga naica naira") == "[?manga?] naika [?naira?]"
+  rules = ending_rules + "vowels ai\nstem man = maan\nstem ica = ika\nstem ira = iraa"
+  expect converted(rules, "manga naica naira") == "[?manga?] naika [?naira?]"
 }

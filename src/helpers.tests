@@ -1,14 +1,10 @@
+// Each test names the rules that it runs on. None of these sets has a name or a listed word.
 import ./rulebook { Rulebook, Source }
 import ./story
 
-pub const letters = "vowels a e i o u é\nconsonants b c g h k l m n p r s t w ŋ ng\n"
+pub const letters_only = "vowels a e i o u é\nconsonants b c g h k l m n p r s t w ŋ ng\n"
 
-// Returns a rulebook with the letters above and these lines.
-pub fn book_with(lines: Str) -> Rulebook {
-  rulebook.read([Source { name: "rules", text: letters + lines }])
-}
-
-pub const rules_with_endings = """
+pub const ending_rules = """
   vowels a e i o u
   consonants b c d g j k m n ng p r t
   prefixes na
@@ -19,24 +15,10 @@ pub const rules_with_endings = """
   rule b -> p / _ #
   rule t -> r / na+ _
   rule g -> g | gh
-  name Cora
-  borrowed jip
-  borrowed jin
-  borrowed job
-  borrowed coffee
-  borrowed jam bun
 
   """
 
-pub fn book_with_endings(lines: Str) -> Rulebook {
-  rulebook.read([Source { name: "rules", text: rules_with_endings + lines }])
-}
-
-pub fn converted(lines: Str, text: Str) -> Text {
-  story.write(story.read(book_with_endings(lines), text))
-}
-
-pub const rules_with_glottal = """
+pub const glottal_rules = """
   vowels a e i o u
   consonants b c g l m n ng r t w y '
   prefixes na
@@ -51,10 +33,6 @@ pub const rules_with_glottal = """
 
   """
 
-pub fn book_with_glottal(lines: Str) -> Rulebook {
-  rulebook.read([Source { name: "rules", text: rules_with_glottal + lines }])
-}
+pub fn book_of(rules: Str) -> Rulebook { rulebook.read([Source { name: "rules", text: rules }]) }
 
-pub fn converted_with_glottal(lines: Str, text: Str) -> Text {
-  story.write(story.read(book_with_glottal(lines), text))
-}
+pub fn converted(rules: Str, text: Str) -> Text { story.write(story.read(book_of(rules), text)) }

@@ -6,7 +6,7 @@ import sim
 import ./helpers
 
 fn with_tool(scene: fn()) {
-  rules = helpers.letters + "rule c -> k\nrule ng -> ŋ\n"
+  rules = helpers.letters_only + "rule c -> k\nrule ng -> ŋ\n"
   files: [(Str, [u8])] = [("rules", rules), ("story", "Canga, ca!\r\n")]
   scenarios.run(main, autostart: false, files: files, scene)
 }
@@ -86,7 +86,7 @@ test "a speaker's answers to ask become a word list" with scenarios {
 
 test "one answer to ask --stems settles all of a stem's words" with scenarios {
   with_tool(() => {
-    write_file("rules", helpers.rules_with_endings)
+    write_file("rules", helpers.ending_rules)
     write_file("a.txt", "dogi gaba\nGabane")
     write_file("b.txt", "nagabaka gabane")
     sheet = """
@@ -554,7 +554,7 @@ fn not_replaced(path: Str) -> Text {
 
 test "--to replaces neither an original nor a copy that was corrected by hand" with scenarios {
   with_shelf(() => {
-    write_file("rules.txt", helpers.rules_with_glottal)
+    write_file("rules.txt", helpers.glottal_rules)
     write_file("shelf/pig.txt", "cuma yawa\n")
     expect convert_to("new shelf/pig.txt") == CommandResult { stdout: "pig.txt: 0 words marked\n" }
 

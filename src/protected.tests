@@ -1,5 +1,5 @@
 // Whatever is joined to a name, and whatever the rules are, no letter of it changes.
-import ./helpers { book_with, converted_with_glottal }
+import ./helpers { book_of, converted, glottal_rules, letters_only }
 import ./rulebook
 import ./story
 
@@ -13,14 +13,14 @@ const suffixes: List<Text> = ["", "pa", "i", "ga"]
 fn book_protecting(line: Str) -> rulebook.Rulebook {
   letter = each("a", "ai", "c", "g", "i", "n", "ng")
   replacement = each("0", "x", "x{letter}", "{letter}x")
-  book_with("{declarations}rule {letter} -> {replacement}\n{line}")
+  book_of(letters_only + "{declarations}rule {letter} -> {replacement}\n{line}")
 }
 
 // It may be marked, since a marked word stays as it was typed.
 fn expect_kept(book: rulebook.Rulebook, before: Str, phrase: Str, after: Str) {
   typed = "{before}{phrase}{after}"
-  converted = story.write(story.read(book, typed)).replace("[?", "").replace("?]", "")
-  expect (typed, converted, converted.contains(phrase)) == (typed, converted, true)
+  output = story.write(story.read(book, typed)).replace("[?", "").replace("?]", "")
+  expect (typed, output, output.contains(phrase)) == (typed, output, true)
 }
 
 test "a name comes through with any prefix and ending" {
@@ -62,7 +62,10 @@ test "no stem changes a name or a borrowed phrase, whichever part of the word it
   typed = prefix + held + ending
   for start in 0..typed.size {
     for end in start + 1..=typed.size {
-      book = book_with("{lines}stem {typed[start..end].lower_ascii()} = x") catch _ { continue }
+      book = book_of(letters_only + "{lines}stem {typed[start..end].lower_ascii()} = x") catch _ {
+        continue
+      }
+
       expect_kept(book, prefix, held, ending)
     }
   }
@@ -83,11 +86,11 @@ test "an answer for a common word doesn't respell a name" {
     word tamago = tamagho
     word gumi = ghumi
     """
-  expect converted_with_glottal(lines, "gorane Gorane GORANE Gora.")
+  expect converted(glottal_rules + lines, "gorane Gorane GORANE Gora.")
     == "ghorane [?Gorane?] [?GORANE?] Gora."
-  expect converted_with_glottal(lines, "gaba, Gaba, Ana Gaba, Ana GABA.")
+  expect converted(glottal_rules + lines, "gaba, Gaba, Ana Gaba, Ana GABA.")
     == "ghaba, [?Gaba?], Ana Gaba, Ana [?GABA?]."
-  expect converted_with_glottal(lines, "goraca Goraca, gimane Gimane, Tamago Gumi.")
+  expect converted(glottal_rules + lines, "goraca Goraca, gimane Gimane, Tamago Gumi.")
     == "ghoraka Goraka, ghimane Gimane, Tamagho Ghumi."
 }
 
@@ -115,7 +118,7 @@ test "a lower-case answer decides a word with a capital just if it keeps the nam
   (quote, ending) = (each("", "'"), each(suffixes + ["'"]))
   common = quote + part + ending
   for answer in respellings(part + ending) {
-    book = book_with("{declarations}name {name}\nword {common} = {quote}{answer}")
+    book = book_of(letters_only + "{declarations}name {name}\nword {common} = {quote}{answer}")
     for style in Capitals.all {
       typed = style.put_on(common)
       keeps_name = answer.starts_with(part) and not answer.starts_with("{part}\u{331}")
@@ -133,16 +136,14 @@ test "a lower-case answer decides a word with a capital just if it keeps the nam
 }
 
 test "only a line with a capital settles a name that the common word's answer would respell" {
-  lines = "name Tama\nword tamane = {each("taamane", "tamane | taamane")}\n"
-  expect converted_with_glottal(lines + each("", "stem tama = tama"), "Tamane") == "[?Tamane?]"
-  expect converted_with_glottal(lines + "stem Tama = Tama", "Tamane TAMANE") == "Tamane TAMANE"
-  expect converted_with_glottal(lines + "word Tamane = Tamane", "Tamane TAMANE")
-    == "Tamane [?TAMANE?]"
-  expect converted_with_glottal(lines + "word TAMANE = TAMANE", "Tamane TAMANE")
-    == "[?Tamane?] TAMANE"
+  rules = glottal_rules + "name Tama\nword tamane = {each("taamane", "tamane | taamane")}\n"
+  expect converted(rules + each("", "stem tama = tama"), "Tamane") == "[?Tamane?]"
+  expect converted(rules + "stem Tama = Tama", "Tamane TAMANE") == "Tamane TAMANE"
+  expect converted(rules + "word Tamane = Tamane", "Tamane TAMANE") == "Tamane [?TAMANE?]"
+  expect converted(rules + "word TAMANE = TAMANE", "Tamane TAMANE") == "[?Tamane?] TAMANE"
 }
 
 test "a line with a capital may agree with the common word's" {
-  lines = "name Tama\nword tamane = taamane\nword Tamane = Taamane"
-  expect converted_with_glottal(lines, "Tamane TAMANE") == "Taamane TAAMANE"
+  rules = glottal_rules + "name Tama\nword tamane = taamane\nword Tamane = Taamane"
+  expect converted(rules, "Tamane TAMANE") == "Taamane TAAMANE"
 }

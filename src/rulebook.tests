@@ -1,17 +1,15 @@
-import ./helpers
+import ./helpers { book_of, glottal_rules }
 
 const letters = "vowels a e i\nconsonants c g n ng\n"
 
-fn read_text(text: Str) -> Rulebook { read([Source { name: "rules", text }]) }
-
 // Returns what's wrong with lines that follow the letters.
 fn mistake_in(lines: Str) -> Text {
-  _ = read_text(letters + lines) catch e { return "{e.line}: {e.message}" }
+  _ = book_of(letters + lines) catch e { return "{e.line}: {e.message}" }
   "nothing"
 }
 
 test "reads a rule's letter, replacement and surroundings" {
-  book = read_text(letters + "class Front = e i\nrule c -> s / # n _ Front\nrule g -> 0")
+  book = book_of(letters + "class Front = e i\nrule c -> s / # n _ Front\nrule g -> 0")
   expect book.rules == [
     Rule {
       letter: "c",
@@ -24,7 +22,7 @@ test "reads a rule's letter, replacement and surroundings" {
 }
 
 test "V and C are the vowels and consonants, and a class may hold another" {
-  book = read_text(letters + "class Soft = V n\nrule c -> s / Soft _ C")
+  book = book_of(letters + "class Soft = V n\nrule c -> s / Soft _ C")
   expect book.rules[0].before == [:one_of(Set.of(["a", "e", "i", "n"]))]
   expect book.rules[0].after == [:one_of(Set.of(["c", "g", "n", "ng"]))]
 }
@@ -35,11 +33,11 @@ test "letters may be declared after their rules, or in another file" {
 }
 
 test "skips comments, blank lines, a byte order mark and Windows line endings" {
-  expect read_text("\u{feff}# Agreed in May\r\n\r\n  vowels\ta e\r\n").alphabet.letters.size == 2
+  expect book_of("\u{feff}# Agreed in May\r\n\r\n  vowels\ta e\r\n").alphabet.letters.size == 2
 }
 
 test "an accent is the same however it's typed" {
-  expect read_text("vowels a\u{308}\nrule ä -> ae").alphabet.has("ä")
+  expect book_of("vowels a\u{308}\nrule ä -> ae").alphabet.has("ä")
 }
 
 test "a mistake names its file and line" {
@@ -175,7 +173,7 @@ test "refuses an unsure answer" {
     "stem gaba = [?x?]",
   )
   sources = [
-    Source { name: "rules.txt", text: helpers.rules_with_glottal },
+    Source { name: "rules.txt", text: glottal_rules },
     Source { name: "more.txt", text: sure + unsure },
   ]
   expect read(sources) fails Mistake { file: "more.txt", line: 4, .. }

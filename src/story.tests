@@ -1,109 +1,113 @@
 import unicode
-import ./helpers { book_with, converted_with_glottal }
-
-fn converted(lines: Str, story: Str) -> Text { write(read(book_with(lines), story)) }
+import ./helpers { book_of, converted, glottal_rules, letters_only }
 
 test "converts the words, and leaves all between them" {
-  expect converted("rule c -> k", "\u{feff}“Caca,”\t 12…\r\n\r\n(ca-ca)")
+  expect converted(letters_only + "rule c -> k", "\u{feff}“Caca,”\t 12…\r\n\r\n(ca-ca)")
     == "\u{feff}“Kaka,”\t 12…\r\n\r\n(ka-ka)"
-  expect converted("rule c -> k", "") == ""
+  expect converted(letters_only + "rule c -> k", "") == ""
 }
 
 test "marks a doubtful word, and converts none of it" {
-  expect converted("rule c -> k", "ca Caza, C20 ca'a.") == "ka [?Caza?], [?C20?] [?ca'a?]."
+  expect converted(letters_only + "rule c -> k", "ca Caza, C20 ca'a.")
+    == "ka [?Caza?], [?C20?] [?ca'a?]."
 }
 
 test "with no rules, a story only gains marks" (story: Text) {
   bare = story.replace("?", "")
-  expect converted("", bare).replace("[?", "").replace("?]", "") == bare
+  expect converted(letters_only, bare).replace("[?", "").replace("?]", "") == bare
 }
 
 test "a name is kept as it's listed, or in capitals, but not as a common word" {
-  lines = "rule c -> k\nname Cora\nname McCoz\nname de Cruz"
-  expect converted(lines, "Cora, CORA, cora") == "Cora, CORA, kora"
-  expect converted(lines, "“McCoz” MCCOZ. De Cruz") == "“McCoz” MCCOZ. De Cruz"
+  rules = letters_only + "rule c -> k\nname Cora\nname McCoz\nname de Cruz"
+  expect converted(rules, "Cora, CORA, cora") == "Cora, CORA, kora"
+  expect converted(rules, "“McCoz” MCCOZ. De Cruz") == "“McCoz” MCCOZ. De Cruz"
 }
 
 test "a name of several words is kept across a line break, and however its accents were typed" {
-  lines = "rule c -> k\nname St. Cécile\nname Cape Coco"
+  rules = letters_only + "rule c -> k\nname St. Cécile\nname Cape Coco"
   story = "St. Ce\u{301}cile, Cape \r\n  Coco"
-  expect converted(lines, story + " ca") == story + " ka"
+  expect converted(rules, story + " ca") == story + " ka"
 }
 
 test "a name with a hyphen or a full stop isn't changed when it has an ending or a prefix" {
-  lines = "prefixes na\nrule c -> k\nrule s -> h\nname Ana-Cora\nname St. Luc\nname C.Coco"
-  expect converted(lines, "Ana-Cora Ana-Corapa nacora") == "Ana-Cora Ana-[?Corapa?] [?nacora?]"
-  expect converted(lines, "St. Luc St. Lucpa") == "St. Luc [?St?]. [?Lucpa?]"
-  expect converted(lines, "C.Coco Cocopa Cupa") == "C.Coco [?Cocopa?] Kupa"
+  rules =
+    letters_only + "prefixes na\nrule c -> k\nrule s -> h\nname Ana-Cora\nname St. Luc\nname C.Coco"
+  expect converted(rules, "Ana-Cora Ana-Corapa nacora") == "Ana-Cora Ana-[?Corapa?] [?nacora?]"
+  expect converted(rules, "St. Luc St. Lucpa") == "St. Luc [?St?]. [?Lucpa?]"
+  expect converted(rules, "C.Coco Cocopa Cupa") == "C.Coco [?Cocopa?] Kupa"
 }
 
 test "no word of a name is respelled when the name has an ending" {
-  lines = "consonants d\nrule c -> k\nrule d -> t\nname de Luna\nname C. Luna\nname Wau creek\nname Cape Lae"
-  expect converted(lines, "de Lunapa, C. Lunapa, de") == "[?de?] Lunapa, [?C?]. Lunapa, te"
-  expect converted(lines, "Wau creekpa, Ana Laeca") == "Wau [?creekpa?], Ana Laeka"
-  expect converted(lines + "\nword cape = kape", "Cape Laeca, Cape") == "[?Cape?] Laeka, [?Cape?]"
-  expect converted(lines + "\nword Cape = Kape", "Cape Laeca, Cape") == "[?Cape?] Laeka, Kape"
+  rules = letters_only
+    + "consonants d\nrule c -> k\nrule d -> t\nname de Luna\nname C. Luna\nname Wau creek\nname Cape Lae"
+  expect converted(rules, "de Lunapa, C. Lunapa, de") == "[?de?] Lunapa, [?C?]. Lunapa, te"
+  expect converted(rules, "Wau creekpa, Ana Laeca") == "Wau [?creekpa?], Ana Laeka"
+  expect converted(rules + "\nword cape = kape", "Cape Laeca, Cape") == "[?Cape?] Laeka, [?Cape?]"
+  expect converted(rules + "\nword Cape = Kape", "Cape Laeca, Cape") == "[?Cape?] Laeka, Kape"
 }
 
 test "no word of a name or a borrowed phrase is respelled when it has a prefix" {
-  lines =
-    "prefixes na\nconsonants d\nrule c -> k\nrule d -> t\nname Ana de Luna\nborrowed ice cream"
-  expect converted(lines, "Naana de Luna") == "Naana [?de?] Luna"
-  expect converted(lines, "naice cream, cream") == "[?naice?] [?cream?], kream"
+  rules = letters_only
+    + "prefixes na\nconsonants d\nrule c -> k\nrule d -> t\nname Ana de Luna\nborrowed ice cream"
+  expect converted(rules, "Naana de Luna") == "Naana [?de?] Luna"
+  expect converted(rules, "naice cream, cream") == "[?naice?] [?cream?], kream"
 }
 
 test "a name is kept even if its capitals don't turn back into its small letters" {
   story = "Cıra CIRA İca I\u{307}ca"
-  expect converted("rule c -> k\nname Cıra\nname İca", story + " ca") == story + " ka"
+  expect converted(letters_only + "rule c -> k\nname Cıra\nname İca", story + " ca")
+    == story + " ka"
 }
 
 test "a name is kept even if it was listed with an invisible character" {
-  lines = "rule c -> k\nname Co\u{ad}ra\nborrowed coco \u{200e}"
-  expect converted(lines, "Cora Co\u{ad}ra coco, ca") == "Cora Co\u{ad}ra coco, ka"
+  rules = letters_only + "rule c -> k\nname Co\u{ad}ra\nborrowed coco \u{200e}"
+  expect converted(rules, "Cora Co\u{ad}ra coco, ca") == "Cora Co\u{ad}ra coco, ka"
 }
 
 test "a name is kept whether its apostrophe is straight or curly" {
-  lines = "consonants ' ’\nrule ' -> q\nrule ’ -> q\nname Ma'ca\nborrowed o’clock"
-  expect converted(lines, "Ma’ca o'clock ma’a") == "Ma’ca o'clock maqa"
+  rules = letters_only + "consonants ' ’\nrule ' -> q\nrule ’ -> q\nname Ma'ca\nborrowed o’clock"
+  expect converted(rules, "Ma’ca o'clock ma’a") == "Ma’ca o'clock maqa"
 }
 
 test "a quotation mark isn't taken for the sign of a borrowed word, unless it's a sign too" {
-  lines = "consonants '\nrule c -> k\nborrowed 'ca\n"
-  expect converted(lines + "edge ‘ = punctuation", "'ca ‘ca’") == "'ca ‘ka’"
-  expect converted(lines, "'ca ‘ca’") == "'ca ‘ca’"
+  rules = letters_only + "consonants '\nrule c -> k\nborrowed 'ca\n"
+  expect converted(rules + "edge ‘ = punctuation", "'ca ‘ca’") == "'ca ‘ka’"
+  expect converted(rules, "'ca ‘ca’") == "'ca ‘ca’"
 }
 
 test "names that overlap are both kept" {
-  lines = "rule c -> k\nname Cape Coco\nname Coco Clinic\nname Cape"
-  expect converted(lines, "Cape Coco Clinic ca") == "Cape Coco Clinic ka"
+  rules = letters_only + "rule c -> k\nname Cape Coco\nname Coco Clinic\nname Cape"
+  expect converted(rules, "Cape Coco Clinic ca") == "Cape Coco Clinic ka"
 }
 
 test "a borrowed word is kept with any capitals, but only as a whole word" {
-  lines = "rule c -> k\nborrowed coco\nborrowed ice cream"
-  expect converted(lines, "coco Coco CoCo cocoa ice cream ice")
+  rules = letters_only + "rule c -> k\nborrowed coco\nborrowed ice cream"
+  expect converted(rules, "coco Coco CoCo cocoa ice cream ice")
     == "coco Coco CoCo kokoa ice cream ike"
 }
 
 test "a format marker is plain text, unless it's listed as borrowed" {
-  expect converted("rule c -> k", "\\c 1 c") == "\\k 1 k"
-  expect converted("rule c -> k\nborrowed \\c", "\\c 1 c") == "\\c 1 k"
+  expect converted(letters_only + "rule c -> k", "\\c 1 c") == "\\k 1 k"
+  expect converted(letters_only + "rule c -> k\nborrowed \\c", "\\c 1 c") == "\\c 1 k"
 }
 
 test "a passage in another language is kept, with its marks" {
-  lines = "rule c -> k\npassage <en> </en>\npassage « »\npassage * *"
-  expect converted(lines, "ca<en>Come,\nMcCoz «</en>ca") == "ka<en>Come,\nMcCoz «</en>ka"
-  expect converted(lines, "«ca «ca» ca» ca «»") == "«ca «ca» ca» ka «»"
-  expect converted(lines, "*ca* ca *ca*") == "*ca* ka *ca*"
+  rules = letters_only + "rule c -> k\npassage <en> </en>\npassage « »\npassage * *"
+  expect converted(rules, "ca<en>Come,\nMcCoz «</en>ca") == "ka<en>Come,\nMcCoz «</en>ka"
+  expect converted(rules, "«ca «ca» ca» ca «»") == "«ca «ca» ca» ka «»"
+  expect converted(rules, "*ca* ca *ca*") == "*ca* ka *ca*"
 }
 
 test "one mark may begin with another" {
-  expect converted("rule c -> k\npassage \\tl \\tl*", "\\tl ca\\tl* ca") == "\\tl ca\\tl* ka"
-  expect converted("rule c -> k\npassage *en *", "*en ca* ca") == "*en ca* ka"
-  expect converted("rule c -> k\npassage < >\npassage << >>", "<<c>c>> c") == "<<c>c>> k"
+  expect converted(letters_only + "rule c -> k\npassage \\tl \\tl*", "\\tl ca\\tl* ca")
+    == "\\tl ca\\tl* ka"
+  expect converted(letters_only + "rule c -> k\npassage *en *", "*en ca* ca") == "*en ca* ka"
+  expect converted(letters_only + "rule c -> k\npassage < >\npassage << >>", "<<c>c>> c")
+    == "<<c>c>> k"
 }
 
 test "a closing mark isn't taken for the opening mark that it begins with" {
-  expect converted("passage \\tl \\tl*", "\\tl* ca\\tl*") fails passages.Unmatched {
+  expect converted(letters_only + "passage \\tl \\tl*", "\\tl* ca\\tl*") fails passages.Unmatched {
     at: 0,
     mark: "\\tl*",
     ..,
@@ -111,21 +115,22 @@ test "a closing mark isn't taken for the opening mark that it begins with" {
 }
 
 test "a passage with no closing mark runs to the end of the line" {
-  expect converted("rule c -> k\npassage \\en", "ca \\en ca\r\nca \\en ca")
+  expect converted(letters_only + "rule c -> k\npassage \\en", "ca \\en ca\r\nca \\en ca")
     == "ka \\en ca\r\nka \\en ca"
 }
 
 test "a story is refused if it doesn't say where a passage begins or ends" {
-  lines = "passage < >"
-  expect converted(lines, "ca <ca") fails passages.Unmatched { at: 3, mark: "<", missing: ">" }
-  expect converted(lines, "ca <ca <ca>") fails passages.Unmatched { at: 3, .. }
-  expect converted(lines, "<ca> ca>") fails passages.Unmatched { at: 7, mark: ">", missing: "<" }
+  rules = letters_only + "passage < >"
+  expect converted(rules, "ca <ca") fails passages.Unmatched { at: 3, mark: "<", missing: ">" }
+
+  expect converted(rules, "ca <ca <ca>") fails passages.Unmatched { at: 3, .. }
+  expect converted(rules, "<ca> ca>") fails passages.Unmatched { at: 7, mark: ">", missing: "<" }
 }
 
 test "passages of two kinds nest if they have the same closing mark" {
-  lines = "rule c -> k\npassage <en >\npassage <tp >"
-  expect converted(lines, "<en ca <tp ca> ca> ca") == "<en ca <tp ca> ca> ka"
-  expect converted(lines, "<en come. Ca <tp cam>") fails passages.Unmatched {
+  rules = letters_only + "rule c -> k\npassage <en >\npassage <tp >"
+  expect converted(rules, "<en ca <tp ca> ca> ca") == "<en ca <tp ca> ca> ka"
+  expect converted(rules, "<en come. Ca <tp cam>") fails passages.Unmatched {
     at: 0,
     mark: "<en",
     ..,
@@ -133,79 +138,83 @@ test "passages of two kinds nest if they have the same closing mark" {
 }
 
 test "a sign between letters is a letter, if it makes one there" {
-  expect converted("consonants '\nrule ' -> q", "Ma'a, ' 12'3 '99") == "Maqa, ' 12'3 '99"
+  expect converted(letters_only + "consonants '\nrule ' -> q", "Ma'a, ' 12'3 '99")
+    == "Maqa, ' 12'3 '99"
 
-  lines = "vowels a: é:\nrule a: -> aa\nrule é: -> ee"
-  expect converted(lines, "MA:M me\u{301}:m mo:mo mo:") == "MAAM meem mo:mo mo:"
+  rules = letters_only + "vowels a: é:\nrule a: -> aa\nrule é: -> ee"
+  expect converted(rules, "MA:M me\u{301}:m mo:mo mo:") == "MAAM meem mo:mo mo:"
 }
 
 test "an invisible character doesn't take the sign off a letter inside a word" {
-  lines = "vowels a:\nrule a: -> aa\nrule a -> e"
-  expect converted(lines, "ma:ma ma\u{2060}:ma") == "maame [?ma\u{2060}:ma?]"
+  rules = letters_only + "vowels a:\nrule a: -> aa\nrule a -> e"
+  expect converted(rules, "ma:ma ma\u{2060}:ma") == "maame [?ma\u{2060}:ma?]"
 }
 
 test "a sign at a word's edge is marked, if it matters whether it's a letter" {
-  expect converted("consonants '\nrule ' -> q", "'ama ma ama'") == "[?'ama?] ma [?ama'?]"
-  expect converted("consonants '\nrule c -> k", "'Caca' ca'") == "'Kaka' ka'"
-  expect converted("consonants '\nrule c -> k / _ #", "'cac' 'cac") == "[?'cac'?] 'cak"
-  expect converted("consonants '\nrule ' -> q\nword ama' = amaq", "Ama'") == "Amaq"
+  expect converted(letters_only + "consonants '\nrule ' -> q", "'ama ma ama'")
+    == "[?'ama?] ma [?ama'?]"
+  expect converted(letters_only + "consonants '\nrule c -> k", "'Caca' ca'") == "'Kaka' ka'"
+  expect converted(letters_only + "consonants '\nrule c -> k / _ #", "'cac' 'cac")
+    == "[?'cac'?] 'cak"
+  expect converted(letters_only + "consonants '\nrule ' -> q\nword ama' = amaq", "Ama'") == "Amaq"
 }
 
 test "a sign at a word's edge means the same however the word's accents were typed" {
   story = each("'mé mé'", "'me\u{301} me\u{301}'")
-  expect converted("consonants '", story) == story
+  expect converted(letters_only + "consonants '", story) == story
 }
 
 test "the committee can say what a sign is at a word's edge" {
-  lines = "consonants '\nrule ' -> q\nedge ' = "
-  expect converted(lines + "letter", "'Ama'a' ' '9") == "Qamaqaq ' '9"
-  expect converted(lines + "punctuation", "'Ama'a'") == "'Amaqa'"
+  rules = letters_only + "consonants '\nrule ' -> q\nedge ' = "
+  expect converted(rules + "letter", "'Ama'a' ' '9") == "Qamaqaq ' '9"
+  expect converted(rules + "punctuation", "'Ama'a'") == "'Amaqa'"
 }
 
 test "a name in doubtful quotation marks is kept" {
-  lines = "consonants '\nrule ' -> q\nrule c -> k\nname Cape Coco\nname 'Aca"
-  expect converted(lines, "'Cape Coco' 'Aca' ca") == "'Cape Coco' 'Aca' ka"
+  rules = letters_only + "consonants '\nrule ' -> q\nrule c -> k\nname Cape Coco\nname 'Aca"
+  expect converted(rules, "'Cape Coco' 'Aca' ca") == "'Cape Coco' 'Aca' ka"
 }
 
 test "a name may have a sign at its edge, even one that's declared below it" {
-  lines = "name 'Ama\nname Lama'\nprefixes na\nconsonants '\nrule ' -> q\nedge ' = "
-  expect converted(lines + each("letter", "doubtful"), "'Ama Lama' na'ama Lama'a")
+  rules = letters_only + "name 'Ama\nname Lama'\nprefixes na\nconsonants '\nrule ' -> q\nedge ' = "
+  expect converted(rules + each("letter", "doubtful"), "'Ama Lama' na'ama Lama'a")
     == "'Ama Lama' [?na'ama?] [?Lama'a?]"
 }
 
 test "a word list may have a sign at a word's edge only if that can be a letter" {
-  lines = "word ma' = maq\nconsonants '\nedge ' = "
-  expect converted(lines + "letter", "ma'") == "maq"
-  expect converted(lines + "punctuation", "ma'") fails rulebook.Mistake { line: 3, .. }
+  rules = letters_only + "word ma' = maq\nconsonants '\nedge ' = "
+  expect converted(rules + "letter", "ma'") == "maq"
+  expect converted(rules + "punctuation", "ma'") fails rulebook.Mistake { line: 3, .. }
 }
 
 test "a phrase after a quotation mark is kept, even if a shorter one begins with that sign" {
-  lines = "consonants '\nrule c -> k\nborrowed 'ti\nborrowed ti cup"
-  expect converted(lines, "'ti cup' 'ti ca") == "'ti cup' 'ti ka"
+  rules = letters_only + "consonants '\nrule c -> k\nborrowed 'ti\nborrowed ti cup"
+  expect converted(rules, "'ti cup' 'ti ca") == "'ti cup' 'ti ka"
 }
 
 test "two different signs may follow each other" {
-  lines = "vowels a:\nconsonants '\nrule a: -> aa\nrule ' -> q\nedge : = letter\n"
-  expect converted(lines, "ma:'a ma:'") == "maaqa [?ma:'?]"
-  expect converted(lines + "edge ' = letter", "ma:' ma:: ma''") == "maaq maa: maq'"
+  rules = letters_only + "vowels a:\nconsonants '\nrule a: -> aa\nrule ' -> q\nedge : = letter\n"
+  expect converted(rules, "ma:'a ma:'") == "maaqa [?ma:'?]"
+  expect converted(rules + "edge ' = letter", "ma:' ma:: ma''") == "maaq maa: maq'"
 }
 
 test "a listed word isn't taken for a borrowed word in quotation marks" {
-  lines = "consonants '\nborrowed ti\nborrowed ti cup\nword ti' = tiq\nword 'ti = qti"
-  expect converted(lines, "ti' 'ti, 'ti' 'ti cup'") == "tiq qti, 'ti' 'ti cup'"
+  rules =
+    letters_only + "consonants '\nborrowed ti\nborrowed ti cup\nword ti' = tiq\nword 'ti = qti"
+  expect converted(rules, "ti' 'ti, 'ti' 'ti cup'") == "tiq qti, 'ti' 'ti cup'"
 }
 
 test "a mark that Unicode would normalize to another is still found" {
-  expect converted("rule c -> k\npassage \u{2329} \u{232a}", "\u{2329}ca\u{232a} ca")
+  expect converted(letters_only + "rule c -> k\npassage \u{2329} \u{232a}", "\u{2329}ca\u{232a} ca")
     == "\u{2329}ca\u{232a} ka"
 }
 
 test "a word is marked whole, wherever inside it an invisible character is" {
-  lines = "vowels a:\nconsonants n-g ng' ^r\nrule m -> b"
+  rules = letters_only + "vowels a:\nconsonants n-g ng' ^r\nrule m -> b"
   word = each("ma:ma", "man-gam", "mang'am", "ma^ram", "ma:^ram")
   var typed = copy word
   typed.insert(each(1..word.size), each("\u{ad}", "\u{2060}\u{200d}"))
-  expect converted(lines, typed) == "[?{typed}?]"
+  expect converted(rules, typed) == "[?{typed}?]"
 }
 
 table Apostrophe | text: Str {
@@ -233,8 +242,8 @@ test "a phrase is kept however it was typed, in the rules and in the story" (
     listed.insert(at, each("\u{ad}", "\u{200b}", "\u{feff}"))
   }
 
-  lines = "consonants ' ’ ‘\nrule c -> k\n{each("name", "borrowed")} {listed}"
-  expect converted(lines, "ca {in_story.phrase()} ca") == "ka {in_story.phrase()} ka"
+  rules = letters_only + "consonants ' ’ ‘\nrule c -> k\n{each("name", "borrowed")} {listed}"
+  expect converted(rules, "ca {in_story.phrase()} ca") == "ka {in_story.phrase()} ka"
 }
 
 table Awkward | text: Str {
@@ -274,10 +283,10 @@ test "a name and a passage come through exactly, whatever is around them" (
   before: List<Awkward>,
   after: List<Awkward>,
 ) {
-  lines = awkward_rules + "edge ' = {each("letter", "punctuation", "doubtful")}"
+  rules = letters_only + awkward_rules + "edge ' = {each("letter", "punctuation", "doubtful")}"
   kept = each(" Cape\nCoco ", "«ca' ga»")
   (start, end) = (before.map(part => part.text).join(""), after.map(part => part.text).join(""))
-  expect converted(lines, start + kept + end).contains(kept)
+  expect converted(rules, start + kept + end).contains(kept)
 }
 
 fn without_letters(text: Str) -> List<Char> {
@@ -286,19 +295,19 @@ fn without_letters(text: Str) -> List<Char> {
 
 test "whatever isn't part of a letter comes through, in order" (parts: List<Awkward>) {
   text = parts.map(part => part.text).join("")
-  lines = "rule c -> ts\nrule ng -> ŋ\nrule a -> 0\nrule g -> g | gh\npassage « »"
-  expect without_letters(converted(lines, text)) == without_letters(text)
+  rules = letters_only + "rule c -> ts\nrule ng -> ŋ\nrule a -> 0\nrule g -> g | gh\npassage « »"
+  expect without_letters(converted(rules, text)) == without_letters(text)
 }
 
-fn is_refused(lines: Str, story: Str) -> Bool {
-  book = book_with(lines)
+fn is_refused(rules: Str, story: Str) -> Bool {
+  book = book_of(rules)
   _ = read(book, story) catch _ { return true }
   false
 }
 
 test "an output is refused as a story just if a word was marked in it" (parts: List<Awkward>) {
-  pieces = read(book_with(awkward_rules), parts.map(part => part.text).join(""))
-  expect is_refused(awkward_rules, write(pieces))
+  pieces = read(book_of(letters_only + awkward_rules), parts.map(part => part.text).join(""))
+  expect is_refused(letters_only + awkward_rules, write(pieces))
     == pieces.any(piece => piece.fate is :word(:doubtful(_)))
 }
 
@@ -306,23 +315,25 @@ test "a marked word gets its output refused, whatever its letters and signs are"
   sign = each("[]?!:'-^\\\u{ad}".char_list())
   letter = each("z", "ʼ", "\u{f20a}")
   word = each("{sign}{letter}", "{letter}{sign}", "7{sign}{letter}", "{letter}?{sign}7")
-  lines = "consonants {sign} {if sign == '?' { "" } else { "?" }}"
-  expect is_refused(lines, converted(lines, word))
+  rules = letters_only + "consonants {sign} {if sign == '?' { "" } else { "?" }}"
+  expect is_refused(rules, converted(rules, word))
 }
 
 test "brackets and question marks that aren't a mark come through" {
-  expect converted("rule c -> k", "ca [?] [???] [ca?] [?ca ca?]\n")
+  expect converted(letters_only + "rule c -> k", "ca [?] [???] [ca?] [?ca ca?]\n")
     == "ka [?] [???] [ka?] [?ka ka?]\n"
-  expect converted("rule c -> k", "[??] [?12?] [?c]a?] [?c[a?] [?c\u{a0}a?] [?c[??] [?ca?")
+  rules = letters_only + "rule c -> k"
+  expect converted(rules, "[??] [?12?] [?c]a?] [?c[a?] [?c\u{a0}a?] [?c[??] [?ca?")
     == "[??] [?12?] [?k]a?] [?k[a?] [?k\u{a0}a?] [?k[??] [?ka?"
 }
 
 test "a mark is found after one that was only begun" {
-  expect converted("", "[?[?gaba?]?]") fails AlreadyMarked { at: 2 }
+  expect converted(letters_only, "[?[?gaba?]?]") fails AlreadyMarked { at: 2 }
 }
 
 test "a curly apostrophe at a word's edge may be the straight one that's declared" {
-  expect converted_with_glottal("edge ' = letter\nname Cora", "mag’ ‘ama, 'ama, ‘Cora’, “cuma”.\n")
+  rules = glottal_rules + "edge ' = letter\nname Cora"
+  expect converted(rules, "mag’ ‘ama, 'ama, ‘Cora’, “cuma”.\n")
     == "[?mag’?] [?‘ama?], qama, ‘Cora’, “kuma”.\n"
 }
 
@@ -332,13 +343,13 @@ test "an undeclared apostrophe at an edge is read as the declared one would be i
 
   letter = each("'", "ng'", "'r")
   rule = each("", "rule {letter} -> q", "rule {letter} -> 0", "rule a -> e / _ #", "word ra = la")
-  lines =
-    "vowels a:\nconsonants {letter}\nrule c -> k\n{rule}\nname Cora\nborrowed rac cang\n".replace(
+  rules = letters_only
+    + "vowels a:\nconsonants {letter}\nrule c -> k\n{rule}\nname Cora\nborrowed rac cang\n".replace(
       "'",
       declared,
     )
-  doubtful = book_with(lines)
-  book = book_with(lines + each("", "edge {declared} = letter"))
+  doubtful = book_of(rules)
+  book = book_of(rules + each("", "edge {declared} = letter"))
   for word in ["ca", "ra", "Racang", "RANG", "ca:", "za", "Cora", "rac cang", "12"] {
     for text in ["'{word}", "{word}'", "'{word}'", "''{word}''", "{word}': “'{word}”"] {
       expected = write(read(doubtful, text.replace("'", declared))).replace(declared, typed)
@@ -348,37 +359,38 @@ test "an undeclared apostrophe at an edge is read as the declared one would be i
 }
 
 test "the committee can say that an undeclared apostrophe quotes" {
-  lines = each("edge ' = punctuation", "edge ‘ = punctuation\nedge ’ = punctuation")
-  expect converted_with_glottal(lines, "mag’ ‘ama ‘gaba’") == "mak’ ‘ama ‘[?gaba?]’"
-  expect converted_with_glottal("edge ‘ = punctuation", "mag’ ‘ama") == "[?mag’?] ‘ama"
-  expect converted("rule c -> k", "‘ca’ ‘za’") == "‘ka’ ‘[?za?]’"
+  rules = glottal_rules + each("edge ' = punctuation", "edge ‘ = punctuation\nedge ’ = punctuation")
+  expect converted(rules, "mag’ ‘ama ‘gaba’") == "mak’ ‘ama ‘[?gaba?]’"
+  expect converted(glottal_rules + "edge ‘ = punctuation", "mag’ ‘ama") == "[?mag’?] ‘ama"
+  expect converted(letters_only + "rule c -> k", "‘ca’ ‘za’") == "‘ka’ ‘[?za?]’"
 }
 
 test "an undeclared apostrophe is read as each declared one that isn't punctuation" {
-  lines = "consonants ' ’\nrule c -> k\nrule ’ -> q\n"
-  expect converted(lines + each("", "edge ' = punctuation"), "‘ca") == "[?‘ca?]"
-  expect converted(lines + "edge ’ = punctuation", "‘ca") == "‘ka"
+  rules = letters_only + "consonants ' ’\nrule c -> k\nrule ’ -> q\n"
+  expect converted(rules + each("", "edge ' = punctuation"), "‘ca") == "[?‘ca?]"
+  expect converted(rules + "edge ’ = punctuation", "‘ca") == "‘ka"
 }
 
 test "the readings agree if the rules turn the declared apostrophe into the one that was typed" {
-  expect converted("consonants '\nrule ' -> ’\nrule c -> k", "ca’ ‘ca") == "ka’ [?‘ca?]"
+  expect converted(letters_only + "consonants '\nrule ' -> ’\nrule c -> k", "ca’ ‘ca")
+    == "ka’ [?‘ca?]"
 }
 
 test "only a word line with the undeclared apostrophe says that it's a letter" {
-  expect converted_with_glottal("word mag' = maghq", "mag' mag’") == "maghq [?mag’?]"
-  expect converted_with_glottal("word mag’ = maghq", "Mag’") == "Maghq"
-  expect converted_with_glottal("word mag' = mak'", "mag’") == "mak’"
+  expect converted(glottal_rules + "word mag' = maghq", "mag' mag’") == "maghq [?mag’?]"
+  expect converted(glottal_rules + "word mag’ = maghq", "Mag’") == "Maghq"
+  expect converted(glottal_rules + "word mag' = mak'", "mag’") == "mak’"
 }
 
 test "a name that has an apostrophe at its edge is kept when that's curled" {
-  lines = "name 'Aca\nname Caca'\nedge ' = {each("letter", "doubtful")}"
-  expect converted_with_glottal(lines, "‘Aca Caca’ ‘Acane") == "‘Aca Caca’ [?‘Acane?]"
+  rules = glottal_rules + "name 'Aca\nname Caca'\nedge ' = {each("letter", "doubtful")}"
+  expect converted(rules, "‘Aca Caca’ ‘Acane") == "‘Aca Caca’ [?‘Acane?]"
 }
 
 test "a name's stem settles an undeclared apostrophe only if the word line agrees" {
-  lines = "name Cora\nword ‘corane = ‘acorane\n"
-  expect converted_with_glottal(lines + "stem ‘Corane = ‘Acorane\nword Corane = Acorane", "‘Corane")
+  rules = glottal_rules + "name Cora\nword ‘corane = ‘acorane\n"
+  expect converted(rules + "stem ‘Corane = ‘Acorane\nword Corane = Acorane", "‘Corane")
     == "‘Acorane"
-  expect converted_with_glottal(lines + "stem ‘Corane = ‘Corane\nword Corane = Corane", "‘Corane")
+  expect converted(rules + "stem ‘Corane = ‘Corane\nword Corane = Corane", "‘Corane")
     == "[?‘Corane?]"
 }

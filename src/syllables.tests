@@ -1,7 +1,7 @@
-import ./helpers { book_with }
+import ./helpers { book_of, letters_only }
 
 fn divided(lines: Str, word: Str) -> Text {
-  book = book_with(lines)
+  book = book_of(letters_only + lines)
   letters = book.alphabet.cut(word)
   var shown = ""
   for at, is_edge in edges(book.alphabet, book.onsets, letters) {
