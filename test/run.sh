@@ -1,5 +1,5 @@
 #!/bin/sh
-# Runs the built program on the example, as README.md does.
+# Runs the built program on the example, and checks its exit codes.
 set -eu
 cp "$(dirname "$0")"/../example/*.txt .
 cp story.txt original.txt
