@@ -3,7 +3,7 @@
 ## Rules that must always hold
 
 1. Two letters that the committee declared as one sound are never split inside a word: not by a rule,
-   not by a stem, and never unmarked at a break. Not every hyphen at a line's end is a break.
+   not by a stem, and never unmarked at a break. README.md's limits say what isn't a break.
 2. A rule's replacement or a listed spelling is never converted again. Every rule looks only at the old
    spelling.
 3. An ambiguous word is never guessed. The word list or a stem decides it, or it's marked.
@@ -28,12 +28,8 @@
   `ma''a`, does.
 - A break is a hyphen (`-`, U+2010 or a soft hyphen), then one line end with any spaces or tabs around
   it, all outside passages. It's straight between two words, or else inside one word once all such are
-  taken out. A word may have several. A hyphen that spells a declared letter with the words beside it
-  makes none. So if `n-g` is a letter, a broken `Co-ra` still has a break. There's none beside a
-  number, unless each of its digits is in a declared letter.
-- A word with breaks is read as separate words, and with the breaks taken out. If either reading
-  marks it, or the parts' spellings put together aren't the whole's, each part is marked as typed.
-  A part that's protected as it stands is still kept.
+  taken out. A word may have several. A digit that's in a declared letter doesn't count as a number.
+- A part of a broken word that's protected as it stands is kept, even if the other parts are marked.
 - If taking the breaks out completes a name or a borrowed phrase, its other words are marked if they
   would change. If it completes a letter that joins the next word on, that word counts as a part.
   It never completes a passage's mark.
@@ -47,9 +43,9 @@
 - A word has one prefix, so a stack such as `nama` is listed as a prefix of its own. If several fit
   and give different spellings, the word is marked.
 - A listed word doesn't decide its prefixed forms. Each that's in doubt is marked until it's listed.
-- A borrowed or listed word with known endings, prefixed or not, is marked if the rules would spell
-  that part another way or put an accent on it. So is a word of a name with a prefix and endings.
-  That holds even where an ending makes a pair with it, or with another ending.
+- A rule's accent on a borrowed or listed word with known endings gets it marked, as another spelling
+  does, with or without a prefix. The same goes for a word of a name with a prefix and endings. That
+  holds even where an ending makes a pair with it, or with another ending.
 - In a borrowed phrase with known endings, each word that would change is marked, even the last if
   only its ending would.
 - A stem's prefix and endings go through the rules, which see the whole old word, with that form's
@@ -61,11 +57,8 @@
 - A form is marked if it's also a form of another stem, or of a listed or protected word, and that
   taken as a stem would give another spelling or none. Mixed capitals, a doubtful sign, a break, and
   a name or a phrase that would change mark it as they do any unlisted word.
-- A stem doesn't settle a doubtful sign or mixed capitals, even its own. With `stem 'ama = qama` or
-  `stem McKay = McKay`, `'ama`, `'amane` and `McKayne` still need `word` lines.
-- A stem's capitals work as a `word` line's do, and a stem with a capital takes no prefix. It's
-  guarded after one, as a listed name is: with `stem Tami = Taami`, `natami` is marked, unless
-  another stem decides it.
+- A stem's capitals work as a `word` line's do. One with a capital is guarded after a prefix, as a
+  listed name is: with `stem Tami = Taami`, `natami` is marked, unless another stem decides it.
 - With `stem man = maan`, `manga` is decided by `stem manga`, which has the whole pair, but not by
   `stem ma` and the ending `nga`. No stem may change a protected word that's held across a pair.
 - A stem is refused if it has several spellings, disagrees with a `stem` or `word` line for the same
@@ -88,19 +81,15 @@
 - If a name of several words has an ending, or a name or a borrowed phrase has a prefix, its other
   words are marked if they would change, even by the word list: `[?de?] Cruzpa`. So is a last word
   in lower case. List that form as a name or as borrowed, or else correct it in the story.
-- A word with a doubtful sign at its edge is read with the sign as a letter and as punctuation, and
-  is marked if the two differ. A `word` entry that has the sign settles it everywhere.
 - An undeclared apostrophe is read as each declared one that isn't `punctuation` and would make a
   letter there. So with only `ng'` declared, it's doubtful in `mang’` and not in `ma’`. If the rules
   leave the declared one alone, the typed one stays. It can be called `punctuation`, and nothing else.
 - `word mag' = maghq` doesn't settle `mag’`, which needs a line as it's typed. `ask` gives the
   undeclared apostrophe, or else a name, as the reason for the mark, and groups the word under no stem.
-- A name or a borrowed word with a doubtful sign, such as `ka'`, is taken as quoted and is kept,
-  unless the word list has it with that sign.
 - With `borrowed 'ca`, `‘ca’` is kept as that word, just as `'ca'` is, unless there's an
   `edge ‘ = punctuation` line.
-- A sign that's always a `letter` at an edge never quotes. So the rules convert `'coffee'`, and the
-  `de` of `'de Cruz'`. Only a name's words that have a capital are guarded.
+- In quotes that are always a `letter`, only a name's words that have a capital are guarded. So the
+  rules convert `'coffee'`, and the `de` of `'de Cruz'`.
 - Any spaces or line breaks may separate the words of a name or a borrowed phrase. It's also kept
   without the invisible characters of its entry, and with `'`, `’` or `‘` for its apostrophes (one
   kind at the start of its words, and one elsewhere), as long as they're still part of its words.
@@ -109,14 +98,13 @@
 - A letter has at most one sign, which is matched exactly. So a sign that NFC would replace with
   another, such as U+0387 for the middle dot, is refused.
 - A word of one capital letter counts as capitalized, so `Ŋ` may become `Ng` and not `NG`.
-- Passages nest if they have the same closing mark, and inside one, any other mark is just text. A
-  story with an unmatched opening or closing mark is refused. Marks are matched exactly, and can't
-  have an accent or an invisible character, or begin with something that could be part of a word.
-- A story that has a speaker's mark is refused, even if that's in a passage. A mark is `[?`, then
-  characters that include a letter and no white space or square bracket, then `?]`. For rule 7, it
-  may also hold a square bracket that's the sign of a declared letter, as a marked word then can.
-- Format markers are plain text, so the `c` of `\c 1` is converted unless `\c` is listed as borrowed,
-  and `passage \t` also begins at `\tx`.
+- Passages nest if they have the same closing mark, and inside one, any other mark is just text. Marks
+  are matched exactly, and can't have an accent or an invisible character, or begin with something that
+  could be part of a word.
+- A speaker's mark gets a story refused even if it's in a passage. A mark is `[?`, then characters that
+  include a letter and no white space or square bracket, then `?]`. For rule 7, it may also hold a
+  square bracket that's the sign of a declared letter, as a marked word then can.
+- A passage's mark needn't end a format marker, so `passage \t` also begins at `\tx`.
 - Rules are tried in the order of their files and lines. A rule that repeats all of an earlier one's
   surroundings for the same letter is refused, as it could never be used.
 - A word can't be listed twice with different spellings, or be both protected and respelled.
@@ -134,11 +122,11 @@
   and `cora` counts `Corane` and `nacorane`. A stem that has the word's doubtful sign doesn't count it.
 - A stem's question lists and counts all that it could settle, even words that picked another stem.
   Words and questions go commonest first, and ties go to the first seen.
-- `--to` writes the stories in the order given, and stops at the first that can't be written. Those
-  before it stay written. A killed or failed run never gets its own copies refused by the next.
-- `--to` is refused before anything is made or written if a copy's place holds one of its stories or
-  rules files, by any path or link. So it is for a symbolic link, a folder or a pipe there, for a
-  file that it didn't write but has the right text, and for a copy changed back to an earlier one.
+- `--to` writes the stories in the order given, and those before one that can't be written stay written.
+  A killed or failed run never gets its own copies refused by the next.
+- `--to` knows its stories and rules files by any path or link. It's also refused before anything is
+  made or written if a copy's place holds a symbolic link, a folder or a pipe, a file that it didn't
+  write but has the right text, or a copy that was changed back to an earlier one.
 - `--to` is refused if `.respell-copies` in FOLDER isn't a record or is one of its inputs, or if a
   story has that file name. Two runs for one folder take turns, if its disk has locks.
 - File names are compared exactly. If FOLDER's disk takes two for the same, as some do `Pig.txt` and
