@@ -79,6 +79,8 @@ fn convert(book: Rulebook, file: cli.File?) -> u8 {
 }
 
 fn convert_shelf(rules: [cli.File], files: [cli.File], folder: Path) -> u8 {
+  claim never uses files except [files.read, shelf.convert]
+
   // Nothing is printed until all is saved. Then each story has its line, and 0 means no marks.
   claim before print(_) { shelf.convert returned _ }
   claim if succeeds {

@@ -40,6 +40,7 @@ pub fn WordList.find_part(self, part: Str, style: Capitals) -> Choices? {
   if @entries.could_cover(part) { @find(style.put_on(part)) } else { none }
 }
 
+// Returns the entries that cover a word, as they're listed.
 pub fn WordList.covering(self, written: Str) -> List<Entry<Choices>> {
   word = unicode.nfc(written)
   @entries.covering(word, capitals.plain(word), capitals.of(word))
